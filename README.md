@@ -1,0 +1,3 @@
+# lockstep
+
+Keeps the peers of a shared simulation on the same tick, and renegotiates their input delay.
