@@ -7,12 +7,14 @@ pub module
 must only panic explicitly
 
 import ./core/link { Link }
+import ./core/report as reports
 import ./core/settings { later_tick }
 
 pub type Peer = settings.Peer
 pub type Tick = settings.Tick
 pub type Ticks = settings.Ticks
 pub type Settings = settings.Settings
+pub type Report = reports.Report
 
 // The ticks from `start` up to, but not including, `end`.
 pub data Slots { start: Tick, end: Tick } where start <= end
@@ -28,12 +30,16 @@ pub data Advice {
 // - `stall`: the next tick is beyond the prediction limit, so ask again when more has arrived.
 pub type Action = run(Tick) | stall
 
-pub type Refusal = unknown_peer
+// - `unknown_peer`: the peer isn't in the session.
+// - `impossible_report`: no peer of this session could have sent it. It may be damaged, left over
+//   from an earlier session, or from a peer with other settings.
+pub type Refusal = unknown_peer | impossible_report
 
 Refusal is Shown {
   fn text(self) -> Text {
     match self {
       :unknown_peer => "that peer isn't in the session"
+      :impossible_report => "that report doesn't fit this session or its settings"
     }
   }
 }
@@ -47,16 +53,23 @@ pub type Session {
 
   // The first tick that has no input of ours yet.
   pub readonly next_slot: Tick,
+  started: MonotonicTime,
   links: Map<Peer, Link>,
 }
   // No tick has run without an input of ours.
   claim @tick <= @next_slot
+  claim every _, link in @links { link.acknowledged <= @next_slot }
 
 // Starts at tick 0. `others` has every peer but this one.
-pub fn Session.new(others: [Peer], settings: Settings = Settings {}) -> Session {
+pub fn Session.new(
+  others: [Peer],
+  now: MonotonicTime,
+  settings: Settings = Settings {},
+) -> Session {
   claim result.tick == 0 and result.next_slot == 0 and result.settings == settings
 
-  Session { settings, tick: 0, next_slot: 0, links: Map.of(others, peer => (peer, Link.new())) }
+  links = Map.of(others, peer => (peer, Link.new()))
+  Session { settings, tick: 0, next_slot: 0, started: now, links }
 }
 
 // Says what to do when a tick is due. If the advice is to run it, the session counts it as run.
@@ -105,3 +118,43 @@ pub fn Session.note_inputs(edit self, peer: Peer, end: Tick) fails Refusal {
   edit link = @links.get(peer) else fail :unknown_peer
   link.note_inputs(end)
 }
+
+// Returns the ticks whose inputs a peer may still lack. Send them all in each packet, and a lost
+// packet needs no retry.
+pub fn Session.unacknowledged(self, peer: Peer) -> Slots fails Refusal {
+  link = @links.get(peer) else fail :unknown_peer
+  Slots { start: link.acknowledged, end: @next_slot }
+}
+
+// Makes the report to send to a peer. Put a fresh one in each packet of inputs.
+pub fn Session.report_for(self, peer: Peer, now: MonotonicTime) -> Report fails Refusal {
+  link = @links.get(peer) else fail :unknown_peer
+  sent_at = now - @started
+  Report {
+    tick: @tick,
+    received: link.received,
+    round_trip: link.round_trip,
+    sent_at,
+    echo: link.echo(sent_at),
+  }
+}
+
+// Takes in a report that a peer made for us.
+pub fn Session.hear(edit self, peer: Peer, report: Report, now: MonotonicTime) fails Refusal {
+  claim if fails { identical(self, old self) }
+
+  is_possible = @is_possible(report)
+  edit link = @links.get(peer) else fail :unknown_peer
+  if not is_possible { fail :impossible_report }
+  link.hear(report, now - @started)
+}
+
+// The sender can't have inputs that we haven't given, or have run too far past the ones that it
+// has.
+fn Session.is_possible(self, report: Report) -> Bool {
+  report.received <= @next_slot and report.tick <= report.received + @settings.prediction_limit
+}
+
+// Returns the latest round trip to a peer, or none if there hasn't been one. It includes the time
+// that reports lay unread at either end.
+pub fn Session.round_trip(self, peer: Peer) -> Duration? { (try @links.get(peer)).round_trip }

@@ -1,0 +1,25 @@
+// The one message that peers send each other.
+import bytes { Bytes }
+import ./settings { Tick }
+
+// A report says how things stand, and not what has changed, so it may be lost, repeated or
+// overtaken.
+pub data Report {
+  // The next tick that the sender will run.
+  tick: Tick,
+
+  // The sender has the recipient's inputs for all ticks before this one.
+  received: Tick,
+
+  // The latest round trip that the sender measured to the recipient.
+  round_trip: Duration?,
+
+  // When this was sent, counted from the start of the sender's session.
+  sent_at: Duration,
+
+  // The `sent_at` of the recipient's newest report, plus the time that the sender has held it. The
+  // recipient takes this from its own clock to get a round trip, so the clocks needn't agree.
+  echo: Duration?,
+}
+
+pub Report is Bytes
