@@ -7,8 +7,13 @@ pub module
 must only panic explicitly
 
 import ./core/link { Link }
+import ./core/pacing
 import ./core/report as reports
 import ./core/settings { later_tick }
+
+pub type Percent = settings.Percent
+
+pub type TickLength = settings.TickLength
 
 pub type Peer = settings.Peer
 pub type Tick = settings.Tick
@@ -28,7 +33,14 @@ pub data Advice {
 
 // - `run`: run this tick now.
 // - `stall`: the next tick is beyond the prediction limit, so ask again when more has arrived.
-pub type Action = run(Tick) | stall
+pub type Action = run(Run) | stall
+
+pub data Run {
+  tick: Tick,
+
+  // Add this to the usual time until the next tick. It's 0 unless you're ahead of someone.
+  wait: Duration,
+}
 
 // - `unknown_peer`: the peer isn't in the session.
 // - `impossible_report`: no peer of this session could have sent it. It may be damaged, left over
@@ -54,6 +66,9 @@ pub type Session {
   // The first tick that has no input of ours yet.
   pub readonly next_slot: Tick,
   started: MonotonicTime,
+
+  // When we expect to run the next tick, counted from `started`.
+  due_at: Duration,
   links: Map<Peer, Link>,
 }
   // No tick has run without an input of ours.
@@ -69,11 +84,11 @@ pub fn Session.new(
   claim result.tick == 0 and result.next_slot == 0 and result.settings == settings
 
   links = Map.of(others, peer => (peer, Link.new()))
-  Session { settings, tick: 0, next_slot: 0, started: now, links }
+  Session { settings, tick: 0, next_slot: 0, started: now, due_at: 0s, links }
 }
 
 // Says what to do when a tick is due. If the advice is to run it, the session counts it as run.
-pub fn Session.advance(edit self) -> Advice {
+pub fn Session.advance(edit self, now: MonotonicTime) -> Advice {
   // The slots carry on from the last ones, and reach at least to the tick that's due.
   claim result.slots.start == old @next_slot and result.slots.end == @next_slot
   claim @next_slot > old @tick
@@ -82,19 +97,27 @@ pub fn Session.advance(edit self) -> Advice {
   claim (result.action is :run(_))
     == every _, link in old @links { old @tick < link.received + old @settings.prediction_limit }
 
-  claim if result.action is :run(tick) {
-    tick == old @tick and @tick == tick + 1
+  claim if result.action is :run(run) {
+    run.tick == old @tick and @tick == run.tick + 1
   } else {
     @tick == old @tick
+  }
+
+  // A wait is small, and a peer that's behind all the others gets none.
+  claim if result.action is :run(run) {
+    0s <= run.wait <= @settings.max_wait()
+      and if every _, link in old @links { link.has_run(run.tick) } { run.wait == 0s }
   }
 
   // The slots come first, even in a stall, or peers that can't guess would wait for each other.
   slots = @fill_slots()
   if @links.any((_, link) => @is_stalled_by(link)) { return Advice { slots, action: :stall } }
 
-  tick = @tick
-  @tick = later_tick(tick, 1)
-  Advice { slots, action: :run(tick) }
+  wait = if @lead_at(now - @started) is some(lead) { pacing.wait_for(lead, @settings) } else { 0s }
+  run = Run { tick: @tick, wait }
+  @tick = later_tick(@tick, 1)
+  @due_at = now - @started + @settings.tick_length + wait
+  Advice { slots, action: :run(run) }
 }
 
 fn Session.fill_slots(edit self) -> Slots {
@@ -105,6 +128,17 @@ fn Session.fill_slots(edit self) -> Slots {
 
 fn Session.is_stalled_by(self, link: Link) -> Bool {
   @tick >= link.received + @settings.prediction_limit
+}
+
+// Estimates how far we are ahead of the slowest peer. It's negative if we're behind them all, and
+// none until there has been a round trip.
+pub fn Session.lead(self, now: MonotonicTime) -> Duration? {
+  @lead_at(max(now - @started, @due_at))
+}
+
+// Returns the lead that we'd have if we ran the next tick at this time.
+fn Session.lead_at(self, time: Duration) -> Duration? {
+  @links.filter_map((_, link) => link.lead(@tick, time, @settings)).max()
 }
 
 // Lists the peers whose inputs have to arrive before the next tick can run.
@@ -132,6 +166,7 @@ pub fn Session.report_for(self, peer: Peer, now: MonotonicTime) -> Report fails 
   sent_at = now - @started
   Report {
     tick: @tick,
+    due_in: max(@due_at - sent_at, 0s),
     received: link.received,
     round_trip: link.round_trip,
     sent_at,
@@ -146,7 +181,7 @@ pub fn Session.hear(edit self, peer: Peer, report: Report, now: MonotonicTime) f
   is_possible = @is_possible(report)
   edit link = @links.get(peer) else fail :unknown_peer
   if not is_possible { fail :impossible_report }
-  link.hear(report, now - @started)
+  link.hear(report, now - @started, @settings)
 }
 
 // The sender can't have inputs that we haven't given, or have run too far past the ones that it

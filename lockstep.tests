@@ -3,43 +3,44 @@ import bytes
 fn at(time: Duration) -> MonotonicTime { MonotonicTime.distant_past() + 24h + time }
 
 fn slots(start: Tick, end: Tick) -> Slots { Slots { start, end } }
+fn runs(tick: Tick) -> Action { :run(Run { tick, wait: 0s }) }
 
 test "the first input also fills the ticks that the delay skips" {
   var session = Session.new([1], at(0ms), Settings { first_delay: 2 })
-  expect session.advance() == Advice { slots: slots(0, 3), action: :run(0) }
-  expect session.advance() == Advice { slots: slots(3, 4), action: :run(1) }
+  expect session.advance(at(0ms)) == Advice { slots: slots(0, 3), action: runs(0) }
+  expect session.advance(at(0ms)) == Advice { slots: slots(3, 4), action: runs(1) }
 }
 
 test "a peer stalls at the prediction limit until the slowest inputs arrive" {
   var session = Session.new([1, 2], at(0ms), Settings { prediction_limit: 2, first_delay: 0 })
   session.note_inputs(1, 5)
-  expect session.advance().action == :run(0)
-  expect session.advance().action == :run(1)
-  expect session.advance() == Advice { slots: slots(2, 3), action: :stall }
-  expect session.advance() == Advice { slots: slots(3, 3), action: :stall }
+  expect session.advance(at(0ms)).action == runs(0)
+  expect session.advance(at(0ms)).action == runs(1)
+  expect session.advance(at(0ms)) == Advice { slots: slots(2, 3), action: :stall }
+  expect session.advance(at(0ms)) == Advice { slots: slots(3, 3), action: :stall }
   expect session.waiting_for() == [2]
 
   session.note_inputs(2, 1)
   session.note_inputs(2, 0)
   expect session.waiting_for().is_empty()
-  expect session.advance() == Advice { slots: slots(3, 3), action: :run(2) }
-  expect session.advance().action == :stall
+  expect session.advance(at(0ms)) == Advice { slots: slots(3, 3), action: runs(2) }
+  expect session.advance(at(0ms)).action == :stall
 }
 
 test "peers with no delay and no prediction don't wait for each other forever" {
   settings = Settings { prediction_limit: 0, first_delay: 0 }
   var ann = Session.new([1], at(0ms), settings), bob = Session.new([0], at(0ms), settings)
   for tick in 0..3 {
-    expect ann.advance().action == :stall and bob.advance().action == :stall
+    expect ann.advance(at(0ms)).action == :stall and bob.advance(at(0ms)).action == :stall
     ann.note_inputs(1, bob.next_slot)
     bob.note_inputs(0, ann.next_slot)
-    expect ann.advance().action == :run(tick) and bob.advance().action == :run(tick)
+    expect ann.advance(at(0ms)).action == runs(tick) and bob.advance(at(0ms)).action == runs(tick)
   }
 }
 
 test "a peer that's alone never stalls" {
   var session = Session.new([], at(0ms), Settings { prediction_limit: 0 })
-  for tick in 0..20 { expect session.advance().action == :run(tick) }
+  for tick in 0..20 { expect session.advance(at(0ms)).action == runs(tick) }
 }
 
 test "a stranger is refused" {
@@ -52,7 +53,7 @@ test "a stranger is refused" {
 
 test "inputs are sent again until a report acknowledges them" {
   var ann = Session.new([1], at(0ms)), bob = Session.new([0], at(0ms))
-  for _ in 0..3 { _ = ann.advance() }
+  for _ in 0..3 { _ = ann.advance(at(0ms)) }
   expect ann.unacknowledged(1) == slots(0, 5)
 
   overtaken = bob.report_for(0, at(10ms))
@@ -78,7 +79,7 @@ test "a round trip leaves out the time that the report was held, whatever the cl
 
 test "a report from an earlier session is refused" {
   var session = Session.new([1], at(0ms), Settings { prediction_limit: 8, first_delay: 2 })
-  _ = session.advance()
+  _ = session.advance(at(0ms))
   report = Report { ..Session.new([0], at(0ms)).report_for(0, at(0ms)), tick: 11, received: 3 }
   expect session.hear(1, Report { ..report, received: 4 }, at(0ms)) fails :impossible_report
   expect session.hear(1, Report { ..report, tick: 12 }, at(0ms)) fails :impossible_report
@@ -87,4 +88,69 @@ test "a report from an earlier session is refused" {
 
 test "a report reads back from its bytes" (report: Report) {
   expect bytes.try_decode<Report>(bytes.encode(report)) == report
+}
+
+// With these, nobody stalls in a short test.
+const roomy = Settings { tick_length: 20ms, prediction_limit: 1000 }
+
+// Has `session` hear that a peer 30 ms away runs each tick at `origin + 20ms * tick`.
+fn sight(edit session: Session, peer: Peer, origin: Duration, now: Duration) {
+  sent_at = now - 30ms
+  tick = Tick.of((sent_at - origin) / 20ms + 1) else panic("the peer hasn't started")
+  report = Report {
+    ..Session.new([0], at(0ms), roomy).report_for(0, at(sent_at)),
+    tick,
+    due_in: origin + 20ms * tick - sent_at,
+    echo: now - 60ms,
+  }
+
+  session.hear(peer, report, at(now))
+}
+
+// Returns a session that has run at full speed for a second, and is due to run tick 50.
+fn after_a_second(others: [Peer]) -> Session {
+  var session = Session.new(others, at(0ms), roomy)
+  for tick in 0..50 { _ = session.advance(at(20ms * tick)) }
+  session
+}
+
+test "the lead is over the slowest peer, and allows for the time that reports travel" {
+  var session = after_a_second([1, 2])
+  expect session.lead(at(1s)) is none
+  sight(edit session, 1, origin: -45ms, now: 1s)
+  expect session.lead(at(1s)) == -45ms
+  sight(edit session, 2, origin: 70ms, now: 1s)
+  expect session.lead(at(990ms)) == 70ms
+  expect session.advance(at(1s)).action == :run(Run { tick: 50, wait: 2ms })
+}
+
+test "a lead is worked off in small waits that taper, and never overshoot" {
+  var session = after_a_second([1]), now = 1s, waits = List<Duration>()
+  for _ in 0..150 {
+    sight(edit session, 1, origin: 100ms, now: now)
+    :run(run) = session.advance(at(now)).action else panic("it stalled")
+    waits.push(run.wait)
+    now += 20ms + run.wait
+  }
+
+  expect waits[0] == 2ms and waits[149] == 0s and waits.reversed().is_sorted()
+  expect session.lead(at(now)) is some(lead) and 10ms <= lead < 11ms
+}
+
+test "a peer that's behind isn't slowed, even if the reports' ticks are older than its own" {
+  var session = after_a_second([1])
+  sight(edit session, 1, origin: each(-500ms, -1ms, 0ms), now: 1s)
+  expect session.advance(at(1s)).action == runs(50)
+}
+
+test "a peer that was ahead, and then froze, isn't slowed when it wakes with no news" {
+  var session = after_a_second([1])
+  sight(edit session, 1, origin: 100ms, now: 1s)
+  expect session.advance(at(1200ms)).action == runs(50)
+}
+
+test "nobody is slowed for a peer whose distance is unknown" {
+  var session = after_a_second([1])
+  session.hear(1, Session.new([0], at(0ms), roomy).report_for(0, at(0ms)), at(1s))
+  expect session.advance(at(1s)).action == runs(50)
 }

@@ -1,6 +1,7 @@
 // What we know about one other peer. Times are counted from the start of our session.
+import ./pacing { Sightings }
 import ./report { Report }
-import ./settings { Tick }
+import ./settings { Settings, Tick }
 
 pub type Link {
   // We have its inputs for all ticks before this one.
@@ -10,6 +11,7 @@ pub type Link {
   pub readonly acknowledged: Tick = 0,
   pub readonly round_trip: Duration? = none,
   pub readonly newest: Heard? = none,
+  pub readonly sightings: Sightings = Sightings.new(),
 }
 
 pub data Heard { report: Report, at: Duration }
@@ -18,15 +20,23 @@ pub fn Link.new() -> Link { Link {} }
 
 pub fn Link.note_inputs(edit self, end: Tick) { @received = max(@received, end) }
 
-pub fn Link.hear(edit self, report: Report, now: Duration) {
+pub fn Link.hear(edit self, report: Report, now: Duration, settings: Settings) {
   @acknowledged = max(@acknowledged, report.received)
 
   // A report that was repeated or overtaken would make the route look slower than it is.
   if @newest is some(heard) and not is_newer(report, heard.report) { return }
   @newest = Heard { report, at: now }
 
+  // Without a round trip, we can't tell a slow peer from a distant one.
+  echo = report.echo else return
+
   // On a very short route, drift between the clocks can outweigh the trip.
-  if report.echo is some(echo) { @round_trip = max(now - echo, 0s) }
+  round_trip = max(now - echo, 0s)
+  @round_trip = round_trip
+
+  // Too short a trip would make the peer look slow, so we go by the longer of the two measurements.
+  transit = max(round_trip, report.round_trip else round_trip) / 2
+  @sightings.add(settings.origin(report.tick, now - transit + report.due_in))
 }
 
 // A peer that's catching up may run several ticks at one reading of its clock.
@@ -36,4 +46,17 @@ fn is_newer(report: Report, other: Report) -> Bool {
 
 pub fn Link.echo(self, now: Duration) -> Duration? {
   @newest.map(heard => heard.report.sent_at + (now - heard.at))
+}
+
+// Whether the peer has told us that it has run this tick.
+pub fn Link.has_run(self, tick: Tick) -> Bool {
+  @newest is some(heard) and heard.report.tick > tick
+}
+
+// Returns how much sooner than the peer we'd run `tick`, if we ran it now.
+pub fn Link.lead(self, tick: Tick, now: Duration, settings: Settings) -> Duration? {
+  estimate = try @sightings.lead_of(settings.origin(tick, now))
+
+  // What the peer has told us outranks any estimate.
+  if @has_run(tick) { min(estimate, 0s) } else { estimate }
 }

@@ -5,8 +5,9 @@ import ./settings { Tick }
 // A report says how things stand, and not what has changed, so it may be lost, repeated or
 // overtaken.
 pub data Report {
-  // The next tick that the sender will run.
+  // The next tick that the sender will run, and how soon it expects to.
   tick: Tick,
+  due_in: Duration,
 
   // The sender has the recipient's inputs for all ticks before this one.
   received: Tick,

@@ -1,0 +1,41 @@
+// Estimates how far we are ahead of a peer, and turns a lead into small waits.
+//
+// A peer's position is kept as its *origin*: when it would have run tick 0, had it always run at
+// full speed. That stays the same from tick to tick, and gets later whenever the peer loses time.
+import ./settings { Settings }
+
+// A peer has to look slow in this many reports in a row before anyone waits for it.
+const sightings_kept = 16
+
+// Each wait takes this share of the lead that's left, so the waits taper off and never overshoot.
+const spread = 8
+
+// The origins that a peer's latest reports imply.
+pub type Sightings { pub readonly origins: List<Duration> = [] }
+
+pub fn Sightings.new() -> Sightings { Sightings {} }
+
+pub fn Sightings.add(edit self, origin: Duration) {
+  if @origins.size >= sightings_kept { _ = @origins.remove(0) }
+  @origins.push(origin)
+}
+
+// Returns how far a peer with this origin is ahead of the one that was sighted. A report that's
+// held up makes its sender look late, so the earliest sighting is the one to believe.
+pub fn Sightings.lead_of(self, origin: Duration) -> Duration? {
+  claim (result is none) == @origins.is_empty()
+  claim if result is some(lead) {
+    every seen in @origins { lead <= seen - origin }
+  }
+
+  (try @origins.min()) - origin
+}
+
+pub fn wait_for(lead: Duration, settings: Settings) -> Duration {
+  claim 0s <= result <= settings.max_wait()
+  claim result <= max(lead, 0s)
+
+  // A game that reads the network once a tick can be misjudged by up to half a tick.
+  excess = lead - settings.tick_length / 2
+  if excess <= 0s { 0s } else { min(excess / spread, settings.max_wait()) }
+}

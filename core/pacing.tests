@@ -1,0 +1,23 @@
+const usual = Settings { tick_length: 20ms, max_slowdown_percent: 10 }
+
+expect wait_for(-1s, usual) == 0s
+expect wait_for(10ms, usual) == 0s
+expect wait_for(18ms, usual) == 1ms
+expect wait_for(1h, usual) == 2ms
+expect wait_for(1h, Settings { ..usual, max_slowdown_percent: 0 }) == 0s
+
+test "a peer that looks slow is believed only once every sighting agrees" {
+  var sightings = Sightings.new()
+  expect sightings.lead_of(0ms) is none
+
+  sightings.add(5ms)
+  for _ in 0..15 { sightings.add(100ms) }
+  expect sightings.lead_of(0ms) == 5ms
+
+  sightings.add(120ms)
+  expect sightings.lead_of(0ms) == 100ms
+
+  // One that has caught up is believed at once.
+  sightings.add(-20ms)
+  expect sightings.lead_of(0ms) == -20ms
+}
