@@ -1,0 +1,65 @@
+// Measures how late the others' inputs are.
+//
+// Peers that are in step fill a tick's slot at the same moment. So the time from our filling it
+// until we have everyone's input for it is the delay that the tick needed, whatever delay it really
+// had.
+import ./settings { Settings, Tick }
+
+// What one tick's inputs cost us.
+pub data Arrival {
+  // The shortest delay with which they'd have been in time.
+  needed_delay: Size,
+
+  // How many ticks had run since this one was guessed, which a wrong guess would have us redo.
+  exposed: Size,
+}
+
+// Where the session stands when it's asked for advice.
+pub data Standing {
+  now: Duration,
+  tick: Tick,
+
+  // We have everyone's inputs for all ticks before this one.
+  confirmed: Tick,
+
+  // The part of our lead that pacing will remove. A longer delay isn't the cure for that.
+  excess_lead: Duration,
+  was_stalled: Bool,
+}
+
+type Slot { tick: Tick, filled_at: Duration }
+
+// The slots that we've filled, and someone else's input is still missing for.
+pub type Meter { open: Deque<Slot> }
+
+pub fn Meter.new() -> Meter { Meter { open: Deque() } }
+
+pub fn Meter.note_slot(edit self, tick: Tick, now: Duration) {
+  @open.push_back(Slot { tick, filled_at: now })
+}
+
+// Returns the next tick whose inputs have all arrived. Each is returned once.
+pub fn Meter.next_arrival(edit self, standing: Standing, settings: Settings) -> Arrival? {
+  claim if result is not none { @open_count() < (old self).open_count() }
+
+  slot = try @open.first()
+  if slot.tick >= standing.confirmed { return none }
+  @open.pop_front()
+
+  // Usually a tick has come due, and the time is a whole number of ticks but for noise. After a
+  // stall it's when the inputs came, and a delay that's short of that would stall again.
+  waited = standing.now - slot.filled_at - standing.excess_lead
+  rounding = if standing.was_stalled {
+    settings.tick_length - 1us
+  } else {
+    settings.tick_length / 2
+  }
+
+  ticks = max(waited + rounding, 0s) / settings.tick_length
+  Arrival {
+    needed_delay: Size.of(ticks) else panic("the session has run out of tick numbers"),
+    exposed: max(standing.tick - slot.tick, 0),
+  }
+}
+
+pub spec fn Meter.open_count(self) -> Int { @open.size }
