@@ -6,14 +6,17 @@ pub module
 
 must only panic explicitly
 
+import ./core/lateness { Meter, Standing }
 import ./core/link { Link }
 import ./core/pacing
 import ./core/report as reports
 import ./core/settings { later_tick }
+import ./core/tuner { Tuner }
 
 pub type Percent = settings.Percent
 
-pub type TickLength = settings.TickLength
+pub type Period = settings.Period
+pub type Cost = settings.Cost
 
 pub type Peer = settings.Peer
 pub type Tick = settings.Tick
@@ -68,8 +71,11 @@ pub type Session {
   started: MonotonicTime,
 
   // When we expect to run the next tick, counted from `started`.
-  due_at: Duration,
+  due_at: Duration = 0s,
+  was_stalled: Bool = false,
   links: Map<Peer, Link>,
+  meter: Meter = Meter.new(),
+  tuner: Tuner,
 }
   // No tick has run without an input of ours.
   claim @tick <= @next_slot
@@ -84,7 +90,14 @@ pub fn Session.new(
   claim result.tick == 0 and result.next_slot == 0 and result.settings == settings
 
   links = Map.of(others, peer => (peer, Link.new()))
-  Session { settings, tick: 0, next_slot: 0, started: now, due_at: 0s, links }
+  Session {
+    settings,
+    tick: 0,
+    next_slot: 0,
+    started: now,
+    links,
+    tuner: Tuner.new(settings.first_delay),
+  }
 }
 
 // Says what to do when a tick is due. If the advice is to run it, the session counts it as run.
@@ -109,21 +122,54 @@ pub fn Session.advance(edit self, now: MonotonicTime) -> Advice {
       and if every _, link in old @links { link.has_run(run.tick) } { run.wait == 0s }
   }
 
-  // The slots come first, even in a stall, or peers that can't guess would wait for each other.
-  slots = @fill_slots()
-  if @links.any((_, link) => @is_stalled_by(link)) { return Advice { slots, action: :stall } }
+  time = now - @started
+  lead = @lead_at(time) else 0s
 
-  wait = if @lead_at(now - @started) is some(lead) { pacing.wait_for(lead, @settings) } else { 0s }
-  run = Run { tick: @tick, wait }
+  // The slots come first, even in a stall, or peers that can't guess would wait for each other.
+  slots = @fill_slots(time)
+  @measure(time, lead)
+
+  @was_stalled = @links.any((_, link) => @is_stalled_by(link))
+  if @was_stalled { return Advice { slots, action: :stall } }
+
+  run = Run { tick: @tick, wait: pacing.wait_for(lead, @settings) }
   @tick = later_tick(@tick, 1)
-  @due_at = now - @started + @settings.tick_length + wait
+  @due_at = time + @settings.tick_length + run.wait
   Advice { slots, action: :run(run) }
 }
 
-fn Session.fill_slots(edit self) -> Slots {
+fn Session.fill_slots(edit self, time: Duration) -> Slots {
   start = @next_slot
   @next_slot = max(start, later_tick(@tick, @settings.first_delay + 1))
+  for tick in start..@next_slot { @meter.note_slot(tick, time) }
   Slots { start, end: @next_slot }
+}
+
+// Tells the tuner about the ticks whose inputs have all arrived since the last call.
+fn Session.measure(edit self, time: Duration, lead: Duration) {
+  standing = Standing {
+    now: time,
+    tick: @tick,
+    confirmed: @confirmed(),
+    excess_lead: pacing.excess(lead, @settings),
+    was_stalled: @was_stalled,
+  }
+
+  while @meter.next_arrival(standing, @settings) is some(arrival) {
+    decreases @meter.open_count()
+
+    @tuner.note_arrival(arrival)
+  }
+
+  @tuner.review_if_due(time, @settings)
+}
+
+// Returns the first tick that anyone's input is missing for. No earlier tick will be guessed at
+// again.
+pub fn Session.confirmed(self) -> Tick {
+  var confirmed = @next_slot
+  for _, link in @links { confirmed = min(confirmed, link.received) }
+  confirmed
 }
 
 fn Session.is_stalled_by(self, link: Link) -> Bool {
@@ -152,6 +198,12 @@ pub fn Session.note_inputs(edit self, peer: Peer, end: Tick) fails Refusal {
   edit link = @links.get(peer) else fail :unknown_peer
   link.note_inputs(end)
 }
+
+// Records that a wrong guess made you run this many ticks again.
+pub fn Session.note_rollback(edit self, redone: Size) { @tuner.note_rollback(redone) }
+
+// Returns the delay that would suit this peer best.
+pub fn Session.wanted_delay(self) -> Ticks { @tuner.wanted }
 
 // Returns the ticks whose inputs a peer may still lack. Send them all in each packet, and a lost
 // packet needs no retry.

@@ -154,3 +154,27 @@ test "nobody is slowed for a peer whose distance is unknown" {
   session.hear(1, Session.new([0], at(0ms), roomy).report_for(0, at(0ms)), at(1s))
   expect session.advance(at(1s)).action == runs(50)
 }
+
+test "a tick is confirmed once everyone's input for it is here" {
+  var session = Session.new([1, 2], at(0ms), Settings { first_delay: 2 })
+  session.note_inputs(1, 9)
+  session.note_inputs(2, 5)
+  expect session.confirmed() == 0
+  _ = session.advance(at(0ms))
+  expect session.confirmed() == 3
+  for _ in 0..4 { _ = session.advance(at(0ms)) }
+  expect session.confirmed() == 5
+}
+
+test "inputs that take six ticks are covered by delay only if they cause rollbacks" {
+  is_guessed_wrongly = each(true, false)
+  var session = Session.new([1], at(0ms), Settings { tick_length: 20ms, first_delay: 2 })
+  for tick in 0..500 {
+    // The peer filled this slot 6 ticks ago, and we've run 4 ticks on a guess at it.
+    if tick >= 6 { session.note_inputs(1, tick - 3) }
+    if tick >= 6 and is_guessed_wrongly { session.note_rollback(4) }
+    expect session.advance(at(20ms * tick)).action == runs(tick)
+  }
+
+  expect session.wanted_delay() == if is_guessed_wrongly { 6 } else { 0 }
+}

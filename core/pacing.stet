@@ -31,11 +31,15 @@ pub fn Sightings.lead_of(self, origin: Duration) -> Duration? {
   (try @origins.min()) - origin
 }
 
+// Returns the part of a lead that pacing should remove. A game that reads the network once a tick
+// can be misjudged by up to half a tick, so that much is left alone.
+pub fn excess(lead: Duration, settings: Settings) -> Duration {
+  max(lead - settings.tick_length / 2, 0s)
+}
+
 pub fn wait_for(lead: Duration, settings: Settings) -> Duration {
   claim 0s <= result <= settings.max_wait()
   claim result <= max(lead, 0s)
 
-  // A game that reads the network once a tick can be misjudged by up to half a tick.
-  excess = lead - settings.tick_length / 2
-  if excess <= 0s { 0s } else { min(excess / spread, settings.max_wait()) }
+  min(excess(lead, settings) / spread, settings.max_wait())
 }

@@ -4,7 +4,7 @@ expect wait_for(-1s, usual) == 0s
 expect wait_for(10ms, usual) == 0s
 expect wait_for(18ms, usual) == 1ms
 expect wait_for(1h, usual) == 2ms
-expect wait_for(1h, Settings { ..usual, max_slowdown_percent: 0 }) == 0s
+expect wait_for(1h, Settings { ..usual, max_slowdown_percent: 50 }) == 10ms
 
 test "a peer that looks slow is believed only once every sighting agrees" {
   var sightings = Sightings.new()

@@ -9,8 +9,9 @@ pub type Tick = Int where 0 <= it <= 1 << 56
 // A short run of ticks, such as a delay.
 pub type Ticks = Int where 0 <= it <= 65_535
 
-pub type TickLength = Duration where it > 0s
-pub type Percent = Int where 0 <= it <= 100
+pub type Period = Duration where it > 0s
+pub type Percent = Int where 1 <= it <= 100
+pub type Cost = F64 where it >= 0.0 and it.is_finite()
 
 pub fn later_tick(tick: Tick, count: Size) -> Tick {
   claim result == tick + count
@@ -20,17 +21,32 @@ pub fn later_tick(tick: Tick, count: Size) -> Tick {
 
 // Every peer of a session has to use the same settings.
 pub data Settings {
-  tick_length: TickLength = 16_667us,
+  tick_length: Period = 16_667us,
 
-  // The longest wait after one tick, as a share of the tick. With 0, there's no pacing.
+  // The longest wait after one tick, as a share of the tick.
   max_slowdown_percent: Percent = 10,
 
   // How many ticks may be run on guessed inputs. With 0, nothing is ever guessed.
   prediction_limit: Ticks = 8,
 
-  // How many ticks pass between reading an input and using it.
+  // The delay is how many ticks pass between reading an input and using it. To fix it, make these
+  // three the same.
+  min_delay: Ticks = 0,
   first_delay: Ticks = 2,
-}
+  max_delay: Ticks = 10,
+
+  // How bad it is to redo one tick, where playing a tick with one more tick of delay costs 1. A
+  // rollback of n ticks costs n * n times this.
+  rollback_cost: Cost = 1.5,
+
+  // How bad it is to stall for the length of a tick, in the same units.
+  stall_cost: Cost = 50.0,
+
+  // How often the delay is reconsidered.
+  review_period: Period = 1s,
+} where min_delay <= first_delay <= max_delay
+
+pub fn Settings.allows(self, delay: Int) -> Bool { @min_delay <= delay <= @max_delay }
 
 pub fn Settings.max_wait(self) -> Duration {
   claim 0 <= result.micros() * 100 <= @tick_length.micros() * @max_slowdown_percent

@@ -1,0 +1,67 @@
+const usual = Settings {}
+
+// Gives the tuner one period of 60 ticks that all needed the same delay, in which `misses` of the
+// guesses were wrong.
+fn Tuner.play(edit self, needed: Size, misses: Size, rules: Settings = usual) {
+  exposed = min(max(needed - @wanted, 0), rules.prediction_limit)
+  for _ in 0..60 { @note_arrival(Arrival { needed_delay: needed, exposed }) }
+  for _ in 0..misses { @note_rollback(exposed) }
+  @review_if_due(@period_start + rules.review_period, rules)
+}
+
+fn settled_delay(needed: Size, misses: Size, rules: Settings = usual) -> Ticks {
+  var tuner = Tuner.new(rules.first_delay)
+  for _ in 0..30 { tuner.play(needed, misses, rules) }
+  tuner.wanted
+}
+
+// The more often guesses are wrong, the more of the lateness is covered by delay.
+expect settled_delay(needed: 7, misses: 0) == 0
+expect settled_delay(needed: 7, misses: 6) == 4
+expect settled_delay(needed: 7, misses: 60) == 7
+
+// The weights shift the balance.
+expect settled_delay(7, 60, Settings { rollback_cost: 0.0 }) == 0
+expect settled_delay(7, 6, Settings { rollback_cost: 100.0 }) == 7
+
+// Even perfect guesses can't go beyond the prediction limit.
+expect settled_delay(needed: 12, misses: 0) == 4
+expect settled_delay(7, 0, Settings { prediction_limit: 0 }) == 7
+
+// The limits hold at both ends.
+expect settled_delay(needed: 500, misses: 0) == usual.max_delay
+expect settled_delay(0, 0, Settings { min_delay: 1 }) == 1
+
+test "the delay grows on the third bad review, and shrinks on the fifth good one" {
+  var tuner = Tuner.new(2), history = List<Ticks>()
+  for needed in [7, 7, 7, 1, 1, 1, 1, 1] {
+    tuner.play(needed, 60)
+    history.push(tuner.wanted)
+  }
+
+  expect history == [2, 2, 7, 7, 7, 7, 7, 1]
+}
+
+test "a freeze that spoils two reviews changes nothing" {
+  var tuner = Tuner.new(2)
+  for needed in [2, 2, 90, 90, 2, 2, 90, 2] {
+    tuner.play(needed, 60)
+    expect tuner.wanted == 2
+  }
+}
+
+test "a delay that ends all guessing is kept" {
+  var tuner = Tuner.new(2)
+  for _ in 0..3 { tuner.play(7, 60) }
+  for _ in 0..500 {
+    tuner.play(7, 0)
+    expect tuner.wanted == 7
+  }
+}
+
+test "a long spell of good guesses is forgotten once they go wrong" {
+  var tuner = Tuner.new(2)
+  for _ in 0..500 { tuner.play(7, 0) }
+  for _ in 0..5 { tuner.play(7, 60) }
+  expect tuner.wanted >= 6
+}
