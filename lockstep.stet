@@ -9,6 +9,7 @@ must only panic explicitly
 import ./core/lateness { Meter, Standing }
 import ./core/link { Link }
 import ./core/pacing
+import ./core/proposal as proposals
 import ./core/report as reports
 import ./core/settings { later_tick }
 import ./core/tuner { Tuner }
@@ -23,6 +24,7 @@ pub type Tick = settings.Tick
 pub type Ticks = settings.Ticks
 pub type Settings = settings.Settings
 pub type Report = reports.Report
+pub type Proposal = proposals.Proposal
 
 // The ticks from `start` up to, but not including, `end`.
 pub data Slots { start: Tick, end: Tick } where start <= end
@@ -68,6 +70,12 @@ pub type Session {
 
   // The first tick that has no input of ours yet.
   pub readonly next_slot: Tick,
+
+  // The delay that the latest advice used.
+  pub readonly delay: Ticks,
+
+  // The newest change of delay, which is still to come if its `from_tick` is.
+  pub readonly proposal: Proposal,
   started: MonotonicTime,
 
   // When we expect to run the next tick, counted from `started`.
@@ -80,6 +88,13 @@ pub type Session {
   // No tick has run without an input of ours.
   claim @tick <= @next_slot
   claim every _, link in @links { link.acknowledged <= @next_slot }
+
+  // Whatever the others say, the delay stays within our limits.
+  claim @settings.allows(@delay) and @settings.allows(@proposal.delay)
+  claim @settings.allows(@tuner.wanted)
+  claim every _, link in @links {
+    if link.wanted_delay() is some(delay) { @settings.allows(delay) }
+  }
 
 // Starts at tick 0. `others` has every peer but this one.
 pub fn Session.new(
@@ -94,6 +109,8 @@ pub fn Session.new(
     settings,
     tick: 0,
     next_slot: 0,
+    delay: settings.first_delay,
+    proposal: Proposal { from_tick: 0, delay: settings.first_delay },
     started: now,
     links,
     tuner: Tuner.new(settings.first_delay),
@@ -122,12 +139,22 @@ pub fn Session.advance(edit self, now: MonotonicTime) -> Advice {
       and if every _, link in old @links { link.has_run(run.tick) } { run.wait == 0s }
   }
 
+  // The delay changes only as proposed, and on the tick that was named.
+  claim @delay
+    == if old @tick >= old @proposal.from_tick { old @proposal.delay } else { old @delay }
+  claim @next_slot == max(old @next_slot, old @tick + @delay + 1)
+
+  // A new proposal names a tick that nobody can reach on the inputs that we've given so far.
+  claim @proposal == old @proposal or @proposal.from_tick > @next_slot + @settings.prediction_limit
+
   time = now - @started
   lead = @lead_at(time) else 0s
+  if @tick >= @proposal.from_tick { @delay = @proposal.delay }
 
   // The slots come first, even in a stall, or peers that can't guess would wait for each other.
   slots = @fill_slots(time)
   @measure(time, lead)
+  @propose_if_needed()
 
   @was_stalled = @links.any((_, link) => @is_stalled_by(link))
   if @was_stalled { return Advice { slots, action: :stall } }
@@ -138,9 +165,11 @@ pub fn Session.advance(edit self, now: MonotonicTime) -> Advice {
   Advice { slots, action: :run(run) }
 }
 
+// A longer delay makes one input fill several slots. After a shorter one, the slots are already
+// filled for a few ticks.
 fn Session.fill_slots(edit self, time: Duration) -> Slots {
   start = @next_slot
-  @next_slot = max(start, later_tick(@tick, @settings.first_delay + 1))
+  @next_slot = max(start, later_tick(@tick, @delay + 1))
   for tick in start..@next_slot { @meter.note_slot(tick, time) }
   Slots { start, end: @next_slot }
 }
@@ -162,6 +191,25 @@ fn Session.measure(edit self, time: Duration, lead: Duration) {
   }
 
   @tuner.review_if_due(time, @settings)
+}
+
+// Proposes the longest delay that anyone wants.
+fn Session.propose_if_needed(edit self) {
+  // A new proposal replaces the last, so a peer that hadn't switched yet would skip that change.
+  if @tick < @proposal.from_tick or not @links.all((_, link) => link.has_switched(@proposal)) {
+    return
+  }
+
+  var delay = @tuner.wanted
+  for _, link in @links {
+    if link.wanted_delay() is some(wanted) { delay = max(delay, wanted) }
+  }
+
+  if delay == @delay { return }
+  @proposal = Proposal {
+    from_tick: proposals.first_safe_tick(@next_slot, @delay, @settings),
+    delay,
+  }
 }
 
 // Returns the first tick that anyone's input is missing for. No earlier tick will be guessed at
@@ -212,7 +260,8 @@ pub fn Session.unacknowledged(self, peer: Peer) -> Slots fails Refusal {
   Slots { start: link.acknowledged, end: @next_slot }
 }
 
-// Makes the report to send to a peer. Put a fresh one in each packet of inputs.
+// Makes the report to send to a peer. Put a fresh one in each packet of inputs, or else the peer
+// may hear of a new delay late, and switch after the others.
 pub fn Session.report_for(self, peer: Peer, now: MonotonicTime) -> Report fails Refusal {
   link = @links.get(peer) else fail :unknown_peer
   sent_at = now - @started
@@ -223,23 +272,32 @@ pub fn Session.report_for(self, peer: Peer, now: MonotonicTime) -> Report fails 
     round_trip: link.round_trip,
     sent_at,
     echo: link.echo(sent_at),
+    wanted_delay: @tuner.wanted,
+    proposal: @proposal,
   }
 }
 
 // Takes in a report that a peer made for us.
 pub fn Session.hear(edit self, peer: Peer, report: Report, now: MonotonicTime) fails Refusal {
   claim if fails { identical(self, old self) }
+  claim if succeeds {
+    @proposal == if report.proposal.beats(old @proposal) { report.proposal } else { old @proposal }
+  }
 
   is_possible = @is_possible(report)
   edit link = @links.get(peer) else fail :unknown_peer
   if not is_possible { fail :impossible_report }
   link.hear(report, now - @started, @settings)
+  if report.proposal.beats(@proposal) { @proposal = report.proposal }
 }
 
 // The sender can't have inputs that we haven't given, or have run too far past the ones that it
 // has.
 fn Session.is_possible(self, report: Report) -> Bool {
-  report.received <= @next_slot and report.tick <= report.received + @settings.prediction_limit
+  report.received <= @next_slot
+    and report.tick <= report.received + @settings.prediction_limit
+    and @settings.allows(report.wanted_delay)
+    and @settings.allows(report.proposal.delay)
 }
 
 // Returns the latest round trip to a peer, or none if there hasn't been one. It includes the time

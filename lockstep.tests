@@ -178,3 +178,63 @@ test "inputs that take six ticks are covered by delay only if they cause rollbac
 
   expect session.wanted_delay() == if is_guessed_wrongly { 6 } else { 0 }
 }
+
+// A report from a peer that has run one tick.
+fn report_wanting(
+  delay: Ticks,
+  proposal: Proposal = Proposal { from_tick: 0, delay: 2 },
+) -> Report {
+  report = Session.new([0], at(0ms)).report_for(0, at(0ms)) catch _ { panic("0 is its peer") }
+  Report { ..report, tick: 1, wanted_delay: delay, proposal }
+}
+
+// Runs some ticks, and returns how many slots each of them filled.
+fn slot_counts(edit session: Session, ticks: Size) -> List<Int> {
+  List.filled_by(ticks, _ => {
+    filled = session.advance(at(0ms)).slots
+    filled.end - filled.start
+  })
+}
+
+test "a longer delay repeats an input, and a shorter one skips some" {
+  var session = Session.new([1], at(0ms), roomy)
+  session.hear(1, report_wanting(5, Proposal { from_tick: 2, delay: 5 }), at(0ms))
+  expect slot_counts(edit session, 4) == [3, 1, 4, 1]
+  session.hear(1, report_wanting(3, Proposal { from_tick: 5, delay: 3 }), at(0ms))
+  expect slot_counts(edit session, 5) == [1, 0, 0, 1, 1]
+  expect session.delay == 3 and session.next_slot == 12
+}
+
+test "a proposal that's heard late takes effect at once" {
+  var session = Session.new([1], at(0ms), roomy)
+  _ = slot_counts(edit session, 10)
+  session.hear(1, report_wanting(4, Proposal { from_tick: 3, delay: 4 }), at(0ms))
+  expect slot_counts(edit session, 2) == [3, 1]
+}
+
+test "the longest delay that anyone wants is proposed, once everyone has been heard" {
+  var session = Session.new([1, 2], at(0ms))
+  session.hear(1, report_wanting(6), at(0ms))
+  _ = session.advance(at(0ms))
+  expect session.proposal.from_tick == 0
+
+  session.hear(2, report_wanting(1), at(0ms))
+  _ = session.advance(at(0ms))
+  expect session.report_for(2, at(0ms)).proposal == Proposal { from_tick: 24, delay: 6 }
+  expect session.delay == 2
+}
+
+test "rival proposals have the same winner in any order" (a: Proposal, b: Proposal) {
+  settings = Settings { max_delay: 65_535 }
+  var ann = Session.new([1], at(0ms), settings), bob = Session.new([1], at(0ms), settings)
+  for proposal in [a, b] { ann.hear(1, report_wanting(2, proposal), at(0ms)) }
+  for proposal in [b, a, b] { bob.hear(1, report_wanting(2, proposal), at(0ms)) }
+  expect ann.proposal == bob.proposal
+}
+
+test "a delay outside our limits is refused" {
+  var session = Session.new([1], at(0ms), Settings { min_delay: 1, max_delay: 10 })
+  delay = each(0, 11)
+  report = each(report_wanting(delay), report_wanting(2, Proposal { from_tick: 9, delay }))
+  expect session.hear(1, report, at(0ms)) fails :impossible_report
+}

@@ -1,7 +1,8 @@
 // What we know about one other peer. Times are counted from the start of our session.
 import ./pacing { Sightings }
+import ./proposal { Proposal }
 import ./report { Report }
-import ./settings { Settings, Tick }
+import ./settings { Settings, Tick, Ticks }
 
 pub type Link {
   // We have its inputs for all ticks before this one.
@@ -60,3 +61,10 @@ pub fn Link.lead(self, tick: Tick, now: Duration, settings: Settings) -> Duratio
   // What the peer has told us outranks any estimate.
   if @has_run(tick) { min(estimate, 0s) } else { estimate }
 }
+
+// Whether the peer has told us that it's using this proposal's delay.
+pub fn Link.has_switched(self, latest: Proposal) -> Bool {
+  @newest?.report.proposal == latest and @has_run(latest.from_tick)
+}
+
+pub fn Link.wanted_delay(self) -> Ticks? { @newest?.report.wanted_delay }

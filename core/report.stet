@@ -1,6 +1,7 @@
 // The one message that peers send each other.
 import bytes { Bytes }
-import ./settings { Tick }
+import ./proposal { Proposal }
+import ./settings { Tick, Ticks }
 
 // A report says how things stand, and not what has changed, so it may be lost, repeated or
 // overtaken.
@@ -21,6 +22,12 @@ pub data Report {
   // The `sent_at` of the recipient's newest report, plus the time that the sender has held it. The
   // recipient takes this from its own clock to get a round trip, so the clocks needn't agree.
   echo: Duration?,
+
+  // The delay that would suit the sender best.
+  wanted_delay: Ticks,
+
+  // The best proposal that the sender has made or heard of. It may be in effect already.
+  proposal: Proposal,
 }
 
 pub Report is Bytes

@@ -1,0 +1,28 @@
+// How peers agree on a new delay, with no leader and no votes.
+//
+// Anyone may propose, and every report carries the best proposal that its sender knows of. So all
+// peers end up with the same one, whatever is lost. To have them switch on the same tick too, a
+// proposal names a tick that nobody can reach without hearing of it, and of all its rivals.
+import ./settings { Settings, Tick, Ticks, later_tick }
+
+// Proposes that everyone use this delay, beginning with the advice for `from_tick`.
+pub data Proposal { from_tick: Tick, delay: Ticks }
+
+// The later proposal wins, or the longer delay if they name the same tick.
+pub fn Proposal.beats(self, other: Proposal) -> Bool {
+  (@from_tick, @delay) > (other.from_tick, other.delay)
+}
+
+// Returns the tick for a proposal to name, if its maker has filled the slots before `next_slot`,
+// and everyone is using `delay`.
+pub fn first_safe_tick(next_slot: Tick, delay: Ticks, settings: Settings) -> Tick {
+  // The proposal travels with all our later inputs, so a peer that hasn't heard it stalls here.
+  stall_tick = later_tick(next_slot, settings.prediction_limit)
+
+  // That peer may have made a rival proposal. It has filled only the slots before this one, and its
+  // later inputs carry the winner.
+  rival_slot = later_tick(stall_tick, delay + 1)
+
+  // Without those inputs, everyone stalls on the tick before this one.
+  later_tick(rival_slot, settings.prediction_limit + 1)
+}
