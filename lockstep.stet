@@ -247,6 +247,12 @@ pub fn Session.note_inputs(edit self, peer: Peer, end: Tick) fails Refusal {
   link.note_inputs(end)
 }
 
+// Stops waiting for a peer that has left, and forgets what delay it wanted. The game has to agree
+// among those who stay on what its remaining inputs are.
+pub fn Session.remove_peer(edit self, peer: Peer) fails Refusal {
+  if @links.swap_remove(peer) is none { fail :unknown_peer }
+}
+
 // Records that a wrong guess made you run this many ticks again.
 pub fn Session.note_rollback(edit self, redone: Size) { @tuner.note_rollback(redone) }
 

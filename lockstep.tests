@@ -238,3 +238,17 @@ test "a delay outside our limits is refused" {
   report = each(report_wanting(delay), report_wanting(2, Proposal { from_tick: 9, delay }))
   expect session.hear(1, report, at(0ms)) fails :impossible_report
 }
+
+test "a peer that has left holds up neither ticks nor a change of delay" {
+  var session = Session.new([1, 2], at(0ms), Settings { prediction_limit: 1 })
+  session.note_inputs(1, 3)
+  session.hear(1, report_wanting(6), at(0ms))
+  expect session.advance(at(0ms)).action == runs(0)
+  expect session.advance(at(0ms)).action == :stall
+
+  session.remove_peer(2)
+  expect session.advance(at(0ms)).action == runs(1)
+  expect session.proposal.delay == 6
+  expect session.remove_peer(2) fails :unknown_peer
+  expect session.hear(2, report_wanting(2), at(0ms)) fails :unknown_peer
+}
