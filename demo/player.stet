@@ -1,0 +1,89 @@
+// One player of a tiny rollback game, which is the part of the demo to copy. Its state is just a
+// number that depends on every input so far, so any disagreement shows.
+import lockstep { Advice, Peer, Report, Session, Settings, Tick }
+
+pub type Input = u8
+
+pub data Packet {
+  sender: Peer,
+  recipient: Peer,
+  report: Report,
+  first_tick: Tick,
+  inputs: List<Input>,
+}
+
+// Players are numbered from 0. A real game would drop the history before `session.confirmed()`.
+pub data Player {
+  me: Peer,
+  session: Session,
+
+  // Each player's inputs that we know of, by tick.
+  inputs: List<List<Input>>,
+
+  // The state before each tick, up to the next one to run.
+  states: List<u64> = [0],
+  ticks_redone: Int = 0,
+}
+
+pub fn Player.new(me: Peer, player_count: Size, now: MonotonicTime, settings: Settings) -> Player {
+  others = List.filled_by(player_count, peer => peer).filter(peer => peer != me)
+  Player {
+    me,
+    session: Session.new(others, now, settings),
+    inputs: List.filled(player_count, List<Input>()),
+  }
+}
+
+// Call this when a tick is due, after receiving whatever has arrived.
+pub fn Player.play(edit self, input: Input, now: MonotonicTime) -> Advice {
+  advice = @session.advance(now)
+  for _ in advice.slots.start..advice.slots.end { @inputs[@me].push(input) }
+  if advice.action is :run(run) { @simulate(run.tick) }
+  advice
+}
+
+// Send one of these to each other player after every `play`, even one that stalled.
+pub fn Player.packet_for(self, recipient: Peer, now: MonotonicTime) -> Packet {
+  missing = @session.unacknowledged(recipient)
+  Packet {
+    sender: @me,
+    recipient,
+    report: @session.report_for(recipient, now),
+    first_tick: missing.start,
+    inputs: copy @inputs[@me][missing.start..missing.end],
+  }
+}
+
+pub fn Player.receive(edit self, packet: Packet, now: MonotonicTime) {
+  @session.hear(packet.sender, packet.report, now)
+
+  edit known = @inputs[packet.sender]
+  var first_wrong = @session.tick
+  for offset, input in packet.inputs {
+    tick = packet.first_tick + offset
+    if tick != known.size { continue }
+    if input != guess(known, tick) { first_wrong = min(first_wrong, tick) }
+    known.push(input)
+  }
+
+  @session.note_inputs(packet.sender, known.size)
+  if first_wrong < @session.tick { @roll_back(first_wrong) }
+}
+
+fn Player.roll_back(edit self, first_wrong: Tick) {
+  @states.truncate(first_wrong + 1)
+  for tick in first_wrong..@session.tick { @simulate(tick) }
+
+  redone = @session.tick - first_wrong
+  @session.note_rollback(redone)
+  @ticks_redone += redone
+}
+
+fn Player.simulate(edit self, tick: Tick) {
+  var state = @states[tick]
+  for known in @inputs { state = state *% 1_000_003 +% u64(guess(known, tick)) }
+  @states.push(state)
+}
+
+// Where an input is missing, we guess that the player is still doing the same thing.
+fn guess(known: [Input], tick: Tick) -> Input { known.get(tick) else known.last() else 0 }

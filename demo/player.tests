@@ -1,0 +1,16 @@
+test "a wrong guess is redone, and the players then agree" {
+  now = Clock.monotonic()
+  settings = Settings { first_delay: 0 }
+  var ann = Player.new(0, 2, now, settings), bob = Player.new(1, 2, now, settings)
+  for input in [0, 7, 7] {
+    _ = ann.play(0, now)
+    _ = bob.play(Input(input), now)
+  }
+
+  expect ann.states != bob.states
+  for _ in 0..2 { ann.receive(bob.packet_for(0, now), now) }
+  bob.receive(ann.packet_for(1, now), now)
+  expect ann.states == bob.states
+  expect ann.ticks_redone == 2 and bob.ticks_redone == 0
+  expect bob.packet_for(0, now).inputs.is_empty()
+}
