@@ -1,0 +1,115 @@
+// Runs players against each other on a made-up network, in made-up time.
+import lockstep { Advice, Peer, Settings }
+import random
+import ./player { Input, Packet, Player }
+
+// What the network and the players are like. These may be changed at any point.
+pub data Conditions {
+  // The least time that a packet takes, and the most that may be added to it.
+  latency: Duration = 20ms,
+  jitter: Duration = 0s,
+
+  // The chances that a packet is lost, and that it's sent twice.
+  loss: F64 = 0.0,
+  repeats: F64 = 0.0,
+
+  // The chance that a player's input changes on a tick, which makes a guess wrong.
+  restlessness: F64 = 0.1,
+}
+
+pub data Machine {
+  player: Player,
+  input: Input = 0,
+
+  // When it will next ask for advice. Put this off to make it start late, or freeze.
+  due_at: Duration = 0s,
+
+  // How much longer than it should each of its ticks takes.
+  drag: Duration = 0s,
+}
+
+pub data Turn { peer: Peer, advice: Advice }
+
+type Delivery { at: Duration, packet: Packet }
+
+pub type World {
+  pub conditions: Conditions,
+  pub machines: List<Machine>,
+  pub readonly time: Duration = 0s,
+  in_flight: List<Delivery> = [],
+  rng: random.Rng,
+}
+
+const stall_retry = 2ms
+
+// No two machines' clocks agree.
+fn clock_of(peer: Peer, time: Duration) -> MonotonicTime {
+  MonotonicTime.distant_past() + 1h * peer + time
+}
+
+pub fn World.new(
+  player_count: Size,
+  settings: Settings,
+  conditions: Conditions,
+  seed: Int = 1,
+) -> World {
+  machines = List.filled_by(player_count, peer => {
+    Machine { player: Player.new(peer, player_count, clock_of(peer, 0s), settings) }
+  })
+
+  World { conditions, machines, rng: random.new(seed) }
+}
+
+// Gives a turn to the machine that's due first.
+pub fn World.step(edit self) -> Turn {
+  peer = @machines.find_min_by(machine => machine.due_at) else panic("there are no players")
+  @time = max(@time, @machines[peer].due_at)
+  now = clock_of(peer, @time)
+  @deliver_to(peer, now)
+
+  edit machine = @machines[peer]
+  if @rng.chance(@conditions.restlessness) { machine.input +%= 1 }
+  advice = machine.player.play(machine.input, now)
+  machine.due_at = @time + match advice.action {
+    :run(run) => machine.player.session.settings.tick_length + run.wait + machine.drag
+    :stall => stall_retry
+  }
+
+  for other in 0..@machines.size {
+    if other != peer { @send(@machines[peer].player.packet_for(other, now)) }
+  }
+
+  Turn { peer, advice }
+}
+
+fn World.deliver_to(edit self, peer: Peer, now: MonotonicTime) {
+  time = @time
+  for delivery in @in_flight {
+    if delivery.has_reached(peer, time) { @machines[peer].player.receive(delivery.packet, now) }
+  }
+
+  @in_flight.retain(delivery => not delivery.has_reached(peer, time))
+}
+
+fn Delivery.has_reached(self, peer: Peer, time: Duration) -> Bool {
+  @packet.recipient == peer and @at <= time
+}
+
+fn World.send(edit self, packet: Packet) {
+  copies = if @rng.chance(@conditions.repeats) { 2 } else { 1 }
+  for _ in 0..copies {
+    if @rng.chance(@conditions.loss) { continue }
+    jitter = 1us * @rng.between(0, @conditions.jitter.micros())
+    @in_flight.push(Delivery { at: @time + @conditions.latency + jitter, packet })
+  }
+}
+
+// Whether everyone has the same states, as far as they all have everyone's inputs.
+pub fn World.is_in_agreement(self) -> Bool {
+  certain =
+    @machines.map(machine => min(machine.player.session.confirmed(), machine.player.session.tick))
+  end = certain.min() else return true
+  @machines.all(
+    machine => machine.player.states[..end + 1] == @machines[0].player.states[..end + 1]
+  )
+}
