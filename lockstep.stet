@@ -148,18 +148,17 @@ pub fn Session.advance(edit self, now: MonotonicTime) -> Advice {
   claim @proposal == old @proposal or @proposal.from_tick > @next_slot + @settings.prediction_limit
 
   time = now - @started
-  lead = @lead_at(time) else 0s
   if @tick >= @proposal.from_tick { @delay = @proposal.delay }
 
   // The slots come first, even in a stall, or peers that can't guess would wait for each other.
   slots = @fill_slots(time)
-  @measure(time, lead)
+  @measure(time)
   @propose_if_needed()
 
   @was_stalled = @links.any((_, link) => @is_stalled_by(link))
   if @was_stalled { return Advice { slots, action: :stall } }
 
-  run = Run { tick: @tick, wait: pacing.wait_for(lead, @settings) }
+  run = Run { tick: @tick, wait: pacing.wait_for(@lead_at(time) else 0s, @settings) }
   @tick = later_tick(@tick, 1)
   @due_at = time + @settings.tick_length + run.wait
   Advice { slots, action: :run(run) }
@@ -175,12 +174,12 @@ fn Session.fill_slots(edit self, time: Duration) -> Slots {
 }
 
 // Tells the tuner about the ticks whose inputs have all arrived since the last call.
-fn Session.measure(edit self, time: Duration, lead: Duration) {
+fn Session.measure(edit self, time: Duration) {
   standing = Standing {
     now: time,
     tick: @tick,
     confirmed: @confirmed(),
-    excess_lead: pacing.excess(lead, @settings),
+    is_out_of_step: @links.any((_, link) => link.is_trailing(@delay)),
     was_stalled: @was_stalled,
   }
 

@@ -7,8 +7,8 @@ import ./settings { Settings, Tick }
 
 // What one tick's inputs cost us.
 pub data Arrival {
-  // The shortest delay with which they'd have been in time.
-  needed_delay: Size,
+  // The shortest delay with which they'd have been in time, or none if we can't tell.
+  needed_delay: Size?,
 
   // How many ticks had run since this one was guessed, which a wrong guess would have us redo.
   exposed: Size,
@@ -22,8 +22,9 @@ pub data Standing {
   // We have everyone's inputs for all ticks before this one.
   confirmed: Tick,
 
-  // The part of our lead that pacing will remove. A longer delay isn't the cure for that.
-  excess_lead: Duration,
+  // Whether a peer is plainly behind us. Its inputs are then late whatever the delay, since we'd
+  // only use a longer one to get further ahead.
+  is_out_of_step: Bool,
   was_stalled: Bool,
 }
 
@@ -46,20 +47,16 @@ pub fn Meter.next_arrival(edit self, standing: Standing, settings: Settings) -> 
   if slot.tick >= standing.confirmed { return none }
   @open.pop_front()
 
+  exposed = max(standing.tick - slot.tick, 0)
+  if standing.is_out_of_step { return Arrival { needed_delay: none, exposed } }
+
   // Usually a tick has come due, and the time is a whole number of ticks but for noise. After a
   // stall it's when the inputs came, and a delay that's short of that would stall again.
-  waited = standing.now - slot.filled_at - standing.excess_lead
-  rounding = if standing.was_stalled {
-    settings.tick_length - 1us
-  } else {
-    settings.tick_length / 2
-  }
-
-  ticks = max(waited + rounding, 0s) / settings.tick_length
-  Arrival {
-    needed_delay: Size.of(ticks) else panic("the session has run out of tick numbers"),
-    exposed: max(standing.tick - slot.tick, 0),
-  }
+  length = settings.tick_length
+  rounding = if standing.was_stalled { length - 1us } else { length / 2 }
+  ticks = max(standing.now - slot.filled_at + rounding, 0s) / length
+  needed_delay = Size.of(ticks) else panic("the session has run out of tick numbers")
+  Arrival { needed_delay, exposed }
 }
 
 pub spec fn Meter.open_count(self) -> Int { @open.size }

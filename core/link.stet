@@ -54,6 +54,12 @@ pub fn Link.has_run(self, tick: Tick) -> Bool {
   @newest is some(heard) and heard.report.tick > tick
 }
 
+// Whether the peer had inputs that we made on a later tick than the one it was about to run. Unlike
+// an estimate, that can't be an effect of the network.
+pub fn Link.is_trailing(self, delay: Ticks) -> Bool {
+  @newest is some(heard) and heard.report.received > heard.report.tick + delay + 1
+}
+
 // Returns how much sooner than the peer we'd run `tick`, if we ran it now.
 pub fn Link.lead(self, tick: Tick, now: Duration, settings: Settings) -> Duration? {
   estimate = try @sightings.lead_of(settings.origin(tick, now))

@@ -31,15 +31,11 @@ pub fn Sightings.lead_of(self, origin: Duration) -> Duration? {
   (try @origins.min()) - origin
 }
 
-// Returns the part of a lead that pacing should remove. A game that reads the network once a tick
-// can be misjudged by up to half a tick, so that much is left alone.
-pub fn excess(lead: Duration, settings: Settings) -> Duration {
-  max(lead - settings.tick_length / 2, 0s)
-}
-
 pub fn wait_for(lead: Duration, settings: Settings) -> Duration {
   claim 0s <= result <= settings.max_wait()
   claim result <= max(lead, 0s)
 
-  min(excess(lead, settings) / spread, settings.max_wait())
+  // A game that reads the network once a tick can be misjudged by up to half a tick.
+  excess = max(lead - settings.tick_length / 2, 0s)
+  min(excess / spread, settings.max_wait())
 }

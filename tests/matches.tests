@@ -1,0 +1,223 @@
+// Whole matches on a made-up network. A referee that can see every machine checks the rules at each
+// turn, from what really happened and not from what the sessions believe.
+import lockstep { Settings }
+import ../demo/world { Conditions, World }
+
+type Referee {
+  game: World,
+  settings: Settings,
+  records: List<Record>,
+
+  // The delay that the first peer to run each tick used for it.
+  delays: List<Int> = [],
+}
+
+data Record {
+  slots: Int = 0,
+  ticks: Int = 0,
+  stalls: Int = 0,
+  waited: Duration = 0s,
+  waits_while_last: Int = 0,
+}
+
+fn start(players: Size, settings: Settings, conditions: Conditions, seed: Int = 1) -> Referee {
+  game = World.new(players, settings, conditions, seed)
+  Referee { game, settings, records: List.filled(players, Record {}) }
+}
+
+fn Referee.watch(edit self, length: Duration) {
+  end = @game.time + length
+  while @game.time < end { @watch_turn() }
+  expect @game.is_in_agreement()
+}
+
+fn Referee.watch_turn(edit self) {
+  turn = @game.step()
+  player = @game.machines[turn.peer].player
+  ticks = @records[turn.peer].ticks
+  is_last = @records.count(other => other.ticks <= ticks) == 1
+  edit record = @records[turn.peer]
+
+  // Each tick gets one slot.
+  expect turn.advice.slots.start == record.slots
+  record.slots = turn.advice.slots.end
+  expect record.slots > ticks
+
+  // A peer stalls when it has to, and only then.
+  may_run = player.inputs.all(known => ticks < known.size + @settings.prediction_limit)
+  expect (turn.advice.action is :run(_)) == may_run
+  :run(run) = turn.advice.action else {
+    record.stalls += 1
+    return
+  }
+
+  expect run.tick == ticks
+  record.ticks += 1
+
+  expect 0s <= run.wait <= @settings.tick_length * @settings.max_slowdown_percent / 100
+  record.waited += run.wait
+  if is_last and run.wait > 0s { record.waits_while_last += 1 }
+
+  // Everyone runs each tick with the same delay.
+  if ticks == @delays.size { @delays.push(player.session.delay) }
+  expect player.session.delay == @delays[ticks]
+  expect @settings.min_delay <= player.session.delay <= @settings.max_delay
+}
+
+// Starts the counts of stalls and waits again.
+fn Referee.reset(edit self) {
+  for edit record in @records { record = Record { slots: record.slots, ticks: record.ticks } }
+}
+
+fn Referee.gap(self) -> Int {
+  ticks = @records.map(record => record.ticks).sorted()
+  ticks[ticks.size - 1] - ticks[0]
+}
+
+fn Referee.delay(self) -> Int { @delays[@delays.size - 1] }
+fn Referee.delay_changes(self) -> Int { @delays.chunks_by(delay => delay).size - 1 }
+fn Referee.stalls(self) -> Int { @records.sum(record => record.stalls) }
+
+fn Referee.never_slowed_the_last(self) -> Bool {
+  @records.all(record => record.waits_while_last == 0)
+}
+
+test "late starters are waited for, and the last of them never waits" {
+  players = each(2, 4)
+  conditions = Conditions {
+    latency: each(1ms, 30ms, 90ms),
+    jitter: each(0ms, 15ms),
+    loss: each(0.0, 0.1),
+  }
+
+  var referee = start(players, Settings {}, conditions)
+  for peer, edit machine in referee.game.machines { machine.due_at = 43ms * peer }
+  referee.watch(5s)
+  expect referee.gap() <= 2 and referee.never_slowed_the_last()
+}
+
+test "peers that are in step run at full speed" {
+  conditions = Conditions {
+    latency: each(5ms, 60ms),
+    jitter: each(0ms, 40ms),
+    loss: 0.1,
+    repeats: 0.1,
+  }
+
+  var referee = start(3, Settings {}, conditions)
+  referee.watch(10s)
+  expect referee.records.all(record => record.waited == 0s)
+}
+
+test "a slow machine sets the pace, and nobody stalls or adds delay for it" {
+  var referee = start(3, Settings { min_delay: 2 }, Conditions { latency: 20ms })
+  referee.game.machines[2].drag = 500us
+  referee.watch(20s)
+  expect referee.gap() <= 2 and referee.stalls() == 0 and referee.delay_changes() == 0
+  expect referee.records[2].waited == 0s
+}
+
+test "a machine that's too slow for pacing doesn't drive up the delay" {
+  var referee = start(2, Settings { min_delay: 2 }, Conditions { latency: 20ms })
+  referee.game.machines[1].drag = each(3ms, 8ms, 50ms)
+  referee.watch(20s)
+  expect referee.delay_changes() == 0 and referee.records[1].waited == 0s
+}
+
+test "a sudden change of latency isn't mistaken for a lead" {
+  var referee = start(2, Settings { prediction_limit: 20 }, Conditions {})
+  referee.game.machines[1].due_at = each(1ms, 5ms, 12ms, 40ms)
+  for latency in [20ms, 200ms, 10ms, 100ms] {
+    referee.game.conditions.latency = latency
+    referee.watch(2s)
+  }
+
+  expect referee.never_slowed_the_last()
+}
+
+test "after a freeze, the peers fall back into step with the same delay" {
+  var referee = start(3, Settings { min_delay: 2 }, Conditions { latency: 25ms })
+  referee.watch(each(2s, 2_400ms, 2_900ms))
+  referee.game.machines[1].due_at += each(100ms, 700ms, 5s)
+  referee.watch(12s)
+  expect referee.gap() <= 1 and referee.delay_changes() == 0 and referee.never_slowed_the_last()
+}
+
+test "a match carries on after the network has been down" {
+  var referee = start(3, Settings {}, Conditions { latency: 40ms })
+  for loss in [0.0, 1.0, 0.0] {
+    referee.game.conditions.loss = loss
+    referee.watch(3s)
+  }
+
+  referee.reset()
+  referee.watch(2s)
+  expect referee.stalls() == 0 and referee.gap() <= 1
+}
+
+test "with no prediction, the delay grows until nobody stalls" {
+  latency = each(40ms, 57ms, 140ms)
+  var referee = start(2, Settings { prediction_limit: 0, first_delay: 0 }, Conditions { latency })
+  referee.watch(10s)
+  referee.reset()
+  referee.watch(10s)
+  expect referee.stalls() == 0
+  expect latency <= 16_667us * referee.delay() <= latency + 16_667us * 2
+}
+
+test "the delay follows the network and the rollbacks, and otherwise holds still" {
+  var referee = start(2, Settings {}, Conditions { latency: 95ms, restlessness: 0.0 })
+  referee.watch(10s)
+  expect referee.delay() == 0
+
+  referee.game.conditions.restlessness = 1.0
+  referee.watch(20s)
+  expect referee.delay() == 6
+
+  changes = referee.delay_changes()
+  referee.watch(30s)
+  expect referee.delay_changes() == changes
+
+  referee.game.conditions.latency = 10ms
+  referee.watch(8s)
+  expect referee.delay() == 1
+}
+
+type Small = Int where 0 <= it <= 5
+
+type Mishap =
+  | latency(u8)
+  | jitter(u8)
+  | loss(Small)
+  | restlessness(Small)
+  | freeze(Small, u8)
+  | drag(Small, Small)
+
+type Mishaps = List<Mishap> where it.size <= 10
+
+// Reviews are quick here, so that proposals are many and often cross.
+test "the rules hold whatever goes wrong" (more: Small, limit: Small, mishaps: Mishaps, seed: Int) {
+  set_time_limit(120s)
+  players = 2 + more % 3
+  settings = Settings { prediction_limit: limit, review_period: 30ms }
+  var referee = start(players, settings, Conditions { repeats: 0.1 }, seed)
+  for mishap in mishaps {
+    edit game = referee.game
+    match mishap {
+      :latency(ms) => game.conditions.latency = 1ms * ms
+      :jitter(ms) => game.conditions.jitter = 1ms * ms
+      :loss(fifths) => game.conditions.loss = F64(fifths) / 5.0
+      :restlessness(fifths) => game.conditions.restlessness = F64(fifths) / 5.0
+      :freeze(peer, ms) => game.machines[peer % players].due_at += 3ms * ms
+      :drag(peer, ms) => game.machines[peer % players].drag = 1ms * ms
+    }
+
+    referee.watch(600ms)
+  }
+
+  // Nobody is left stuck.
+  referee.game.conditions = Conditions {}
+  before = referee.delays.size
+  referee.watch(3s)
+  expect referee.records.all(record => record.ticks > before + 20)
+}
