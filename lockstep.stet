@@ -224,7 +224,7 @@ fn Session.is_stalled_by(self, link: Link) -> Bool {
 }
 
 // Estimates how far we are ahead of the slowest peer. It's negative if we're behind them all, and
-// none until there has been a round trip.
+// none until enough reports have made the round trip.
 pub fn Session.lead(self, now: MonotonicTime) -> Duration? {
   @lead_at(max(now - @started, @due_at))
 }

@@ -93,7 +93,8 @@ test "a report reads back from its bytes" (report: Report) {
 // With these, nobody stalls in a short test.
 const roomy = Settings { tick_length: 20ms, prediction_limit: 1000 }
 
-// Has `session` hear that a peer 30 ms away runs each tick at `origin + 20ms * tick`.
+// Has `session` hear, in enough reports to believe it, that a peer 30 ms away runs each tick at
+// `origin + 20ms * tick`.
 fn sight(edit session: Session, peer: Peer, origin: Duration, now: Duration) {
   sent_at = now - 30ms
   tick = Tick.of((sent_at - origin) / 20ms + 1) else panic("the peer hasn't started")
@@ -104,7 +105,9 @@ fn sight(edit session: Session, peer: Peer, origin: Duration, now: Duration) {
     echo: now - 60ms,
   }
 
-  session.hear(peer, report, at(now))
+  for n in 0..16 {
+    session.hear(peer, Report { ..report, sent_at: report.sent_at + 1us * n }, at(now))
+  }
 }
 
 // Returns a session that has run at full speed for a second, and is due to run tick 50.

@@ -21,13 +21,15 @@ pub fn Sightings.add(edit self, origin: Duration) {
 }
 
 // Returns how far a peer with this origin is ahead of the one that was sighted. A report that's
-// held up makes its sender look late, so the earliest sighting is the one to believe.
+// held up makes its sender look late, so the earliest sighting is the one to believe. It returns
+// none until there are enough to choose from.
 pub fn Sightings.lead_of(self, origin: Duration) -> Duration? {
-  claim (result is none) == @origins.is_empty()
+  claim (result is none) == (@origins.size < sightings_kept)
   claim if result is some(lead) {
     every seen in @origins { lead <= seen - origin }
   }
 
+  if @origins.size < sightings_kept { return none }
   (try @origins.min()) - origin
 }
 

@@ -8,10 +8,12 @@ expect wait_for(1h, Settings { ..usual, max_slowdown_percent: 50 }) == 10ms
 
 test "a peer that looks slow is believed only once every sighting agrees" {
   var sightings = Sightings.new()
-  expect sightings.lead_of(0ms) is none
-
   sightings.add(5ms)
-  for _ in 0..15 { sightings.add(100ms) }
+  for _ in 0..15 {
+    expect sightings.lead_of(0ms) is none
+    sightings.add(100ms)
+  }
+
   expect sightings.lead_of(0ms) == 5ms
 
   sightings.add(120ms)

@@ -96,6 +96,15 @@ test "late starters are waited for, and the last of them never waits" {
   expect referee.gap() <= 2 and referee.never_slowed_the_last()
 }
 
+test "the first few reports don't slow the last peer, however they're held up" {
+  conditions = Conditions { latency: 30ms, jitter: 100ms, loss: 0.3 }
+  seed = each(0..20)
+  var referee = start(4, Settings {}, conditions, seed)
+  for peer, edit machine in referee.game.machines { machine.due_at = 7ms * peer * seed }
+  referee.watch(3s)
+  expect referee.never_slowed_the_last()
+}
+
 test "peers that are in step run at full speed" {
   conditions = Conditions {
     latency: each(5ms, 60ms),
