@@ -135,8 +135,7 @@ pub fn Session.advance(edit self, now: MonotonicTime) -> Advice {
 
   // A wait is small, and a peer that's behind all the others gets none.
   claim if result.action is :run(run) {
-    0s <= run.wait <= @settings.max_wait()
-      and if every _, link in old @links { link.has_run(run.tick) } { run.wait == 0s }
+    0s <= run.wait <= @settings.max_wait() and if (old self).is_behind_all(now) { run.wait == 0s }
   }
 
   // The delay changes only as proposed, and on the tick that was named.
@@ -308,3 +307,17 @@ fn Session.is_possible(self, report: Report) -> Bool {
 // Returns the latest round trip to a peer, or none if there hasn't been one. It includes the time
 // that reports lay unread at either end.
 pub fn Session.round_trip(self, peer: Peer) -> Duration? { (try @links.get(peer)).round_trip }
+
+// The claims are written in terms of these definitions, which are never compiled.
+
+// Whether, for every peer, some recent report says or implies that it has run our next tick by now.
+pub spec fn Session.is_behind_all(self, now: MonotonicTime) -> Bool {
+  every _, link in @links { link.is_seen_ahead(@tick, now - @started, @settings) }
+}
+
+// The highest `end` that was noted for a peer, or none if it isn't in the session.
+pub spec fn Session.received_from(self, peer: Peer) -> Tick? { @links.get(peer)?.received }
+
+pub spec fn Session.is_alone_with(self, other: Peer) -> Bool {
+  @links.has(other) and every peer, _ in @links { peer == other }
+}

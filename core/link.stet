@@ -22,6 +22,16 @@ pub fn Link.new() -> Link { Link {} }
 pub fn Link.note_inputs(edit self, end: Tick) { @received = max(@received, end) }
 
 pub fn Link.hear(edit self, report: Report, now: Duration, settings: Settings) {
+  // The newest report always counts, and is taken to have traveled for at least half a round trip.
+  claim if old @newest is none
+      or (old @newest is some(heard) and report.sent_at > heard.report.sent_at) {
+    @newest?.report == report
+      and if report.echo is some(echo) {
+        @sightings.origins.last() is some(origin)
+          and origin <= now - (now - echo) / 2 + report.due_in - settings.tick_length * report.tick
+      }
+  }
+
   @acknowledged = max(@acknowledged, report.received)
 
   // A report that was repeated or overtaken would make the route look slower than it is.
@@ -74,3 +84,10 @@ pub fn Link.has_switched(self, latest: Proposal) -> Bool {
 }
 
 pub fn Link.wanted_delay(self) -> Ticks? { @newest?.report.wanted_delay }
+
+// Whether the peer has said that it has run `tick`, or would have run it by now at the pace of any
+// one of its sightings.
+pub spec fn Link.is_seen_ahead(self, tick: Tick, now: Duration, settings: Settings) -> Bool {
+  (@newest is some(heard) and heard.report.tick > tick)
+    or any origin in @sightings.origins { origin <= now - settings.tick_length * tick }
+}

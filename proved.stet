@@ -1,0 +1,100 @@
+// Laws about several calls, as a game sees them. This file is only here for its proofs, and the
+// package's users can't import it.
+import ./lockstep { Peer, Report, Session, Settings, Tick }
+
+// Everything that a game can do to a session. The reports and times may be anything at all.
+pub type Call =
+  | advance(MonotonicTime)
+  | hear(Peer, Report, MonotonicTime)
+  | note_inputs(Peer, Tick)
+  | note_rollback(Size)
+  | remove_peer(Peer)
+
+// Returns the tick of every slot that was handed out, and how many ticks were run.
+pub fn slots_given(
+  others: [Peer],
+  start: MonotonicTime,
+  settings: Settings,
+  calls: [Call],
+) -> (List<Tick>, Int) {
+  // The slots are 0, 1, 2 and so on, with no gap or repeat, and every tick that ran has one.
+  claim every at, tick in result.0 { tick == at }
+  claim result.1 <= result.0.size
+
+  var session = Session.new(others, start, settings), given = List<Tick>(), ticks_run = 0
+  for call in calls {
+    invariant given.size == session.next_slot and ticks_run == session.tick
+    invariant every at, tick in given { tick == at }
+
+    match call {
+      :advance(now) => {
+        advice = session.advance(now)
+        for tick in advice.slots.start..advice.slots.end {
+          invariant given.size == tick and every at, earlier in given { earlier == at }
+
+          given.push(tick)
+        }
+
+        if advice.action is :run(_) { ticks_run += 1 }
+      }
+      :hear(peer, report, now) => session.hear(peer, report, now) catch _ {}
+      :note_inputs(peer, end) => session.note_inputs(peer, end) catch _ {}
+      :note_rollback(redone) => session.note_rollback(redone)
+      :remove_peer(peer) => session.remove_peer(peer) catch _ {}
+    }
+  }
+
+  (given, ticks_run)
+}
+
+// Returns the most ticks that were ever run past the inputs of one peer, until it was removed.
+pub fn most_guessed(
+  watched: Peer,
+  others: [Peer],
+  start: MonotonicTime,
+  settings: Settings,
+  calls: [Call],
+) -> Int {
+  require others.has(watched)
+
+  claim result <= settings.prediction_limit
+
+  var session = Session.new(others, start, settings), received = 0, most = 0
+  for call in calls {
+    invariant session.received_from(watched) is some(end) and end == received
+    invariant session.settings == settings and most <= settings.prediction_limit
+
+    match call {
+      :advance(now) => if session.advance(now).action is :run(run) {
+        most = max(most, run.tick + 1 - received)
+      }
+      :hear(peer, report, now) => session.hear(peer, report, now) catch _ {}
+      :note_inputs(peer, end) => {
+        session.note_inputs(peer, end) catch _ {}
+        if peer == watched { received = max(received, end) }
+      }
+      :note_rollback(redone) => session.note_rollback(redone)
+      :remove_peer(peer) => {
+        if peer == watched { break }
+        session.remove_peer(peer) catch _ {}
+      }
+    }
+  }
+
+  most
+}
+
+// Two peers in any state ask for advice, receive each other's inputs and ask again. One of them has
+// run a tick by then, so they can't wait for each other forever.
+pub fn someone_runs(edit ann: Session, edit bob: Session, now: MonotonicTime) {
+  proved require ann.is_alone_with(1) and bob.is_alone_with(0)
+
+  claim succeeds and (ann.tick > old ann.tick or bob.tick > old bob.tick)
+
+  _ = ann.advance(now)
+  _ = bob.advance(now)
+  ann.note_inputs(1, bob.next_slot)
+  bob.note_inputs(0, ann.next_slot)
+  _ = ann.advance(now)
+  _ = bob.advance(now)
+}
