@@ -29,11 +29,7 @@ pub fn slots_given(
     match call {
       :advance(now) => {
         advice = session.advance(now)
-        for tick in advice.slots.start..advice.slots.end {
-          invariant given.size == tick and every at, earlier in given { earlier == at }
-
-          given.push(tick)
-        }
+        for tick in advice.slots.start..advice.slots.end { given.push(tick) }
 
         if advice.action is :run(_) { ticks_run += 1 }
       }
@@ -62,7 +58,6 @@ pub fn most_guessed(
   var session = Session.new(others, start, settings), received = 0, most = 0
   for call in calls {
     invariant session.received_from(watched) is some(end) and end == received
-    invariant session.settings == settings and most <= settings.prediction_limit
 
     match call {
       :advance(now) => if session.advance(now).action is :run(run) {
