@@ -14,14 +14,12 @@ import ./core/report as reports
 import ./core/settings { later_tick }
 import ./core/tuner { Tuner }
 
-pub type Percent = settings.Percent
-
-pub type Period = settings.Period
-pub type Cost = settings.Cost
-
 pub type Peer = settings.Peer
 pub type Tick = settings.Tick
 pub type Ticks = settings.Ticks
+pub type Period = settings.Period
+pub type Percent = settings.Percent
+pub type Cost = settings.Cost
 pub type Settings = settings.Settings
 pub type Report = reports.Report
 pub type Proposal = proposals.Proposal
@@ -90,8 +88,8 @@ pub type Session {
   claim every _, link in @links { link.acknowledged <= @next_slot }
 
   // Whatever the others say, the delay stays within our limits.
-  claim @settings.allows(@delay) and @settings.allows(@proposal.delay)
-  claim @settings.allows(@tuner.wanted)
+  claim @settings.min_delay <= @delay <= @settings.max_delay
+  claim @settings.allows(@proposal.delay) and @settings.allows(@tuner.wanted)
   claim every _, link in @links {
     if link.wanted_delay() is some(delay) { @settings.allows(delay) }
   }
@@ -283,6 +281,7 @@ pub fn Session.report_for(self, peer: Peer, now: MonotonicTime) -> Report fails 
 
 // Takes in a report that a peer made for us.
 pub fn Session.hear(edit self, peer: Peer, report: Report, now: MonotonicTime) fails Refusal {
+  claim fails == not ((old self).received_from(peer) is not none and (old self).is_possible(report))
   claim if fails { identical(self, old self) }
   claim if succeeds {
     @proposal == if report.proposal.beats(old @proposal) { report.proposal } else { old @proposal }

@@ -235,6 +235,16 @@ test "rival proposals have the same winner in any order" (a: Proposal, b: Propos
   expect ann.proposal == bob.proposal
 }
 
+test "a proposal is passed on, so those who stay agree on it after its maker has left" {
+  var bob = Session.new([0, 2], at(0ms)), cat = Session.new([0, 1], at(0ms))
+  proposal = Proposal { from_tick: 30, delay: 5 }
+  bob.hear(0, report_wanting(5, proposal), at(0ms))
+  bob.remove_peer(0)
+  cat.remove_peer(0)
+  cat.hear(1, bob.report_for(2, at(0ms)), at(0ms))
+  expect cat.proposal == proposal
+}
+
 test "a delay outside our limits is refused" {
   var session = Session.new([1], at(0ms), Settings { min_delay: 1, max_delay: 10 })
   delay = each(0, 11)

@@ -12,7 +12,8 @@ pub data Packet {
   inputs: List<Input>,
 }
 
-// Players are numbered from 0. A real game would drop the history before `session.confirmed()`.
+// Players are numbered from 0. This keeps all history. A real game would drop a tick's once it has
+// run, `session.confirmed()` is past it, and every peer has acknowledged it.
 pub data Player {
   me: Peer,
   session: Session,
