@@ -94,6 +94,8 @@ pub type Session {
     if link.wanted_delay() is some(delay) { @settings.allows(delay) }
   }
 
+  claim every pub method except [advance] { @delay == old @delay }
+
 // Starts at tick 0. `others` has every peer but this one.
 pub fn Session.new(
   others: [Peer],
@@ -117,6 +119,8 @@ pub fn Session.new(
 
 // Says what to do when a tick is due. If the advice is to run it, the session counts it as run.
 pub fn Session.advance(edit self, now: MonotonicTime) -> Advice {
+  claim terminates
+
   // The slots carry on from the last ones, and reach at least to the tick that's due.
   claim result.slots.start == old @next_slot and result.slots.end == @next_slot
   claim @next_slot > old @tick
