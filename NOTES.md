@@ -3,9 +3,13 @@
 ## Open questions about the spec
 - **What does "behind all the others" mean, when news of the others is always late?** No peer can
   know where the others are at this instant. We judge by their reports, and take each report to have
-  traveled for half a round trip. Where the reports leave doubt, we don't slow the peer.
+  traveled for half a round trip. Where the reports leave doubt, we don't slow the peer. One that's
+  really last can still be slowed if the routes to it are more than a tick slower than those from
+  it, or for as long as it takes to hear that the others have leapt ahead.
 - **Is the delay shared, or does each peer have its own?** We share one, since the spec has peers
   propose it to each other. It's the longest that any peer wants.
+- **Who measures the round trips that peers report?** The package does, from times that the reports
+  echo. A transport's own figure would leave out the time that reports spend in queues.
 
 ## Rules that must always hold
 1. Every tick gets exactly one input from me, even when the delay grows or shrinks.
@@ -14,3 +18,22 @@
 4. If I'm ahead, I'm slowed gently: no tick gets more than a small wait.
 5. The game never locks up: once the inputs that were sent arrive, whoever is furthest behind runs.
 6. We all change to the same delay, at a tick named in advance, and within the limits that we set.
+
+## Other rules that a user would notice
+- Everyone starts at tick 0 and reports to everyone else. Nobody can join later.
+- The first input also fills the ticks before the first delay.
+- Pacing is by the slowest peer. It begins after 16 of that peer's reports have timed a round trip,
+  and goes by the least lead that the last 16 show. A lead of up to half a tick is left alone.
+- A stall isn't pacing. A peer that's behind can still stall for want of inputs.
+- A peer wants a longer delay after three reviews in a row call for one, and a shorter one after
+  five. A change has to save at least a quarter of a tick's cost.
+- Lateness isn't counted while a peer is plainly behind us, so the delay that we want stays as it is.
+- How often guesses are wrong is taken to be one in ten at first, and is learned only while guessing.
+  So a delay that ends all guessing stays until the network improves, even if play calms down.
+- A proposal names a tick about twice the prediction limit plus twice the delay ahead. Of two rivals
+  the later wins, or else the longer. No new one is made until everyone has switched to the last.
+- A proposal that's heard after its tick takes effect at once. That happens only if reports travel
+  apart from inputs, or its maker was removed.
+- Peers are trusted. A report is refused if it acknowledges inputs that we haven't given, is beyond
+  the prediction limit or has a delay outside our limits, but a peer that lies can still slow a game.
+- A delay or a prediction limit can be at most 65,535 ticks.
