@@ -22,8 +22,9 @@
 ## Other rules that a user would notice
 - Everyone starts at tick 0 and reports to everyone else. Nobody can join later.
 - The first input also fills the ticks before the first delay.
-- Pacing is by the slowest peer. It begins after 16 of that peer's reports have timed a round trip,
-  and goes by the least lead that the last 16 show. A lead of up to half a tick is left alone.
+- Pacing is by the slowest peer, and goes by the least lead that its recent reports show. Those are
+  at least the last 16 that timed a round trip, and span at least two round trips. There's no pacing
+  until there are that many. A lead of up to half a tick is left alone.
 - A stall isn't pacing. A peer that's behind can still stall for want of inputs.
 - A peer wants a longer delay after three reviews in a row call for one, and a shorter one after
   five. A change has to save at least a quarter of a tick's cost.

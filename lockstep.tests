@@ -93,20 +93,24 @@ test "a report reads back from its bytes" (report: Report) {
 // With these, nobody stalls in a short test.
 const roomy = Settings { tick_length: 20ms, prediction_limit: 1000 }
 
-// Has `session` hear, in enough reports to believe it, that a peer 30 ms away runs each tick at
+// The report that arrives `now` from a peer 30 ms away, which runs each tick at
 // `origin + 20ms * tick`.
-fn sight(edit session: Session, peer: Peer, origin: Duration, now: Duration) {
+fn report_at(now: Duration, origin: Duration) -> Report {
   sent_at = now - 30ms
   tick = Tick.of((sent_at - origin) / 20ms + 1) else panic("the peer hasn't started")
-  report = Report {
+  Report {
     ..Session.new([0], at(0ms), roomy).report_for(0, at(sent_at)),
     tick,
     due_in: origin + 20ms * tick - sent_at,
     echo: now - 60ms,
   }
+}
 
-  for n in 0..16 {
-    session.hear(peer, Report { ..report, sent_at: report.sent_at + 1us * n }, at(now))
+// Has `session` hear enough such reports to believe them, in the two round trips up to `now`.
+fn sight(edit session: Session, peer: Peer, origin: Duration, now: Duration) {
+  for left in reverse 0..16 {
+    heard_at = now - 8ms * left
+    session.hear(peer, report_at(heard_at, origin), at(heard_at))
   }
 }
 

@@ -47,7 +47,7 @@ pub fn Link.hear(edit self, report: Report, now: Duration, settings: Settings) {
 
   // Too short a trip would make the peer look slow, so we go by the longer of the two measurements.
   transit = max(round_trip, report.round_trip else round_trip) / 2
-  @sightings.add(settings.origin(report.tick, now - transit + report.due_in))
+  @sightings.add(settings.origin(report.tick, now - transit + report.due_in), now, round_trip)
 }
 
 // A peer that's catching up may run several ticks at one reading of its clock.

@@ -4,20 +4,38 @@
 // full speed. That stays the same from tick to tick, and gets later whenever the peer loses time.
 import ./settings { Settings }
 
-// A peer has to look slow in this many reports in a row before anyone waits for it.
+// A peer has to look slow in this many sightings in a row before anyone waits for it.
 const sightings_kept = 16
+
+// When latency rises, reports come back more slowly than the ones that they echo went out, which
+// makes their sender look late. That lasts for up to a round trip, or two if we were frozen and it
+// had nothing newer to echo. So the sightings have to span this many.
+const round_trips_spanned = 2
 
 // Each wait takes this share of the lead that's left, so the waits taper off and never overshoot.
 const spread = 8
 
 // The origins that a peer's latest reports imply.
-pub type Sightings { pub readonly origins: List<Duration> = [] }
+pub type Sightings {
+  pub readonly origins: List<Duration> = [],
+
+  // When the first report of the latest sighting was heard.
+  pub readonly latest_at: Duration = 0s,
+}
 
 pub fn Sightings.new() -> Sightings { Sightings {} }
 
-pub fn Sightings.add(edit self, origin: Duration) {
+// Reports that come close together share a sighting, so that those we keep span long enough.
+pub fn Sightings.add(edit self, origin: Duration, now: Duration, round_trip: Duration) {
+  is_soon = (now - @latest_at) * (sightings_kept - 1) < round_trip * round_trips_spanned
+  if is_soon and edit @origins.last() is some(latest) {
+    latest = min(latest, origin)
+    return
+  }
+
   if @origins.size >= sightings_kept { _ = @origins.remove(0) }
   @origins.push(origin)
+  @latest_at = now
 }
 
 // Returns how far a peer with this origin is ahead of the one that was sighted. A report that's

@@ -144,6 +144,28 @@ test "a sudden change of latency isn't mistaken for a lead" {
   expect referee.never_slowed_the_last()
 }
 
+test "a rise in latency isn't mistaken for a lead, however many reports are on their way" {
+  settings = Settings { tick_length: each(4ms, 8ms, 16_667us), prediction_limit: each(8, 100) }
+  var referee = start(2, settings, Conditions {})
+  referee.game.machines[1].due_at = each(1ms, 3ms)
+  for latency in [20ms, 300ms, 100ms, 400ms] {
+    referee.game.conditions.latency = latency
+    referee.watch(1_500ms)
+  }
+
+  expect referee.never_slowed_the_last()
+}
+
+test "a peer that freezes as the latency rises isn't slowed when it wakes" {
+  settings = Settings { tick_length: each(8ms, 16_667us), prediction_limit: 100 }
+  var referee = start(2, settings, Conditions { latency: 10ms })
+  referee.watch(1s)
+  referee.game.conditions.latency = each(180ms, 400ms)
+  referee.game.machines[1].due_at += each(50ms, 150ms, 400ms)
+  referee.watch(3s)
+  expect referee.never_slowed_the_last()
+}
+
 test "after a freeze, the peers fall back into step with the same delay" {
   var referee = start(3, Settings { min_delay: 2 }, Conditions { latency: 25ms })
   referee.watch(each(2s, 2_400ms, 2_900ms))
