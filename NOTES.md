@@ -4,8 +4,9 @@
 - **What does "behind all the others" mean, when news of the others is always late?** No peer can
   know where the others are at this instant. We judge by their reports, and take each report to have
   traveled for half a round trip. Where the reports leave doubt, we don't slow the peer. One that's
-  really last can still be slowed if the routes to it are more than a tick slower than those from
-  it, or for as long as it takes to hear that the others have leapt ahead.
+  really last can still be slowed if every recent report from some peer took more than a tick longer
+  to reach it than its own took the other way, or for as long as it takes to hear that the others
+  have leapt ahead.
 - **Is the delay shared, or does each peer have its own?** We share one, since the spec has peers
   propose it to each other. It's the longest that any peer wants.
 - **Who measures the round trips that peers report?** The package does, from times that the reports

@@ -9,6 +9,9 @@ pub data Conditions {
   latency: Duration = 20ms,
   jitter: Duration = 0s,
 
+  // How much longer packets take on some routes, by their sender and recipient.
+  detours: Map<(Peer, Peer), Duration> = Map(),
+
   // The chances that a packet is lost, and that it's sent twice.
   loss: F64 = 0.0,
   repeats: F64 = 0.0,
@@ -28,7 +31,8 @@ pub data Machine {
   drag: Duration = 0s,
 }
 
-pub data Turn { peer: Peer, advice: Advice }
+// A machine reads the packets that have reached it, and then asks for advice.
+pub data Turn { peer: Peer, packets: List<Packet>, advice: Advice }
 
 type Delivery { at: Duration, packet: Packet }
 
@@ -65,9 +69,10 @@ pub fn World.step(edit self) -> Turn {
   peer = @machines.find_min_by(machine => machine.due_at) else panic("there are no players")
   @time = max(@time, @machines[peer].due_at)
   now = clock_of(peer, @time)
-  @deliver_to(peer, now)
+  packets = @take_packets_for(peer)
 
   edit machine = @machines[peer]
+  for packet in packets { machine.player.receive(packet, now) }
   if @rng.chance(@conditions.restlessness) { machine.input +%= 1 }
   advice = machine.player.play(machine.input, now)
   machine.due_at = @time + match advice.action {
@@ -79,16 +84,14 @@ pub fn World.step(edit self) -> Turn {
     if other != peer { @send(@machines[peer].player.packet_for(other, now)) }
   }
 
-  Turn { peer, advice }
+  Turn { peer, packets, advice }
 }
 
-fn World.deliver_to(edit self, peer: Peer, now: MonotonicTime) {
+fn World.take_packets_for(edit self, peer: Peer) -> List<Packet> {
   time = @time
-  for delivery in @in_flight {
-    if delivery.has_reached(peer, time) { @machines[peer].player.receive(delivery.packet, now) }
-  }
-
+  arrived = @in_flight.filter(delivery => delivery.has_reached(peer, time))
   @in_flight.retain(delivery => not delivery.has_reached(peer, time))
+  arrived.map(delivery => delivery.packet)
 }
 
 fn Delivery.has_reached(self, peer: Peer, time: Duration) -> Bool {
@@ -96,11 +99,12 @@ fn Delivery.has_reached(self, peer: Peer, time: Duration) -> Bool {
 }
 
 fn World.send(edit self, packet: Packet) {
+  detour = @conditions.detours.get((packet.sender, packet.recipient)) else 0s
   copies = if @rng.chance(@conditions.repeats) { 2 } else { 1 }
   for _ in 0..copies {
     if @rng.chance(@conditions.loss) { continue }
     jitter = 1us * @rng.between(0, @conditions.jitter.micros())
-    @in_flight.push(Delivery { at: @time + @conditions.latency + jitter, packet })
+    @in_flight.push(Delivery { at: @time + @conditions.latency + detour + jitter, packet })
   }
 }
 

@@ -1,6 +1,7 @@
 // Whole matches on a made-up network. A referee that can see every machine checks the rules at each
 // turn, from what really happened and not from what the sessions believe.
-import lockstep { Settings }
+import lockstep { Peer, Report, Settings }
+import random
 import ../demo/world { Conditions, World }
 
 type Referee {
@@ -10,6 +11,40 @@ type Referee {
 
   // The delay that the first peer to run each tick used for it.
   delays: List<Int> = [],
+
+  // By sender and recipient.
+  routes: Map<(Peer, Peer), Route> = Map(),
+}
+
+// What one peer's reports went through on their way to another. A report is lopsided if it took
+// more than a tick longer to be read than the one that it echoes.
+data Route {
+  newest_sent_at: Duration = -1s,
+  last_even_read_at: Duration = 0s,
+
+  // The round trip of each lopsided report since then.
+  lopsided_trips: List<Duration> = [],
+}
+
+// Every session starts at time 0, so the times in reports are the referee's too.
+fn Route.note(edit self, report: Report, now: Duration, tick_length: Duration) {
+  if report.sent_at <= @newest_sent_at { return }
+  @newest_sent_at = report.sent_at
+  echo = report.echo else return
+  out = report.sent_at - echo
+  back = now - report.sent_at
+  if back - out > tick_length {
+    @lopsided_trips.push(out + back)
+  } else {
+    @last_even_read_at = now
+    @lopsided_trips.clear()
+  }
+}
+
+// The limit that NOTES.md gives. No peer could tell such a route from a sender that's late.
+fn Route.is_misleading(self, now: Duration) -> Bool {
+  shortest_trip = @lopsided_trips.min() else return false
+  @lopsided_trips.size >= 16 and now - @last_even_read_at >= shortest_trip * 2
 }
 
 data Record {
@@ -33,6 +68,12 @@ fn Referee.watch(edit self, length: Duration) {
 
 fn Referee.watch_turn(edit self) {
   turn = @game.step()
+  now = @game.time
+  for packet in turn.packets {
+    edit route = @routes.get_or_insert((packet.sender, turn.peer), Route {})
+    route.note(packet.report, now, @settings.tick_length)
+  }
+
   player = @game.machines[turn.peer].player
   ticks = @records[turn.peer].ticks
   is_last = @records.count(other => other.ticks <= ticks) == 1
@@ -56,7 +97,12 @@ fn Referee.watch_turn(edit self) {
 
   expect 0s <= run.wait <= @settings.tick_length * @settings.max_slowdown_percent / 100
   record.waited += run.wait
-  if is_last and run.wait > 0s { record.waits_while_last += 1 }
+
+  // The last peer isn't slowed, unless a route has misled it.
+  if is_last and run.wait > 0s {
+    expect @routes.any((ends, route) => ends.1 == turn.peer and route.is_misleading(now))
+    record.waits_while_last += 1
+  }
 
   // Everyone runs each tick with the same delay.
   if ticks == @delays.size { @delays.push(player.session.delay) }
@@ -166,6 +212,59 @@ test "a peer that freezes as the latency rises isn't slowed when it wakes" {
   expect referee.never_slowed_the_last()
 }
 
+test "the last peer isn't slowed while latency and jitter jump each second, and peers freeze" {
+  seed = each(0..12)
+  var rng = random.new(seed)
+  players = 2 + seed % 3
+  settings = Settings { tick_length: 8ms, prediction_limit: each(8, 50) }
+  var referee = start(players, settings, Conditions {}, seed)
+  for _ in 0..6 {
+    edit game = referee.game
+    game.conditions.latency = 1ms * rng.below(250)
+    game.conditions.jitter = 1ms * rng.below(60)
+    if rng.chance(0.3) {
+      game.machines[rng.below(players)].due_at += 1ms * rng.below(700)
+    }
+
+    referee.watch(1s)
+  }
+
+  expect referee.never_slowed_the_last()
+}
+
+test "routes may differ by pair, and by up to a tick by direction, without slowing the last" {
+  tick_length = each(8ms, 16_667us)
+  detours = Map.of_pairs([
+    ((0, 1), 70ms),
+    ((1, 0), 70ms),
+    ((0, 2), 30ms + tick_length),
+    ((2, 0), 30ms),
+    ((1, 2), tick_length),
+  ])
+
+  settings = Settings { tick_length, prediction_limit: 30 }
+  var referee = start(3, settings, Conditions { latency: each(3ms, 20ms), detours })
+  referee.game.machines[2].due_at = each(1ms, 5ms, 11ms, 100ms)
+  referee.watch(5s)
+  expect referee.gap() <= 2 and referee.never_slowed_the_last()
+}
+
+test "a route that's more lopsided puts a peer behind by up to half the difference" {
+  settings = Settings { tick_length: 10ms, prediction_limit: 30 }
+  var referee = start(2, settings, Conditions { detours: Map.of_pairs([((0, 1), 100ms)]) })
+  referee.game.machines[1].due_at = 1ms
+  referee.watch(5s)
+
+  // Half a tick is left alone, and reading the network once a tick can hide as much again.
+  behind = 1ms + referee.records[1].waited
+  expect referee.records[0].waited == 0s and 40ms <= behind <= 50ms
+  expect not referee.never_slowed_the_last()
+
+  referee.reset()
+  referee.watch(5s)
+  expect referee.records.all(record => record.waited == 0s)
+}
+
 test "after a freeze, the peers fall back into step with the same delay" {
   var referee = start(3, Settings { min_delay: 2 }, Conditions { latency: 25ms })
   referee.watch(each(2s, 2_400ms, 2_900ms))
@@ -216,9 +315,12 @@ test "the delay follows the network and the rollbacks, and otherwise holds still
 
 type Small = Int where 0 <= it <= 5
 
+data Setup { more_players: Small, has_short_ticks: Bool, limit: Small, guesses_far: Bool }
+
 type Mishap =
   | latency(u8)
   | jitter(u8)
+  | detour(Small, Small, u8)
   | loss(Small)
   | restlessness(Small)
   | freeze(Small, u8)
@@ -227,16 +329,22 @@ type Mishap =
 type Mishaps = List<Mishap> where it.size <= 10
 
 // Reviews are quick here, so that proposals are many and often cross.
-test "the rules hold whatever goes wrong" (more: Small, limit: Small, mishaps: Mishaps, seed: Int) {
+test "the rules hold whatever goes wrong" (setup: Setup, mishaps: Mishaps, seed: Int) {
   set_time_limit(120s)
-  players = 2 + more % 3
-  settings = Settings { prediction_limit: limit, review_period: 30ms }
+  players = 2 + setup.more_players % 3
+  settings = Settings {
+    tick_length: if setup.has_short_ticks { 8ms } else { 16_667us },
+    prediction_limit: if setup.guesses_far { setup.limit * 10 } else { setup.limit },
+    review_period: 30ms,
+  }
+
   var referee = start(players, settings, Conditions { repeats: 0.1 }, seed)
   for mishap in mishaps {
     edit game = referee.game
     match mishap {
       :latency(ms) => game.conditions.latency = 1ms * ms
       :jitter(ms) => game.conditions.jitter = 1ms * ms
+      :detour(from, to, ms) => game.conditions.detours[(from % players, to % players)] = 1ms * ms
       :loss(fifths) => game.conditions.loss = F64(fifths) / 5.0
       :restlessness(fifths) => game.conditions.restlessness = F64(fifths) / 5.0
       :freeze(peer, ms) => game.machines[peer % players].due_at += 3ms * ms
