@@ -16,6 +16,9 @@ pub data Packet {
 // run, `session.confirmed()` is past it, and every peer has acknowledged it.
 pub data Player {
   me: Peer,
+
+  // The other players that are still in the game.
+  others: List<Peer>,
   session: Session,
 
   // Each player's inputs that we know of, by tick.
@@ -30,6 +33,7 @@ pub fn Player.new(me: Peer, player_count: Size, now: MonotonicTime, settings: Se
   others = List.filled_by(player_count, peer => peer).filter(peer => peer != me)
   Player {
     me,
+    others,
     session: Session.new(others, now, settings),
     inputs: List.filled(player_count, List<Input>()),
   }
@@ -43,7 +47,7 @@ pub fn Player.play(edit self, input: Input, now: MonotonicTime) -> Advice {
   advice
 }
 
-// Send one of these to each other player after every `play`, even one that stalled.
+// Send one of these to each of the others after every `play`, even one that stalled.
 pub fn Player.packet_for(self, recipient: Peer, now: MonotonicTime) -> Packet {
   missing = @session.unacknowledged(recipient)
   Packet {
@@ -56,18 +60,30 @@ pub fn Player.packet_for(self, recipient: Peer, now: MonotonicTime) -> Packet {
 }
 
 pub fn Player.receive(edit self, packet: Packet, now: MonotonicTime) {
-  @session.hear(packet.sender, packet.report, now)
+  // A packet may have been on its way when we dropped its sender.
+  @session.hear(packet.sender, packet.report, now) catch :unknown_peer { return }
+  @learn_inputs(packet.sender, packet.first_tick, packet.inputs)
+}
 
-  edit known = @inputs[packet.sender]
+// Those who stay have to agree on all the inputs that the peer gave. Its last one then stands for
+// good.
+pub fn Player.drop(edit self, peer: Peer, agreed_inputs: [Input]) {
+  @learn_inputs(peer, 0, agreed_inputs)
+  @session.remove_peer(peer)
+  @others.retain(other => other != peer)
+}
+
+fn Player.learn_inputs(edit self, peer: Peer, first_tick: Tick, inputs: [Input]) {
+  edit known = @inputs[peer]
   var first_wrong = @session.tick
-  for offset, input in packet.inputs {
-    tick = packet.first_tick + offset
+  for offset, input in inputs {
+    tick = first_tick + offset
     if tick != known.size { continue }
     if input != guess(known, tick) { first_wrong = min(first_wrong, tick) }
     known.push(input)
   }
 
-  @session.note_inputs(packet.sender, known.size)
+  @session.note_inputs(peer, known.size)
   if first_wrong < @session.tick { @roll_back(first_wrong) }
 }
 

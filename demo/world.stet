@@ -29,6 +29,10 @@ pub data Machine {
 
   // How much longer than it should each of its ticks takes.
   drag: Duration = 0s,
+
+  // When it left the game, and how long it takes to drop someone else who has.
+  left_at: Duration? = none,
+  patience: Duration = 500ms,
 }
 
 // A machine reads the packets that have reached it, and then asks for advice.
@@ -66,9 +70,10 @@ pub fn World.new(
 
 // Gives a turn to the machine that's due first.
 pub fn World.step(edit self) -> Turn {
-  peer = @machines.find_min_by(machine => machine.due_at) else panic("there are no players")
+  peer = @stayers().min_by(stayer => @machines[stayer].due_at) else panic("there are no players")
   @time = max(@time, @machines[peer].due_at)
   now = clock_of(peer, @time)
+  @drop_leavers(peer)
   packets = @take_packets_for(peer)
 
   edit machine = @machines[peer]
@@ -80,11 +85,27 @@ pub fn World.step(edit self) -> Turn {
     :stall => stall_retry
   }
 
-  for other in 0..@machines.size {
-    if other != peer { @send(@machines[peer].player.packet_for(other, now)) }
+  for packet in machine.player.others.map(other => machine.player.packet_for(other, now)) {
+    @send(packet)
   }
 
   Turn { peer, packets, advice }
+}
+
+// The packets that it has already sent are still delivered.
+pub fn World.leave(edit self, peer: Peer) { @machines[peer].left_at = @time }
+
+pub fn World.stayers(self) -> List<Peer> {
+  List.filled_by(@machines.size, peer => peer).filter(peer => @machines[peer].left_at is none)
+}
+
+fn World.drop_leavers(edit self, peer: Peer) {
+  for other in copy @machines[peer].player.others {
+    left_at = @machines[other].left_at else continue
+    if @time < left_at + @machines[peer].patience { continue }
+    inputs = copy @machines[other].player.inputs[other]
+    @machines[peer].player.drop(other, inputs)
+  }
 }
 
 fn World.take_packets_for(edit self, peer: Peer) -> List<Packet> {
@@ -99,6 +120,7 @@ fn Delivery.has_reached(self, peer: Peer, time: Duration) -> Bool {
 }
 
 fn World.send(edit self, packet: Packet) {
+  if @machines[packet.recipient].left_at is not none { return }
   detour = @conditions.detours.get((packet.sender, packet.recipient)) else 0s
   copies = if @rng.chance(@conditions.repeats) { 2 } else { 1 }
   for _ in 0..copies {
@@ -108,12 +130,10 @@ fn World.send(edit self, packet: Packet) {
   }
 }
 
-// Whether everyone has the same states, as far as they all have everyone's inputs.
+// Whether those who stay have the same states, as far as they all have everyone's inputs.
 pub fn World.is_in_agreement(self) -> Bool {
-  certain =
-    @machines.map(machine => min(machine.player.session.confirmed(), machine.player.session.tick))
+  players = @stayers().map(peer => @machines[peer].player)
+  certain = players.map(player => min(player.session.confirmed(), player.session.tick))
   end = certain.min() else return true
-  @machines.all(
-    machine => machine.player.states[..end + 1] == @machines[0].player.states[..end + 1]
-  )
+  players.all(player => player.states[..end + 1] == players[0].states[..end + 1])
 }

@@ -76,7 +76,7 @@ fn Referee.watch_turn(edit self) {
 
   player = @game.machines[turn.peer].player
   ticks = @records[turn.peer].ticks
-  is_last = @records.count(other => other.ticks <= ticks) == 1
+  is_last = player.others.all(other => @records[other].ticks > ticks)
   edit record = @records[turn.peer]
 
   // Each tick gets one slot.
@@ -85,7 +85,8 @@ fn Referee.watch_turn(edit self) {
   expect record.slots > ticks
 
   // A peer stalls when it has to, and only then.
-  may_run = player.inputs.all(known => ticks < known.size + @settings.prediction_limit)
+  limit = @settings.prediction_limit
+  may_run = player.others.all(other => ticks < player.inputs[other].size + limit)
   expect (turn.advice.action is :run(_)) == may_run
   :run(run) = turn.advice.action else {
     record.stalls += 1
@@ -116,7 +117,7 @@ fn Referee.reset(edit self) {
 }
 
 fn Referee.gap(self) -> Int {
-  ticks = @records.map(record => record.ticks).sorted()
+  ticks = @game.stayers().map(peer => @records[peer].ticks).sorted()
   ticks[ticks.size - 1] - ticks[0]
 }
 
@@ -285,6 +286,34 @@ test "a match carries on after the network has been down" {
   expect referee.stalls() == 0 and referee.gap() <= 1
 }
 
+test "those who stay carry on at full speed, however long each takes to drop a peer that left" {
+  settings = Settings { prediction_limit: each(0, 8), first_delay: 5, min_delay: 5 }
+  var referee = start(4, settings, Conditions { latency: 30ms, jitter: 10ms, repeats: 0.1 })
+  referee.game.machines[1].patience = each(0ms, 60ms, 2s)
+  for leaver in [3, 0, 2] {
+    referee.watch(1s)
+    referee.game.leave(leaver)
+    referee.watch(5s)
+
+    referee.reset()
+    before = referee.delays.size
+    referee.watch(1s)
+    expect referee.stalls() == 0 and referee.gap() <= 2 and referee.delays.size >= before + 59
+    expect referee.records.all(record => record.waited == 0s)
+  }
+}
+
+test "the delay that a distant peer needed goes when it leaves" {
+  detours = Map.of_pairs([((0, 2), 120ms), ((2, 0), 120ms), ((1, 2), 120ms), ((2, 1), 120ms)])
+  var referee = start(3, Settings {}, Conditions { latency: 10ms, detours, restlessness: 1.0 })
+  referee.watch(8s)
+  expect referee.delay() == 8
+
+  referee.game.leave(2)
+  referee.watch(8s)
+  expect referee.delay() == 1
+}
+
 test "with no prediction, the delay grows until nobody stalls" {
   latency = each(40ms, 57ms, 140ms)
   var referee = start(2, Settings { prediction_limit: 0, first_delay: 0 }, Conditions { latency })
@@ -325,6 +354,8 @@ type Mishap =
   | restlessness(Small)
   | freeze(Small, u8)
   | drag(Small, Small)
+  | patience(Small, u8)
+  | leave(Small)
 
 type Mishaps = List<Mishap> where it.size <= 10
 
@@ -349,6 +380,8 @@ test "the rules hold whatever goes wrong" (setup: Setup, mishaps: Mishaps, seed:
       :restlessness(fifths) => game.conditions.restlessness = F64(fifths) / 5.0
       :freeze(peer, ms) => game.machines[peer % players].due_at += 3ms * ms
       :drag(peer, ms) => game.machines[peer % players].drag = 1ms * ms
+      :patience(peer, ms) => game.machines[peer % players].patience = 3ms * ms
+      :leave(peer) => if game.stayers().size == players { game.leave(peer % players) }
     }
 
     referee.watch(600ms)
@@ -358,5 +391,5 @@ test "the rules hold whatever goes wrong" (setup: Setup, mishaps: Mishaps, seed:
   referee.game.conditions = Conditions {}
   before = referee.delays.size
   referee.watch(3s)
-  expect referee.records.all(record => record.ticks > before + 20)
+  expect referee.game.stayers().all(peer => referee.records[peer].ticks > before + 20)
 }
