@@ -7,6 +7,11 @@
   really last can still be slowed if every recent report from some peer took more than a tick longer
   to reach it than its own took the other way, or for as long as it takes to hear that the others
   have leapt ahead.
+- **Can everyone switch delay on the same tick, whoever leaves?** A proposal gives enough notice for
+  one peer to leave while it spreads, and more notice would be needed for each further one. So if
+  several leave at once, if a removed peer goes on playing with some of the others, or if reports
+  travel apart from inputs, peers may switch on different ticks. They still end up with one delay,
+  and each tick still gets one input from each.
 - **Is the delay shared, or does each peer have its own?** We share one, since the spec has peers
   propose it to each other. It's the longest that any peer wants.
 - **Who measures the round trips that peers report?** The package does, from times that the reports
@@ -32,10 +37,9 @@
 - Lateness isn't counted while a peer is plainly behind us, so the delay that we want stays as it is.
 - How often guesses are wrong is taken to be one in ten at first, and is learned only while guessing.
   So a delay that ends all guessing stays until the network improves, even if play calms down.
-- A proposal names a tick about twice the prediction limit plus twice the delay ahead. Of two rivals
-  the later wins, or else the longer. No new one is made until everyone has switched to the last.
-- A proposal that's heard after its tick takes effect at once. That happens only if reports travel
-  apart from inputs, or its maker was removed.
+- A proposal names a tick about three prediction limits and three delays ahead. Of two rivals the
+  later wins, or else the longer. No new one is made until everyone has switched to the last.
+- A proposal that's heard after its tick takes effect at once.
 - Peers are trusted. A report is refused if it acknowledges inputs that we haven't given, is beyond
   the prediction limit or has a delay outside our limits, but a peer that lies can still slow a game.
 - A delay or a prediction limit can be at most 65,535 ticks.

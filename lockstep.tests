@@ -227,7 +227,7 @@ test "the longest delay that anyone wants is proposed, once everyone has been he
 
   session.hear(2, report_wanting(1), at(0ms))
   _ = session.advance(at(0ms))
-  expect session.report_for(2, at(0ms)).proposal == Proposal { from_tick: 24, delay: 6 }
+  expect session.report_for(2, at(0ms)).proposal == Proposal { from_tick: 35, delay: 6 }
   expect session.delay == 2
 }
 
@@ -268,4 +268,101 @@ test "a peer that has left holds up neither ticks nor a change of delay" {
   expect session.proposal.delay == 6
   expect session.remove_peer(2) fails :unknown_peer
   expect session.hear(2, report_wanting(2), at(0ms)) fails :unknown_peer
+}
+
+// Peers whose packets arrive only when a test says so, with the delay that each ran each tick with.
+data Table { sessions: List<Session>, delays: List<List<Ticks>> }
+
+// Everyone has run tick 0, and heard from everyone else.
+fn Table.new(size: Size) -> Table {
+  settings = Settings { prediction_limit: 2, first_delay: 0 }
+  peers = List.filled_by(size, peer => peer)
+  var table = Table {
+    sessions: peers.map(me => Session.new(peers.filter(peer => peer != me), at(0ms), settings)),
+    delays: List.filled(size, List<Ticks>()),
+  }
+
+  for peer in peers { _ = table.advance(peer) }
+  for from in peers {
+    for to in peers {
+      if from != to { table.send(from, to) }
+    }
+  }
+
+  table
+}
+
+fn Table.advance(edit self, peer: Peer) -> Bool {
+  has_run = @sessions[peer].advance(at(0ms)).action is :run(_)
+  if has_run { @delays[peer].push(@sessions[peer].delay) }
+  has_run
+}
+
+fn Table.run_to_stall(edit self, peer: Peer) {
+  while @advance(peer) {}
+}
+
+fn Table.send(edit self, from: Peer, to: Peer) {
+  report = @sessions[from].report_for(to, at(0ms))
+  end = @sessions[from].next_slot
+  @sessions[to].hear(from, report, at(0ms))
+  @sessions[to].note_inputs(from, end)
+}
+
+fn Table.propose(edit self, peer: Peer, delay: Ticks) {
+  @sessions[peer].tuner = Tuner.new(delay)
+  _ = @advance(peer)
+  expect @sessions[peer].proposal.delay == delay
+}
+
+// These peers run as far as they can on each other's inputs, and at least 30 ticks if nobody else
+// holds them up.
+fn Table.play_among(edit self, peers: [Peer]) {
+  for _ in 0..10 {
+    for from in peers {
+      @run_to_stall(from)
+      for to in peers {
+        if from != to { @send(from, to) }
+      }
+    }
+  }
+}
+
+// Peer 0 gets as far ahead as it can, so that its proposal of 5 beats the last peer's proposal
+// of 3. Peer 1 has all its inputs up to then.
+fn Table.with_rivals(size: Size) -> Table {
+  var table = Table.new(size)
+  table.run_to_stall(0)
+  table.send(0, 1)
+  table.propose(0, 5)
+  table.propose(size - 1, 3)
+  table
+}
+
+test "those who stay switch together, though a leaver's last packet brings one of them a rival" {
+  (ann, bob, cat) = (0, 1, 2)
+  var table = Table.with_rivals(3)
+  table.sessions[cat].remove_peer(ann)
+  table.play_among([bob, cat])
+
+  table.send(ann, bob)
+  table.sessions[bob].remove_peer(ann)
+  table.play_among([bob, cat])
+  expect table.delays[bob][..30] == table.delays[cat][..30] and table.delays[bob].has(5)
+}
+
+test "if that one leaves too, the others may switch apart, but end up with the same delay" {
+  (ann, bob, cat, dan) = (0, 1, 2, 3)
+  var table = Table.with_rivals(4)
+  for stayer in [cat, dan] { table.sessions[stayer].remove_peer(ann) }
+  table.play_among([bob, cat, dan])
+  table.sessions[dan].remove_peer(bob)
+  table.play_among([cat, dan])
+
+  table.send(ann, bob)
+  table.send(bob, cat)
+  table.sessions[cat].remove_peer(bob)
+  table.play_among([cat, dan])
+  expect table.delays[cat][11] == 0 and table.delays[dan][11] == 3
+  expect table.delays[cat][13..30] == table.delays[dan][13..30] and table.delays[cat][13] == 5
 }

@@ -16,13 +16,17 @@ pub fn Proposal.beats(self, other: Proposal) -> Bool {
 // Returns the tick for a proposal to name, if its maker has filled the slots before `next_slot`,
 // and everyone is using `delay`.
 pub fn first_safe_tick(next_slot: Tick, delay: Ticks, settings: Settings) -> Tick {
-  // The proposal travels with all our later inputs, so a peer that hasn't heard it stalls here.
-  stall_tick = later_tick(next_slot, settings.prediction_limit)
+  // A peer can fill this many slots beyond the inputs that it has from another.
+  reach = settings.prediction_limit + delay + 1
 
-  // That peer may have made a rival proposal. It has filled only the slots before this one, and its
-  // later inputs carry the winner.
-  rival_slot = later_tick(stall_tick, delay + 1)
+  // The proposal travels with all our later inputs, so a peer that hasn't heard it makes any rival
+  // by this slot.
+  rival_slot = later_tick(next_slot, reach)
 
-  // Without those inputs, everyone stalls on the tick before this one.
-  later_tick(rival_slot, settings.prediction_limit + 1)
+  // If that peer leaves, its rival may reach just one of those who stay, who passes it on by this
+  // slot.
+  relay_slot = later_tick(rival_slot, reach)
+
+  // Later inputs carry the winner. Without them, everyone stalls on the tick before this one.
+  later_tick(relay_slot, settings.prediction_limit + 1)
 }
