@@ -87,6 +87,9 @@ pub type Session {
   claim @tick <= @next_slot
   claim every _, link in @links { link.acknowledged <= @next_slot }
 
+  // Nor beyond the prediction limit.
+  claim every _, link in @links { @tick <= link.received + @settings.prediction_limit }
+
   // Whatever the others say, the delay stays within our limits.
   claim @settings.min_delay <= @delay <= @settings.max_delay
   claim @settings.allows(@proposal.delay) and @settings.allows(@tuner.wanted)
@@ -103,6 +106,13 @@ pub fn Session.new(
   settings: Settings = Settings {},
 ) -> Session {
   claim result.tick == 0 and result.next_slot == 0 and result.settings == settings
+  claim every peer: Peer {
+    if others.has(peer) {
+      result.received_from(peer) == 0 and result.acknowledged_by(peer) == 0
+    } else {
+      not result.has(peer)
+    }
+  }
 
   links = Map.of(others, peer => (peer, Link.new()))
   Session {
@@ -120,6 +130,7 @@ pub fn Session.new(
 // Says what to do when a tick is due. If the advice is to run it, the session counts it as run.
 pub fn Session.advance(edit self, now: MonotonicTime) -> Advice {
   claim terminates
+  claim identical(@links, old @links)
 
   // The slots carry on from the last ones, and reach at least to the tick that's due.
   claim result.slots.start == old @next_slot and result.slots.end == @next_slot
@@ -215,6 +226,9 @@ fn Session.propose_if_needed(edit self) {
 // Returns the first tick that anyone's input is missing for. No earlier tick will be guessed at
 // again.
 pub fn Session.confirmed(self) -> Tick {
+  claim result <= @next_slot and every _, link in @links { result <= link.received }
+  claim result == @next_slot or any _, link in @links { result == link.received }
+
   var confirmed = @next_slot
   for _, link in @links { confirmed = min(confirmed, link.received) }
   confirmed
@@ -237,12 +251,22 @@ fn Session.lead_at(self, time: Duration) -> Duration? {
 
 // Lists the peers whose inputs have to arrive before the next tick can run.
 pub fn Session.waiting_for(self) -> List<Peer> {
+  claim every peer: Peer {
+    result.has(peer)
+      == (@received_from(peer) is some(end) and @tick >= end + @settings.prediction_limit)
+  }
+
   @links.filter_map((peer, link) => if @is_stalled_by(link) { peer } else { none })
 }
 
 // Records that you have a peer's inputs for all ticks before `end`, with no gaps. A lower number
 // than before changes nothing.
 pub fn Session.note_inputs(edit self, peer: Peer, end: Tick) fails Refusal {
+  claim fails == not (old self).has(peer)
+  claim @changes_only_link(peer, old self)
+  claim @received_from(peer) == (old self).received_from(peer).map(before => max(before, end))
+  claim @acknowledged_by(peer) == (old self).acknowledged_by(peer)
+
   edit link = @links.get(peer) else fail :unknown_peer
   link.note_inputs(end)
 }
@@ -250,6 +274,9 @@ pub fn Session.note_inputs(edit self, peer: Peer, end: Tick) fails Refusal {
 // Stops waiting for a peer that has left, and forgets what delay it wanted. The game has to agree
 // among those who stay on what its remaining inputs are.
 pub fn Session.remove_peer(edit self, peer: Peer) fails Refusal {
+  claim fails == not (old self).has(peer)
+  claim @changes_only_link(peer, old self) and not @has(peer)
+
   if @links.swap_remove(peer) is none { fail :unknown_peer }
 }
 
@@ -262,6 +289,11 @@ pub fn Session.wanted_delay(self) -> Ticks { @tuner.wanted }
 // Returns the ticks whose inputs a peer may still lack. Send them all in each packet, and a lost
 // packet needs no retry.
 pub fn Session.unacknowledged(self, peer: Peer) -> Slots fails Refusal {
+  claim fails == not @has(peer)
+  claim if succeeds {
+    result.start == @acknowledged_by(peer) and result.end == @next_slot
+  }
+
   link = @links.get(peer) else fail :unknown_peer
   Slots { start: link.acknowledged, end: @next_slot }
 }
@@ -285,8 +317,20 @@ pub fn Session.report_for(self, peer: Peer, now: MonotonicTime) -> Report fails 
 
 // Takes in a report that a peer made for us.
 pub fn Session.hear(edit self, peer: Peer, report: Report, now: MonotonicTime) fails Refusal {
-  claim fails == not ((old self).received_from(peer) is not none and (old self).is_possible(report))
+  claim fails == not ((old self).has(peer) and (old self).is_possible(report))
   claim if fails { identical(self, old self) }
+
+  // A report acknowledges inputs only for its sender, and never takes that back.
+  claim every other: Peer {
+    other == peer or identical(@links.get(other), (old @links).get(other))
+  }
+
+  claim @received_from(peer) == (old self).received_from(peer)
+  claim if succeeds {
+    @acknowledged_by(peer)
+      == (old self).acknowledged_by(peer).map(before => max(before, report.received))
+  }
+
   claim if succeeds {
     @proposal == if report.proposal.beats(old @proposal) { report.proposal } else { old @proposal }
   }
@@ -318,8 +362,23 @@ pub spec fn Session.is_behind_all(self, now: MonotonicTime) -> Bool {
   every _, link in @links { link.is_seen_ahead(@tick, now - @started, @settings) }
 }
 
+pub spec fn Session.has(self, peer: Peer) -> Bool { @links.has(peer) }
+
 // The highest `end` that was noted for a peer, or none if it isn't in the session.
 pub spec fn Session.received_from(self, peer: Peer) -> Tick? { @links.get(peer)?.received }
+
+// The most of our inputs that a peer's reports have said it has, or none if it isn't in the
+// session.
+pub spec fn Session.acknowledged_by(self, peer: Peer) -> Tick? { @links.get(peer)?.acknowledged }
+
+pub spec fn Session.changes_only_link(self, peer: Peer, before: Session) -> Bool {
+  @tick == before.tick
+    and @next_slot == before.next_slot
+    and @proposal == before.proposal
+    and every other: Peer {
+      other == peer or identical(@links.get(other), before.links.get(other))
+    }
+}
 
 pub spec fn Session.is_alone_with(self, other: Peer) -> Bool {
   @links.has(other) and every peer, _ in @links { peer == other }

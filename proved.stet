@@ -93,3 +93,19 @@ pub fn someone_runs(edit ann: Session, edit bob: Session, now: MonotonicTime) {
   _ = ann.advance(now)
   _ = bob.advance(now)
 }
+
+// Whatever the game does next, it isn't asked for history that it was told it could throw away.
+pub fn history_is_not_needed_again(edit session: Session, peer: Peer, call: Call) {
+  claim session.confirmed() >= (old session).confirmed()
+  claim if session.unacknowledged(peer) returns now {
+    (old session).unacknowledged(peer).start <= now.start
+  }
+
+  match call {
+    :advance(now) => _ = session.advance(now)
+    :hear(sender, report, now) => session.hear(sender, report, now) catch _ {}
+    :note_inputs(sender, end) => session.note_inputs(sender, end) catch _ {}
+    :note_rollback(redone) => session.note_rollback(redone)
+    :remove_peer(leaver) => session.remove_peer(leaver) catch _ {}
+  }
+}
