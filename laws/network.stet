@@ -1,0 +1,170 @@
+// Any number of real sessions, on a network that may lose, repeat, reorder or hold up any packet.
+// Its methods may be called in any order, with any clock readings, so its claims hold in every game
+// that passes packets as README.md says to. This is only here for its proofs.
+import lockstep { Advice, Peer, Report, Session, Settings, Slots, Tick }
+
+pub data Packet { from: Peer, to: Peer, report: Report, inputs: Slots }
+
+pub type Network {
+  pub readonly settings: Settings,
+
+  // Peers are numbered from 0.
+  pub readonly sessions: List<Session>,
+
+  // Every packet so far. Any of them can be delivered at any time.
+  pub readonly sent: List<Packet> = [],
+}
+  claim every me, session in @sessions {
+    identical(session.settings, @settings) and every peer: Peer {
+      if session.has(peer) { @has(peer) and peer != me }
+    }
+  }
+
+  // Nobody believes more of a peer than is so. So no input is dropped before it has arrived.
+  claim every me in 0..@sessions.size {
+    every peer in 0..@sessions.size { @is_true_belief(me, peer) }
+  }
+
+  claim every packet in @sent { @is_honest(packet) }
+
+  // A packet's inputs never leave a gap after those that have arrived.
+  claim every packet in @sent {
+    if @sessions[packet.to].received_from(packet.from) is some(end) { packet.inputs.start <= end }
+  }
+
+pub fn Network.new(size: Size, start: MonotonicTime, settings: Settings) -> Network {
+  claim result.sessions.size == size and result.sent.is_empty()
+  claim identical(result.settings, settings)
+  claim every me, session in result.sessions { is_fresh(session, me, size, settings) }
+
+  var sessions = List<Session>()
+  for me in 0..size {
+    invariant sessions.size == me
+    invariant every at, session in sessions { is_fresh(session, at, size, settings) }
+
+    sessions.push(Session.new(others_than(me, size), start, settings))
+  }
+
+  Network { settings, sessions }
+}
+
+fn others_than(me: Peer, size: Size) -> List<Peer> {
+  claim every peer: Peer { result.has(peer) == (0 <= peer < size and peer != me) }
+
+  var others = List<Peer>()
+  for next in 0..size {
+    invariant every peer: Peer { others.has(peer) == (0 <= peer < next and peer != me) }
+
+    if next != me { others.push(next) }
+  }
+
+  others
+}
+
+pub fn Network.advance(edit self, me: Peer, now: MonotonicTime) -> Advice {
+  require 0 <= me < @sessions.size
+
+  @sessions[me].advance(now)
+}
+
+pub fn Network.note_rollback(edit self, me: Peer, redone: Size) {
+  require 0 <= me < @sessions.size
+
+  @sessions[me].note_rollback(redone)
+}
+
+pub fn Network.remove_peer(edit self, me: Peer, peer: Peer) {
+  require 0 <= me < @sessions.size
+
+  @sessions[me].remove_peer(peer)
+}
+
+// The packet may have room for only the inputs before `room_until`, or for none.
+pub fn Network.send(edit self, from: Peer, to: Peer, now: MonotonicTime, room_until: Tick) {
+  require 0 <= from < @sessions.size
+
+  missing = @sessions[from].unacknowledged(to)
+  inputs = Slots { start: missing.start, end: room_until.clamp(missing.start, missing.end) }
+  @sent.push(Packet { from, to, report: @sessions[from].report_for(to, now), inputs })
+}
+
+pub fn Network.deliver(edit self, index: Size, now: MonotonicTime) {
+  require index < @sent.size
+
+  // A packet is refused only if its sender was removed.
+  spec sent = (old @sent)[index]
+  claim fails == not (old @sessions)[sent.to].has(sent.from)
+
+  packet = @sent[index]
+  edit session = @sessions[packet.to]
+  session.hear(packet.from, packet.report, now)
+  session.note_inputs(packet.from, packet.inputs.end)
+}
+
+// The game never locks up. Whatever has happened so far, once each of the others has asked for
+// advice and a packet of its inputs has arrived, a peer that none of them is behind runs a tick.
+pub fn the_last_runs(edit network: Network, last: Peer, now: MonotonicTime) {
+  require 0 <= last < network.sessions.size
+  proved require network.is_last(last)
+
+  claim network.sessions[last].tick == old network.sessions[last].tick + 1
+
+  spec tick = network.sessions[last].tick
+  for peer in 0..network.sessions.size {
+    invariant network.sessions.size == old network.sessions.size
+    invariant network.sessions[last].tick == tick and network.is_last(last)
+    invariant every done in 0..peer {
+      if network.sessions[last].received_from(done) is some(end) { end > tick }
+    }
+
+    if peer == last { continue }
+    advice = network.advance(peer, now)
+    network.send(peer, last, now, room_until: advice.slots.end) catch _ { continue }
+    network.deliver(network.sent.size - 1, now) catch _ {}
+  }
+
+  _ = network.advance(last, now)
+}
+
+pub spec fn Network.has(self, peer: Peer) -> Bool { 0 <= peer < @sessions.size }
+
+// None of the peers that it waits for is behind it, or has removed it.
+pub spec fn Network.is_last(self, last: Peer) -> Bool {
+  @has(last) and every peer, session in @sessions {
+    if @sessions[last].has(peer) { session.tick >= @sessions[last].tick and session.has(last) }
+  }
+}
+
+pub spec fn is_fresh(session: Session, me: Peer, size: Int, settings: Settings) -> Bool {
+  identical(session.settings, settings)
+    and session.tick == 0
+    and session.next_slot == 0
+    and every peer: Peer {
+      if 0 <= peer < size and peer != me {
+        session.received_from(peer) == 0 and session.acknowledged_by(peer) == 0
+      } else {
+        not session.has(peer)
+      }
+    }
+}
+
+spec fn Network.is_true_belief(self, me: Peer, peer: Peer) -> Bool {
+  if not (@has(me) and @has(peer)) { return false }
+  (mine, theirs) = (@sessions[me], @sessions[peer])
+  (if mine.received_from(peer) is some(end) { end <= theirs.next_slot })
+    and if mine.acknowledged_by(peer) is some(acknowledged)
+        and theirs.received_from(me) is some(arrived) {
+          acknowledged <= arrived
+        }
+}
+
+spec fn Network.is_honest(self, packet: Packet) -> Bool {
+  if not (@has(packet.from) and @has(packet.to) and packet.from != packet.to) { return false }
+  (sender, recipient, report) = (@sessions[packet.from], @sessions[packet.to], packet.report)
+  packet.inputs.end <= sender.next_slot
+    and report.received <= recipient.next_slot
+    and report.tick <= report.received + @settings.prediction_limit
+    and @settings.allows(report.wanted_delay)
+    and @settings.allows(report.proposal.delay)
+    and if sender.received_from(packet.to) is some(end) { report.received <= end }
+}
