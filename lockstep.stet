@@ -106,9 +106,13 @@ pub fn Session.new(
   settings: Settings = Settings {},
 ) -> Session {
   claim result.tick == 0 and result.next_slot == 0 and result.settings == settings
+  claim result.delay == settings.first_delay
+  claim result.proposal == Proposal { from_tick: 0, delay: settings.first_delay }
   claim every peer: Peer {
     if others.has(peer) {
-      result.received_from(peer) == 0 and result.acknowledged_by(peer) == 0
+      result.received_from(peer) == 0
+        and result.acknowledged_by(peer) == 0
+        and result.reported_tick(peer) == 0
     } else {
       not result.has(peer)
     }
@@ -158,6 +162,13 @@ pub fn Session.advance(edit self, now: MonotonicTime) -> Advice {
 
   // A new proposal names a tick that nobody can reach on the inputs that we've given so far.
   claim @proposal == old @proposal or @proposal.from_tick > @next_slot + @settings.prediction_limit
+
+  // It's made only once everyone has switched to the last one, and gives notice for two hops.
+  claim if @proposal != old @proposal {
+    old @tick >= old @proposal.from_tick
+      and (every _, link in @links { link.reported_tick() > old @proposal.from_tick })
+      and @proposal.from_tick == @next_slot + 3 * @settings.prediction_limit + 2 * @delay + 3
+  }
 
   time = now - @started
   if @tick >= @proposal.from_tick { @delay = @proposal.delay }
@@ -370,6 +381,9 @@ pub spec fn Session.received_from(self, peer: Peer) -> Tick? { @links.get(peer)?
 // The most of our inputs that a peer's reports have said it has, or none if it isn't in the
 // session.
 pub spec fn Session.acknowledged_by(self, peer: Peer) -> Tick? { @links.get(peer)?.acknowledged }
+
+// The tick in a peer's newest report, or none if it isn't in the session.
+pub spec fn Session.reported_tick(self, peer: Peer) -> Tick? { @links.get(peer)?.reported_tick() }
 
 pub spec fn Session.changes_only_link(self, peer: Peer, before: Session) -> Bool {
   @tick == before.tick

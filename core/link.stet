@@ -91,3 +91,5 @@ pub spec fn Link.is_seen_ahead(self, tick: Tick, now: Duration, settings: Settin
   (@newest is some(heard) and heard.report.tick > tick)
     or any origin in @sightings.origins { origin <= now - settings.tick_length * tick }
 }
+
+pub spec fn Link.reported_tick(self) -> Tick { @newest?.report.tick else 0 }

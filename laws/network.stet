@@ -1,7 +1,7 @@
 // Any number of real sessions, on a network that may lose, repeat, reorder or hold up any packet.
 // Its methods may be called in any order, with any clock readings, so its claims hold in every game
 // that passes packets as README.md says to. This is only here for its proofs.
-import lockstep { Advice, Peer, Report, Session, Settings, Slots, Tick }
+import lockstep { Advice, Peer, Proposal, Report, Session, Settings, Slots, Tick }
 
 pub data Packet { from: Peer, to: Peer, report: Report, inputs: Slots }
 
@@ -30,6 +30,28 @@ pub type Network {
   // A packet's inputs never leave a gap after those that have arrived.
   claim every packet in @sent {
     if @sessions[packet.to].received_from(packet.from) is some(end) { packet.inputs.start <= end }
+  }
+
+  // What a peer has passed on stays passed on.
+  claim every method {
+    every teller: Peer {
+      every proposal: Proposal {
+        every slot: Int {
+          if (old self).has_told(teller, proposal, slot) { @has_told(teller, proposal, slot) }
+        }
+      }
+    }
+  }
+
+  // Nobody goes back to a worse proposal, or takes back a peer that it has removed.
+  claim every method {
+    @sessions.size == old @sessions.size
+      and identical(@settings, old @settings)
+      and every me, session in @sessions {
+        not (old @sessions)[me].proposal.beats(session.proposal) and every peer: Peer {
+          if session.has(peer) { (old @sessions)[me].has(peer) }
+        }
+      }
   }
 
 pub fn Network.new(size: Size, start: MonotonicTime, settings: Settings) -> Network {
@@ -139,9 +161,13 @@ pub spec fn is_fresh(session: Session, me: Peer, size: Int, settings: Settings) 
   identical(session.settings, settings)
     and session.tick == 0
     and session.next_slot == 0
+    and session.delay == settings.first_delay
+    and session.proposal == Proposal { from_tick: 0, delay: settings.first_delay }
     and every peer: Peer {
       if 0 <= peer < size and peer != me {
-        session.received_from(peer) == 0 and session.acknowledged_by(peer) == 0
+        session.received_from(peer) == 0
+          and session.acknowledged_by(peer) == 0
+          and session.reported_tick(peer) == 0
       } else {
         not session.has(peer)
       }
@@ -152,6 +178,7 @@ spec fn Network.is_true_belief(self, me: Peer, peer: Peer) -> Bool {
   if not (@has(me) and @has(peer)) { return false }
   (mine, theirs) = (@sessions[me], @sessions[peer])
   (if mine.received_from(peer) is some(end) { end <= theirs.next_slot })
+    and (if mine.reported_tick(peer) is some(tick) { tick <= theirs.tick })
     and if mine.acknowledged_by(peer) is some(acknowledged)
         and theirs.received_from(me) is some(arrived) {
           acknowledged <= arrived
@@ -162,9 +189,34 @@ spec fn Network.is_honest(self, packet: Packet) -> Bool {
   if not (@has(packet.from) and @has(packet.to) and packet.from != packet.to) { return false }
   (sender, recipient, report) = (@sessions[packet.from], @sessions[packet.to], packet.report)
   packet.inputs.end <= sender.next_slot
+    and report.tick <= sender.tick
+    and not report.proposal.beats(sender.proposal)
     and report.received <= recipient.next_slot
     and report.tick <= report.received + @settings.prediction_limit
     and @settings.allows(report.wanted_delay)
     and @settings.allows(report.proposal.delay)
     and if sender.received_from(packet.to) is some(end) { report.received <= end }
+}
+
+// The teller has this proposal or a better one, and so has anyone who gets its input for `slot`.
+pub spec fn Network.has_told(self, teller: Peer, proposal: Proposal, slot: Int) -> Bool {
+  @has(teller)
+    and not proposal.beats(@sessions[teller].proposal)
+    and (every packet in @sent {
+      if packet.from == teller and proposal.beats(packet.report.proposal) {
+        packet.inputs.end <= slot
+      }
+    })
+    and every session in @sessions {
+      if proposal.beats(session.proposal) and session.received_from(teller) is some(end) {
+        end <= slot
+      }
+    }
+}
+
+// Delivering the packet would change its recipient's proposal.
+pub spec fn Network.is_news(self, packet: Packet) -> Bool {
+  @has(packet.to)
+    and @sessions[packet.to].has(packet.from)
+    and packet.report.proposal.beats(@sessions[packet.to].proposal)
 }

@@ -1,0 +1,118 @@
+// Proves that everyone runs each tick with the same delay, on any network, even if a peer leaves.
+// This is only here for its proofs, and laws/round.stet says why they go through.
+import lockstep { Peer, Proposal, Settings, Tick, Ticks }
+import ./network { Network }
+import ./round { Round, Source, is_linked }
+
+// Its methods may be called in any order, with any clock readings.
+pub type Match {
+  pub readonly network: Network,
+
+  // One peer may stop playing. Each of the others may then remove it, in its own time.
+  pub readonly leaver: Peer? = none,
+
+  // The delay that each peer ran each tick with.
+  pub readonly delays: List<List<Ticks>>,
+
+  // This is the proof's bookkeeping, and no session sees it.
+  round: Round,
+}
+  claim @delays.size == @network.sessions.size
+  claim every me, ran in @delays { ran.size == @network.sessions[me].tick }
+
+  // Any two peers that are still playing ran each tick with the same delay.
+  claim every me, mine in @delays {
+    every peer, theirs in @delays {
+      if @leaver != me and @leaver != peer {
+        every tick in 0..min(mine.size, theirs.size) { mine[tick] == theirs[tick] }
+      }
+    }
+  }
+
+  // Each switched on exactly the tick that its proposal named.
+  claim every me, ran in @delays {
+    if @leaver != me {
+      every tick in @round.settled.from_tick..ran.size {
+        ran[tick] == @round.delay_at(tick, @network.sessions[me].proposal)
+      }
+    }
+  }
+
+  claim is_linked(@network, @leaver)
+  claim @round.peers_are_in_step(@network, @leaver)
+  claim @round.rivals_spread(@network, @leaver)
+  claim @round.rivals_are_close(@network, @leaver)
+  claim @round.news_is_known(@network, @leaver)
+
+pub fn Match.new(size: Size, start: MonotonicTime, settings: Settings) -> Match {
+  Match {
+    network: Network.new(size, start, settings),
+    delays: List.filled(size, List<Ticks>()),
+    round: Round { settled: Proposal { from_tick: 0, delay: settings.first_delay } },
+  }
+}
+
+pub fn Match.advance(edit self, me: Peer, now: MonotonicTime) {
+  require 0 <= me < @network.sessions.size and @leaver != me
+
+  spec before = @network
+  proof @round.only_the_winner_is_reached(before, @leaver)
+  proof @round.news_comes_in_time(before, @leaver)
+
+  held = @network.sessions[me].proposal
+  advice = @network.advance(me, now)
+  if advice.action is :run(_) { @delays[me].push(@network.sessions[me].delay) }
+
+  made = @network.sessions[me].proposal
+  prove @round.rivals_are_close(@network, @leaver)
+  if made == held { return }
+  if held != @round.settled {
+    prove every packet in @network.sent { @leaver == packet.to or not @network.is_news(packet) }
+    @round = Round { settled: held, filled: held.from_tick + @round.settled.delay }
+  }
+
+  // Two peers may make the very same proposal. Then each is as good as a relay for the other.
+  relay = @round.rivals.get(made)?.maker else me
+  @round.rivals[made] = Source { maker: me, relay }
+}
+
+pub fn Match.note_rollback(edit self, me: Peer, redone: Size) {
+  require 0 <= me < @network.sessions.size
+
+  @network.note_rollback(me, redone)
+}
+
+pub fn Match.send(edit self, from: Peer, to: Peer, now: MonotonicTime, room_until: Tick) {
+  require 0 <= from < @network.sessions.size and @leaver != from
+
+  @network.send(from, to, now, room_until)
+}
+
+pub fn Match.deliver(edit self, index: Size, now: MonotonicTime) {
+  require index < @network.sent.size and @leaver != @network.sent[index].to
+
+  spec before = @network
+  proof @round.news_comes_in_time(before, @leaver)
+
+  me = @network.sent[index].to
+  held = @network.sessions[me].proposal
+  @network.deliver(index, now) catch _ { return }
+
+  heard = @network.sessions[me].proposal
+  prove @round.rivals_are_close(@network, @leaver)
+  if heard != held and @round.rivals.get(heard) is some(source) and source.relay == source.maker {
+    @round.rivals[heard] = Source { maker: source.maker, relay: me }
+  }
+}
+
+pub fn Match.leave(edit self, me: Peer) {
+  require @leaver is none
+
+  @leaver = me
+}
+
+pub fn Match.remove_leaver(edit self, me: Peer) {
+  require 0 <= me < @network.sessions.size
+
+  if @leaver is some(leaver) { @network.remove_peer(me, leaver) }
+}
