@@ -155,6 +155,11 @@ pub fn Session.advance(edit self, now: MonotonicTime) -> Advice {
     0s <= run.wait <= @settings.max_wait() and if (old self).is_behind_all(now) { run.wait == 0s }
   }
 
+  // One that's ahead of anyone does get a wait.
+  claim if result.action is :run(run) and (old self).is_ahead_of_any(now) {
+    run.wait > 0s or @settings.max_wait() == 0s
+  }
+
   // The delay changes only as proposed, and on the tick that was named.
   claim @delay
     == if old @tick >= old @proposal.from_tick { old @proposal.delay } else { old @delay }
@@ -368,9 +373,15 @@ pub fn Session.round_trip(self, peer: Peer) -> Duration? { (try @links.get(peer)
 
 // The claims are written in terms of these definitions, which are never compiled.
 
-// Whether, for every peer, some recent report says or implies that it has run our next tick by now.
+// Whether, for every peer, some recent report says or implies that it has run our next tick by now,
+// or will within half a tick.
 pub spec fn Session.is_behind_all(self, now: MonotonicTime) -> Bool {
   every _, link in @links { link.is_seen_ahead(@tick, now - @started, @settings) }
+}
+
+// Whether all the recent reports of some peer put it behind us by more than half a tick.
+pub spec fn Session.is_ahead_of_any(self, now: MonotonicTime) -> Bool {
+  any _, link in @links { link.is_seen_behind(@tick, now - @started, @settings) }
 }
 
 pub spec fn Session.has(self, peer: Peer) -> Bool { @links.has(peer) }

@@ -156,6 +156,23 @@ test "a peer that was ahead, and then froze, isn't slowed when it wakes with no 
   expect session.advance(at(1200ms)).action == runs(50)
 }
 
+test "a peer that catches up at one reading of its clock is believed, in either order" {
+  var session = after_a_second([1])
+  sight(edit session, 1, origin: 100ms, now: 990ms)
+  before = report_at(1s, origin: 100ms)
+  after = Report { ..before, tick: 51 }
+  for report in each([before, after], [after, before]) { session.hear(1, report, at(1s)) }
+  expect session.advance(at(1s)).action == runs(50)
+}
+
+test "a report is taken to have traveled for half of the longer round trip, whoever timed it" {
+  var session = after_a_second([1])
+  sight(edit session, 1, origin: 100ms, now: 990ms)
+  (theirs, lead) = each((20ms, 100ms), (60ms, 100ms), (160ms, 50ms))
+  session.hear(1, Report { ..report_at(1s, origin: 100ms), round_trip: theirs }, at(1s))
+  expect session.lead(at(1s)) == lead and session.round_trip(1) == 60ms
+}
+
 test "nobody is slowed for a peer whose distance is unknown" {
   var session = after_a_second([1])
   session.hear(1, Session.new([0], at(0ms), roomy).report_for(0, at(0ms)), at(1s))

@@ -32,6 +32,26 @@ pub fn Link.hear(edit self, report: Report, now: Duration, settings: Settings) {
       }
   }
 
+  // A report counts if it was sent after the newest so far, or at the same time from a later tick.
+  spec counts = if old @newest is some(heard) {
+    report.sent_at > heard.report.sent_at
+      or (report.sent_at == heard.report.sent_at and report.tick > heard.report.tick)
+  } else {
+    true
+  }
+
+  claim @newest == if counts { Heard { report, at: now } } else { old @newest }
+
+  // It's taken to have traveled for half of the longer round trip, ours or its sender's.
+  claim if counts and report.echo is some(echo) {
+    trip = max(now - echo, 0s)
+    sent = now - max(trip, report.round_trip else 0s) / 2
+    origin = sent + report.due_in - settings.tick_length * report.tick
+    @round_trip == trip and @sightings.follow(old @sightings, origin, now, trip)
+  } else {
+    @round_trip == old @round_trip and identical(@sightings, old @sightings)
+  }
+
   @acknowledged = max(@acknowledged, report.received)
 
   // A report that was repeated or overtaken would make the route look slower than it is.
@@ -85,11 +105,21 @@ pub fn Link.has_switched(self, latest: Proposal) -> Bool {
 
 pub fn Link.wanted_delay(self) -> Ticks? { @newest?.report.wanted_delay }
 
-// Whether the peer has said that it has run `tick`, or would have run it by now at the pace of any
-// one of its sightings.
+// Whether the peer has said that it has run `tick`, or would run it within half a tick from now at
+// the pace of any one of its sightings.
 pub spec fn Link.is_seen_ahead(self, tick: Tick, now: Duration, settings: Settings) -> Bool {
-  (@newest is some(heard) and heard.report.tick > tick)
-    or any origin in @sightings.origins { origin <= now - settings.tick_length * tick }
+  (@newest is some(heard) and heard.report.tick > tick) or any origin in @sightings.origins {
+    origin - (now - settings.tick_length * tick) <= settings.tick_length / 2
+  }
+}
+
+// Whether the peer hasn't said so, and all 16 sightings put it plainly later than that.
+pub spec fn Link.is_seen_behind(self, tick: Tick, now: Duration, settings: Settings) -> Bool {
+  @reported_tick() <= tick
+    and @sightings.origins.size >= 16
+    and every origin in @sightings.origins {
+      origin - (now - settings.tick_length * tick) - settings.tick_length / 2 >= 8us
+    }
 }
 
 pub spec fn Link.reported_tick(self) -> Tick { @newest?.report.tick else 0 }

@@ -27,6 +27,8 @@ pub fn Sightings.new() -> Sightings { Sightings {} }
 
 // Reports that come close together share a sighting, so that those we keep span long enough.
 pub fn Sightings.add(edit self, origin: Duration, now: Duration, round_trip: Duration) {
+  claim @follow(old self, origin, now, round_trip)
+
   is_soon = (now - @latest_at) * (sightings_kept - 1) < round_trip * round_trips_spanned
   if is_soon and edit @origins.last() is some(latest) {
     latest = min(latest, origin)
@@ -44,7 +46,8 @@ pub fn Sightings.add(edit self, origin: Duration, now: Duration, round_trip: Dur
 pub fn Sightings.lead_of(self, origin: Duration) -> Duration? {
   claim (result is none) == (@origins.size < sightings_kept)
   claim if result is some(lead) {
-    every seen in @origins { lead <= seen - origin }
+    (every seen in @origins { lead <= seen - origin })
+      and any seen in @origins { lead == seen - origin }
   }
 
   if @origins.size < sightings_kept { return none }
@@ -54,8 +57,27 @@ pub fn Sightings.lead_of(self, origin: Duration) -> Duration? {
 pub fn wait_for(lead: Duration, settings: Settings) -> Duration {
   claim 0s <= result <= settings.max_wait()
   claim result <= max(lead, 0s)
+  claim (result > 0s) == (lead - settings.tick_length / 2 >= 8us and settings.max_wait() > 0s)
 
   // A game that reads the network once a tick can be misjudged by up to half a tick.
   excess = max(lead - settings.tick_length / 2, 0s)
   min(excess / spread, settings.max_wait())
+}
+
+// Whether these are what the earlier sightings become with one more report. The oldest goes only
+// when there are 16 newer ones, each begun at least 2/15 of a round trip after the one before.
+pub spec fn Sightings.follow(
+  self,
+  before: Sightings,
+  origin: Duration,
+  now: Duration,
+  round_trip: Duration,
+) -> Bool {
+  count = before.origins.size
+  if count > 0 and (now - before.latest_at) * 15 < round_trip * 2 {
+    @origins == before.origins.with_item_at(count - 1, min(before.origins[count - 1], origin))
+      and @latest_at == before.latest_at
+  } else {
+    @origins == before.origins[if count >= 16 { 1 } else { 0 }..] + [origin] and @latest_at == now
+  }
 }

@@ -50,6 +50,7 @@ pub fn Settings.allows(self, delay: Int) -> Bool { @min_delay <= delay <= @max_d
 
 pub fn Settings.max_wait(self) -> Duration {
   claim 0 <= result.micros() * 100 <= @tick_length.micros() * @max_slowdown_percent
+  claim if @tick_length >= 100us { result > 0s }
 
   @tick_length * @max_slowdown_percent / 100
 }
