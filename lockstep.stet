@@ -317,6 +317,15 @@ pub fn Session.unacknowledged(self, peer: Peer) -> Slots fails Refusal {
 // Makes the report to send to a peer. Put a fresh one in each packet of inputs, or else the peer
 // may hear of a new delay late, and switch after the others.
 pub fn Session.report_for(self, peer: Peer, now: MonotonicTime) -> Report fails Refusal {
+  claim fails == not @has(peer)
+  claim if succeeds {
+    result.tick == @tick
+      and result.received == @received_from(peer)
+      and result.proposal == @proposal
+      and result.wanted_delay == @wanted_delay()
+      and result.round_trip == @round_trip(peer)
+  }
+
   link = @links.get(peer) else fail :unknown_peer
   sent_at = now - @started
   Report {
@@ -382,6 +391,22 @@ pub spec fn Session.is_behind_all(self, now: MonotonicTime) -> Bool {
 // Whether all the recent reports of some peer put it behind us by more than half a tick.
 pub spec fn Session.is_ahead_of_any(self, now: MonotonicTime) -> Bool {
   any _, link in @links { link.is_seen_behind(@tick, now - @started, @settings) }
+}
+
+// Whether that's so of one peer.
+pub spec fn Session.is_behind(self, peer: Peer, now: MonotonicTime) -> Bool {
+  @links.get(peer) is some(link) and link.is_seen_ahead(@tick, now - @started, @settings)
+}
+
+pub spec fn Session.age(self, now: MonotonicTime) -> Duration { now - @started }
+
+pub spec fn Session.newest_from(self, peer: Peer) -> Report? { @links.get(peer)?.newest?.report }
+
+// Whether one of a peer's `count` latest sightings has it run tick 0 by this age of ours.
+pub spec fn Session.has_sighted(self, peer: Peer, origin: Int, count: Int) -> Bool {
+  @links.get(peer) is some(link) and any at, seen in link.sightings.origins {
+    at >= link.sightings.origins.size - count and seen.micros() <= origin
+  }
 }
 
 pub spec fn Session.has(self, peer: Peer) -> Bool { @links.has(peer) }
