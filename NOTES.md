@@ -6,7 +6,9 @@
   traveled for half a round trip. Where the reports leave doubt, we don't slow the peer. One that's
   really last can still be slowed if every recent report from some peer took more than a tick longer
   to reach it than its own took the other way, or for as long as it takes to hear that the others
-  have leapt ahead.
+  have leapt ahead. Such a route holds the peer back by up to half the difference. If the routes are
+  like that all the way round a ring of three or more peers, each seems to be ahead of the next, and
+  all get small waits for as long as it lasts.
 - **Can everyone switch delay on the same tick, whoever leaves?** A proposal gives enough notice for
   one peer to leave while it spreads, and more notice would be needed for each further one. So if
   several leave at once, if a removed peer goes on playing with some of the others, or if reports

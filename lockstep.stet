@@ -134,6 +134,7 @@ pub fn Session.new(
 // Says what to do when a tick is due. If the advice is to run it, the session counts it as run.
 pub fn Session.advance(edit self, now: MonotonicTime) -> Advice {
   claim terminates
+  claim never panics except [later_tick, Meter.next_arrival]
   claim identical(@links, old @links)
 
   // The slots carry on from the last ones, and reach at least to the tick that's due.
@@ -173,6 +174,15 @@ pub fn Session.advance(edit self, now: MonotonicTime) -> Advice {
     old @tick >= old @proposal.from_tick
       and (every _, link in @links { link.reported_tick() > old @proposal.from_tick })
       and @proposal.from_tick == @next_slot + 3 * @settings.prediction_limit + 2 * @delay + 3
+  }
+
+  // It's for the longest delay that anyone wants.
+  claim if @proposal != old @proposal {
+    proposed = @proposal.delay
+    proposed >= @wanted_delay()
+      and (every _, link in @links { proposed >= (link.newest?.report.wanted_delay else 0) })
+      and (proposed == @wanted_delay()
+        or any _, link in @links { link.newest?.report.wanted_delay == proposed })
   }
 
   time = now - @started
@@ -342,7 +352,13 @@ pub fn Session.report_for(self, peer: Peer, now: MonotonicTime) -> Report fails 
 
 // Takes in a report that a peer made for us.
 pub fn Session.hear(edit self, peer: Peer, report: Report, now: MonotonicTime) fails Refusal {
-  claim fails == not ((old self).has(peer) and (old self).is_possible(report))
+  spec limits = old @settings
+  spec fits = report.received <= old @next_slot
+    and report.tick <= report.received + limits.prediction_limit
+    and limits.min_delay <= report.wanted_delay <= limits.max_delay
+    and limits.min_delay <= report.proposal.delay <= limits.max_delay
+
+  claim fails == not ((old self).has(peer) and fits)
   claim if fails { identical(self, old self) }
 
   // A report acknowledges inputs only for its sender, and never takes that back.

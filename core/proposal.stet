@@ -10,6 +10,13 @@ pub data Proposal { from_tick: Tick, delay: Ticks }
 
 // The later proposal wins, or the longer delay if they name the same tick.
 pub fn Proposal.beats(self, other: Proposal) -> Bool {
+  claim result
+    == if @from_tick == other.from_tick {
+      @delay > other.delay
+    } else {
+      @from_tick > other.from_tick
+    }
+
   (@from_tick, @delay) > (other.from_tick, other.delay)
 }
 

@@ -57,23 +57,54 @@ pub fn Match.advance(edit self, me: Peer, now: MonotonicTime) {
 
   spec before = @network
   proof @round.only_the_winner_is_reached(before, @leaver)
-  proof @round.news_comes_in_time(before, @leaver)
 
   held = @network.sessions[me].proposal
   advice = @network.advance(me, now)
   if advice.action is :run(_) { @delays[me].push(@network.sessions[me].delay) }
 
+  proof @round.rivals_stay_valid(before, @network, @leaver)
+
   made = @network.sessions[me].proposal
-  prove @round.rivals_are_close(@network, @leaver)
   if made == held { return }
-  if held != @round.settled {
-    prove every packet in @network.sent { @leaver == packet.to or not @network.is_news(packet) }
+  if held == @round.settled {
+    proof @round.new_rival_is_close(before, @leaver, me, made)
+  } else {
+    // Everyone else has reported running the tick that `held` named, so a new round begins.
+    prove every peer, session in before.sessions {
+      @leaver == peer or peer == me or session.tick > held.from_tick
+    }
+
+    proof @round.is_won(before, @leaver, me, held)
     @round = Round { settled: held, filled: held.from_tick + @round.settled.delay }
   }
 
+  // Everyone is in step with the round that the new rival joins.
+  prove every peer, session in @network.sessions { @leaver == peer or @round.is_in_step(session) }
+
+  // Every tick so far ran by the proposals that were held before this call.
+  prove every peer, ran in @delays {
+    if @leaver != peer {
+      every tick in @round.settled.from_tick..ran.size {
+        ran[tick] == @round.delay_at(tick, before.sessions[peer].proposal)
+      }
+    }
+  }
+
+  // The new rival is made within reach of everyone, and travels with all our later inputs.
+  spec slot = @network.sessions[me].next_slot
+  prove @round.made_at(made, @network) == slot and made.from_tick > @round.settled.from_tick
+  prove every peer, session in @network.sessions {
+    @leaver == peer or slot <= session.next_slot + @round.reach(@network)
+  }
+
+  prove @network.has_told(me, made, slot)
+    and @network.has_told(me, made, slot + @round.reach(@network))
+
   // Two peers may make the very same proposal. Then each is as good as a relay for the other.
-  relay = @round.rivals.get(made)?.maker else me
-  @round.rivals[made] = Source { maker: me, relay }
+  source = Source { maker: me, relay: @round.rivals.get(made)?.maker else me }
+  spec so_far = @round
+  @round.rivals[made] = source
+  proof so_far.admits(made, source, @round, @network, @leaver)
 }
 
 pub fn Match.note_rollback(edit self, me: Peer, redone: Size) {
@@ -99,7 +130,7 @@ pub fn Match.deliver(edit self, index: Size, now: MonotonicTime) {
   @network.deliver(index, now) catch _ { return }
 
   heard = @network.sessions[me].proposal
-  prove @round.rivals_are_close(@network, @leaver)
+  proof @round.rivals_stay_valid(before, @network, @leaver)
   if heard != held and @round.rivals.get(heard) is some(source) and source.relay == source.maker {
     @round.rivals[heard] = Source { maker: source.maker, relay: me }
   }

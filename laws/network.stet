@@ -32,27 +32,7 @@ pub type Network {
     if @sessions[packet.to].received_from(packet.from) is some(end) { packet.inputs.start <= end }
   }
 
-  // What a peer has passed on stays passed on.
-  claim every method {
-    every teller: Peer {
-      every proposal: Proposal {
-        every slot: Int {
-          if (old self).has_told(teller, proposal, slot) { @has_told(teller, proposal, slot) }
-        }
-      }
-    }
-  }
-
-  // Nobody goes back to a worse proposal, or takes back a peer that it has removed.
-  claim every method {
-    @sessions.size == old @sessions.size
-      and identical(@settings, old @settings)
-      and every me, session in @sessions {
-        not (old @sessions)[me].proposal.beats(session.proposal) and every peer: Peer {
-          if session.has(peer) { (old @sessions)[me].has(peer) }
-        }
-      }
-  }
+  claim every method { @follows(old self) }
 
 pub fn Network.new(size: Size, start: MonotonicTime, settings: Settings) -> Network {
   claim result.sessions.size == size and result.sent.is_empty()
@@ -219,4 +199,25 @@ pub spec fn Network.is_news(self, packet: Packet) -> Bool {
   @has(packet.to)
     and @sessions[packet.to].has(packet.from)
     and packet.report.proposal.beats(@sessions[packet.to].proposal)
+}
+
+// Nobody has gone back to a worse proposal or an earlier slot, or taken back a peer that it
+// removed, and what a peer had passed on stays passed on.
+pub spec fn Network.follows(self, before: Network) -> Bool {
+  @sessions.size == before.sessions.size
+    and identical(@settings, before.settings)
+    and (every me, session in @sessions {
+      not before.sessions[me].proposal.beats(session.proposal)
+        and session.next_slot >= before.sessions[me].next_slot
+        and every peer: Peer {
+          if session.has(peer) { before.sessions[me].has(peer) }
+        }
+    })
+    and every teller: Peer {
+      every proposal: Proposal {
+        every slot: Int {
+          if before.has_told(teller, proposal, slot) { @has_told(teller, proposal, slot) }
+        }
+      }
+    }
 }

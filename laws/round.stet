@@ -32,12 +32,12 @@ pub spec fn Round.delay_at(self, tick: Int, held: Proposal) -> Ticks {
 }
 
 // How many slots a peer can fill beyond the inputs that it has from another.
-spec fn Round.reach(self, network: Network) -> Int {
+pub spec fn Round.reach(self, network: Network) -> Int {
   network.settings.prediction_limit + @settled.delay + 1
 }
 
 // The first slot that a rival's maker hadn't filled.
-spec fn Round.made_at(self, rival: Proposal, network: Network) -> Int {
+pub spec fn Round.made_at(self, rival: Proposal, network: Network) -> Int {
   rival.from_tick - 2 * @reach(network) - network.settings.prediction_limit - 1
 }
 
@@ -47,7 +47,7 @@ pub spec fn Round.peers_are_in_step(self, network: Network, leaver: Peer?) -> Bo
   }
 }
 
-spec fn Round.is_in_step(self, session: Session) -> Bool {
+pub spec fn Round.is_in_step(self, session: Session) -> Bool {
   held = session.proposal
   session.tick >= @settled.from_tick
     and session.next_slot >= @filled
@@ -79,19 +79,27 @@ pub spec fn Round.news_is_known(self, network: Network, leaver: Peer?) -> Bool {
   }
 }
 
+pub spec fn Round.rivals_spread(self, network: Network, leaver: Peer?) -> Bool {
+  every rival, source in @rivals { @spreads(rival, source, network, leaver) }
+}
+
 // A rival travels with its maker's inputs from the slot that it was made at, and with its relay's
 // from one reach later.
-pub spec fn Round.rivals_spread(self, network: Network, leaver: Peer?) -> Bool {
-  every rival, source in @rivals {
-    slot = @made_at(rival, network)
-    rival.from_tick > @settled.from_tick
-      and slot >= @filled
-      and network.has_told(source.maker, rival, slot)
-      and network.has_told(source.relay, rival, slot + @reach(network))
-      and every me, session in network.sessions {
-        leaver == me or slot <= session.next_slot + @reach(network)
-      }
-  }
+pub spec fn Round.spreads(
+  self,
+  rival: Proposal,
+  source: Source,
+  network: Network,
+  leaver: Peer?,
+) -> Bool {
+  slot = @made_at(rival, network)
+  rival.from_tick > @settled.from_tick
+    and slot >= @filled
+    and network.has_told(source.maker, rival, slot)
+    and network.has_told(source.relay, rival, slot + @reach(network))
+    and every me, session in network.sessions {
+      leaver == me or slot <= session.next_slot + @reach(network)
+    }
 }
 
 // A leaver's rival dies with it, unless it was relayed, or some `hearer` may still get it.
@@ -110,19 +118,25 @@ spec fn is_alive(
         and rival.beats(network.sessions[hearer].proposal)))
 }
 
-// No rival is more than one reach after another, or two after a leaver's that's still alive.
 pub spec fn Round.rivals_are_close(self, network: Network, leaver: Peer?) -> Bool {
-  every one, one_source in @rivals {
-    every other, other_source in @rivals {
-      one.from_tick <= other.from_tick + @reach(network)
-        or (leaver == other_source.maker
-          and leaver != one_source.maker
-          and every hearer in 0..network.sessions.size {
-            if is_alive(other, other_source, network, leaver, hearer) {
-              one.from_tick <= other.from_tick + 2 * @reach(network)
-            }
-          })
-    }
+  every rival, source in @rivals { @is_close_to_rivals(rival, source.maker, network, leaver) }
+}
+
+// It's no more than one reach after any rival, or two after a leaver's that's still alive.
+pub spec fn Round.is_close_to_rivals(
+  self,
+  proposal: Proposal,
+  maker: Peer,
+  network: Network,
+  leaver: Peer?,
+) -> Bool {
+  every rival, source in @rivals {
+    proposal.from_tick <= rival.from_tick + @reach(network)
+      or (leaver == source.maker and leaver != maker and every hearer in 0..network.sessions.size {
+        if is_alive(rival, source, network, leaver, hearer) {
+          proposal.from_tick <= rival.from_tick + 2 * @reach(network)
+        }
+      })
   }
 }
 
@@ -175,4 +189,71 @@ pub proof fn Round.news_comes_in_time(self, network: Network, leaver: Peer?) {
   }
 
   @only_the_winner_is_reached(network, leaver)
+}
+
+pub proof fn Round.rivals_stay_valid(self, before: Network, after: Network, leaver: Peer?) {
+  require @describes(before, leaver), after.follows(before)
+
+  claim @rivals_spread(after, leaver) and @rivals_are_close(after, leaver)
+  claim every proposal: Proposal {
+    every maker: Peer {
+      if @is_close_to_rivals(proposal, maker, before, leaver) {
+        @is_close_to_rivals(proposal, maker, after, leaver)
+      }
+    }
+  }
+}
+
+// A peer that has heard of no rival can't have got far past where any was made.
+pub proof fn Round.new_rival_is_close(
+  self,
+  network: Network,
+  leaver: Peer?,
+  me: Peer,
+  made: Proposal,
+) {
+  require @describes(network, leaver), network.has(me) and leaver != me
+  require network.sessions[me].proposal == @settled
+  require @made_at(made, network) <= max(@filled, network.sessions[me].tick + @settled.delay + 1)
+
+  claim @is_close_to_rivals(made, me, network, leaver)
+
+  @only_the_winner_is_reached(network, leaver)
+}
+
+// `grown` is this round with one more rival.
+pub proof fn Round.admits(
+  self,
+  made: Proposal,
+  source: Source,
+  grown: Round,
+  network: Network,
+  leaver: Peer?,
+) {
+  require @rivals_spread(network, leaver), @rivals_are_close(network, leaver)
+  require @spreads(made, source, network, leaver),
+    @is_close_to_rivals(made, source.maker, network, leaver)
+  require leaver != source.maker
+    and @made_at(made, network) == network.sessions[source.maker].next_slot
+  require grown.settled == @settled and grown.filled == @filled
+  require every rival: Proposal {
+    grown.rivals.get(rival) == if rival == made { source } else { @rivals.get(rival) }
+  }
+
+  claim grown.rivals_spread(network, leaver) and grown.rivals_are_close(network, leaver)
+}
+
+// Once everyone has reached a rival's tick, they all have it, and no other can still arrive.
+pub proof fn Round.is_won(self, network: Network, leaver: Peer?, me: Peer, winner: Proposal) {
+  require @describes(network, leaver), network.has(me) and leaver != me
+  require network.sessions[me].proposal == winner and winner != @settled
+  require every peer, session in network.sessions {
+    leaver == peer or session.tick >= winner.from_tick
+  }
+
+  claim every peer, session in network.sessions { leaver == peer or session.proposal == winner }
+  claim every packet in network.sent { leaver == packet.to or not network.is_news(packet) }
+
+  @only_the_winner_is_reached(network, leaver)
+  @news_comes_in_time(network, leaver)
 }

@@ -266,6 +266,16 @@ test "a route that's more lopsided puts a peer behind by up to half the differen
   expect referee.records.all(record => record.waited == 0s)
 }
 
+test "routes that are lopsided all the way round a ring slow everyone, but only gently" {
+  detours = Map.of_pairs([((0, 1), 100ms), ((1, 2), 100ms), ((2, 0), 100ms)])
+  var referee = start(3, Settings { prediction_limit: 30 }, Conditions { detours })
+  referee.watch(5s)
+  referee.reset()
+  referee.watch(5s)
+  expect referee.records.all(record => 0s < record.waited <= 500ms)
+  expect referee.stalls() == 0 and referee.gap() <= 1
+}
+
 test "after a freeze, the peers fall back into step with the same delay" {
   var referee = start(3, Settings { min_delay: 2 }, Conditions { latency: 25ms })
   referee.watch(each(2s, 2_400ms, 2_900ms))
