@@ -24,6 +24,8 @@ pub fn slots_given(
   var session = Session.new(others, start, settings), given = List<Tick>(), ticks_run = 0
   for call in calls {
     invariant given.size == session.next_slot and ticks_run == session.tick
+
+    // Each advice's slots carry on from the last, so the list stays 0, 1, 2 and so on.
     invariant every at, tick in given { tick == at }
 
     match call {

@@ -42,7 +42,6 @@ pub fn Network.new(size: Size, start: MonotonicTime, settings: Settings) -> Netw
   var sessions = List<Session>()
   for me in 0..size {
     invariant sessions.size == me
-    invariant every at, session in sessions { is_fresh(session, at, size, settings) }
 
     sessions.push(Session.new(others_than(me, size), start, settings))
   }
@@ -55,8 +54,6 @@ fn others_than(me: Peer, size: Size) -> List<Peer> {
 
   var others = List<Peer>()
   for next in 0..size {
-    invariant every peer: Peer { others.has(peer) == (0 <= peer < next and peer != me) }
-
     if next != me { others.push(next) }
   }
 

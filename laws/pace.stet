@@ -104,8 +104,6 @@ pub fn one_even_exchange_is_enough(
 
   reply = exchange(edit ann, edit bob, times)
   for count, each in later {
-    invariant identical(ann.settings, old ann.settings) and ann.tick == old ann.tick
-    invariant every at: MonotonicTime { ann.age(at) == (old ann).age(at) }
     invariant ann.newest_from(1) is some(newest) and newest.tick >= reply.tick
     invariant if reply.tick <= ann.tick and has_run_by(ann, reply, times.replied, now) {
       ann.has_sighted(
