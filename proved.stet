@@ -1,14 +1,7 @@
 // Laws about several calls, as a game sees them. This file is only here for its proofs, and the
-// package's users can't import it.
-import ./lockstep { Peer, Report, Session, Settings, Tick }
-
-// Everything that a game can do to a session. The reports and times may be anything at all.
-pub type Call =
-  | advance(MonotonicTime)
-  | hear(Peer, Report, MonotonicTime)
-  | note_inputs(Peer, Tick)
-  | note_rollback(Size)
-  | remove_peer(Peer)
+// package's users can't import it. The laws about several peers are in laws/.
+import ./laws/call { Call, apply }
+import ./lockstep { Peer, Session, Settings, Tick }
 
 // Returns the tick of every slot that was handed out, and how many ticks were run.
 pub fn slots_given(
@@ -103,11 +96,5 @@ pub fn history_is_not_needed_again(edit session: Session, peer: Peer, call: Call
     (old session).unacknowledged(peer).start <= now.start
   }
 
-  match call {
-    :advance(now) => _ = session.advance(now)
-    :hear(sender, report, now) => session.hear(sender, report, now) catch _ {}
-    :note_inputs(sender, end) => session.note_inputs(sender, end) catch _ {}
-    :note_rollback(redone) => session.note_rollback(redone)
-    :remove_peer(leaver) => session.remove_peer(leaver) catch _ {}
-  }
+  apply(edit session, call)
 }

@@ -3,6 +3,7 @@
 // have other peers too. All times are on one clock, but the sessions may have started at any times,
 // which is all that clocks that disagree come to. This is only here for its proofs.
 import lockstep { Action, Report, Session }
+import ./call { Call, apply }
 
 // Times are clamped at 36,000 years, so these laws keep well short of that.
 const millennium = 24h * 365_250
@@ -80,44 +81,53 @@ pub fn report_says_when_due(edit bob: Session, asked: MonotonicTime, now: Monoto
   bob.advance(asked).action
 }
 
-// A later report from Bob, which may have taken any time at all.
-pub data Later { report: Report, heard: MonotonicTime }
-
-// One exchange whose way back took less than a tick longer than its way out is enough. For the next
-// 15 reports, however they're held up, Ann counts herself behind Bob whenever he has really run her
-// tick. `Session.advance` proves that she gets no wait if that's so of all her peers.
+// One exchange whose way back took less than a tick longer than its way out is enough. Whatever Ann
+// does next, and however Bob's next 15 reports are held up, she counts herself behind him whenever
+// he has really run her tick. `Session.advance` proves that she gets no wait if that's so of all
+// her peers.
 pub fn one_even_exchange_is_enough(
   edit ann: Session,
   edit bob: Session,
   times: Exchange,
-  later: [Later],
+  calls: [Call],
   now: MonotonicTime,
 ) -> Report {
-  require later.size <= 15
   proved require times.is_fresh(ann, bob) and times.returned <= now
   proved require is_young(ann, times.sent, now) and is_young(bob, times.sent, now)
   proved require times.back() - times.out() < ann.settings.tick_length.micros()
-  proved require -origin(ann, ann.tick, 0) <= millennium.micros()
-  proved require every each in later { each.report.tick >= bob.tick }
+  proved require reports_from_bob(calls) <= 15
+  proved require every call in calls {
+    if call is :hear(1, report, _) { report.tick >= bob.tick }
+  }
 
-  claim if succeeds and has_run_by(ann, result, times.replied, now) { ann.is_behind(1, now) }
+  claim if succeeds
+      and ann.has(1)
+      and -origin(ann, ann.tick, 0) <= millennium.micros()
+      and has_run_by(ann, result, times.replied, now) {
+    ann.is_behind(1, now)
+  }
 
   reply = exchange(edit ann, edit bob, times)
-  for count, each in later {
-    invariant ann.newest_from(1) is some(newest) and newest.tick >= reply.tick
-    invariant if reply.tick <= ann.tick and has_run_by(ann, reply, times.replied, now) {
-      ann.has_sighted(
-        1,
-        origin(ann, ann.tick, ann.age(now).micros()) + ann.settings.tick_length.micros() / 2,
-        count + 1,
-      )
+  spec is_in_range =
+    reply.due_in <= millennium and -origin(ann, reply.tick, 0) <= millennium.micros()
+  spec due = ann.age(times.replied).micros() + reply.due_in.micros()
+  spec latest_origin = origin(ann, reply.tick, due) + ann.settings.tick_length.micros() / 2
+  for done, call in calls {
+    invariant if ann.has(1) {
+      ann.newest_from(1) is some(newest) and newest.tick >= reply.tick
     }
 
-    ann.hear(1, each.report, each.heard) catch _ {}
+    invariant if ann.has(1) and is_in_range {
+      ann.has_sighted(1, latest_origin, reports_from_bob(calls[..done]) + 1)
+    }
+
+    apply(edit ann, call)
   }
 
   reply
 }
+
+spec fn reports_from_bob(calls: [Call]) -> Int { calls.count(call => call is :hear(1, _, _)) }
 
 // Whether the sender of a report could have run Ann's tick by now, without going faster than full
 // speed.

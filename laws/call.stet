@@ -1,0 +1,20 @@
+// The calls that the laws are about. This is only here for their proofs.
+import ../lockstep { Peer, Report, Session, Tick }
+
+// Everything that a game can do to a session. The reports and times may be anything at all.
+pub type Call =
+  | advance(MonotonicTime)
+  | hear(Peer, Report, MonotonicTime)
+  | note_inputs(Peer, Tick)
+  | note_rollback(Size)
+  | remove_peer(Peer)
+
+pub fn apply(edit session: Session, call: Call) {
+  match call {
+    :advance(now) => _ = session.advance(now)
+    :hear(sender, report, now) => session.hear(sender, report, now) catch _ {}
+    :note_inputs(sender, end) => session.note_inputs(sender, end) catch _ {}
+    :note_rollback(redone) => session.note_rollback(redone)
+    :remove_peer(leaver) => session.remove_peer(leaver) catch _ {}
+  }
+}
