@@ -63,30 +63,69 @@ and none for a few ticks when it shrinks, so save a button press for the next sl
 
 ## What's proved
 
+### Of one session
+
 These hold whatever calls you make, and whatever the reports and clocks say:
 
 - The slots that you're given are ticks 0, 1, 2 and so on, with no gap or repeat, however the delay
   changes. No tick is run without its slot.
 - You're never told to run more than `prediction_limit` ticks past the inputs that you've noted for
-  any peer in the session, and you're never stalled short of that.
+  any peer in the session, and you're never stalled short of that. `waiting_for()` lists exactly the
+  peers that hold you up.
+- `confirmed()` is the first tick that lacks your input, or one that you've noted for a peer in the
+  session. `unacknowledged(peer)` runs from the most that the peer's reports have acknowledged to
+  your last slot. Neither goes back, so history that you drop on their word isn't asked for again.
 - A wait is never more than `max_slowdown_percent` of a tick.
-- You get no wait if, for every other peer, its newest report says that it has run your tick, or one
-  of the reports that are kept puts it there by now, allowing half a round trip for its travel.
-  How well the reports tell where the peers really are is only tested.
-- Two peers can't wait for each other forever: once each has the other's inputs, one of them runs.
+- You get no wait if, for every other peer, its newest report says that it has run your tick, or a
+  recent one puts it within half a tick of doing so. A report is taken to have traveled for half of
+  your round trip or its sender's, whichever is longer.
+- You do get a wait once enough of one peer's reports have come, if all the recent ones put it more
+  than half a tick (and 8 us) behind you, and it hasn't said that it has run your tick. That's unless
+  your settings round the longest wait down to 0.
 - The delay stays between `min_delay` and `max_delay`, and changes only to a proposed one, at or
-  after the tick that was named. A proposal that you make names a tick that nobody can reach on the
-  inputs that you've given so far.
+  after the tick that was named. A proposal that you make is for the longest delay that you or
+  anyone's newest report wants.
 - Nothing overflows or indexes out of range. The package panics only if it counts more than 2^56
   ticks.
 
+### Of peers together
+
+These are proved in [laws/](laws/), of any number of real sessions on a network that may lose,
+repeat, reorder or hold up any packet. They assume that everyone has the same settings, and that
+each packet has a fresh report, which is heard before its inputs are noted, as in the example above.
+Packets aren't forged or damaged.
+
+- A report is never refused, unless its sender was removed.
+- Every input before `unacknowledged(peer)` has really reached that peer, so a packet leaves no gap.
+- The game never locks up. Once each of the others has asked for advice and its inputs have arrived,
+  a peer that none of them is behind runs. If a peer removes you, you have to remove it too.
+- Everyone runs each tick with the same delay. That still holds for those who stay when one peer
+  stops playing, whenever each of them then removes it. The proof doesn't cover a second leaver, or
+  a peer that plays on after it's removed, and [NOTES.md](NOTES.md) says what can happen then.
+
+These are proved of any two of the peers, for a session that's under 1,000 years old, on clocks that
+run at the same rate but needn't agree:
+
+- `round_trip(peer)` is the time that a report and its echo really took to be read.
+- A peer that has really run your tick isn't a reason for you to wait, on two conditions. One of the
+  last 16 reports that you heard from it wasn't overtaken, and took less than a tick longer to reach
+  you than the report that it echoes took to reach it. And since sending that, it has run no sooner
+  than its advice said. If that's so of all the others, you get no wait.
+
 ## What's only tested
 
-Simulated matches of two to four peers, with jitter, loss, repeats, outages, freezes and slow
-machines, check that:
+Simulated matches of two to four peers, with jitter, loss, repeats, outages, freezes, slow machines,
+leavers, and routes that differ by pair and by direction, check that:
 
-- everyone runs each tick with the same delay, as long as each packet of inputs has a fresh report
-- a lead is worked off, and no match is left stuck
-- the delay follows the lateness and the rollbacks, and ignores a freeze or a slow machine
-- the peer that's really last isn't slowed, after late starts, freezes and jumps in latency. That
-  can't hold on every network, and [NOTES.md](NOTES.md) says why.
+- the peer that's really last isn't slowed after late starts, freezes and jumps in latency, even if
+  more than 16 reports are on their way. That can't hold on every network, so every match checks
+  that it's slowed only within the limit that [NOTES.md](NOTES.md) gives.
+- a peer that's really ahead sees its lead, and works it off
+- a delay is proposed when one is needed, follows the lateness and the rollbacks, and ignores a
+  freeze or a slow machine
+- those who stay carry on at full speed as peers leave one after another
+- the demo's players see the same game
+
+Plain tests check that a report reads back from its bytes, and that those who stay end up with one
+delay when two peers leave at once. Nothing has been run on a real network, or with clocks that
+drift.

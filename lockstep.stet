@@ -87,7 +87,7 @@ pub type Session {
   claim @tick <= @next_slot
   claim every _, link in @links { link.acknowledged <= @next_slot }
 
-  // Nor beyond the prediction limit.
+  // No tick has run beyond the prediction limit.
   claim every _, link in @links { @tick <= link.received + @settings.prediction_limit }
 
   // Whatever the others say, the delay stays within our limits.

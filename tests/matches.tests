@@ -391,6 +391,8 @@ test "the rules hold whatever goes wrong" (setup: Setup, mishaps: Mishaps, seed:
       :freeze(peer, ms) => game.machines[peer % players].due_at += 3ms * ms
       :drag(peer, ms) => game.machines[peer % players].drag = 1ms * ms
       :patience(peer, ms) => game.machines[peer % players].patience = 3ms * ms
+
+      // Only one leaves, since NOTES.md doesn't promise that everyone switches together after two.
       :leave(peer) => if game.stayers().size == players { game.leave(peer % players) }
     }
 
