@@ -180,6 +180,34 @@ test "a machine that's too slow for pacing doesn't drive up the delay" {
   expect referee.delay_changes() == 0 and referee.records[1].waited == 0s
 }
 
+// Every guess is wrong, so the delay settles at 8 ticks, which just covers the 120 ms.
+fn settled_at_a_distance() -> Referee {
+  conditions = Conditions { latency: 120ms, jitter: 3ms, restlessness: 1.0 }
+  var referee = start(2, Settings { max_delay: 30 }, conditions)
+  referee.watch(10s)
+  expect referee.delay() == 8
+  referee
+}
+
+test "a distant machine that's slow, or freezes, adds no more than a tick of delay" {
+  var referee = settled_at_a_distance()
+  (drag, freeze) = each((1ms, 0s), (2ms, 0s), (0s, 200ms))
+  referee.game.machines[1].drag = drag
+  referee.game.machines[1].due_at += freeze
+  referee.watch(20s)
+  expect (referee.delays.max() else 0) <= 9
+}
+
+test "the delay still follows the network while a machine is too slow for pacing" {
+  var referee = settled_at_a_distance()
+  referee.game.machines[1].drag = 8ms
+  for (latency, delay) in [(20ms, 2), (120ms, 8)] {
+    referee.game.conditions.latency = latency
+    referee.watch(15s)
+    expect delay <= referee.delay() <= delay + 1
+  }
+}
+
 test "a sudden change of latency isn't mistaken for a lead" {
   var referee = start(2, Settings { prediction_limit: 20 }, Conditions {})
   referee.game.machines[1].due_at = each(1ms, 5ms, 12ms, 40ms)
