@@ -433,3 +433,41 @@ test "the rules hold whatever goes wrong" (setup: Setup, mishaps: Mishaps, seed:
   referee.watch(3s)
   expect referee.game.stayers().all(peer => referee.records[peer].ticks > before + 20)
 }
+
+// For a while, the network has one latency, and one machine may freeze and be slow.
+data Spell { latency_ms: u8, machine: Small, freeze: u8, drag: u8 }
+
+type Spells = List<Spell> where it.size <= 3
+
+// Every guess is wrong, so the right delay is the one that just covers the latency.
+test "the delay is what the network needs, whatever the machines do" (
+  setup: Setup,
+  spells: Spells,
+  seed: Int,
+) {
+  set_time_limit(120s)
+  players = 2 + setup.more_players % 2
+  tick_length = if setup.has_short_ticks { 8ms } else { 16_667us }
+  settings = Settings {
+    tick_length,
+    prediction_limit: setup.limit * if setup.guesses_far { 6 } else { 1 },
+    max_delay: 100,
+    review_period: tick_length * 30,
+  }
+
+  var referee = start(players, settings, Conditions { jitter: 2ms, restlessness: 1.0 }, seed)
+  for spell in spells {
+    latency = 1ms * spell.latency_ms
+    referee.game.conditions.latency = latency
+    for edit machine in referee.game.machines { machine.drag = 0s }
+    edit troubled = referee.game.machines[spell.machine % players]
+    troubled.due_at += 4ms * spell.freeze
+    troubled.drag = tick_length * spell.drag / 128
+    settled_by = referee.delays.size + 900
+    while referee.delays.size < settled_by { referee.watch(100ms) }
+
+    // Peers that are in step may be part of a tick apart, and a stall rounds lateness up.
+    covering = (latency + 2ms).micros().ceil_div(tick_length.micros())
+    expect covering - 1 <= referee.delay() <= covering + 2
+  }
+}
