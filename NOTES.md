@@ -36,7 +36,11 @@
 - A stall isn't pacing. A peer that's behind can still stall for want of inputs.
 - A peer wants a longer delay after three reviews in a row call for one, and a shorter one after
   five. A change has to save at least a quarter of a tick's cost.
-- Lateness isn't counted while a peer is plainly behind us, so the delay that we want stays as it is.
+- While a peer reports that it's plainly behind us, lateness counts for no more than half our longest
+  round trip plus half a tick. So the delay follows the latency and not the slow machine, but it
+  leaves no margin for lost packets until that peer has caught up.
+- While everyone is stalling for want of delay, a lead can't be told from a slow route. So the first
+  change may be to twice the delay that's needed, until five reviews have called for less.
 - How often guesses are wrong is taken to be one in ten at first, and is learned only while guessing.
   So a delay that ends all guessing stays until the network improves, even if play calms down.
 - A proposal names a tick about three prediction limits and three delays ahead. Of two rivals the

@@ -121,8 +121,8 @@ leavers, and routes that differ by pair and by direction, check that:
   more than 16 reports are on their way. That can't hold on every network, so every match checks
   that it's slowed only within the limit that [NOTES.md](NOTES.md) gives.
 - a peer that's really ahead sees its lead, and works it off
-- a delay is proposed when one is needed, follows the lateness and the rollbacks, and ignores a
-  freeze or a slow machine
+- a delay is proposed when one is needed, and follows the lateness and the rollbacks. With a freeze
+  or a slow machine, it still settles within two ticks of what the latency calls for.
 - those who stay carry on at full speed as peers leave one after another
 - the demo's players see the same game
 

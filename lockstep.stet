@@ -79,6 +79,7 @@ pub type Session {
   // When we expect to run the next tick, counted from `started`.
   due_at: Duration = 0s,
   was_stalled: Bool = false,
+  was_slowed: Bool = false,
   links: Map<Peer, Link>,
   meter: Meter = Meter.new(),
   tuner: Tuner,
@@ -197,6 +198,7 @@ pub fn Session.advance(edit self, now: MonotonicTime) -> Advice {
   if @was_stalled { return Advice { slots, action: :stall } }
 
   run = Run { tick: @tick, wait: pacing.wait_for(@lead_at(time) else 0s, @settings) }
+  @was_slowed = run.wait > 0s
   @tick = later_tick(@tick, 1)
   @due_at = time + @settings.tick_length + run.wait
   Advice { slots, action: :run(run) }
@@ -217,7 +219,7 @@ fn Session.measure(edit self, time: Duration) {
     now: time,
     tick: @tick,
     confirmed: @confirmed(),
-    is_out_of_step: @links.any((_, link) => link.is_trailing(@delay)),
+    most_lateness: @most_lateness(),
     was_stalled: @was_stalled,
   }
 
@@ -228,6 +230,15 @@ fn Session.measure(edit self, time: Duration) {
   }
 
   @tuner.review_if_due(time, @settings)
+}
+
+// A peer that's behind us is late whatever the delay, since we'd only use a longer one to get
+// further ahead. So while one is, we count no more lateness than there would be if it weren't: that
+// of the longest route, and the half tick that pacing leaves alone.
+fn Session.most_lateness(self) -> Duration? {
+  if not @links.any((_, link) => link.is_trailing()) { return none }
+  longest_trip = try @links.filter_map((_, link) => link.round_trip).max()
+  longest_trip / 2 + @settings.tick_length / 2
 }
 
 // Proposes the longest delay that anyone wants.
@@ -338,9 +349,11 @@ pub fn Session.report_for(self, peer: Peer, now: MonotonicTime) -> Report fails 
 
   link = @links.get(peer) else fail :unknown_peer
   sent_at = now - @started
+  due_in = max(@due_at - sent_at, 0s)
   Report {
     tick: @tick,
-    due_in: max(@due_at - sent_at, 0s),
+    due_in,
+    is_trailing: link.is_plainly_ahead(@tick, due_in, @was_stalled or @was_slowed, @settings),
     received: link.received,
     round_trip: link.round_trip,
     sent_at,

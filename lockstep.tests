@@ -173,6 +173,13 @@ test "a report is taken to have traveled for half of the longer round trip, whoe
   expect session.lead(at(1s)) == lead and session.round_trip(1) == 60ms
 }
 
+test "a report says whether its sender is plainly behind, allowing for the time that news travels" {
+  var session = after_a_second([1])
+  (origin, is_trailing) = each((100ms, false), (-10ms, false), (-20ms, true), (-100ms, true))
+  session.hear(1, Report { ..report_at(1s, origin), round_trip: 60ms }, at(1s))
+  expect session.report_for(1, at(1s)).is_trailing == is_trailing
+}
+
 test "nobody is slowed for a peer whose distance is unknown" {
   var session = after_a_second([1])
   session.hear(1, Session.new([0], at(0ms), roomy).report_for(0, at(0ms)), at(1s))

@@ -7,8 +7,8 @@ import ./settings { Settings, Tick }
 
 // What one tick's inputs cost us.
 pub data Arrival {
-  // The shortest delay with which they'd have been in time, or none if we can't tell.
-  needed_delay: Size?,
+  // The shortest delay with which they'd have been in time, had the peers been in step.
+  needed_delay: Size,
 
   // How many ticks had run since this one was guessed, which a wrong guess would have us redo.
   exposed: Size,
@@ -22,9 +22,8 @@ pub data Standing {
   // We have everyone's inputs for all ticks before this one.
   confirmed: Tick,
 
-  // Whether a peer is plainly behind us. Its inputs are then late whatever the delay, since we'd
-  // only use a longer one to get further ahead.
-  is_out_of_step: Bool,
+  // While a peer is behind us, the most lateness that the network can be blamed for.
+  most_lateness: Duration?,
   was_stalled: Bool,
 }
 
@@ -48,13 +47,14 @@ pub fn Meter.next_arrival(edit self, standing: Standing, settings: Settings) -> 
   @open.pop_front()
 
   exposed = max(standing.tick - slot.tick, 0)
-  if standing.is_out_of_step { return Arrival { needed_delay: none, exposed } }
+  taken = standing.now - slot.filled_at
+  lateness = min(taken, standing.most_lateness else taken)
 
   // Usually a tick has come due, and the time is a whole number of ticks but for noise. After a
   // stall it's when the inputs came, and a delay that's short of that would stall again.
   length = settings.tick_length
   rounding = if standing.was_stalled { length - 1us } else { length / 2 }
-  ticks = max(standing.now - slot.filled_at + rounding, 0s) / length
+  ticks = max(lateness + rounding, 0s) / length
   needed_delay = Size.of(ticks) else panic("the session has run out of tick numbers")
   Arrival { needed_delay, exposed }
 }

@@ -4,7 +4,7 @@ const confirmed_at_5 = Standing {
   now: 100ms,
   tick: 5,
   confirmed: 3,
-  is_out_of_step: false,
+  most_lateness: none,
   was_stalled: false,
 }
 
@@ -32,8 +32,9 @@ test "after a stall, part of a tick counts as a whole one" {
 }
 
 test "lateness that comes of our being ahead isn't counted" {
-  expect arrival(Standing { ..confirmed_at_5, is_out_of_step: true })
-    == Arrival { needed_delay: none, exposed: 3 }
+  expect arrival(Standing { ..confirmed_at_5, most_lateness: 1s }) == arrival(confirmed_at_5)
+  expect arrival(Standing { ..confirmed_at_5, most_lateness: 40ms })
+    == Arrival { needed_delay: 2, exposed: 3 }
 }
 
 test "each tick arrives once, and in order" {

@@ -84,11 +84,30 @@ pub fn Link.has_run(self, tick: Tick) -> Bool {
   @newest is some(heard) and heard.report.tick > tick
 }
 
-// Whether the peer had inputs that we made on a later tick than the one it was about to run. Unlike
-// an estimate, that can't be an effect of the network.
-pub fn Link.is_trailing(self, delay: Ticks) -> Bool {
-  @newest is some(heard) and heard.report.received > heard.report.tick + delay + 1
+// Whether the peer's newest report puts it plainly ahead of us, who are due to run `tick`.
+// Sightings won't do here, since they take two round trips to show that someone has lost time.
+pub fn Link.is_plainly_ahead(
+  self,
+  tick: Tick,
+  due_in: Duration,
+  is_waiting: Bool,
+  settings: Settings,
+) -> Bool {
+  report = @newest?.report else return false
+
+  // Too long a trip would make us look slow, so we go by the shorter measurement. Round a ring of
+  // lopsided routes even that's too long. But there everyone is stalled or slowed, as a slow
+  // machine isn't. So if we're waiting too, we count only the lag that no route could explain.
+  shorter_trip = min(@round_trip else 0s, report.round_trip else 0s)
+  transit = if is_waiting { 0s } else { shorter_trip / 2 }
+  lag = settings.origin(tick, due_in) - settings.origin(report.tick, report.due_in - transit)
+
+  // Pacing leaves half a tick alone, so that much is in step.
+  lag > settings.tick_length * 3 / 4
 }
+
+// Whether the peer has told us that it's plainly behind us.
+pub fn Link.is_trailing(self) -> Bool { @newest?.report.is_trailing else false }
 
 // Returns how much sooner than the peer we'd run `tick`, if we ran it now.
 pub fn Link.lead(self, tick: Tick, now: Duration, settings: Settings) -> Duration? {

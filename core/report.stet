@@ -10,6 +10,9 @@ pub data Report {
   tick: Tick,
   due_in: Duration,
 
+  // Whether the sender is plainly behind the recipient, which makes its inputs late.
+  is_trailing: Bool,
+
   // The sender has the recipient's inputs for all ticks before this one.
   received: Tick,
 

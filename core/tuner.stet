@@ -34,7 +34,7 @@ pub type Tuner {
 pub fn Tuner.new(wanted: Ticks) -> Tuner { Tuner { wanted } }
 
 pub fn Tuner.note_arrival(edit self, arrival: Arrival) {
-  if arrival.needed_delay is some(needed) { @needs.increment(needed) }
+  @needs.increment(arrival.needed_delay)
   @exposed += F64(arrival.exposed)
 }
 

@@ -304,6 +304,16 @@ test "routes that are lopsided all the way round a ring slow everyone, but only 
   expect referee.stalls() == 0 and referee.gap() <= 1
 }
 
+test "round such a ring nobody is taken for a slow machine, so the delay covers the slow routes" {
+  detours = Map.of_pairs([((0, 1), 100ms), ((1, 2), 100ms), ((2, 0), 100ms)])
+  settings = Settings { prediction_limit: each(0, 8) }
+  var referee = start(3, settings, Conditions { detours, restlessness: 1.0 })
+  referee.watch(15s)
+  referee.reset()
+  referee.watch(10s)
+  expect referee.stalls() == 0 and referee.delay() >= 7
+}
+
 test "after a freeze, the peers fall back into step with the same delay" {
   var referee = start(3, Settings { min_delay: 2 }, Conditions { latency: 25ms })
   referee.watch(each(2s, 2_400ms, 2_900ms))
@@ -360,6 +370,19 @@ test "with no prediction, the delay grows until nobody stalls" {
   referee.watch(10s)
   expect referee.stalls() == 0
   expect latency <= 16_667us * referee.delay() <= latency + 16_667us * 2
+}
+
+test "with no prediction, the delay also covers outages that round trips don't show" {
+  var referee = start(2, Settings { prediction_limit: 0 }, Conditions { latency: 50ms })
+  for round in 0..40 {
+    if round == 20 { referee.reset() }
+    for (loss, length) in [(1.0, 60ms), (0.0, 440ms)] {
+      referee.game.conditions.loss = loss
+      referee.watch(length)
+    }
+  }
+
+  expect referee.stalls() == 0
 }
 
 test "the delay follows the network and the rollbacks, and otherwise holds still" {
