@@ -14,3 +14,16 @@ test "a wrong guess is redone, and the players then agree" {
   expect ann.ticks_redone == 2 and bob.ticks_redone == 0
   expect bob.packet_for(0, now).inputs.is_empty()
 }
+
+test "a packet that's left over from the last match is dropped" {
+  now = Clock.monotonic()
+  var ann = Player.new(0, 2, now, Settings {}), bob = Player.new(1, 2, now, Settings {})
+  _ = ann.play(0, now)
+  _ = bob.play(7, now)
+  bob.receive(ann.packet_for(1, now), now)
+  left_over = bob.packet_for(0, now)
+
+  ann = Player.new(0, 2, now, Settings {})
+  ann.receive(left_over, now)
+  expect ann.inputs[1].is_empty()
+}
