@@ -60,6 +60,9 @@ pub fn Player.packet_for(self, recipient: Peer, now: MonotonicTime) -> Packet {
 }
 
 pub fn Player.receive(edit self, packet: Packet, now: MonotonicTime) {
+  // No packet makes the game fail.
+  claim succeeds
+
   // A packet may have been on its way when we dropped its sender.
   @session.hear(packet.sender, packet.report, now) catch :unknown_peer { return }
   @learn_inputs(packet.sender, packet.first_tick, packet.inputs)
@@ -74,6 +77,8 @@ pub fn Player.drop(edit self, peer: Peer, agreed_inputs: [Input]) {
 }
 
 fn Player.learn_inputs(edit self, peer: Peer, first_tick: Tick, inputs: [Input]) {
+  claim fails == not (old @session).has(peer)
+
   edit known = @inputs[peer]
   var first_wrong = @session.tick
   for offset, input in inputs {
