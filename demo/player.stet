@@ -63,8 +63,8 @@ pub fn Player.receive(edit self, packet: Packet, now: MonotonicTime) {
   // No packet makes the game fail.
   claim succeeds
 
-  // A packet may have been on its way when we dropped its sender.
-  @session.hear(packet.sender, packet.report, now) catch :unknown_peer { return }
+  // It may have been on its way when we dropped its sender, or be left over from the last match.
+  @session.hear(packet.sender, packet.report, now) catch _ { return }
   @learn_inputs(packet.sender, packet.first_tick, packet.inputs)
 }
 
