@@ -32,6 +32,17 @@ expect settled_delay(7, 0, Settings { prediction_limit: 0 }) == 7
 expect settled_delay(needed: 500, misses: 0) == usual.max_delay
 expect settled_delay(0, 0, Settings { min_delay: 1 }) == 1
 
+test "a huge cost still gets the longest delay, when none is long enough" {
+  most = F64.max_value()
+  rules = each(
+    Settings { stall_cost: most },
+    Settings { rollback_cost: most },
+    Settings { rollback_cost: 1e18 },
+  )
+
+  expect settled_delay(needed: 25, misses: 6, rules: rules) == usual.max_delay
+}
+
 test "the delay grows on the third bad review, and shrinks on the fifth good one" {
   var tuner = Tuner.new(2), history = List<Ticks>()
   for needed in [7, 7, 7, 1, 1, 1, 1, 1] {
