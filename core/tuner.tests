@@ -76,3 +76,30 @@ test "a long spell of good guesses is forgotten once they go wrong" {
   for _ in 0..5 { tuner.play(7, 60) }
   expect tuner.wanted >= 6
 }
+
+test "making rollbacks or stalls cost more never shortens the delay" (
+  needs: List<u8>,
+  limit: u8,
+  rollback_costs: (settings.Cost, settings.Cost),
+  stall_costs: (settings.Cost, settings.Cost),
+) {
+  var tuner = Tuner.new(2)
+  tuner.note_arrival(Arrival { needed_delay: 0, exposed: 0 })
+  for needed in needs {
+    tuner.note_arrival(Arrival { needed_delay: needed, exposed: 0 })
+  }
+
+  cheap = Settings {
+    prediction_limit: limit,
+    rollback_cost: min(rollback_costs.0, rollback_costs.1),
+    stall_cost: min(stall_costs.0, stall_costs.1),
+  }
+
+  dear = Settings {
+    ..cheap,
+    rollback_cost: max(rollback_costs.0, rollback_costs.1),
+    stall_cost: max(stall_costs.0, stall_costs.1),
+  }
+
+  expect tuner.best_delay(cheap) <= tuner.best_delay(dear)
+}
