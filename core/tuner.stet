@@ -72,31 +72,43 @@ fn Tuner.forget_old_guesses(edit self) {
 fn Tuner.best_delay(self, settings: Settings) -> Ticks {
   claim result == @wanted or settings.allows(result)
 
-  var best = @wanted, cost_to_beat = @cost(@wanted, settings) - least_saving
-  for delay in settings.min_delay..=settings.max_delay {
-    cost = @cost(delay, settings)
-    if cost < cost_to_beat {
+  // A delay that's longer than any tick needed saves nothing more.
+  longest = (@needs.keys().max() else 0).clamp(settings.min_delay, settings.max_delay)
+  var best = @wanted
+  for delay in settings.min_delay..=longest {
+    if @saving(best, delay, settings) > if best == @wanted { least_saving } else { 0.0 } {
       best = delay
-      cost_to_beat = cost
     }
   }
 
   best
 }
 
-// Returns what an average tick of this period would have cost with this delay.
-fn Tuner.cost(self, delay: Ticks, settings: Settings) -> F64 {
-  miss_rate = @redone / @exposed
-  var harm = 0.0, ticks = 0.0
+// Returns how much less an average tick of this period would have cost with delay `to` than with
+// `from`. The costs are applied last, so a huge one can't swamp the other where it makes no
+// difference, and an overflow still has the right sign.
+fn Tuner.saving(self, from: Ticks, to: Ticks, settings: Settings) -> F64 {
+  var rollbacks = 0.0, stalls = 0.0, ticks = 0.0
   for needed, count in @needs {
-    late = max(needed - delay, 0)
-    guessed = min(late, settings.prediction_limit)
-
-    // A deep rollback is a jump that players see, where several shallow ones go unnoticed.
-    rollback = settings.rollback_cost * F64(guessed * guessed)
-    harm += F64(count) * (miss_rate * rollback + settings.stall_cost * F64(late - guessed))
+    (before, after) = (harm(needed, from, settings), harm(needed, to, settings))
+    rollbacks += F64(count) * (before.rollback - after.rollback)
+    stalls += F64(count) * (before.stall - after.stall)
     ticks += F64(count)
   }
 
-  F64(delay) + harm / ticks
+  miss_rate = @redone / @exposed
+  settings.rollback_cost * (miss_rate * rollbacks / ticks)
+    + settings.stall_cost * (stalls / ticks)
+    - F64(to - from)
+}
+
+// What a late tick does, in the units of `rollback_cost` and `stall_cost`.
+data Harm { rollback: F64, stall: F64 }
+
+fn harm(needed: Size, delay: Ticks, settings: Settings) -> Harm {
+  late = max(needed - delay, 0)
+  guessed = min(late, settings.prediction_limit)
+
+  // A deep rollback is a jump that players see, where several shallow ones go unnoticed.
+  Harm { rollback: F64(guessed * guessed), stall: F64(late - guessed) }
 }
