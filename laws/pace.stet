@@ -46,7 +46,10 @@ pub fn exchange(edit ann: Session, edit bob: Session, times: Exchange) -> Report
   }
 
   claim if succeeds {
-    result.tick == bob.tick and ann.newest_from(1) == result and result.due_in >= 0s
+    result.tick == bob.tick
+      and result.sent_at == (old bob).age(times.replied)
+      and ann.newest_from(1) == result
+      and result.due_in >= 0s
   }
 
   claim identical(ann.settings, old ann.settings) and ann.tick == old ann.tick
@@ -82,9 +85,9 @@ pub fn report_says_when_due(edit bob: Session, asked: MonotonicTime, now: Monoto
 }
 
 // One exchange whose way back took less than a tick longer than its way out is enough. Whatever Ann
-// does next, and however Bob's next 15 reports are held up, she counts herself behind him whenever
-// he has really run her tick. `Session.advance` proves that she gets no wait if that's so of all
-// her peers.
+// does next, and however the next 15 reports from Bob are held up or reordered, she counts herself
+// behind him whenever he has really run her tick. `Session.advance` proves that she gets no wait if
+// that's so of all her peers.
 pub fn one_even_exchange_is_enough(
   edit ann: Session,
   edit bob: Session,
@@ -96,8 +99,13 @@ pub fn one_even_exchange_is_enough(
   proved require is_young(ann, times.sent, now) and is_young(bob, times.sent, now)
   proved require times.back() - times.out() < ann.settings.tick_length.micros()
   proved require reports_from_bob(calls) <= 15
+
+  // Bob's tick never goes back, so a report from an earlier one is an old report that was
+  // overtaken.
   proved require every call in calls {
-    if call is :hear(1, report, _) { report.tick >= bob.tick }
+    if call is :hear(1, report, _) {
+      report.tick >= bob.tick or report.sent_at <= bob.age(times.replied)
+    }
   }
 
   claim if succeeds
@@ -114,7 +122,9 @@ pub fn one_even_exchange_is_enough(
   spec latest_origin = origin(ann, reply.tick, due) + ann.settings.tick_length.micros() / 2
   for done, call in calls {
     invariant if ann.has(1) {
-      ann.newest_from(1) is some(newest) and newest.tick >= reply.tick
+      ann.newest_from(1) is some(newest)
+        and newest.tick >= reply.tick
+        and newest.sent_at >= reply.sent_at
     }
 
     invariant if ann.has(1) and is_in_range {
