@@ -176,7 +176,9 @@ test "a report is taken to have traveled for half of the longer round trip, whoe
 test "a report says whether its sender is plainly behind, allowing for the time that news travels" {
   var session = after_a_second([1])
   (origin, is_trailing) = each((100ms, false), (-10ms, false), (-20ms, true), (-100ms, true))
-  session.hear(1, Report { ..report_at(1s, origin), round_trip: 60ms }, at(1s))
+
+  // One slow trip doesn't make anyone look behind.
+  session.hear(1, Report { ..report_at(1s, origin), round_trip: each(60ms, 200ms) }, at(1s))
   expect session.report_for(1, at(1s)).is_trailing == is_trailing
 }
 

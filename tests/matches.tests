@@ -208,6 +208,14 @@ test "the delay still follows the network while a machine is too slow for pacing
   }
 }
 
+test "the delay covers the longest route, though a slow machine is nearer" {
+  detours = Map.of_pairs([((0, 1), 80ms), ((1, 0), 80ms)])
+  var referee = start(3, Settings {}, Conditions { latency: 40ms, detours, restlessness: 1.0 })
+  referee.game.machines[2].drag = 3ms
+  referee.watch(15s)
+  expect 8 <= referee.delay() <= 9
+}
+
 test "a sudden change of latency isn't mistaken for a lead" {
   var referee = start(2, Settings { prediction_limit: 20 }, Conditions {})
   referee.game.machines[1].due_at = each(1ms, 5ms, 12ms, 40ms)
