@@ -68,9 +68,12 @@ pub fn Player.receive(edit self, packet: Packet, now: MonotonicTime) {
   @learn_inputs(packet.sender, packet.first_tick, packet.inputs)
 }
 
-// Those who stay have to agree on all the inputs that the peer gave. Its last one then stands for
-// good.
+// Those who stay have to stop receiving the peer's packets, and then agree on the longest run of
+// its inputs that any of them has. Its last one then stands for good.
 pub fn Player.drop(edit self, peer: Peer, agreed_inputs: [Input]) {
+  // Otherwise we'd play on with inputs that the others don't have, and see a different game.
+  require agreed_inputs.size >= @inputs[peer].size
+
   @learn_inputs(peer, 0, agreed_inputs)
   @session.remove_peer(peer)
   @others.retain(other => other != peer)
