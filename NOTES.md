@@ -14,6 +14,13 @@
   several leave at once, if a removed peer goes on playing with some of the others, or if reports
   travel apart from inputs, peers may switch on different ticks. They still end up with one delay,
   and each tick still gets one input from each.
+- **Should a session know its own match?** We leave that to the game's packets. A report that's left
+  over from a match that never got going can't be told from an early starter's, and is believed. Its
+  sender's real reports then seem old until their times pass it, so a peer that's last may be
+  slowed. A damaged report that names a far-off tick stops the delay from ever changing.
+- **Should the delay come down when play calms down?** Once a delay ends all guessing, no rollbacks
+  are reported, so we keep it until the network improves. To do better, the game would have to tell
+  us how often its guesses would have been wrong.
 - **Is the delay shared, or does each peer have its own?** We share one, since the spec has peers
   propose it to each other. It's the longest that any peer wants.
 - **Who measures the round trips that peers report?** The package does, from times that the reports
@@ -36,16 +43,17 @@
 - A stall isn't pacing. A peer that's behind can still stall for want of inputs.
 - A peer wants a longer delay after three reviews in a row call for one, and a shorter one after
   five. A change has to save at least a quarter of a tick's cost.
-- While a peer reports that it's plainly behind us, lateness counts for no more than half our longest
-  round trip plus half a tick. So the delay follows the latency and not the slow machine, but it
-  leaves no margin for lost packets until that peer has caught up.
+- While a peer reports that it's plainly behind us, lateness counts for no more than half our
+  longest round trip plus half a tick. So the delay follows the latency and not the slow machine,
+  but it leaves no margin for lost packets until that peer has caught up.
 - While everyone is stalling for want of delay, a lead can't be told from a slow route. So the first
   change may be to twice the delay that's needed, until five reviews have called for less.
-- How often guesses are wrong is taken to be one in ten at first, and is learned only while guessing.
-  So a delay that ends all guessing stays until the network improves, even if play calms down.
+- How often guesses are wrong is taken to be one in ten at first, and is learned only while
+  guessing.
 - A proposal names a tick about three prediction limits and three delays ahead. Of two rivals the
   later wins, or else the longer. No new one is made until everyone has switched to the last.
 - A proposal that's heard after its tick takes effect at once.
 - Peers are trusted. A report is refused if it acknowledges inputs that we haven't given, is beyond
-  the prediction limit or has a delay outside our limits, but a peer that lies can still slow a game.
+  the prediction limit or has a delay outside our limits, but a peer that lies can still slow a
+  game.
 - A delay or a prediction limit can be at most 65,535 ticks.

@@ -45,11 +45,14 @@ To watch two of them on a network that gets worse and then recovers, use `stet r
 | `report_for(peer, now)`, `unacknowledged(peer)` | After each `advance`, to make that peer's packet. A report can be written with `bytes.encode`. Packets may be lost, repeated or reordered. |
 | `hear(peer, report, now)`, `note_inputs(peer, end)` | When a packet arrives. Both fail for a peer that isn't in the session, and `hear` for an impossible report. Catch that, and drop the packet. |
 | `note_rollback(redone)` | When a wrong guess made you run ticks again. |
-| `remove_peer(peer)` | When someone leaves. |
+| `remove_peer(peer)` | When someone leaves. Everyone who stays has to remove it, or they all stall. |
 | `tick`, `delay`, `proposal`, `confirmed()`, `lead(now)`, `round_trip(peer)`, `wanted_delay()`, `waiting_for()` | To see how things stand. |
 
 `advice.slots` usually has one tick. It has several when the delay grows, so your input is repeated,
-and none for a few ticks when it shrinks, so save a button press for the next slot.
+and none after a stall or for a few ticks when it shrinks, so save a button press for the next slot.
+
+A report has no checksum, and doesn't say which match it's from. `hear` refuses only some that are
+damaged or left over, so put a match's id in your packets, and drop those that don't belong.
 
 | Setting | Default | |
 |-|-|-|
@@ -80,11 +83,12 @@ These hold whatever calls you make, and whatever the reports and clocks say:
   recent one puts it within half a tick of doing so. A report is taken to have traveled for half of
   your round trip or its sender's, whichever is longer.
 - You do get a wait once enough of one peer's reports have come, if all the recent ones put it more
-  than half a tick (and 8 us) behind you, and it hasn't said that it has run your tick. That's unless
-  your settings round the longest wait down to 0.
+  than half a tick (and 8 us) behind you, and it hasn't said that it has run your tick. That's
+  unless your settings round the longest wait down to 0. That the waits are long enough to work off
+  the lead is only tested.
 - The delay stays between `min_delay` and `max_delay`, and changes only to a proposed one, at or
   after the tick that was named. A proposal that you make is for the longest delay that you or
-  anyone's newest report wants.
+  anyone's newest report wants. Which delay you want, and that it gets proposed, are only tested.
 - Nothing overflows or indexes out of range. The package panics only if it counts more than 2^56
   ticks.
 
@@ -93,7 +97,7 @@ These hold whatever calls you make, and whatever the reports and clocks say:
 These are proved in [laws/](laws/), of any number of real sessions on a network that may lose,
 repeat, reorder or hold up any packet. They assume that everyone has the same settings, and that
 each packet has a fresh report, which is heard before its inputs are noted, as in the example above.
-Packets aren't forged or damaged.
+Packets aren't forged, damaged or left over from another match.
 
 - A report is never refused, unless its sender was removed.
 - Every input before `unacknowledged(peer)` has really reached that peer, so a packet leaves no gap.
@@ -127,5 +131,5 @@ leavers, and routes that differ by pair and by direction, check that:
 - the demo's players see the same game
 
 Plain tests check that a report reads back from its bytes, and that those who stay end up with one
-delay when two peers leave at once. Nothing has been run on a real network, or with clocks that
-drift.
+delay when two peers leave at once. No test has clocks that drift, and nothing has been run on a
+real network.

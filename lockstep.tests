@@ -77,7 +77,7 @@ test "a round trip leaves out the time that the report was held, whatever the cl
   expect ann.report_for(1, at(900ms)).round_trip == 50ms
 }
 
-test "a report from an earlier session is refused" {
+test "a report that's further on than our inputs allow is refused" {
   var session = Session.new([1], at(0ms), Settings { prediction_limit: 8, first_delay: 2 })
   _ = session.advance(at(0ms))
   report = Report { ..Session.new([0], at(0ms)).report_for(0, at(0ms)), tick: 11, received: 3 }
