@@ -9,11 +9,6 @@
   have leapt ahead. Such a route holds the peer back by up to half the difference. If the routes are
   like that all the way round a ring of three or more peers, each seems to be ahead of the next, and
   all get small waits for as long as it lasts.
-- **Can everyone switch delay on the same tick, whoever leaves?** A proposal gives enough notice for
-  one peer to leave while it spreads, and more notice would be needed for each further one. So if
-  several leave at once, if a removed peer goes on playing with some of the others, or if reports
-  travel apart from inputs, peers may switch on different ticks. They still end up with one delay,
-  and each tick still gets one input from each.
 - **Should a session know its own match?** We leave that to the game's packets. A report that's left
   over from a match that never got going can't be told from an early starter's, and is believed. Its
   sender's real reports then seem old until their times pass it, so a peer that's last may be
@@ -21,10 +16,6 @@
 - **Should the delay come down when play calms down?** Once a delay ends all guessing, no rollbacks
   are reported, so we keep it until the network improves. To do better, the game would have to tell
   us how often its guesses would have been wrong.
-- **Is the delay shared, or does each peer have its own?** We share one, since the spec has peers
-  propose it to each other. It's the longest that any peer wants.
-- **Who measures the round trips that peers report?** The package does, from times that the reports
-  echo. A transport's own figure would leave out the time that reports spend in queues.
 
 ## Rules that must always hold
 1. Every tick gets exactly one input from me, even when the delay grows or shrinks.
@@ -33,9 +24,14 @@
 4. If I'm ahead, I'm slowed gently: no tick gets more than a small wait.
 5. The game never locks up: once the inputs that were sent arrive, whoever is furthest behind runs.
 6. We all change to the same delay, at a tick named in advance, and within the limits that we set.
+   The cases in which some of us may switch on another tick are listed below.
 
 ## Other rules that a user would notice
 - Everyone starts at tick 0 and reports to everyone else. Nobody can join later.
+- Everyone who stays has to remove a peer that has left, or they all stall.
+- The package times round trips itself, from times that the reports echo. So they include the time
+  that reports spend in queues.
+- All peers share one delay, which is the longest that any of them wants.
 - The first input also fills the ticks before the first delay.
 - Pacing is by the slowest peer, and goes by the least lead that its recent reports show. Those are
   at least the last 16 that timed a round trip, and span at least two round trips. There's no pacing
@@ -52,6 +48,10 @@
   guessing.
 - A proposal names a tick about three prediction limits and three delays ahead. Of two rivals the
   later wins, or else the longer. No new one is made until everyone has switched to the last.
+- That's enough notice for one peer to leave while it spreads. If several leave at once, if a
+  removed peer goes on playing with some of the others, or if reports travel apart from inputs,
+  peers may switch on different ticks. They still end up with one delay, and each tick still gets
+  one input from each.
 - A proposal that's heard after its tick takes effect at once.
 - Peers are trusted. A report is refused if it acknowledges inputs that we haven't given, is beyond
   the prediction limit or has a delay outside our limits, but a peer that lies can still slow a
