@@ -125,6 +125,10 @@ fn Referee.delay(self) -> Int { @delays[@delays.size - 1] }
 fn Referee.delay_changes(self) -> Int { @delays.chunks_by(delay => delay).size - 1 }
 fn Referee.stalls(self) -> Int { @records.sum(record => record.stalls) }
 
+fn Referee.is_at_full_speed(self) -> Bool {
+  @records.all(record => record.waited == 0s and record.stalls == 0)
+}
+
 fn Referee.never_slowed_the_last(self) -> Bool {
   @records.all(record => record.waits_while_last == 0)
 }
@@ -300,6 +304,27 @@ test "a route that's more lopsided puts a peer behind by up to half the differen
   referee.reset()
   referee.watch(5s)
   expect referee.records.all(record => record.waited == 0s)
+}
+
+test "waits die away when one route is lopsided, or all are round a ring" {
+  detours = each(
+    Map.of_pairs([((0, 1), 180ms)]),
+    Map.of_pairs([((0, 1), 60ms), ((1, 2), 60ms), ((2, 0), 60ms)]),
+  )
+
+  var referee = start(3, Settings {}, Conditions { detours })
+  referee.watch(20s)
+  referee.reset()
+  referee.watch(40s)
+  expect referee.is_at_full_speed()
+}
+
+test "on even routes, two peers each wait out nearly all of a third's late start" {
+  var referee = start(3, Settings {}, Conditions {})
+  referee.game.machines[2].due_at = 100ms
+  referee.watch(5s)
+  expect referee.records[..2].all(record => 80ms <= record.waited <= 100ms)
+  expect referee.records[2].waited == 0s
 }
 
 test "routes that are lopsided all the way round a ring slow everyone, but only gently" {
