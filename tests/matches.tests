@@ -527,3 +527,70 @@ test "the delay is what the network needs, whatever the machines do" (
     expect covering - 1 <= referee.delay() <= covering + 2
   }
 }
+
+// How long each route takes, and how late each machine starts.
+data Layout { more_players: Small, routes_ms: [[u8; 5]; 5], starts_ms: [u8; 5] }
+
+fn Layout.players(self) -> Size { 2 + @more_players % 4 }
+
+// Every guess is wrong, so the delay settles soon and then holds still.
+fn Layout.start(self, settings: Settings) -> Referee {
+  var detours = Map<(Peer, Peer), Duration>()
+  for from in 0..@players() {
+    for to in 0..@players() { detours[(from, to)] = 1ms * @routes_ms[from][to] }
+  }
+
+  var referee = start(@players(), settings, Conditions { latency: 1ms, detours, restlessness: 1.0 })
+  for peer, edit machine in referee.game.machines { machine.due_at = 1ms * @starts_ms[peer] }
+  referee
+}
+
+test "on any steady routes, a match returns to full speed" (layout: Layout) {
+  set_time_limit(120s)
+  var referee = layout.start(Settings {})
+  referee.watch(20s)
+  referee.reset()
+  referee.watch(5s)
+  expect referee.is_at_full_speed()
+}
+
+// With these nobody stalls, so only waits can hold a peer back.
+const roomy = Settings { prediction_limit: 60 }
+
+test "lopsided routes hold nobody back by more than their greatest difference" (layout: Layout) {
+  set_time_limit(120s)
+  var referee = layout.start(roomy)
+  referee.watch(15s)
+
+  var difference_ms = 0
+  for a in 0..layout.players() {
+    for b in 0..layout.players() {
+      difference_ms = max(difference_ms, Int(layout.routes_ms[a][b]) - layout.routes_ms[b][a])
+    }
+  }
+
+  // Reading the network once a tick can add up to a tick to a route.
+  last_start_ms = layout.starts_ms[..layout.players()].max() else 0
+  limit = 1ms * (difference_ms + last_start_ms) + roomy.tick_length
+  for peer, record in referee.records {
+    expect 1ms * layout.starts_ms[peer] + record.waited <= limit
+  }
+}
+
+test "on any even routes, every lead is worked off" (layout: Layout) {
+  set_time_limit(120s)
+  var even = layout
+  for a in 0..5 {
+    for b in 0..a { even.routes_ms[a][b] = even.routes_ms[b][a] }
+  }
+
+  var referee = even.start(roomy)
+  referee.watch(10s)
+
+  // Half a tick is left alone, and reading the network once a tick can hide as much again.
+  last_start = 1ms * (layout.starts_ms[..layout.players()].max() else 0)
+  for peer, record in referee.records {
+    lead = last_start - 1ms * layout.starts_ms[peer] - record.waited
+    expect 0s <= lead <= roomy.tick_length + 8us
+  }
+}
