@@ -1,14 +1,6 @@
 # Notes
 
 ## Open questions about the spec
-- **What does "behind all the others" mean, when news of the others is always late?** No peer can
-  know where the others are at this instant. We judge by their reports, and take each report to have
-  traveled for half a round trip. Where the reports leave doubt, we don't slow the peer. One that's
-  really last can still be slowed if every recent report from some peer took more than a tick longer
-  to reach it than its own took the other way, or for as long as it takes to hear that the others
-  have leapt ahead. Such a route holds the peer back by up to half the difference. If the routes are
-  like that all the way round a ring of three or more peers, each seems to be ahead of the next, and
-  all get small waits for as long as it lasts.
 - **Should a session know its own match?** We leave that to the game's packets. A report that's left
   over from a match that never got going can't be told from an early starter's, and is believed. Its
   sender's real reports then seem old until their times pass it, so a peer that's last may be
@@ -20,11 +12,12 @@
 ## Rules that must always hold
 1. Every tick gets exactly one input from me, even when the delay grows or shrinks.
 2. I'm never told to run beyond the prediction limit.
-3. If I'm behind all the others, I'm never slowed for pacing.
+3. If I'm behind all the others, as their reports show it, I'm never slowed for pacing.
 4. If I'm ahead, I'm slowed gently: no tick gets more than a small wait.
 5. The game never locks up: once the inputs that were sent arrive, whoever is furthest behind runs.
 6. We all change to the same delay, at a tick named in advance, and within the limits that we set.
    The cases in which some of us may switch on another tick are listed below.
+7. On a steady network, a match whose machines keep up returns to full speed.
 
 ## Other rules that a user would notice
 - Everyone starts at tick 0 and reports to everyone else. Nobody can join later.
@@ -33,6 +26,12 @@
   that reports spend in queues.
 - All peers share one delay, which is the longest that any of them wants.
 - The first input also fills the ticks before the first delay.
+- Who's behind is judged from reports, each taken to have traveled for half a round trip. Where they
+  leave doubt, we don't slow the peer. One that's really last can still be slowed if every recent
+  report from some peer took more than a tick longer to reach it than its own took the other way, or
+  for as long as it takes to hear that the others have leapt ahead.
+- With three or more peers, the routes are checked against each other. As much of a lead as that
+  puts down to a lopsided route is left alone, and `lead(now)` leaves it out.
 - Pacing is by the slowest peer, and goes by the least lead that its recent reports show. Those are
   at least the last 16 that timed a round trip, and span at least two round trips. There's no pacing
   until there are that many. A lead of up to half a tick is left alone.
@@ -41,7 +40,8 @@
   five. A change has to save at least a quarter of a tick's cost.
 - While a peer reports that it's plainly behind us, lateness counts for no more than half our
   longest round trip plus half a tick. So the delay follows the latency and not the slow machine,
-  but it leaves no margin for lost packets until that peer has caught up.
+  but it leaves no margin for lost packets until that peer has caught up. If the other routes show
+  that one takes over half a tick more than half its round trip, that extra counts too.
 - While everyone is stalling for want of delay, a lead can't be told from a slow route. So the first
   change may be to twice the delay that's needed, until five reviews have called for less.
 - How often guesses are wrong is taken to be one in ten at first, and is learned only while

@@ -237,8 +237,9 @@ fn Session.measure(edit self, time: Duration) {
 // of the longest route, and the half tick that pacing leaves alone.
 fn Session.most_lateness(self) -> Duration? {
   if not @links.any((_, link) => link.is_trailing()) { return none }
-  longest_trip = try @links.filter_map((_, link) => link.round_trip).max()
-  longest_trip / 2 + @settings.tick_length / 2
+  mean_start = @mean_start()
+  longest = try @links.filter_map((_, link) => link.transit(mean_start, @settings)).max()
+  longest + @settings.tick_length / 2
 }
 
 // Proposes the longest delay that anyone wants.
@@ -283,7 +284,17 @@ pub fn Session.lead(self, now: MonotonicTime) -> Duration? {
 
 // Returns the lead that we'd have if we ran the next tick at this time.
 fn Session.lead_at(self, time: Duration) -> Duration? {
-  @links.filter_map((_, link) => link.lead(@tick, time, @settings)).max()
+  mean_start = @mean_start()
+  @links.filter_map((_, link) => link.lead(@tick, time, mean_start, @settings)).max()
+}
+
+// Returns when the peers' sessions started, on average, counted from the start of ours. It's none
+// until everyone has been timed, and for two peers, whose route has no other to be checked against.
+fn Session.mean_start(self) -> Duration? {
+  if @links.size < 2 { return none }
+  var total = 0s
+  for _, link in @links { total += try link.start }
+  total / (@links.size + 1)
 }
 
 // Lists the peers whose inputs have to arrive before the next tick can run.
@@ -358,6 +369,7 @@ pub fn Session.report_for(self, peer: Peer, now: MonotonicTime) -> Report fails 
     round_trip: link.round_trip,
     sent_at,
     echo: link.echo(sent_at),
+    mean_start: @mean_start(),
     wanted_delay: @tuner.wanted,
     proposal: @proposal,
   }
@@ -417,9 +429,12 @@ pub spec fn Session.is_behind_all(self, now: MonotonicTime) -> Bool {
   every _, link in @links { link.is_seen_ahead(@tick, now - @started, @settings) }
 }
 
-// Whether all the recent reports of some peer put it behind us by more than half a tick.
+// Whether all the recent reports of some peer put it behind us by more than half a tick, beyond
+// any skew in its route.
 pub spec fn Session.is_ahead_of_any(self, now: MonotonicTime) -> Bool {
-  any _, link in @links { link.is_seen_behind(@tick, now - @started, @settings) }
+  any _, link in @links {
+    link.is_seen_behind(@tick, now - @started, @mean_start(), @settings)
+  }
 }
 
 // Whether that's so of one peer.

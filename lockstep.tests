@@ -173,6 +173,17 @@ test "a report is taken to have traveled for half of the longer round trip, whoe
   expect session.lead(at(1s)) == lead and session.round_trip(1) == 60ms
 }
 
+test "a lead isn't worked off as far as the other routes put it down to a lopsided one" {
+  var session = after_a_second([1, 2])
+  sight(edit session, 2, origin: 0ms, now: 990ms)
+  sight(edit session, 1, origin: 100ms, now: 990ms)
+
+  // By our reckoning, all three sessions started together.
+  (theirs, lead) = each((0ms, 100ms), (30ms, 70ms), (-30ms, 100ms))
+  session.hear(1, Report { ..report_at(1s, origin: 100ms), mean_start: theirs }, at(1s))
+  expect session.report_for(1, at(1s)).mean_start == 0s and session.lead(at(1s)) == lead
+}
+
 test "a report says whether its sender is plainly behind, allowing for the time that news travels" {
   var session = after_a_second([1])
   (origin, is_trailing) = each((100ms, false), (-10ms, false), (-20ms, true), (-100ms, true))

@@ -13,6 +13,11 @@ pub type Link {
   pub readonly round_trip: Duration? = none,
   pub readonly newest: Heard? = none,
   pub readonly sightings: Sightings = Sightings.new(),
+
+  // When its session started, if its reports take half a round trip to reach us. That's the median
+  // of `starts`, which are sightings of its clock and not of its ticks, so waits don't move them.
+  pub readonly start: Duration? = none,
+  starts: Sightings = Sightings.new(),
 }
 
 pub data Heard { report: Report, at: Duration }
@@ -64,6 +69,8 @@ pub fn Link.hear(edit self, report: Report, now: Duration, settings: Settings) {
   // On a very short route, drift between the clocks can outweigh the trip.
   round_trip = max(now - echo, 0s)
   @round_trip = round_trip
+  @starts.add(now - round_trip / 2 - report.sent_at, now, round_trip)
+  @start = @starts.median()
 
   // Too short a trip would make the peer look slow, so we go by the longer of the two measurements.
   transit = max(round_trip, report.round_trip else round_trip) / 2
@@ -95,9 +102,9 @@ pub fn Link.is_plainly_ahead(
 ) -> Bool {
   report = @newest?.report else return false
 
-  // Too long a trip would make us look slow, so we go by the shorter measurement. Round a ring of
-  // lopsided routes even that's too long. But there everyone is stalled or slowed, as a slow
-  // machine isn't. So if we're waiting too, we count only the lag that no route could explain.
+  // Too long a trip would make us look slow, so we go by the shorter measurement. On a lopsided
+  // route even that may be too long. A slow machine is neither stalled nor slowed, so if we are, we
+  // count only the lag that no route could explain.
   shorter_trip = min(@round_trip else 0s, report.round_trip else 0s)
   transit = if is_waiting { 0s } else { shorter_trip / 2 }
   lag = settings.origin(tick, due_in) - settings.origin(report.tick, report.due_in - transit)
@@ -109,9 +116,39 @@ pub fn Link.is_plainly_ahead(
 // Whether the peer has told us that it's plainly behind us.
 pub fn Link.is_trailing(self) -> Bool { @newest?.report.is_trailing else false }
 
+// Returns how much longer than half a round trip the peer's reports take to reach us, as far as the
+// other routes show, or 0 if they show nothing.
+//
+// No route can be timed in one direction. But we and the peer each reckon the mean of the same
+// starts, and on even routes we'd name the same moment. The skew is how much later its moment is.
+// Round any ring of peers, the skews add up to all the error that comes of halving the round trips.
+pub fn Link.skew(self, our_mean_start: Duration?) -> Duration {
+  start = @start else return 0s
+  ours = our_mean_start else return 0s
+  theirs = @newest?.report.mean_start else return 0s
+  start + theirs - ours
+}
+
+// Returns how long the peer's packets take to reach us.
+pub fn Link.transit(self, mean_start: Duration?, settings: Settings) -> Duration? {
+  skew = @skew(mean_start)
+  (try @round_trip) / 2 + if is_plain(skew, settings) { max(skew, 0s) } else { 0s }
+}
+
+// A game that reads the network once a tick makes even routes look a little lopsided.
+fn is_plain(skew: Duration, settings: Settings) -> Bool { skew.abs() > settings.tick_length / 2 }
+
 // Returns how much sooner than the peer we'd run `tick`, if we ran it now.
-pub fn Link.lead(self, tick: Tick, now: Duration, settings: Settings) -> Duration? {
-  estimate = try @sightings.lead_of(settings.origin(tick, now))
+pub fn Link.lead(
+  self,
+  tick: Tick,
+  now: Duration,
+  mean_start: Duration?,
+  settings: Settings,
+) -> Duration? {
+  // Without the skew, each peer of a ring could seem ahead of the next, and all would wait forever.
+  // It's never a reason to wait longer, since it may come of somebody else's route.
+  estimate = (try @sightings.lead_of(settings.origin(tick, now))) - max(@skew(mean_start), 0s)
 
   // What the peer has told us outranks any estimate.
   if @has_run(tick) { min(estimate, 0s) } else { estimate }
@@ -132,12 +169,20 @@ pub spec fn Link.is_seen_ahead(self, tick: Tick, now: Duration, settings: Settin
   }
 }
 
-// Whether the peer hasn't said so, and all 16 sightings put it plainly later than that.
-pub spec fn Link.is_seen_behind(self, tick: Tick, now: Duration, settings: Settings) -> Bool {
+// Whether the peer hasn't said so, and all 16 sightings put it plainly later than that, even
+// allowing for a route that's slower toward us.
+pub spec fn Link.is_seen_behind(
+  self,
+  tick: Tick,
+  now: Duration,
+  mean_start: Duration?,
+  settings: Settings,
+) -> Bool {
   @reported_tick() <= tick
     and @sightings.origins.size >= 16
     and every origin in @sightings.origins {
-      origin - (now - settings.tick_length * tick) - settings.tick_length / 2 >= 8us
+      lead = origin - (now - settings.tick_length * tick) - max(@skew(mean_start), 0s)
+      lead - settings.tick_length / 2 >= 8us
     }
 }
 

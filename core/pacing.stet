@@ -54,6 +54,9 @@ pub fn Sightings.lead_of(self, origin: Duration) -> Duration? {
   (try @origins.min()) - origin
 }
 
+// Unlike the earliest, this isn't drawn to one side by jitter.
+pub fn Sightings.median(self) -> Duration? { @origins.sorted().get(@origins.size / 2) }
+
 pub fn wait_for(lead: Duration, settings: Settings) -> Duration {
   claim 0s <= result <= settings.max_wait()
   claim result <= max(lead, 0s)

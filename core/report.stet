@@ -26,6 +26,10 @@ pub data Report {
   // recipient takes this from its own clock to get a round trip, so the clocks needn't agree.
   echo: Duration?,
 
+  // When the peers' sessions started, on average, by the sender's reckoning and counted from the
+  // start of its own.
+  mean_start: Duration?,
+
   // The delay that would suit the sender best.
   wanted_delay: Ticks,
 

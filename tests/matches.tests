@@ -327,14 +327,13 @@ test "on even routes, two peers each wait out nearly all of a third's late start
   expect referee.records[2].waited == 0s
 }
 
-test "routes that are lopsided all the way round a ring slow everyone, but only gently" {
+test "routes that are lopsided all the way round a ring slow nobody for long" {
   detours = Map.of_pairs([((0, 1), 100ms), ((1, 2), 100ms), ((2, 0), 100ms)])
   var referee = start(3, Settings { prediction_limit: 30 }, Conditions { detours })
   referee.watch(5s)
   referee.reset()
   referee.watch(5s)
-  expect referee.records.all(record => 0s < record.waited <= 500ms)
-  expect referee.stalls() == 0 and referee.gap() <= 1
+  expect referee.is_at_full_speed() and referee.gap() <= 1
 }
 
 test "round such a ring nobody is taken for a slow machine, so the delay covers the slow routes" {
