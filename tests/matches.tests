@@ -319,6 +319,16 @@ test "waits die away when one route is lopsided, or all are round a ring" {
   expect referee.is_at_full_speed()
 }
 
+// The longest delay and the prediction limit cover 300 ms, so peer 1 has to stay 100 ms behind.
+test "waits die away when a route is so slow one way that it makes a peer stall" {
+  detours = Map.of_pairs([((0, 1), 380ms)])
+  var referee = start(5, Settings {}, Conditions { detours })
+  referee.watch(20s)
+  referee.reset()
+  referee.watch(10s)
+  expect referee.is_at_full_speed()
+}
+
 test "on even routes, two peers each wait out nearly all of a third's late start" {
   var referee = start(3, Settings {}, Conditions {})
   referee.game.machines[2].due_at = 100ms
