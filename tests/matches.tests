@@ -563,6 +563,24 @@ test "on any steady routes, a match returns to full speed" (layout: Layout) {
   expect referee.is_at_full_speed()
 }
 
+// Full speed is possible, since no round trip is more than the delay and prediction limit can
+// cover.
+test "a match returns to full speed, though a route is too slow one way to be covered" (
+  layout: Layout,
+  extra_ms: u8,
+) {
+  set_time_limit(120s)
+  var referee = layout.start(Settings {})
+  edit detours = referee.game.conditions.detours
+  for _, edit detour in detours { detour /= 8 }
+  detours[(0, 1)] = 270ms + 1ms * extra_ms
+
+  referee.watch(25s)
+  referee.reset()
+  referee.watch(5s)
+  expect referee.is_at_full_speed()
+}
+
 // With these nobody stalls, so only waits can hold a peer back.
 const roomy = Settings { prediction_limit: 60 }
 
