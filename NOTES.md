@@ -32,6 +32,10 @@
   for as long as it takes to hear that the others have leapt ahead.
 - With three or more peers, the routes are checked against each other. As much of a lead as that
   puts down to a lopsided route is left alone, and `lead(now)` leaves it out.
+- If that's over half a tick on any of our routes, we get no wait while some peer's newest report
+  says that it can't run its next tick without more of our inputs.
+- A network is too slow for full speed if the routes round some pair or ring of peers average more
+  than `max_delay` plus `prediction_limit` ticks. Stalls then go on, and waits may too.
 - Pacing is by the slowest peer, and goes by the least lead that its recent reports show. Those are
   at least the last 16 that timed a round trip, and span at least two round trips. There's no pacing
   until there are that many. A lead of up to half a tick is left alone.

@@ -157,9 +157,14 @@ pub fn Session.advance(edit self, now: MonotonicTime) -> Advice {
     0s <= run.wait <= @settings.max_wait() and if (old self).is_behind_all(now) { run.wait == 0s }
   }
 
-  // One that's ahead of anyone does get a wait.
+  // One that's ahead of anyone does get a wait, unless on lopsided routes that would stall a peer.
   claim if result.action is :run(run) and (old self).is_ahead_of_any(now) {
-    run.wait > 0s or @settings.max_wait() == 0s
+    run.wait > 0s or @settings.max_wait() == 0s or (old self).must_keep_going()
+  }
+
+  // Two peers have no routes to compare, so for them that's simply a lead of over half a tick.
+  claim if @links.size < 2 {
+    not (old self).must_keep_going() and every _, link in @links { link.skew(@mean_start()) == 0s }
   }
 
   // The delay changes only as proposed, and on the tick that was named.
@@ -197,7 +202,8 @@ pub fn Session.advance(edit self, now: MonotonicTime) -> Advice {
   @was_stalled = @links.any((_, link) => @is_stalled_by(link))
   if @was_stalled { return Advice { slots, action: :stall } }
 
-  run = Run { tick: @tick, wait: pacing.wait_for(@lead_at(time) else 0s, @settings) }
+  lead = if @must_keep_going() { 0s } else { @lead_at(time) else 0s }
+  run = Run { tick: @tick, wait: pacing.wait_for(lead, @settings) }
   @was_slowed = run.wait > 0s
   @tick = later_tick(@tick, 1)
   @due_at = time + @settings.tick_length + run.wait
@@ -274,6 +280,14 @@ pub fn Session.confirmed(self) -> Tick {
 
 fn Session.is_stalled_by(self, link: Link) -> Bool {
   @tick >= link.received + @settings.prediction_limit
+}
+
+// On lopsided routes, a peer may have to stay behind for our inputs to reach it in time. If we
+// waited, it would stall and fall back again, and the others would follow it, and so on forever.
+fn Session.must_keep_going(self) -> Bool {
+  mean_start = @mean_start()
+  @links.any((_, link) => link.is_short_of_inputs(@settings))
+    and @links.any((_, link) => link.is_lopsided(mean_start, @settings))
 }
 
 // Estimates how far we are ahead of the slowest peer. It's negative if we're behind them all, and

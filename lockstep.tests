@@ -184,6 +184,18 @@ test "a lead isn't worked off as far as the other routes put it down to a lopsid
   expect session.report_for(1, at(1s)).mean_start == 0s and session.lead(at(1s)) == lead
 }
 
+test "a peer that's short of our inputs stops our waits, but only on lopsided routes" {
+  var session = after_a_second([1, 2])
+  sight(edit session, 2, origin: 0ms, now: 990ms)
+  sight(edit session, 1, origin: 100ms, now: 990ms)
+
+  (spare, skew, is_slowed) =
+    each((0, -11ms, false), (0, 11ms, false), (0, -10ms, true), (1, -11ms, true))
+  report = Report { ..report_at(1s, origin: 0ms), tick: 1000, received: spare, mean_start: skew }
+  session.hear(2, report, at(1s))
+  expect (session.advance(at(1s)).action != runs(50)) == is_slowed
+}
+
 test "a report says whether its sender is plainly behind, allowing for the time that news travels" {
   var session = after_a_second([1])
   (origin, is_trailing) = each((100ms, false), (-10ms, false), (-20ms, true), (-100ms, true))

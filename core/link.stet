@@ -131,12 +131,20 @@ pub fn Link.skew(self, our_mean_start: Duration?) -> Duration {
 
 // Returns how long the peer's packets take to reach us.
 pub fn Link.transit(self, mean_start: Duration?, settings: Settings) -> Duration? {
-  skew = @skew(mean_start)
-  (try @round_trip) / 2 + if is_plain(skew, settings) { max(skew, 0s) } else { 0s }
+  extra = if @is_lopsided(mean_start, settings) { max(@skew(mean_start), 0s) } else { 0s }
+  (try @round_trip) / 2 + extra
 }
 
 // A game that reads the network once a tick makes even routes look a little lopsided.
-fn is_plain(skew: Duration, settings: Settings) -> Bool { skew.abs() > settings.tick_length / 2 }
+pub fn Link.is_lopsided(self, mean_start: Duration?, settings: Settings) -> Bool {
+  @skew(mean_start).abs() > settings.tick_length / 2
+}
+
+// Whether the peer has told us that it can't run its next tick without more of our inputs.
+pub fn Link.is_short_of_inputs(self, settings: Settings) -> Bool {
+  report = @newest?.report else return false
+  report.tick >= report.received + settings.prediction_limit
+}
 
 // Returns how much sooner than the peer we'd run `tick`, if we ran it now.
 pub fn Link.lead(
