@@ -86,6 +86,34 @@ test "a report that's further on than our inputs allow is refused" {
   session.hear(1, report, at(0ms))
 }
 
+test "a report from an aborted match is refused, and the match goes as if it had never come" {
+  settings = Settings { match_number: 7 }
+  var ann = Session.new([1], at(0ms), settings), bob = Session.new([0], at(0ms), settings)
+  var untouched = copy ann
+  aborted = Session.new([0], at(-90s), Settings { match_number: 6 })
+  expect ann.hear(1, aborted.report_for(0, at(0ms)), at(0ms)) fails :impossible_report
+
+  for tick in 0..600 {
+    now = at(16_667us * tick)
+    _ = bob.advance(now)
+    report = bob.report_for(0, now)
+    ann.hear(1, report, now)
+    ann.note_inputs(1, bob.next_slot)
+    untouched.hear(1, report, now)
+    untouched.note_inputs(1, bob.next_slot)
+    expect ann.advance(now) == untouched.advance(now)
+    expect ann.report_for(1, now) == untouched.report_for(1, now)
+    bob.hear(0, ann.report_for(1, now), now)
+    bob.note_inputs(0, ann.next_slot)
+  }
+}
+
+test "sessions that were given no number are in match 0" {
+  var ann = Session.new([1], at(0ms))
+  bob = each(Session.new([0], at(0ms)), Session.new([0], at(0ms), Settings { match_number: 0 }))
+  expect ann.hear(1, bob.report_for(0, at(0ms)), at(0ms)) succeeds
+}
+
 test "a report reads back from its bytes" (report: Report) {
   expect bytes.try_decode<Report>(bytes.encode(report)) == report
 }

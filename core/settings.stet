@@ -44,6 +44,9 @@ pub data Settings {
 
   // How often the delay is reconsidered.
   review_period: Period = 1s,
+
+  // Give each match its own number, and a report that's left over from another is refused.
+  match_number: Int = 0,
 } where min_delay <= first_delay <= max_delay
 
 pub fn Settings.allows(self, delay: Int) -> Bool { @min_delay <= delay <= @max_delay }

@@ -27,3 +27,13 @@ test "a packet that's left over from the last match is dropped" {
   ann.receive(left_over, now)
   expect ann.inputs[1].is_empty()
 }
+
+test "a player takes only the packets of its own match" {
+  now = Clock.monotonic()
+  number = each(6, 7)
+  var ann = Player.new(0, 2, now, Settings { match_number: 7 })
+  var bob = Player.new(1, 2, now, Settings { match_number: number })
+  _ = bob.play(5, now)
+  ann.receive(bob.packet_for(0, now), now)
+  expect ann.inputs[1].is_empty() == (number != 7)
+}
