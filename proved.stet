@@ -89,6 +89,22 @@ pub fn someone_runs(edit ann: Session, edit bob: Session, now: MonotonicTime) {
   _ = bob.advance(now)
 }
 
+// A report is refused by a session of any other match, whatever state the two are in.
+pub fn other_matches_are_not_heard(
+  edit mine: Session,
+  stray: Session,
+  me: Peer,
+  sender: Peer,
+  sent: MonotonicTime,
+  heard: MonotonicTime,
+) {
+  proved require stray.has(me) and stray.settings.match_number != mine.settings.match_number
+
+  claim fails and identical(mine, old mine)
+
+  mine.hear(sender, stray.report_for(me, sent), heard)
+}
+
 // Whatever the game does next, it isn't asked for history that it was told it could throw away.
 pub fn history_is_not_needed_again(edit session: Session, peer: Peer, call: Call) {
   claim session.confirmed() >= (old session).confirmed()
