@@ -1,10 +1,6 @@
 # Notes
 
 ## Open questions about the spec
-- **Should a session know its own match?** We leave that to the game's packets. A report that's left
-  over from a match that never got going can't be told from an early starter's, and is believed. Its
-  sender's real reports then seem old until their times pass it, so a peer that's last may be
-  slowed. A damaged report that names a far-off tick stops the delay from ever changing.
 - **Should the delay come down when play calms down?** Once a delay ends all guessing, no rollbacks
   are reported, so we keep it until the network improves. To do better, the game would have to tell
   us how often its guesses would have been wrong.
@@ -18,6 +14,7 @@
 6. We all change to the same delay, at a tick named in advance, and within the limits that we set.
    The cases in which some of us may switch on another tick are listed below.
 7. On a steady network, a match whose machines keep up returns to full speed.
+8. A report with another match number changes nothing in my session.
 
 ## Other rules that a user would notice
 - Everyone starts at tick 0 and reports to everyone else. Nobody can join later.
@@ -59,5 +56,6 @@
 - A proposal that's heard after its tick takes effect at once.
 - Peers are trusted. A report is refused if it acknowledges inputs that we haven't given, is beyond
   the prediction limit or has a delay outside our limits, but a peer that lies can still slow a
-  game.
+  game. Catching damaged packets is the game's job: a report that names a far-off tick stops the
+  delay from ever changing.
 - A delay or a prediction limit can be at most 65,535 ticks.

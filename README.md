@@ -43,7 +43,7 @@ To watch two of them on a network that gets worse and then recovers, use `stet r
 | `Session.new(others, now, settings)` | At the start. Every peer needs the same settings. |
 | `advance(now)` | When a tick is due, after reading the network. After `:run`, the next is due in `tick_length + run.wait`. After `:stall`, ask again soon, and don't try to make up the lost time. |
 | `report_for(peer, now)`, `unacknowledged(peer)` | After each `advance`, to make that peer's packet. A report can be written with `bytes.encode`. Packets may be lost, repeated or reordered. |
-| `hear(peer, report, now)`, `note_inputs(peer, end)` | When a packet arrives. Both fail for a peer that isn't in the session, and `hear` for an impossible report. Catch that, and drop the packet. |
+| `hear(peer, report, now)`, `note_inputs(peer, end)` | When a packet arrives. Both fail for a peer that isn't in the session, and `hear` for a report that's impossible or from another match. Catch that, and drop the packet. |
 | `note_rollback(redone)` | When a wrong guess made you run ticks again. |
 | `remove_peer(peer)` | When someone leaves. Everyone who stays has to remove it, or they all stall. |
 | `tick`, `delay`, `proposal`, `confirmed()`, `lead(now)`, `round_trip(peer)`, `wanted_delay()`, `waiting_for()` | To see how things stand. |
@@ -51,8 +51,9 @@ To watch two of them on a network that gets worse and then recovers, use `stet r
 `advice.slots` usually has one tick. It has several when the delay grows, so your input is repeated,
 and none after a stall or for a few ticks when it shrinks, so save a button press for the next slot.
 
-A report has no checksum, and doesn't say which match it's from. `hear` refuses only some that are
-damaged or left over, so put a match's id in your packets, and drop those that don't belong.
+Give each match its own number, as in `Session.new(others, now, Settings { match_number: 7 })`, and
+`hear` refuses a report that's left over from another. The demo's `Player.new` takes the same
+settings. A report has no checksum, so catching damaged packets is your job.
 
 | Setting | Default | |
 |-|-|-|
@@ -63,6 +64,7 @@ damaged or left over, so put a match's id in your packets, and drop those that d
 | `rollback_cost` | 1.5 | A rollback of n ticks is as bad as playing n² times this many ticks with one more tick of delay. |
 | `stall_cost` | 50 | The same, for stalling as long as a tick. |
 | `review_period` | 1 s | How often the delay is reconsidered. |
+| `match_number` | 0 | Any whole number that the peers of this match agree on. |
 
 ## What's proved
 
@@ -89,6 +91,8 @@ These hold whatever calls you make, and whatever the reports and clocks say:
 - The delay stays between `min_delay` and `max_delay`, and changes only to a proposed one, at or
   after the tick that was named. A proposal that you make is for the longest delay that you or
   anyone's newest report wants. Which delay you want, and that it gets proposed, are only tested.
+- A report that was made under another match number is refused, and changes nothing. Nor does its
+  packet change the demo's player.
 - Nothing overflows or indexes out of range. The package panics only if it counts more than 2^56
   ticks.
 
@@ -97,7 +101,7 @@ These hold whatever calls you make, and whatever the reports and clocks say:
 These are proved in [laws/](laws/), of any number of real sessions on a network that may lose,
 repeat, reorder or hold up any packet. They assume that everyone has the same settings, and that
 each packet has a fresh report, which is heard before its inputs are noted, as in the example above.
-Packets aren't forged, damaged or left over from another match.
+Packets aren't forged, damaged or left over from another match with the same number.
 
 - A report is never refused, unless its sender was removed.
 - Every input before `unacknowledged(peer)` has really reached that peer, so a packet leaves no gap.

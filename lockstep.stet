@@ -46,8 +46,8 @@ pub data Run {
 }
 
 // - `unknown_peer`: the peer isn't in the session.
-// - `impossible_report`: no peer of this session could have sent it. It may be damaged, left over
-//   from an earlier session, or from a peer with other settings.
+// - `impossible_report`: no peer of this session could have sent it. It may be damaged, from
+//   another match, or from a peer with other settings.
 pub type Refusal = unknown_peer | impossible_report
 
 Refusal is Shown {
@@ -365,7 +365,8 @@ pub fn Session.unacknowledged(self, peer: Peer) -> Slots fails Refusal {
 pub fn Session.report_for(self, peer: Peer, now: MonotonicTime) -> Report fails Refusal {
   claim fails == not @has(peer)
   claim if succeeds {
-    result.tick == @tick
+    result.match_number == @settings.match_number
+      and result.tick == @tick
       and result.received == @received_from(peer)
       and result.proposal == @proposal
       and result.wanted_delay == @wanted_delay()
@@ -376,6 +377,7 @@ pub fn Session.report_for(self, peer: Peer, now: MonotonicTime) -> Report fails 
   sent_at = now - @started
   due_in = max(@due_at - sent_at, 0s)
   Report {
+    match_number: @settings.match_number,
     tick: @tick,
     due_in,
     is_trailing: link.is_plainly_ahead(@tick, due_in, @was_stalled or @was_slowed, @settings),
@@ -392,7 +394,8 @@ pub fn Session.report_for(self, peer: Peer, now: MonotonicTime) -> Report fails 
 // Takes in a report that a peer made for us.
 pub fn Session.hear(edit self, peer: Peer, report: Report, now: MonotonicTime) fails Refusal {
   spec limits = old @settings
-  spec fits = report.received <= old @next_slot
+  spec fits = report.match_number == limits.match_number
+    and report.received <= old @next_slot
     and report.tick <= report.received + limits.prediction_limit
     and limits.min_delay <= report.wanted_delay <= limits.max_delay
     and limits.min_delay <= report.proposal.delay <= limits.max_delay
@@ -425,7 +428,8 @@ pub fn Session.hear(edit self, peer: Peer, report: Report, now: MonotonicTime) f
 // The sender can't have inputs that we haven't given, or have run too far past the ones that it
 // has.
 fn Session.is_possible(self, report: Report) -> Bool {
-  report.received <= @next_slot
+  report.match_number == @settings.match_number
+    and report.received <= @next_slot
     and report.tick <= report.received + @settings.prediction_limit
     and @settings.allows(report.wanted_delay)
     and @settings.allows(report.proposal.delay)

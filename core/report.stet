@@ -6,6 +6,8 @@ import ./settings { Tick, Ticks }
 // A report says how things stand, and not what has changed, so it may be lost, repeated or
 // overtaken.
 pub data Report {
+  match_number: Int = 0,
+
   // The next tick that the sender will run, and how soon it expects to.
   tick: Tick,
   due_in: Duration,

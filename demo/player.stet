@@ -63,6 +63,11 @@ pub fn Player.receive(edit self, packet: Packet, now: MonotonicTime) {
   // No packet makes the game fail.
   claim succeeds
 
+  // One from another match changes nothing.
+  claim if packet.report.match_number != old @session.settings.match_number {
+    identical(self, old self)
+  }
+
   // It may have been on its way when we dropped its sender, or be left over from the last match.
   @session.hear(packet.sender, packet.report, now) catch _ { return }
   @learn_inputs(packet.sender, packet.first_tick, packet.inputs)

@@ -166,6 +166,7 @@ spec fn Network.is_honest(self, packet: Packet) -> Bool {
   if not (@has(packet.from) and @has(packet.to) and packet.from != packet.to) { return false }
   (sender, recipient, report) = (@sessions[packet.from], @sessions[packet.to], packet.report)
   packet.inputs.end <= sender.next_slot
+    and report.match_number == @settings.match_number
     and report.tick <= sender.tick
     and not report.proposal.beats(sender.proposal)
     and report.received <= recipient.next_slot
