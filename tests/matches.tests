@@ -445,6 +445,31 @@ test "the delay follows the network and the rollbacks, and otherwise holds still
   expect referee.delay() == 1
 }
 
+// Inputs change on every tick, or on none, for this long.
+fn Referee.watch_play(edit self, is_fight: Bool, length: Duration) {
+  @game.conditions.restlessness = if is_fight { 1.0 } else { 0.0 }
+  @watch(length)
+}
+
+test "the delay comes down when play calms down, and goes up for the next fight" {
+  var referee = start(2, Settings {}, Conditions { latency: 100ms })
+  referee.watch_play(is_fight: true, length: 30s)
+  expect referee.delay() == 6
+  referee.watch_play(is_fight: false, length: 90s)
+  expect referee.delay() == 0
+  referee.watch_play(is_fight: true, length: 30s)
+  expect referee.delay() >= 5
+}
+
+test "with no prediction, calm play doesn't bring the delay down" {
+  var referee = start(2, Settings { prediction_limit: 0 }, Conditions { latency: 100ms })
+  referee.watch_play(is_fight: true, length: 30s)
+  (delay, calm_from) = (referee.delay(), referee.delays.size)
+  referee.reset()
+  referee.watch_play(is_fight: false, length: 90s)
+  expect referee.delays[calm_from..].all(later => later >= delay) and referee.stalls() == 0
+}
+
 type Small = Int where 0 <= it <= 5
 
 data Setup { more_players: Small, has_short_ticks: Bool, limit: Small, guesses_far: Bool }
