@@ -646,3 +646,32 @@ test "on any even routes, every lead is worked off" (layout: Layout) {
     expect 0s <= lead <= roomy.tick_length + 8us
   }
 }
+
+type Moods = List<Bool> where it.size <= 3
+
+// In a fight, the right delay just covers the latency. In a calm, it covers only what's beyond the
+// prediction limit.
+test "the delay suits the play, whatever came before" (
+  setup: Setup,
+  latency_ms: u8,
+  fights: Moods,
+) {
+  set_time_limit(120s)
+  settings = Settings {
+    prediction_limit: setup.limit * if setup.guesses_far { 3 } else { 1 },
+    max_delay: 20,
+  }
+
+  latency = 1ms * latency_ms
+  var referee = start(2 + setup.more_players % 2, settings, Conditions { latency })
+  covering = latency.micros().ceil_div(settings.tick_length.micros())
+  for is_fight in fights {
+    referee.watch_play(is_fight, if is_fight { 30s } else { 90s })
+    right = if is_fight { covering } else { max(covering - settings.prediction_limit, 0) }
+    expect right - 1 <= referee.delay() <= right + 1
+
+    referee.reset()
+    referee.watch(2s)
+    expect referee.is_at_full_speed()
+  }
+}
