@@ -1,12 +1,11 @@
 # Notes
 
 ## Open questions about the spec
-- **Should the delay come down when play calms down?** Once a delay ends all guessing, no rollbacks
-  are reported, so we keep it until the network improves. To do better, the game would have to tell
-  us how often its guesses would have been wrong.
+None.
 
 ## Rules that must always hold
-1. Every tick gets exactly one input from me, even when the delay grows or shrinks.
+1. Every tick gets exactly one input from me, even when the delay grows or shrinks, and whatever I
+   say about my guesses.
 2. I'm never told to run beyond the prediction limit.
 3. If I'm behind all the others, as their reports show it, I'm never slowed for pacing.
 4. If I'm ahead, I'm slowed gently: no tick gets more than a small wait.
@@ -45,8 +44,9 @@
   that one takes over half a tick more than half its round trip, that extra counts too.
 - While everyone is stalling for want of delay, a lead can't be told from a slow route. So the first
   change may be to twice the delay that's needed, until five reviews have called for less.
-- How often guesses are wrong is taken to be one in ten at first, and is learned only while
-  guessing.
+- How often guesses are wrong is taken to be one in ten at first. It's learned from rollbacks, and
+  from `note_guess`, each call of which weighs as much as one tick that was run on a guess. It's one
+  rate for all peers, so one restless player can keep the delay up, however near it is.
 - A proposal names a tick about three prediction limits and three delays ahead. Of two rivals the
   later wins, or else the longer. No new one is made until everyone has switched to the last.
 - That's enough notice for one peer to leave while it spreads. If several leave at once, if a

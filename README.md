@@ -45,11 +45,26 @@ To watch two of them on a network that gets worse and then recovers, use `stet r
 | `report_for(peer, now)`, `unacknowledged(peer)` | After each `advance`, to make that peer's packet. A report can be written with `bytes.encode`. Packets may be lost, repeated or reordered. |
 | `hear(peer, report, now)`, `note_inputs(peer, end)` | When a packet arrives. Both fail for a peer that isn't in the session, and `hear` for a report that's impossible or from another match. Catch that, and drop the packet. |
 | `note_rollback(redone)` | When a wrong guess made you run ticks again. |
+| `note_guess(was_wrong)` | When you run a tick whose inputs all came in time. It's optional: see below. |
 | `remove_peer(peer)` | When someone leaves. Everyone who stays has to remove it, or they all stall. |
 | `tick`, `delay`, `proposal`, `confirmed()`, `lead(now)`, `round_trip(peer)`, `wanted_delay()`, `waiting_for()` | To see how things stand. |
 
 `advice.slots` usually has one tick. It has several when the delay grows, so your input is repeated,
 and none after a stall or for a few ticks when it shrinks, so save a button press for the next slot.
+
+Once the delay covers the latency, nothing is guessed, so rollbacks no longer show whether it's still
+needed. To have it come down when play is calm, say whether your guess would have been wrong, as the
+demo's player does after `:run`:
+
+```stet fragment
+if run.tick < session.confirmed() {
+  // The demo guesses that a player is still doing the same thing.
+  was_wrong = others.any(peer => inputs[peer][run.tick] != guess(inputs[peer][..run.tick], run.tick))
+  session.note_guess(was_wrong)
+}
+```
+
+At 100 ms each way, the delay then falls from 6 to 0 in about a minute of calm.
 
 Give each match its own number, as in `Session.new(others, now, Settings { match_number: 7 })`, and
 `hear` refuses a report that's left over from another. The demo's `Player.new` takes the same

@@ -345,6 +345,10 @@ pub fn Session.remove_peer(edit self, peer: Peer) fails Refusal {
 // Records that a wrong guess made you run this many ticks again.
 pub fn Session.note_rollback(edit self, redone: Size) { @tuner.note_rollback(redone) }
 
+// Records whether you'd have guessed wrongly at a tick whose inputs all came in time. Without this,
+// a delay that ends all guessing stays up when play calms down.
+pub fn Session.note_guess(edit self, was_wrong: Bool) { @tuner.note_guess(was_wrong) }
+
 // Returns the delay that would suit this peer best.
 pub fn Session.wanted_delay(self) -> Ticks { @tuner.wanted }
 

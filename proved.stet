@@ -29,6 +29,7 @@ pub fn slots_given(
         if advice.action is :run(_) { ticks_run += 1 }
       }
       :hear(peer, report, now) => session.hear(peer, report, now) catch _ {}
+      :note_guess(was_wrong) => session.note_guess(was_wrong)
       :note_inputs(peer, end) => session.note_inputs(peer, end) catch _ {}
       :note_rollback(redone) => session.note_rollback(redone)
       :remove_peer(peer) => session.remove_peer(peer) catch _ {}
@@ -59,6 +60,7 @@ pub fn most_guessed(
         most = max(most, run.tick + 1 - received)
       }
       :hear(peer, report, now) => session.hear(peer, report, now) catch _ {}
+      :note_guess(was_wrong) => session.note_guess(was_wrong)
       :note_inputs(peer, end) => {
         session.note_inputs(peer, end) catch _ {}
         if peer == watched { received = max(received, end) }

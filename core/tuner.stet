@@ -40,6 +40,12 @@ pub fn Tuner.note_arrival(edit self, arrival: Arrival) {
 
 pub fn Tuner.note_rollback(edit self, redone: Size) { @redone += F64(redone) }
 
+// A guess that wasn't needed counts as if one tick had been run on it.
+pub fn Tuner.note_guess(edit self, was_wrong: Bool) {
+  @exposed += 1.0
+  if was_wrong { @redone += 1.0 }
+}
+
 pub fn Tuner.review_if_due(edit self, now: Duration, settings: Settings) {
   if now - @period_start < settings.review_period or @needs.is_empty() { return }
 

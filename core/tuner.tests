@@ -70,6 +70,21 @@ test "a delay that ends all guessing is kept" {
   }
 }
 
+test "it's given up if the guesses that weren't needed would have been right" {
+  var tuner = Tuner.new(2)
+  for _ in 0..3 { tuner.play(7, 60) }
+  was_wrong = each(true, false)
+  for _ in 0..90 {
+    if tuner.wanted == 7 {
+      for _ in 0..60 { tuner.note_guess(was_wrong) }
+    }
+
+    tuner.play(7, 0)
+  }
+
+  expect tuner.wanted == if was_wrong { 7 } else { 0 }
+}
+
 test "a long spell of good guesses is forgotten once they go wrong" {
   var tuner = Tuner.new(2)
   for _ in 0..500 { tuner.play(7, 0) }

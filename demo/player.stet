@@ -43,8 +43,17 @@ pub fn Player.new(me: Peer, player_count: Size, now: MonotonicTime, settings: Se
 pub fn Player.play(edit self, input: Input, now: MonotonicTime) -> Advice {
   advice = @session.advance(now)
   for _ in advice.slots.start..advice.slots.end { @inputs[@me].push(input) }
-  if advice.action is :run(run) { @simulate(run.tick) }
+  if advice.action is :run(run) {
+    @simulate(run.tick)
+    if run.tick < @session.confirmed() { @session.note_guess(@would_misguess(run.tick)) }
+  }
+
   advice
+}
+
+// Whether we'd have guessed wrongly at anyone's input for this tick, had it been late.
+fn Player.would_misguess(self, tick: Tick) -> Bool {
+  @others.any(peer => @inputs[peer][tick] != guess(@inputs[peer][..tick], tick))
 }
 
 // Send one of these to each of the others after every `play`, even one that stalled.

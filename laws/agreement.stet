@@ -107,6 +107,12 @@ pub fn Match.advance(edit self, me: Peer, now: MonotonicTime) {
   proof so_far.admits(made, source, @round, @network, @leaver)
 }
 
+pub fn Match.note_guess(edit self, me: Peer, was_wrong: Bool) {
+  require 0 <= me < @network.sessions.size
+
+  @network.note_guess(me, was_wrong)
+}
+
 pub fn Match.note_rollback(edit self, me: Peer, redone: Size) {
   require 0 <= me < @network.sessions.size
 

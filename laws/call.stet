@@ -5,6 +5,7 @@ import ../lockstep { Peer, Report, Session, Tick }
 pub type Call =
   | advance(MonotonicTime)
   | hear(Peer, Report, MonotonicTime)
+  | note_guess(Bool)
   | note_inputs(Peer, Tick)
   | note_rollback(Size)
   | remove_peer(Peer)
@@ -13,6 +14,7 @@ pub fn apply(edit session: Session, call: Call) {
   match call {
     :advance(now) => _ = session.advance(now)
     :hear(sender, report, now) => session.hear(sender, report, now) catch _ {}
+    :note_guess(was_wrong) => session.note_guess(was_wrong)
     :note_inputs(sender, end) => session.note_inputs(sender, end) catch _ {}
     :note_rollback(redone) => session.note_rollback(redone)
     :remove_peer(leaver) => session.remove_peer(leaver) catch _ {}

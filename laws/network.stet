@@ -66,6 +66,12 @@ pub fn Network.advance(edit self, me: Peer, now: MonotonicTime) -> Advice {
   @sessions[me].advance(now)
 }
 
+pub fn Network.note_guess(edit self, me: Peer, was_wrong: Bool) {
+  require 0 <= me < @sessions.size
+
+  @sessions[me].note_guess(was_wrong)
+}
+
 pub fn Network.note_rollback(edit self, me: Peer, redone: Size) {
   require 0 <= me < @sessions.size
 

@@ -461,6 +461,17 @@ test "the delay comes down when play calms down, and goes up for the next fight"
   expect referee.delay() >= 5
 }
 
+test "the delay holds still while one of three players fights on" {
+  var referee = start(3, Settings {}, Conditions { latency: 100ms, restlessness: 0.0 })
+  restless = each(0, 2)
+  while referee.game.time < 90s {
+    referee.game.machines[restless].input = u8.wrap(referee.records[restless].ticks)
+    referee.watch_turn()
+  }
+
+  expect referee.delay() == 6 and referee.delays.is_sorted()
+}
+
 test "with no prediction, calm play doesn't bring the delay down" {
   var referee = start(2, Settings { prediction_limit: 0 }, Conditions { latency: 100ms })
   referee.watch_play(is_fight: true, length: 30s)
