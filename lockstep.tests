@@ -233,6 +233,14 @@ test "a report says whether its sender is plainly behind, allowing for the time 
   expect session.report_for(1, at(1s)).is_trailing == is_trailing
 }
 
+test "while a peer is behind, lateness counts for half the longest round trip and half a tick" {
+  var session = after_a_second([1, 2])
+  is_trailing = each(true, false)
+  session.hear(1, Report { ..report_at(1s, origin: 100ms), is_trailing }, at(1s))
+  session.hear(2, Report { ..report_at(1s, origin: 0ms), echo: 900ms }, at(1s))
+  expect session.most_lateness() == if is_trailing { 100ms / 2 + 10ms } else { none }
+}
+
 test "nobody is slowed for a peer whose distance is unknown" {
   var session = after_a_second([1])
   session.hear(1, Session.new([0], at(0ms), roomy).report_for(0, at(0ms)), at(1s))

@@ -202,6 +202,14 @@ test "a distant machine that's slow, or freezes, adds no more than a tick of del
   expect (referee.delays.max() else 0) <= 9
 }
 
+// Half the round trip rounds to 4 ticks, and the half tick that pacing leaves alone makes it 5.
+test "while a machine is slow, the delay also covers the lead that pacing leaves alone" {
+  var referee = start(2, Settings {}, Conditions { latency: 60ms, restlessness: 1.0 })
+  referee.game.machines[1].drag = 1ms
+  referee.watch(30s)
+  expect referee.delay() == 5
+}
+
 test "the delay still follows the network while a machine is too slow for pacing" {
   var referee = settled_at_a_distance()
   referee.game.machines[1].drag = 8ms
