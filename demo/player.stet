@@ -88,6 +88,8 @@ pub fn Player.drop(edit self, peer: Peer, agreed_inputs: [Input]) {
   // Otherwise we'd play on with inputs that the others don't have, and see a different game.
   require agreed_inputs.size >= @inputs[peer].size
 
+  claim @inputs[peer].size <= agreed_inputs.size
+
   @learn_inputs(peer, 0, agreed_inputs)
   @session.remove_peer(peer)
   @others.retain(other => other != peer)

@@ -1,3 +1,6 @@
+import sim
+import tasks
+
 test "a wrong guess is redone, and the players then agree" {
   now = Clock.monotonic()
   settings = Settings { first_delay: 0 }
@@ -36,4 +39,26 @@ test "a player takes only the packets of its own match" {
   _ = bob.play(5, now)
   ann.receive(bob.packet_for(0, now), now)
   expect ann.inputs[1].is_empty() == (number != 7)
+}
+
+test "a player panics if it has more of a leaver's inputs than were agreed" {
+  now = Clock.monotonic()
+  var ann = Player.new(0, 2, now, Settings {}), bob = Player.new(1, 2, now, Settings {})
+  _ = bob.play(7, now)
+  ann.receive(bob.packet_for(0, now), now)
+  expect ann.inputs[1].size == 3
+
+  expect inputs_after_drop(ann, [7, 7, 7]) == 3
+  expect inputs_after_drop(ann, [7, 7, 7, 8]) == 4
+
+  sim.allow_panics(1)
+  expect tasks.isolated(() => inputs_after_drop(ann, [7, 7])) fails tasks.StopReport {
+    reason: :panic,
+    ..,
+  }
+}
+
+fn inputs_after_drop(take player: Player, agreed: [Input]) -> Int {
+  player.drop(1, agreed)
+  player.inputs[1].size
 }
