@@ -598,13 +598,29 @@ fn Layout.start(self, settings: Settings) -> Referee {
   referee
 }
 
-test "on any steady routes, a match returns to full speed" (layout: Layout) {
-  set_time_limit(120s)
-  var referee = layout.start(Settings {})
-  referee.watch(20s)
+fn Layout.returns_to_full_speed(self) -> Bool {
+  var referee = @start(Settings {})
+  referee.watch(40s)
   referee.reset()
   referee.watch(5s)
-  expect referee.is_at_full_speed()
+  referee.is_at_full_speed()
+}
+
+test "on any steady routes, a match returns to full speed" (layout: Layout) {
+  set_time_limit(120s)
+  expect layout.returns_to_full_speed()
+}
+
+test "that's so even if each peer's waits take many long trips to reach the next" {
+  routes_ms: [[u8; 5]; 5] = [
+    [0, 0, 228, 0, 172],
+    [0, 0, 0, 173, 173],
+    [67, 236, 0, 30, 94],
+    [250, 250, 250, 0, 250],
+    [251, 250, 250, 250, 0],
+  ]
+
+  expect Layout { more_players: 3, routes_ms, starts_ms: [0; 5] }.returns_to_full_speed()
 }
 
 // Full speed is possible, since no round trip is more than the delay and prediction limit can
