@@ -1,4 +1,5 @@
 import bytes
+import codec
 
 fn at(time: Duration) -> MonotonicTime { MonotonicTime.distant_past() + 24h + time }
 
@@ -116,6 +117,12 @@ test "sessions that were given no number are in match 0" {
 
 test "a report reads back from its bytes" (report: Report) {
   expect bytes.try_decode<Report>(bytes.encode(report)) == report
+}
+
+test "a report that was written before there were match numbers reads back as one of match 0" {
+  written =
+    try codec.from_hex("8919000025022f1e369436f26b229343aa6ec7e0e00200826c5e09bf000200001a40420f00")
+  expect bytes.try_decode<Report>(written) == Session.new([0], at(0ms)).report_for(0, at(1s))
 }
 
 // With these, nobody stalls in a short test.
