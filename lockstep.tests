@@ -219,6 +219,29 @@ test "a lead isn't worked off as far as the other routes put it down to a lopsid
   expect session.report_for(1, at(1s)).mean_start == 0s and session.lead(at(1s)) == lead
 }
 
+test "a ring's skews share out its lopsidedness, whenever each session started" {
+  starts = [0s, -90s, -1h]
+  others: [[Peer; 2]; 3] = [[1, 2], [0, 2], [0, 1]]
+  var sessions = List.filled_by(3, me => Session.new(others[me], at(starts[me])))
+  extra = each(0ms, 180ms)
+  for second in 0..40 {
+    for from in 0..3 {
+      for to in others[from] {
+        sent = 1s * second + 300ms * from
+        report = sessions[from].report_for(to, at(sent))
+        transit = if from == 0 and to == 1 { 20ms + extra } else { 20ms }
+        sessions[to].hear(from, report, at(sent + transit))
+      }
+    }
+  }
+
+  // Halving the round trip is out by half of the extra, and each of three routes takes a third.
+  for (me, peer) in [(1, 0), (0, 2), (2, 1)] {
+    skew = (try sessions[me].links.get(peer)).skew(sessions[me].mean_start())
+    expect (skew - extra / 6).abs() <= 1us
+  }
+}
+
 test "a peer that's short of our inputs stops our waits, but only on lopsided routes" {
   var session = after_a_second([1, 2])
   sight(edit session, 2, origin: 0ms, now: 990ms)
