@@ -1,7 +1,11 @@
 # Notes
 
 ## Open questions about the spec
-None.
+- **Does "full speed" outrank the weighing of stalls against delay?** In calm play round a lopsided
+  ring of about five peers or more, whose routes come within a millisecond of what the delay and the
+  prediction limit cover, a brief stall can pass round for good. Nobody gets a wait, but it has cost
+  up to 0.5% of speed. That's too little for `stall_cost` to call for more delay. Adding a tick for
+  any stall should end it, but would change the delays of games that don't call `note_guess`.
 
 ## Rules that must always hold
 1. Every tick gets exactly one input from me, even when the delay grows or shrinks, and whatever I
@@ -31,7 +35,9 @@ None.
 - If that's over half a tick on any of our routes, we get no wait while some peer's newest report
   says that it can't run its next tick without more of our inputs.
 - A network is too slow for full speed if the routes round some pair or ring of peers average more
-  than `max_delay` plus `prediction_limit` ticks. Stalls then go on, and waits may too.
+  than `max_delay` plus `prediction_limit` ticks, or come within a tick of that. Stalls can then go
+  on, and waits too.
+- Under jitter, a small wait can still come now and then, less and less often.
 - Pacing is by the slowest peer, and goes by the least lead that its recent reports show. Those are
   at least the last 16 that timed a round trip, and span at least two round trips. There's no pacing
   until there are that many. A lead of up to half a tick is left alone.

@@ -52,19 +52,19 @@ To watch two of them on a network that gets worse and then recovers, use `stet r
 `advice.slots` usually has one tick. It has several when the delay grows, so your input is repeated,
 and none after a stall or for a few ticks when it shrinks, so save a button press for the next slot.
 
-Once the delay covers the latency, nothing is guessed, so rollbacks no longer show whether it's still
-needed. To have it come down when play is calm, say whether your guess would have been wrong, as the
-demo's player does after `:run`:
+Once the delay covers the latency, nothing is guessed, so rollbacks no longer show whether it's
+still needed. To have it come down when play is calm, say whether your guess would have been wrong,
+as the demo's player does after `:run`:
 
 ```stet fragment
 if run.tick < session.confirmed() {
-  // The demo guesses that a player is still doing the same thing.
-  was_wrong = others.any(peer => inputs[peer][run.tick] != guess(inputs[peer][..run.tick], run.tick))
-  session.note_guess(was_wrong)
+  // Guess at each peer's input from its earlier ones, as you would if it were late.
+  tick = run.tick
+  session.note_guess(others.any(peer => inputs[peer][tick] != guess(inputs[peer][..tick], tick)))
 }
 ```
 
-At 100 ms each way, the delay then falls from 6 to 0 in about a minute of calm.
+At 100 ms each way, the delay then falls from 6 to 0 in under a minute of calm.
 
 Give each match its own number, as in `Session.new(others, now, Settings { match_number: 7 })`, and
 `hear` refuses a report that's left over from another. The demo's `Player.new` takes the same
@@ -80,6 +80,19 @@ settings. A report has no checksum, so catching damaged packets is your job.
 | `stall_cost` | 50 | The same, for stalling as long as a tick. |
 | `review_period` | 1 s | How often the delay is reconsidered. |
 | `match_number` | 0 | Any whole number that the peers of this match agree on. |
+
+## Lopsided routes
+
+No peer can time one direction of a route alone, so one that's slower one way than the other makes a
+peer look ahead when it isn't. That holds someone back once, and then the waits die away. With two
+peers, one ends up behind by up to half the difference between the two directions. With more, waits
+put nobody further behind the last starter than the greatest such difference, plus a tick. A route
+that's too slow for the delay and the prediction limit to cover also stalls its far end, until that
+peer is far enough behind.
+
+Three or more peers check their routes against each other, so that they don't wait for each other in
+a ring. As much of a lead as the check puts down to a lopsided route is left alone. If that's over
+half a tick on any of your routes, you also get no wait while a peer is short of your inputs.
 
 ## What's proved
 
@@ -101,15 +114,18 @@ These hold whatever calls you make, and whatever the reports and clocks say:
   your round trip or its sender's, whichever is longer.
 - You do get a wait once enough of one peer's reports have come, if all the recent ones put it more
   than half a tick (and 8 us) behind you, and it hasn't said that it has run your tick. That's
-  unless your settings round the longest wait down to 0. That the waits are long enough to work off
-  the lead is only tested.
+  unless your settings round the longest wait down to 0. With three or more peers there are two more
+  exceptions, under [Lopsided routes](#lopsided-routes). That those leave even routes alone, that
+  the waits are long enough to work off the lead, and that they die away, are only tested.
 - The delay stays between `min_delay` and `max_delay`, and changes only to a proposed one, at or
   after the tick that was named. A proposal that you make is for the longest delay that you or
   anyone's newest report wants. Which delay you want, and that it gets proposed, are only tested.
-- A report that was made under another match number is refused, and changes nothing. Nor does its
-  packet change the demo's player.
+- A report that was made under another match number is refused, and changes nothing.
 - Nothing overflows or indexes out of range. The package panics only if it counts more than 2^56
   ticks.
+
+The demo's player is left unchanged by a packet from another match, and never comes back from `drop`
+with more of the leaver's inputs than were agreed.
 
 ### Of peers together
 
@@ -137,15 +153,18 @@ run at the same rate but needn't agree:
 
 ## What's only tested
 
-Simulated matches of two to four peers, with jitter, loss, repeats, outages, freezes, slow machines,
+Simulated matches of two to five peers, with jitter, loss, repeats, outages, freezes, slow machines,
 leavers, and routes that differ by pair and by direction, check that:
 
 - the peer that's really last isn't slowed after late starts, freezes and jumps in latency, even if
   more than 16 reports are on their way. That can't hold on every network, so every match checks
   that it's slowed only within the limit that [NOTES.md](NOTES.md) gives.
-- a peer that's really ahead sees its lead, and works it off
+- a peer that's really ahead sees its lead, and on even routes works it off
+- on steady routes, however lopsided, the match returns to full speed, and nobody is held back by
+  more than the limit above. [NOTES.md](NOTES.md) says where that stops.
 - a delay is proposed when one is needed, and follows the lateness and the rollbacks. With a freeze
   or a slow machine, it still settles within two ticks of what the latency calls for.
+- with `note_guess`, the delay comes down in a calm and goes up again in a fight
 - those who stay carry on at full speed as peers leave one after another
 - the demo's players see the same game
 
