@@ -1,11 +1,13 @@
 # Notes
 
 ## Open questions about the spec
-- **Does "full speed" outrank the weighing of stalls against delay?** In calm play round a lopsided
-  ring of about five peers or more, whose routes come within a millisecond of what the delay and the
-  prediction limit cover, a brief stall can pass round for good. Nobody gets a wait, but it has cost
-  up to 0.5% of speed. That's too little for `stall_cost` to call for more delay. Adding a tick for
-  any stall should end it, but would change the delays of games that don't call `note_guess`.
+- **Does an old report still "report it missing"?** We take it that it doesn't. A peer that has gone
+  deaf may hold a last report, from a passing outage, which calls someone missing. Acting on that
+  would make the others drop each other. So unless everyone is missing, we give up for silence only
+  once we've heard somebody since the latest peer went missing. That takes one more report at most.
+- **What if only some games remove a peer by hand?** We take "as today" to mean that all of them
+  still have to, even with the silence limit set. The others' sessions don't settle that peer's
+  drop, since they can't know which of its inputs the game that removed it went on to use.
 
 ## Rules that must always hold
 1. Every tick gets exactly one input from me, even when the delay grows or shrinks, and whatever I
@@ -18,10 +20,28 @@
    The cases in which some of us may switch on another tick are listed below.
 7. On a steady network, a match whose machines keep up returns to full speed.
 8. A report with another match number changes nothing in my session.
+9. Those who play on together agree on each leaver's last input, whatever is lost and whoever else
+   leaves.
+10. No input for a tick that I was told is confirmed is ever changed or taken back.
+11. With the silence limit set, if nobody who stays hears a peer and they all hear each other, it's
+    dropped and play goes on.
+12. A peer that has quit, was dropped or hears nobody never makes the others drop each other.
+13. Giving up is final. I take no more reports or inputs from that peer, get no waits on its
+    account, and ignore the delay that it wanted. Its inputs hold me to the prediction limit until
+    its drop is settled.
+14. The tick from which I must keep the others' inputs never goes back, and I'm never asked to pass
+    on an earlier one.
 
 ## Other rules that a user would notice
 - Everyone starts at tick 0 and reports to everyone else. Nobody can join later.
-- Everyone who stays has to remove a peer that has left, or they all stall.
+- A peer that we've given up on, or removed by hand, counts as missing in our reports.
+- A peer isn't staying with us if it reports that it was dropped by someone who still is. We give up
+  on it, and not on those whom it has given up on.
+- If two games give up on each other or on different peers at once, each of the others goes by the
+  report that it hears first. More peers may then be dropped than either game meant.
+- A peer that gives up on the others for silence before it reads their farewells never learns that
+  it was dropped. That happens if all that was sent to it during a long freeze is lost.
+- The time that inputs take while a drop is being settled doesn't count toward the delay.
 - The package times round trips itself, from times that the reports echo. So they include the time
   that reports spend in queues.
 - All peers share one delay, which is the longest that any of them wants.
@@ -37,6 +57,9 @@
 - A network is too slow for full speed if the routes round some pair or ring of peers average more
   than `max_delay` plus `prediction_limit` ticks, or come within a tick of that. Stalls can then go
   on, and waits too.
+- In calm play round a lopsided ring of about five peers or more, whose routes come within a
+  millisecond of what the delay and the prediction limit cover, a brief stall can pass round for
+  good. Nobody gets a wait, and it has cost up to 0.5% of speed. No delay is added for it.
 - Under jitter, a small wait can still come now and then, less and less often.
 - Pacing is by the slowest peer, and goes by the least lead that its recent reports show. Those are
   at least the last 16 that timed a round trip, and span at least two round trips. There's no pacing
@@ -56,9 +79,9 @@
 - A proposal names a tick about three prediction limits and three delays ahead. Of two rivals the
   later wins, or else the longer. No new one is made until everyone has switched to the last.
 - That's enough notice for one peer to leave while it spreads. If several leave at once, if a
-  removed peer goes on playing with some of the others, or if reports travel apart from inputs,
-  peers may switch on different ticks. They still end up with one delay, and each tick still gets
-  one input from each.
+  peer that was removed or given up on goes on playing with some of the others, or if reports travel
+  apart from inputs, peers may switch on different ticks. Those who play on together still end up
+  with one delay, and each tick still gets one input from each.
 - A proposal that's heard after its tick takes effect at once.
 - Peers are trusted. A report is refused if it acknowledges inputs that we haven't given, is beyond
   the prediction limit or has a delay outside our limits, but a peer that lies can still slow a
