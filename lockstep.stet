@@ -6,6 +6,8 @@ pub module
 
 must only panic explicitly
 
+part drops
+
 import ./core/lateness { Meter, Standing }
 import ./core/link { Link }
 import ./core/pacing
@@ -392,6 +394,7 @@ pub fn Session.report_for(self, peer: Peer, now: MonotonicTime) -> Report fails 
     mean_start: @mean_start(),
     wanted_delay: @tuner.wanted,
     proposal: @proposal,
+    missing: @missing(sent_at),
   }
 }
 

@@ -82,6 +82,13 @@ fn is_newer(report: Report, other: Report) -> Bool {
   (report.sent_at, report.tick) > (other.sent_at, other.tick)
 }
 
+// Returns when the peer's silence began.
+pub fn Link.heard_at(self) -> Duration { @newest?.at else 0s }
+
+pub fn Link.is_missing(self, now: Duration, settings: Settings) -> Bool {
+  settings.silence_limit is some(limit) and now - @heard_at() >= limit
+}
+
 pub fn Link.echo(self, now: Duration) -> Duration? {
   @newest.map(heard => heard.report.sent_at + (now - heard.at))
 }

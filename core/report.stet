@@ -1,7 +1,7 @@
 // The one message that peers send each other.
 import bytes { Bytes }
 import ./proposal { Proposal }
-import ./settings { Tick, Ticks }
+import ./settings { Peer, Tick, Ticks }
 
 // A report says how things stand, and not what has changed, so it may be lost, repeated or
 // overtaken.
@@ -37,6 +37,9 @@ pub data Report {
 
   // The best proposal that the sender has made or heard of. It may be in effect already.
   proposal: Proposal,
+
+  // The peers that are still with the sender, but have been silent for the limit or longer.
+  missing: Set<Peer> = Set(),
 }
 
 pub Report is Bytes

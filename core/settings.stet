@@ -47,6 +47,9 @@ pub data Settings {
 
   // Give each match its own number, and a report that's left over from another is refused.
   match_number: Int = 0,
+
+  // A peer that has been silent for this long is missing. With none, nobody ever is.
+  silence_limit: Period? = none,
 } where min_delay <= first_delay <= max_delay
 
 pub fn Settings.allows(self, delay: Int) -> Bool { @min_delay <= delay <= @max_delay }
