@@ -8,6 +8,7 @@ must only panic explicitly
 
 part drops
 
+import ./core/departure as departures { Departure }
 import ./core/lateness { Meter, Standing }
 import ./core/link { Link }
 import ./core/pacing
@@ -15,6 +16,10 @@ import ./core/proposal as proposals
 import ./core/report as reports
 import ./core/settings { later_tick }
 import ./core/tuner { Tuner }
+
+pub type Parting = reports.Parting
+
+pub type Notice = reports.Notice
 
 pub type Peer = settings.Peer
 pub type Tick = settings.Tick
@@ -25,6 +30,7 @@ pub type Cost = settings.Cost
 pub type Settings = settings.Settings
 pub type Report = reports.Report
 pub type Proposal = proposals.Proposal
+pub type Reason = departures.Reason
 
 // The ticks from `start` up to, but not including, `end`.
 pub data Slots { start: Tick, end: Tick } where start <= end
@@ -47,7 +53,7 @@ pub data Run {
   wait: Duration,
 }
 
-// - `unknown_peer`: the peer isn't in the session.
+// - `unknown_peer`: the peer isn't in the session, or we've given up on it.
 // - `impossible_report`: no peer of this session could have sent it. It may be damaged, from
 //   another match, or from a peer with other settings.
 pub type Refusal = unknown_peer | impossible_report
@@ -82,7 +88,10 @@ pub type Session {
   due_at: Duration = 0s,
   was_stalled: Bool = false,
   was_slowed: Bool = false,
+
+  // The peers that are still with us, and those that no longer are.
   links: Map<Peer, Link>,
+  gone: Map<Peer, Departure> = Map(),
   meter: Meter = Meter.new(),
   tuner: Tuner,
 }
@@ -92,6 +101,15 @@ pub type Session {
 
   // No tick has run beyond the prediction limit.
   claim every _, link in @links { @tick <= link.received + @settings.prediction_limit }
+  claim every _, leaver in @gone {
+    leaver.is_settled or @tick <= leaver.received + @settings.prediction_limit
+  }
+
+  // Giving up is final.
+  claim every peer, _ in @gone { not @links.has(peer) }
+  claim every pub method {
+    every peer, _ in old @gone { @gone.has(peer) }
+  }
 
   // Whatever the others say, the delay stays within our limits.
   claim @settings.min_delay <= @delay <= @settings.max_delay
@@ -201,7 +219,7 @@ pub fn Session.advance(edit self, now: MonotonicTime) -> Advice {
   @measure(time)
   @propose_if_needed()
 
-  @was_stalled = @links.any((_, link) => @is_stalled_by(link))
+  @was_stalled = @least_received() is some(received) and @is_stalled_by(received)
   if @was_stalled { return Advice { slots, action: :stall } }
 
   lead = if @must_keep_going() { 0s } else { @lead_at(time) else 0s }
@@ -272,16 +290,25 @@ fn Session.propose_if_needed(edit self) {
 // Returns the first tick that anyone's input is missing for. No earlier tick will be guessed at
 // again.
 pub fn Session.confirmed(self) -> Tick {
-  claim result <= @next_slot and every _, link in @links { result <= link.received }
-  claim result == @next_slot or any _, link in @links { result == link.received }
+  claim result <= @next_slot and every peer: Peer { result <= (@awaited_from(peer) else result) }
+  claim result == @next_slot or any peer: Peer { @awaited_from(peer) == result }
 
-  var confirmed = @next_slot
-  for _, link in @links { confirmed = min(confirmed, link.received) }
-  confirmed
+  min(@next_slot, @least_received() else @next_slot)
 }
 
-fn Session.is_stalled_by(self, link: Link) -> Bool {
-  @tick >= link.received + @settings.prediction_limit
+// Returns the first tick that we await anyone else's input for.
+fn Session.least_received(self) -> Tick? {
+  var least: Tick? = none
+  for _, link in @links { least = min(least else link.received, link.received) }
+  for _, leaver in @gone {
+    if not leaver.is_settled { least = min(least else leaver.received, leaver.received) }
+  }
+
+  least
+}
+
+fn Session.is_stalled_by(self, received: Tick) -> Bool {
+  @tick >= received + @settings.prediction_limit
 }
 
 // On lopsided routes, a peer may have to stay behind for our inputs to reach it in time. If we
@@ -313,14 +340,18 @@ fn Session.mean_start(self) -> Duration? {
   total / (@links.size + 1)
 }
 
-// Lists the peers whose inputs have to arrive before the next tick can run.
+// Lists the peers whose inputs have to arrive, or whose drop has to be settled, before the next
+// tick can run.
 pub fn Session.waiting_for(self) -> List<Peer> {
   claim every peer: Peer {
     result.has(peer)
-      == (@received_from(peer) is some(end) and @tick >= end + @settings.prediction_limit)
+      == (@awaited_from(peer) is some(end) and @tick >= end + @settings.prediction_limit)
   }
 
-  @links.filter_map((peer, link) => if @is_stalled_by(link) { peer } else { none })
+  @links.filter_map((peer, link) => if @is_stalled_by(link.received) { peer } else { none })
+    + @gone.filter_map((peer, leaver) => {
+      if not leaver.is_settled and @is_stalled_by(leaver.received) { peer } else { none }
+    })
 }
 
 // Records that you have a peer's inputs for all ticks before `end`, with no gaps. A lower number
@@ -338,10 +369,13 @@ pub fn Session.note_inputs(edit self, peer: Peer, end: Tick) fails Refusal {
 // Stops waiting for a peer that has left, and forgets what delay it wanted. The game has to agree
 // among those who stay on what its remaining inputs are.
 pub fn Session.remove_peer(edit self, peer: Peer) fails Refusal {
-  claim fails == not (old self).has(peer)
-  claim @changes_only_link(peer, old self) and not @has(peer)
+  claim fails == ((old self).awaited_from(peer) is none)
+  claim @changes_only_link(peer, old self) and @awaited_from(peer) is none
 
-  if @links.swap_remove(peer) is none { fail :unknown_peer }
+  @part_with(peer, :removed)
+  edit leaver = @gone.get(peer) else fail :unknown_peer
+  if leaver.is_settled { fail :unknown_peer }
+  leaver = Departure { reason: :removed, received: leaver.received, is_settled: true }
 }
 
 // Records that a wrong guess made you run this many ticks again.
@@ -355,22 +389,25 @@ pub fn Session.note_guess(edit self, was_wrong: Bool) { @tuner.note_guess(was_wr
 pub fn Session.wanted_delay(self) -> Ticks { @tuner.wanted }
 
 // Returns the ticks whose inputs a peer may still lack. Send them all in each packet, and a lost
-// packet needs no retry.
+// packet needs no retry. A peer that we've given up on needs none.
 pub fn Session.unacknowledged(self, peer: Peer) -> Slots fails Refusal {
-  claim fails == not @has(peer)
+  claim fails == not (@has(peer) or @has_given_up_on(peer))
   claim if succeeds {
-    result.start == @acknowledged_by(peer) and result.end == @next_slot
+    result.start == (@acknowledged_by(peer) else @next_slot) and result.end == @next_slot
   }
 
+  if @has_given_up_on(peer) { return Slots { start: @next_slot, end: @next_slot } }
   link = @links.get(peer) else fail :unknown_peer
   Slots { start: link.acknowledged, end: @next_slot }
 }
 
 // Makes the report to send to a peer. Put a fresh one in each packet of inputs, or else the peer
-// may hear of a new delay late, and switch after the others.
+// may hear of a new delay late, and switch after the others. If we've given up on the peer, the
+// report is a farewell that tells it so.
 pub fn Session.report_for(self, peer: Peer, now: MonotonicTime) -> Report fails Refusal {
-  claim fails == not @has(peer)
-  claim if succeeds {
+  claim fails == not (@has(peer) or @has_given_up_on(peer))
+  claim if succeeds { result.is_farewell == not @has(peer) }
+  claim if succeeds and @has(peer) {
     result.match_number == @settings.match_number
       and result.tick == @tick
       and result.received == @received_from(peer)
@@ -379,8 +416,9 @@ pub fn Session.report_for(self, peer: Peer, now: MonotonicTime) -> Report fails 
       and result.round_trip == @round_trip(peer)
   }
 
-  link = @links.get(peer) else fail :unknown_peer
   sent_at = now - @started
+  if @has_given_up_on(peer) { return @farewell_for(peer, sent_at) }
+  link = @links.get(peer) else fail :unknown_peer
   due_in = max(@due_at - sent_at, 0s)
   Report {
     match_number: @settings.match_number,
@@ -395,10 +433,11 @@ pub fn Session.report_for(self, peer: Peer, now: MonotonicTime) -> Report fails 
     wanted_delay: @tuner.wanted,
     proposal: @proposal,
     missing: @missing(sent_at),
+    gone: @notices_for(peer),
   }
 }
 
-// Takes in a report that a peer made for us.
+// Takes in a report that a peer made for us. It may have us give up on others, or on its sender.
 pub fn Session.hear(edit self, peer: Peer, report: Report, now: MonotonicTime) fails Refusal {
   spec limits = old @settings
   spec fits = report.match_number == limits.match_number
@@ -412,22 +451,24 @@ pub fn Session.hear(edit self, peer: Peer, report: Report, now: MonotonicTime) f
 
   // A report acknowledges inputs only for its sender, and never takes that back.
   claim every other: Peer {
-    other == peer or identical(@links.get(other), (old @links).get(other))
+    other == peer or not @has(other) or identical(@links.get(other), (old @links).get(other))
   }
 
-  claim @received_from(peer) == (old self).received_from(peer)
-  claim if succeeds {
+  claim every other: Peer { @awaited_from(other) == (old self).awaited_from(other) }
+  claim if succeeds and @has(peer) {
     @acknowledged_by(peer)
       == (old self).acknowledged_by(peer).map(before => max(before, report.received))
   }
 
-  claim if succeeds {
+  claim if succeeds and @has(peer) {
     @proposal == if report.proposal.beats(old @proposal) { report.proposal } else { old @proposal }
   }
 
-  is_possible = @is_possible(report)
-  edit link = @links.get(peer) else fail :unknown_peer
-  if not is_possible { fail :impossible_report }
+  if not @links.has(peer) { fail :unknown_peer }
+  if not @is_possible(report) { fail :impossible_report }
+  @follow(peer, report)
+
+  edit link = @links.get(peer) else return
   link.hear(report, now - @started, @settings)
   if report.proposal.beats(@proposal) { @proposal = report.proposal }
 }
@@ -478,7 +519,14 @@ pub spec fn Session.has_sighted(self, peer: Peer, origin: Int, count: Int) -> Bo
   }
 }
 
+// Whether a peer is still with us.
 pub spec fn Session.has(self, peer: Peer) -> Bool { @links.has(peer) }
+
+// The highest `end` that was noted for a peer that's with us, or whose drop isn't settled yet.
+pub spec fn Session.awaited_from(self, peer: Peer) -> Tick? {
+  leaver = @gone.get(peer) else return @received_from(peer)
+  if leaver.is_settled { none } else { leaver.received }
+}
 
 // The highest `end` that was noted for a peer, or none if it isn't in the session.
 pub spec fn Session.received_from(self, peer: Peer) -> Tick? { @links.get(peer)?.received }

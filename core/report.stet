@@ -40,6 +40,21 @@ pub data Report {
 
   // The peers that are still with the sender, but have been silent for the limit or longer.
   missing: Set<Peer> = Set(),
+
+  // The peers that are no longer with the sender. They stay here for the rest of the match.
+  gone: Map<Peer, Notice> = Map(),
+
+  // Whether the recipient is one of those. Nothing but `match_number` and `gone` then counts.
+  is_farewell: Bool = false,
 }
+
+// How a peer came to leave the sender, who has its inputs for all ticks before `received`.
+pub data Notice { parting: Parting, received: Tick }
+
+// - `given_up`: the sender gave up on it first.
+// - `dropped_sender`: it gave up on the sender, but was staying with the recipient.
+// - `dropped_both`: it gave up on the sender and on the recipient.
+// - `removed`: the sender's game removed it by hand.
+pub type Parting = given_up | dropped_sender | dropped_both | removed
 
 pub Report is Bytes

@@ -1,6 +1,6 @@
 // The package's units, and the settings that the peers of a session share.
 
-// Whatever number the game knows a peer by.
+// Whatever number the game knows a peer by. Reports name peers, so everyone has to use the same.
 pub type Peer = Int
 
 // A tick's number, counting from 0. At a million ticks a second, these last for 2,000 years.
