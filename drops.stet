@@ -1,4 +1,8 @@
-// How a session notices that a peer has gone, and gives up on it.
+// How a session notices that a peer has gone, gives up on it, and agrees on its last input.
+//
+// Every report says whom its sender has given up on, and how many of each one's inputs it has.
+// Whoever has more passes them on. A drop is settled once each peer that's with us has cut off all
+// those that we have, and has just as many as we do. None of us can then get more from anyone.
 part of lockstep
 
 // Returns how long it is since a peer's newest report was heard, or else since the session started.
@@ -61,6 +65,56 @@ fn Session.follow(edit self, sender: Peer, report: Report) {
       :dropped_sender | :removed => {}
     }
   }
+}
+
+// Returns the leavers' inputs to put in your next packet to a peer. Like your own, they're listed
+// until its reports say that it has them.
+pub fn Session.to_pass_on(self, peer: Peer) -> List<Relay> {
+  link = @links.get(peer) else return []
+  @gone.filter_map((leaver, departure) => {
+    start = max(try link.holds_of(leaver), @keep_from())
+    if departure.is_settled or start >= departure.received { return none }
+    Relay { leaver, slots: Slots { start, end: departure.received } }
+  })
+}
+
+// Records that, with what `sender` has passed on, you have a leaver's inputs for all ticks before
+// `end`. It fails unless the sender is with us and the leaver's drop is still being settled, and
+// you mustn't use those inputs then.
+pub fn Session.note_passed(edit self, sender: Peer, leaver: Peer, end: Tick) fails Refusal {
+  if not @links.has(sender) { fail :unknown_peer }
+  edit departure = @gone.get(leaver) else fail :unknown_peer
+  if departure.is_settled { fail :unknown_peer }
+  departure.received = max(departure.received, end)
+}
+
+// Returns the tick from which you have to keep each other peer's inputs, in case it leaves and they
+// have to be passed on.
+pub fn Session.keep_from(self) -> Tick {
+  // Everyone has filled the slots before the confirmed tick, which nobody can do from further than
+  // this beyond the inputs that it has.
+  reach = @settings.prediction_limit + @settings.max_delay + 1
+  max(@confirmed() - reach, 0)
+}
+
+fn Session.settle_drops(edit self) -> List<Drop> {
+  if @gone.all((_, departure) => departure.is_settled) { return [] }
+
+  // These slots are late for want of a leaver's inputs, and no delay would have helped with that.
+  @meter.clear()
+
+  // Someone who still listens to a peer that we don't could yet get more inputs from it.
+  if not @links.all((_, link) => @gone.all((peer, _) => link.gone.has(peer))) { return [] }
+
+  var dropped = List<Drop>()
+  for peer, edit departure in @gone {
+    end = departure.received
+    if departure.is_settled or not @links.all((_, link) => link.holds_of(peer) == end) { continue }
+    departure.is_settled = true
+    dropped.push(Drop { peer, end })
+  }
+
+  dropped
 }
 
 fn Session.notices_for(self, recipient: Peer) -> Map<Peer, Notice> {

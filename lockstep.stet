@@ -40,7 +40,17 @@ pub data Advice {
   // There's usually one.
   slots: Slots,
   action: Action,
+
+  // The drops that have just been settled. Each is told once, and counts for this action already.
+  dropped: List<Drop> = [],
 }
+
+// A peer that's out of the game. You have all of its inputs before `end`, which is the first tick
+// without one. Everyone who plays on with you is told the same.
+pub data Drop { peer: Peer, end: Tick }
+
+// Some of a leaver's inputs, which you have and another peer lacks.
+pub data Relay { leaver: Peer, slots: Slots }
 
 // - `run`: run this tick now.
 // - `stall`: the next tick is beyond the prediction limit, so ask again when more has arrived.
@@ -163,8 +173,9 @@ pub fn Session.advance(edit self, now: MonotonicTime) -> Advice {
   claim @next_slot > old @tick
 
   // A tick is run exactly when it's within the prediction limit of every peer's inputs.
-  claim (result.action is :run(_))
-    == every _, link in old @links { old @tick < link.received + old @settings.prediction_limit }
+  claim (result.action is :run(_)) == every peer: Peer {
+    if @awaited_from(peer) is some(end) { old @tick < end + @settings.prediction_limit }
+  }
 
   claim if result.action is :run(run) {
     run.tick == old @tick and @tick == run.tick + 1
@@ -212,6 +223,7 @@ pub fn Session.advance(edit self, now: MonotonicTime) -> Advice {
   }
 
   time = now - @started
+  dropped = @settle_drops()
   if @tick >= @proposal.from_tick { @delay = @proposal.delay }
 
   // The slots come first, even in a stall, or peers that can't guess would wait for each other.
@@ -220,14 +232,14 @@ pub fn Session.advance(edit self, now: MonotonicTime) -> Advice {
   @propose_if_needed()
 
   @was_stalled = @least_received() is some(received) and @is_stalled_by(received)
-  if @was_stalled { return Advice { slots, action: :stall } }
+  if @was_stalled { return Advice { slots, action: :stall, dropped } }
 
   lead = if @must_keep_going() { 0s } else { @lead_at(time) else 0s }
   run = Run { tick: @tick, wait: pacing.wait_for(lead, @settings) }
   @was_slowed = run.wait > 0s
   @tick = later_tick(@tick, 1)
   @due_at = time + @settings.tick_length + run.wait
-  Advice { slots, action: :run(run) }
+  Advice { slots, action: :run(run), dropped }
 }
 
 // A longer delay makes one input fill several slots. After a shorter one, the slots are already

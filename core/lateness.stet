@@ -38,6 +38,9 @@ pub fn Meter.note_slot(edit self, tick: Tick, now: Duration) {
   @open.push_back(Slot { tick, filled_at: now })
 }
 
+// Leaves the slots so far unmeasured.
+pub fn Meter.clear(edit self) { @open.clear() }
+
 // Returns the next tick whose inputs have all arrived. Each is returned once.
 pub fn Meter.next_arrival(edit self, standing: Standing, settings: Settings) -> Arrival? {
   claim if result is not none { @open_count() < (old self).open_count() }

@@ -1,8 +1,8 @@
 // What we know about one other peer. Times are counted from the start of our session.
 import ./pacing { Sightings }
 import ./proposal { Proposal }
-import ./report { Report }
-import ./settings { Settings, Tick, Ticks }
+import ./report { Notice, Report }
+import ./settings { Peer, Settings, Tick, Ticks }
 
 pub type Link {
   // We have its inputs for all ticks before this one.
@@ -18,6 +18,9 @@ pub type Link {
   // of `starts`, which are sightings of its clock and not of its ticks, so waits don't move them.
   pub readonly start: Duration? = none,
   starts: Sightings = Sightings.new(),
+
+  // The fullest account that it has given of the peers that are no longer with it.
+  pub readonly gone: Map<Peer, Notice> = Map(),
 }
 
 pub data Heard { report: Report, at: Duration }
@@ -58,6 +61,7 @@ pub fn Link.hear(edit self, report: Report, now: Duration, settings: Settings) {
   }
 
   @acknowledged = max(@acknowledged, report.received)
+  if covers(report.gone, @gone) { @gone = report.gone }
 
   // A report that was repeated or overtaken would make the route look slower than it is.
   if @newest is some(heard) and not is_newer(report, heard.report) { return }
@@ -80,6 +84,20 @@ pub fn Link.hear(edit self, report: Report, now: Duration, settings: Settings) {
 // A peer that's catching up may run several ticks at one reading of its clock.
 fn is_newer(report: Report, other: Report) -> Bool {
   (report.sent_at, report.tick) > (other.sent_at, other.tick)
+}
+
+// A peer's notices only grow, so they show their order even if its clock and its tick stand still.
+fn covers(notices: Map<Peer, Notice>, others: Map<Peer, Notice>) -> Bool {
+  others.all(
+    (peer, other) => notices.get(peer) is some(notice) and notice.received >= other.received
+  )
+}
+
+// Returns how many of a leaver's inputs the peer has, if it has given up on that leaver. A game
+// that removed it by hand may have gone on to use any number of them.
+pub fn Link.holds_of(self, leaver: Peer) -> Tick? {
+  notice = try @gone.get(leaver)
+  if notice.parting == :removed { none } else { notice.received }
 }
 
 // Returns when the peer's silence began.

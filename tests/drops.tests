@@ -1,5 +1,5 @@
 // Sessions that lose a peer, with packets that arrive only when a test says so.
-import lockstep { Peer, Reason, Report, Session, Settings }
+import lockstep { Drop, Peer, Reason, Relay, Report, Session, Settings, Slots, Tick }
 
 fn at(time: Duration) -> MonotonicTime { MonotonicTime.distant_past() + 24h + time }
 
@@ -139,4 +139,166 @@ test "a peer that's removed by hand isn't given up on by the others, and gets no
   expect table.reasons(0) == [none, none, :removed] and table.reasons(1) == [none, none, none]
   expect table.tell(0, 2) fails :unknown_peer
   expect table.sessions[0].give_up(2) fails :unknown_peer
+}
+
+// Sends a report, with whatever there is to pass on.
+fn Table.pass(edit self, from: Peer, to: Peer) {
+  relays = @sessions[from].to_pass_on(to)
+  @tell(from, to)
+  for relay in relays {
+    @sessions[to].note_passed(from, relay.leaver, relay.slots.end)
+  }
+}
+
+fn Table.pass_among(edit self, peers: [Peer]) {
+  for _ in 0..3 {
+    for from in peers {
+      for to in peers {
+        if from != to { @pass(from, to) }
+      }
+    }
+  }
+}
+
+// Asks for advice, and returns its drops in order of peer.
+fn Table.drops(edit self, me: Peer) -> List<Drop> {
+  @sessions[me].advance(at(@time)).dropped.sorted_by(drop => drop.peer)
+}
+
+// The others have these many of the last peer's inputs, and peer 0 has given up on it.
+fn Table.with_leaver(counts: [Tick]) -> Table {
+  var table = Table.new(counts.size + 1)
+  for peer, count in counts { table.sessions[peer].note_inputs(counts.size, count) }
+  table.sessions[0].give_up(counts.size)
+  table
+}
+
+test "whoever has the most of a leaver's inputs passes them on, and each is then told once" {
+  var table = Table.with_leaver([9, 4])
+  table.tell(0, 1)
+  table.tell(1, 0)
+  expect table.sessions[0].to_pass_on(1) == [Relay { leaver: 2, slots: Slots { start: 4, end: 9 } }]
+  expect table.sessions[1].to_pass_on(0).is_empty() and table.sessions[0].to_pass_on(2).is_empty()
+  expect table.drops(0).is_empty() and table.drops(1).is_empty()
+
+  table.pass_among([0, 1])
+  expect table.sessions[0].to_pass_on(1).is_empty()
+  for stayer in [0, 1] {
+    expect table.drops(stayer) == [Drop { peer: 2, end: 9 }]
+    expect table.drops(stayer).is_empty()
+  }
+
+  expect table.sessions[1].note_passed(0, 2, 10) fails :unknown_peer
+  expect table.sessions[1].remove_peer(2) fails :unknown_peer
+}
+
+test "an overtaken report doesn't have inputs passed on again" {
+  var table = Table.with_leaver([9, 4])
+  table.tell(0, 1)
+  overtaken = table.sessions[1].report_for(0, at(0s))
+  table.pass_among([0, 1])
+  table.sessions[0].hear(1, overtaken, at(0s))
+  expect table.sessions[0].to_pass_on(1).is_empty()
+}
+
+test "inputs are taken as passed on only for a leaver, and from a peer that's with us" {
+  var table = Table.with_leaver([4, 4, 4])
+  table.sessions[0].give_up(2)
+  (sender, leaver) = each((2, 3), (3, 3), (7, 3), (1, 1), (1, 7))
+  expect table.sessions[0].note_passed(sender, leaver, 9) fails :unknown_peer
+}
+
+test "a drop isn't settled while someone could still get more from a second leaver" {
+  var table = Table.with_leaver([9, 4, 4])
+  for stayer in [1, 2] {
+    table.tell(0, stayer)
+    table.tell(stayer, 0)
+  }
+
+  // Peers 1 and 2 have the same, and peer 2 no longer listens to the one who has more.
+  table.tell(1, 2)
+  table.sessions[2].give_up(0)
+  expect table.drops(2).is_empty()
+
+  table.pass(0, 1)
+  table.pass_among([1, 2])
+  for stayer in [1, 2] {
+    expect table.drops(stayer) == [Drop { peer: 0, end: 0 }, Drop { peer: 3, end: 9 }]
+  }
+}
+
+test "a peer that has settled a drop goes on reporting it, for those that haven't" {
+  var table = Table.with_leaver([4, 4])
+  table.tell(0, 1)
+  expect table.drops(1) == [Drop { peer: 2, end: 4 }]
+  table.tell(1, 0)
+  expect table.drops(0) == [Drop { peer: 2, end: 4 }]
+}
+
+test "three peers that drop each other in a ring don't leave a fourth waiting for good" {
+  var table = Table.new(4)
+  for peer in 0..3 { table.sessions[peer].give_up((peer + 1) % 3) }
+  farewells = List.filled_by(3, peer => table.sessions[peer].report_for((peer + 1) % 3, at(0s)))
+  for peer, farewell in farewells { table.sessions[(peer + 1) % 3].hear(peer, farewell, at(0s)) }
+
+  for peer in 0..3 {
+    table.tell(peer, 3) catch :unknown_peer {}
+  }
+
+  table.pass_among([1, 3])
+  for stayer in [1, 3] { expect table.drops(stayer).map(drop => drop.peer) == [0, 2] }
+}
+
+test "a peer that one game removes by hand is left for the others to remove, and holds up no more" {
+  var table = Table.with_leaver([4, 4, 4])
+  table.sessions[1].remove_peer(3)
+  table.sessions[0].give_up(2)
+  table.pass_among([0, 1])
+  for stayer in [0, 1] { expect table.drops(stayer) == [Drop { peer: 2, end: 0 }] }
+  expect table.sessions[0].confirmed() == 0
+
+  table.sessions[0].note_inputs(1, 50)
+  while table.sessions[0].advance(at(0s)).action is :run(_) {}
+  expect table.sessions[0].waiting_for() == [3]
+  table.sessions[0].remove_peer(3)
+  expect table.sessions[0].advance(at(0s)).action is :run(_)
+}
+
+test "the inputs to keep reach back just as far as a peer that stays can be short of them" {
+  var table = Table.new(3, Settings { first_delay: 10 })
+  expect table.sessions[0].keep_from() == 0
+
+  // Peer 1 runs as far as it can on 30 of the leaver's inputs.
+  for (me, peer, end) in [(1, 0, 99), (1, 2, 30), (0, 2, 99)] {
+    table.sessions[me].note_inputs(peer, end)
+  }
+
+  while table.sessions[1].advance(at(0s)).action is :run(_) {}
+  filled = table.sessions[1].next_slot
+  table.sessions[0].note_inputs(1, filled)
+  while table.sessions[0].advance(at(0s)).action is :run(_) {}
+  expect table.sessions[0].confirmed() == 49 and table.sessions[0].keep_from() == 30
+}
+
+test "a peer that we've given up on gets us no wait, and the delay that it wanted is ignored" {
+  var table = Table.new(3, Settings { prediction_limit: 100 })
+  for _ in 0..20 {
+    table.time += 16_667us
+    _ = table.sessions[0].advance(at(table.time))
+    table.tell(0, 2)
+    report = Report { ..table.sessions[2].report_for(0, at(table.time)), tick: 0, wanted_delay: 9 }
+    table.sessions[0].hear(2, report, at(table.time))
+  }
+
+  has_given_up = each(false, true)
+  if has_given_up { table.sessions[0].give_up(2) }
+  for peer in [1, 2] {
+    report = Report { ..table.sessions[peer].report_for(0, at(1s)), tick: 1 }
+    wanted_delay = if peer == 2 { 9 } else { 2 }
+    table.sessions[0].hear(peer, Report { ..report, wanted_delay }, at(table.time)) catch _ {}
+  }
+
+  :run(run) = table.sessions[0].advance(at(table.time)).action else panic("it stalled")
+  expect (run.wait == 0s) == has_given_up
+  expect table.sessions[0].proposal.delay == if has_given_up { 2 } else { 9 }
 }
