@@ -34,7 +34,6 @@
 
 ## Other rules that a user would notice
 - Everyone starts at tick 0 and reports to everyone else. Nobody can join later.
-- A peer that we've given up on, or removed by hand, counts as missing in our reports.
 - A peer isn't staying with us if it reports that it was dropped by someone who still is. We give up
   on it, and not on those whom it has given up on.
 - If two games give up on each other or on different peers at once, each of the others goes by the

@@ -20,6 +20,23 @@ fn Session.missing(self, time: Duration) -> Set<Peer> {
   missing
 }
 
+fn Session.give_up_on_silent(edit self, time: Duration) {
+  missing = @missing(time)
+  if missing.is_empty() { return }
+
+  // If we've gone deaf, the last reports that we have may tell of an outage that's long over, and
+  // the others would follow us. So we go by them only while we're still hearing somebody.
+  heard_at =
+    @links.filter_map((peer, link) => if missing.has(peer) { none } else { link.heard_at() })
+  if heard_at.max() is some(latest) and @missing(latest).size < missing.size { return }
+
+  unheard = missing.filter(peer => {
+    @links.all((other, link) => missing.has(other) or link.reports_missing(peer))
+  })
+
+  for peer in unheard { @part_with(peer, :fell_silent) }
+}
+
 // Gives up on a peer for good, and has those who stay with us do the same. If we already have, this
 // changes nothing.
 pub fn Session.give_up(edit self, peer: Peer) fails Refusal {

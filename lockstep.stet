@@ -166,7 +166,8 @@ pub fn Session.new(
 pub fn Session.advance(edit self, now: MonotonicTime) -> Advice {
   claim terminates
   claim never panics except [later_tick, Meter.next_arrival]
-  claim identical(@links, old @links)
+  claim every peer, link in @links { identical((old @links).get(peer), link) }
+  claim if @settings.silence_limit is none { identical(@links, old @links) }
 
   // The slots carry on from the last ones, and reach at least to the tick that's due.
   claim result.slots.start == old @next_slot and result.slots.end == @next_slot
@@ -223,6 +224,7 @@ pub fn Session.advance(edit self, now: MonotonicTime) -> Advice {
   }
 
   time = now - @started
+  @give_up_on_silent(time)
   dropped = @settle_drops()
   if @tick >= @proposal.from_tick { @delay = @proposal.delay }
 

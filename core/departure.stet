@@ -2,11 +2,12 @@
 import ./report { Notice, Parting }
 import ./settings { Peer, Tick }
 
+// - `fell_silent`: it was missing, and nobody that we could hear still heard it.
 // - `our_choice`: our game gave up on it.
 // - `others_choice`: someone who was staying with us gave up on it.
 // - `gave_up_on_us`: it dropped us, or quit.
 // - `removed`: our game removed it by hand.
-pub type Reason = our_choice | others_choice | gave_up_on_us | removed
+pub type Reason = fell_silent | our_choice | others_choice | gave_up_on_us | removed
 
 pub data Departure {
   reason: Reason,
@@ -23,7 +24,7 @@ pub data Departure {
 
 pub fn Departure.notice_for(self, recipient: Peer) -> Notice {
   parting: Parting = match @reason {
-    :our_choice | :others_choice => :given_up
+    :fell_silent | :our_choice | :others_choice => :given_up
     :gave_up_on_us => if @stayers.has(recipient) { :dropped_sender } else { :dropped_both }
     :removed => :removed
   }

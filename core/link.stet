@@ -107,6 +107,10 @@ pub fn Link.is_missing(self, now: Duration, settings: Settings) -> Bool {
   settings.silence_limit is some(limit) and now - @heard_at() >= limit
 }
 
+pub fn Link.reports_missing(self, peer: Peer) -> Bool {
+  @newest is some(heard) and heard.report.missing.has(peer)
+}
+
 pub fn Link.echo(self, now: Duration) -> Duration? {
   @newest.map(heard => heard.report.sent_at + (now - heard.at))
 }

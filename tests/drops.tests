@@ -302,3 +302,69 @@ test "a peer that we've given up on gets us no wait, and the delay that it wante
   expect (run.wait == 0s) == has_given_up
   expect table.sessions[0].proposal.delay == if has_given_up { 2 } else { 9 }
 }
+
+// The ticket's case 1.
+test "my only peer is dropped once it has been silent for the limit, and never without one" {
+  has_limit = each(true, false)
+  settings = if has_limit { limited } else { Settings {} }
+  var session = Session.new([1], at(0s), settings)
+  report = Session.new([0], at(0s), settings).report_for(0, at(980ms))
+  session.hear(1, report, at(1s))
+  session.note_inputs(1, 5)
+  while session.advance(at(1s)).action is :run(_) {}
+  expect session.tick == 13
+
+  session.hear(1, report, at(1_500ms))
+  stray = Session.new([0], at(0s), Settings { ..settings, match_number: 6 })
+  expect session.hear(1, stray.report_for(0, at(1_480ms)), at(1_500ms)) fails :impossible_report
+  expect session.silence(1, at(2_500ms)) == 1_500ms
+  expect session.advance(at(2_999ms)).action == :stall
+
+  advice = session.advance(at(if has_limit { 3s } else { 1h }))
+  if has_limit {
+    expect advice.dropped == [Drop { peer: 1, end: 5 }] and session.why_gone(1) == :fell_silent
+    expect advice.action is :run(run) and run.tick == 13
+  } else {
+    expect advice.dropped.is_empty() and advice.action == :stall
+  }
+}
+
+// Moves time on, and has each of these pairs send a report from its first peer to its second.
+fn Table.tell_at(edit self, time: Duration, routes: [(Peer, Peer)]) {
+  @time = time
+  for (from, to) in routes { @tell(from, to) }
+}
+
+test "a missing peer is given up on only if each of the others is missing or reports it missing" {
+  var table = Table.new(4, limited)
+  table.tell_at(1s, [(0, 1), (0, 2), (1, 2), (2, 1)])
+  (is_heard_by_2, is_2_missing) = (each(false, true), each(false, true))
+  if is_heard_by_2 { table.tell(3, 2) }
+  table.tell_at(2s, [(1, 0)])
+  if not is_2_missing { table.tell(2, 0) }
+
+  _ = table.drops(0)
+  expect table.reasons(0)
+    == if is_heard_by_2 and not is_2_missing {
+      [none, none, none, none]
+    } else {
+      [none, none, none, :fell_silent]
+    }
+}
+
+test "a peer that goes deaf doesn't act on an old report, which would turn the others on each other" {
+  var table = Table.new(3, limited)
+
+  // Peer 1 hasn't heard peer 0 for a while, and says so in the last report that peer 2 hears.
+  table.tell_at(2s, [(0, 2), (2, 0), (2, 1)])
+  table.tell_at(2_050ms, [(1, 2)])
+  table.tell_at(3s, [(0, 1), (1, 0), (2, 0), (2, 1)])
+  for time in [4s, 4_050ms] {
+    table.time = time
+    _ = table.drops(2)
+    table.tell(2, 1)
+  }
+
+  table.tell(1, 0)
+  for stayer in [0, 1] { expect table.reasons(stayer) == [none, none, :gave_up_on_us] }
+}
