@@ -62,3 +62,34 @@ fn inputs_after_drop(take player: Player, agreed: [Input]) -> Int {
   player.drop(1, agreed)
   player.inputs[1].size
 }
+
+test "a leaver's inputs reach a player through another, and not from the leaver any more" {
+  now = Clock.monotonic()
+  var players = List.filled_by(3, me => Player.new(me, 3, now, Settings {}))
+  for me in 0..3 { _ = players[me].play(Input(me + 5), now) }
+  players[0].receive(players[2].packet_for(0, now), now)
+  _ = players[2].play(9, now)
+
+  players[0].session.give_up(2)
+  for (from, to) in [(0, 1), (2, 1), (2, 0), (1, 0), (0, 1), (1, 0)] {
+    players[to].receive(players[from].packet_for(to, now), now)
+  }
+
+  for edit player in players[..2] {
+    _ = player.play(0, now)
+    expect player.inputs[2] == [7, 7, 7] and player.dropped == [Drop { peer: 2, end: 3 }]
+  }
+
+  expect players[0].states == players[1].states
+  expect players[0].packets(now).map(packet => packet.report.is_farewell) == [false, true]
+}
+
+test "a player doesn't use the inputs that come with a report that has it give up on the sender" {
+  now = Clock.monotonic()
+  var players = List.filled_by(3, me => Player.new(me, 3, now, Settings {}))
+  _ = players[2].play(7, now)
+  players[0].session.give_up(2)
+  for (from, to) in [(0, 2), (2, 1)] { players[to].receive(players[from].packet_for(to, now), now) }
+
+  expect players[1].session.why_gone(2) == :others_choice and players[1].inputs[2].is_empty()
+}

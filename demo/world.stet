@@ -12,6 +12,9 @@ pub data Conditions {
   // How much longer packets take on some routes, by their sender and recipient.
   detours: Map<(Peer, Peer), Duration> = Map(),
 
+  // The routes on which every packet is lost.
+  cuts: Set<(Peer, Peer)> = Set(),
+
   // The chances that a packet is lost, and that it's sent twice.
   loss: F64 = 0.0,
   repeats: F64 = 0.0,
@@ -30,9 +33,8 @@ pub data Machine {
   // How much longer than it should each of its ticks takes.
   drag: Duration = 0s,
 
-  // When it left the game, and how long it takes to drop someone else who has.
+  // When it died. Nobody is told.
   left_at: Duration? = none,
-  patience: Duration = 500ms,
 }
 
 // A machine reads the packets that have reached it, and then asks for advice.
@@ -73,7 +75,6 @@ pub fn World.step(edit self) -> Turn {
   peer = @stayers().min_by(stayer => @machines[stayer].due_at) else panic("there are no players")
   @time = max(@time, @machines[peer].due_at)
   now = clock_of(peer, @time)
-  @drop_leavers(peer)
   packets = @take_packets_for(peer)
 
   edit machine = @machines[peer]
@@ -85,10 +86,7 @@ pub fn World.step(edit self) -> Turn {
     :stall => stall_retry
   }
 
-  for packet in machine.player.others.map(other => machine.player.packet_for(other, now)) {
-    @send(packet)
-  }
-
+  for packet in machine.player.packets(now) { @send(packet) }
   Turn { peer, packets, advice }
 }
 
@@ -97,15 +95,6 @@ pub fn World.leave(edit self, peer: Peer) { @machines[peer].left_at = @time }
 
 pub fn World.stayers(self) -> List<Peer> {
   List.filled_by(@machines.size, peer => peer).filter(peer => @machines[peer].left_at is none)
-}
-
-fn World.drop_leavers(edit self, peer: Peer) {
-  for other in copy @machines[peer].player.others {
-    left_at = @machines[other].left_at else continue
-    if @time < left_at + @machines[peer].patience { continue }
-    inputs = copy @machines[other].player.inputs[other]
-    @machines[peer].player.drop(other, inputs)
-  }
 }
 
 fn World.take_packets_for(edit self, peer: Peer) -> List<Packet> {
@@ -121,7 +110,9 @@ fn Delivery.has_reached(self, peer: Peer, time: Duration) -> Bool {
 
 fn World.send(edit self, packet: Packet) {
   if @machines[packet.recipient].left_at is not none { return }
-  detour = @conditions.detours.get((packet.sender, packet.recipient)) else 0s
+  route = (packet.sender, packet.recipient)
+  if @conditions.cuts.has(route) { return }
+  detour = @conditions.detours.get(route) else 0s
   copies = if @rng.chance(@conditions.repeats) { 2 } else { 1 }
   for _ in 0..copies {
     if @rng.chance(@conditions.loss) { continue }
@@ -130,10 +121,22 @@ fn World.send(edit self, packet: Packet) {
   }
 }
 
-// Whether those who stay have the same states, as far as they all have everyone's inputs.
+// Whether those who play on together have the same states, as far as both have everyone's inputs.
 pub fn World.is_in_agreement(self) -> Bool {
-  players = @stayers().map(peer => @machines[peer].player)
-  certain = players.map(player => min(player.session.confirmed(), player.session.tick))
-  end = certain.min() else return true
-  players.all(player => player.states[..end + 1] == players[0].states[..end + 1])
+  stayers = @stayers()
+  stayers.all(a => stayers.all(b => not @are_together(a, b) or @have_same_states(a, b)))
 }
+
+// Whether neither has given up on the other.
+pub fn World.are_together(self, a: Peer, b: Peer) -> Bool {
+  @machines[a].player.session.why_gone(b) is none
+    and @machines[b].player.session.why_gone(a) is none
+}
+
+fn World.have_same_states(self, a: Peer, b: Peer) -> Bool {
+  (first, second) = (@machines[a].player, @machines[b].player)
+  end = min(certain_ticks(first), certain_ticks(second))
+  first.states[..end + 1] == second.states[..end + 1]
+}
+
+fn certain_ticks(player: Player) -> Int { min(player.session.confirmed(), player.session.tick) }

@@ -14,6 +14,11 @@ type Referee {
 
   // By sender and recipient.
   routes: Map<(Peer, Peer), Route> = Map(),
+
+  // How long each game takes to find out that a peer has left. It then removes that peer by hand,
+  // with inputs from the referee, or else gives up on it.
+  patience: List<Duration>,
+  removes_by_hand: Bool = true,
 }
 
 // What one peer's reports went through on their way to another. A report is lopsided if it took
@@ -57,7 +62,8 @@ data Record {
 
 fn start(players: Size, settings: Settings, conditions: Conditions, seed: Int = 1) -> Referee {
   game = World.new(players, settings, conditions, seed)
-  Referee { game, settings, records: List.filled(players, Record {}) }
+  records = List.filled(players, Record {})
+  Referee { game, settings, records, patience: List.filled(players, 500ms) }
 }
 
 fn Referee.watch(edit self, length: Duration) {
@@ -66,7 +72,21 @@ fn Referee.watch(edit self, length: Duration) {
   expect @game.is_in_agreement()
 }
 
+fn Referee.tell_of_leavers(edit self) {
+  for leaver in 0..@records.size {
+    left_at = @game.machines[leaver].left_at else continue
+    for peer in @game.stayers() {
+      is_told = @game.machines[peer].player.session.why_gone(leaver) is not none
+      if is_told or @game.time < left_at + @patience[peer] { continue }
+      inputs = copy @game.machines[leaver].player.inputs[leaver]
+      edit player = @game.machines[peer].player
+      if @removes_by_hand { player.drop(leaver, inputs) } else { player.session.give_up(leaver) }
+    }
+  }
+}
+
 fn Referee.watch_turn(edit self) {
+  @tell_of_leavers()
   turn = @game.step()
   now = @game.time
   for packet in turn.packets {
@@ -387,7 +407,8 @@ test "a match carries on after the network has been down" {
 test "those who stay carry on at full speed, however long each takes to drop a peer that left" {
   settings = Settings { prediction_limit: each(0, 8), first_delay: 5, min_delay: 5 }
   var referee = start(4, settings, Conditions { latency: 30ms, jitter: 10ms, repeats: 0.1 })
-  referee.game.machines[1].patience = each(0ms, 60ms, 2s)
+  referee.patience[1] = each(0ms, 60ms, 2s)
+  referee.removes_by_hand = each(true, false)
   for leaver in [3, 0, 2] {
     referee.watch(1s)
     referee.game.leave(leaver)
@@ -407,6 +428,7 @@ test "the delay that a distant peer needed goes when it leaves" {
   referee.watch(8s)
   expect referee.delay() == 8
 
+  referee.removes_by_hand = each(true, false)
   referee.game.leave(2)
   referee.watch(8s)
   expect referee.delay() == 1
@@ -507,7 +529,12 @@ type Mishap =
 type Mishaps = List<Mishap> where it.size <= 10
 
 // Reviews are quick here, so that proposals are many and often cross.
-test "the rules hold whatever goes wrong" (setup: Setup, mishaps: Mishaps, seed: Int) {
+test "the rules hold whatever goes wrong" (
+  setup: Setup,
+  by_hand: Bool,
+  mishaps: Mishaps,
+  seed: Int,
+) {
   set_time_limit(120s)
   players = 2 + setup.more_players % 3
   settings = Settings {
@@ -517,6 +544,7 @@ test "the rules hold whatever goes wrong" (setup: Setup, mishaps: Mishaps, seed:
   }
 
   var referee = start(players, settings, Conditions { repeats: 0.1 }, seed)
+  referee.removes_by_hand = by_hand
   for mishap in mishaps {
     edit game = referee.game
     match mishap {
@@ -527,7 +555,7 @@ test "the rules hold whatever goes wrong" (setup: Setup, mishaps: Mishaps, seed:
       :restlessness(fifths) => game.conditions.restlessness = F64(fifths) / 5.0
       :freeze(peer, ms) => game.machines[peer % players].due_at += 3ms * ms
       :drag(peer, ms) => game.machines[peer % players].drag = 1ms * ms
-      :patience(peer, ms) => game.machines[peer % players].patience = 3ms * ms
+      :patience(peer, ms) => referee.patience[peer % players] = 3ms * ms
 
       // Only one leaves, since NOTES.md doesn't promise that everyone switches together after two.
       :leave(peer) => if game.stayers().size == players { game.leave(peer % players) }
