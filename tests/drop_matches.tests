@@ -1,0 +1,241 @@
+// Whole matches in which peers are dropped. An umpire that can see every machine checks the rules
+// at each turn, from the inputs that the players really hold.
+import lockstep { Drop, Peer, Reason, Run, Settings, Tick }
+import ../demo/world { Conditions, World }
+
+type Umpire { game: World, settings: Settings, records: List<Record> }
+
+data Record {
+  confirmed: Tick = 0,
+  keep_from: Tick = 0,
+
+  // The state before each tick, as it was when everything before that tick was first confirmed.
+  certain: List<u64> = [],
+  longest_delay: Int = 0,
+  last_run_at: Duration = 0s,
+  last_held_up_at: Duration = 0s,
+}
+
+const limited = Settings { silence_limit: 2s }
+
+fn start(
+  players: Size,
+  settings: Settings = limited,
+  conditions: Conditions = Conditions {},
+  seed: Int = 1,
+) -> Umpire {
+  game = World.new(players, settings, conditions, seed)
+  Umpire { game, settings, records: List.filled(players, Record {}) }
+}
+
+fn Umpire.watch_until(edit self, end: Duration) {
+  while @next_turn_at() < end { @watch_turn() }
+  expect @game.is_in_agreement()
+
+  // Nothing that was confirmed has changed since.
+  for peer, record in @records {
+    expect @game.machines[peer].player.states[..record.certain.size] == record.certain
+  }
+}
+
+fn Umpire.next_turn_at(self) -> Duration {
+  @game.stayers().map(peer => @game.machines[peer].due_at).min() else panic("there are no players")
+}
+
+fn Umpire.watch_turn(edit self) {
+  turn = @game.step()
+  player = @game.machines[turn.peer].player
+  session = player.session
+  edit record = @records[turn.peer]
+
+  // A leaver holds us to the prediction limit until we're told of its drop.
+  tick = if turn.advice.action is :run(run) { run.tick } else { session.tick }
+  limit = @settings.prediction_limit
+  may_run = player.others.all(other => tick < player.inputs[other].size + limit)
+  expect (turn.advice.action is :run(_)) == may_run
+  if may_run { record.last_run_at = @game.time }
+  if turn.advice.action is not :run(Run { wait: 0s, .. }) { record.last_held_up_at = @game.time }
+  record.longest_delay = max(record.longest_delay, session.delay)
+
+  for drop in turn.advice.dropped {
+    expect drop.end >= record.confirmed
+    expect player.inputs[drop.peer]
+      == @game.machines[drop.peer].player.inputs[drop.peer][..drop.end]
+  }
+
+  expect session.confirmed() >= record.confirmed and session.keep_from() >= record.keep_from
+  record.confirmed = session.confirmed()
+  record.keep_from = session.keep_from()
+  expect record.confirmed - record.keep_from <= limit + @settings.max_delay + 1
+  certain_end = min(record.confirmed, session.tick) + 1
+  record.certain.extend(player.states[record.certain.size..certain_end])
+
+  // We, and all who are with us, have just the inputs that we were told of. None of them lacks an
+  // input that we may have discarded.
+  for peer, machine in @game.machines {
+    if session.why_gone(peer) is not none { continue }
+    for drop in player.dropped { expect machine.player.inputs[drop.peer].size == drop.end }
+    if not @game.are_together(turn.peer, peer) { continue }
+    for other in player.others { expect machine.player.inputs[other].size >= record.keep_from }
+  }
+}
+
+fn Umpire.cut(edit self, senders: [Peer], recipients: [Peer]) {
+  for from in senders {
+    for to in recipients { @game.conditions.cuts.add((from, to)) }
+  }
+}
+
+fn Umpire.split(edit self, one_side: [Peer], other_side: [Peer]) {
+  @cut(one_side, other_side)
+  @cut(other_side, one_side)
+}
+
+// How many of a peer's inputs a player has.
+fn Umpire.held(self, me: Peer, peer: Peer) -> Int { @game.machines[me].player.inputs[peer].size }
+
+fn Umpire.why_gone(self, me: Peer, peer: Peer) -> Reason? {
+  @game.machines[me].player.session.why_gone(peer)
+}
+
+fn Umpire.drops(self, me: Peer) -> List<Drop> {
+  @game.machines[me].player.dropped.sorted_by(drop => drop.peer)
+}
+
+// Whether these have all been told of the same drops, of everyone else, and are running ticks.
+fn Umpire.play_on_together(self, side: [Peer]) -> Bool {
+  side.all(me => {
+    @game.machines[me].player.others == side.filter(peer => peer != me)
+      and side.all(peer => @game.are_together(me, peer))
+      and @drops(me) == @drops(side[0])
+      and @game.time - @records[me].last_run_at < 200ms
+  })
+}
+
+// The ticket's cases 2 to 8.
+
+test "those who stay agree on the longer run of a leaver's inputs, and return to full speed" {
+  var umpire = start(3, seed: each(1..6))
+  umpire.watch_until(5s)
+  umpire.cut([2], [1])
+  umpire.watch_until(5_100ms)
+  umpire.game.leave(2)
+  umpire.watch_until(6s)
+  end = umpire.held(0, 2)
+  expect end - umpire.held(1, 2) == 6
+
+  umpire.watch_until(7_500ms)
+  expect umpire.play_on_together([0, 1]) and umpire.drops(0) == [Drop { peer: 2, end }]
+
+  umpire.watch_until(30s)
+  expect umpire.play_on_together([0, 1])
+  expect umpire.records.all(record => record.longest_delay <= 2 and record.last_held_up_at < 12s)
+}
+
+test "inputs that one peer was passing on when it died count only if they reached someone" {
+  var umpire = start(4)
+  umpire.watch_until(5s)
+  umpire.cut([3], [1, 2])
+  shared = umpire.held(3, 3)
+  while umpire.held(3, 3) < shared + 5 { umpire.watch_turn() }
+  umpire.game.leave(3)
+  while umpire.why_gone(0, 3) is none { umpire.watch_turn() }
+  expect [0, 1, 2].map(me => umpire.held(me, 3)) == [shared + 5, shared, shared]
+
+  is_reached = each(true, false)
+  umpire.cut([0], if is_reached { [2] } else { [1, 2] })
+  while umpire.game.machines[0].player.session.to_pass_on(1).is_empty() { umpire.watch_turn() }
+  umpire.game.leave(0)
+
+  umpire.watch_until(10s)
+  last = Drop { peer: 3, end: if is_reached { shared + 5 } else { shared } }
+  expect umpire.play_on_together([1, 2]) and umpire.drops(1)[1] == last
+}
+
+test "a peer that stops hearing the others, one after the other, plays on alone" {
+  var umpire = start(3)
+  umpire.watch_until(5s)
+  umpire.cut([0], [2])
+  umpire.watch_until(5_050ms)
+  umpire.cut([1], [2])
+  umpire.watch_until(10s)
+  expect umpire.play_on_together([0, 1]) and umpire.play_on_together([2])
+}
+
+test "nobody is dropped while someone still hears them" {
+  var umpire = start(3)
+  umpire.watch_until(5s)
+  umpire.split([0], [2])
+  umpire.watch_until(10s)
+  umpire.game.conditions.cuts.clear()
+  umpire.watch_until(11s)
+  expect umpire.play_on_together([0, 1, 2])
+}
+
+test "a game can end that stall by giving up on the peer that it doesn't hear" {
+  var umpire = start(3)
+  umpire.watch_until(5s)
+  umpire.split([0], [2])
+  umpire.watch_until(8s)
+  umpire.game.machines[0].player.session.give_up(2)
+  umpire.watch_until(8_500ms)
+  expect umpire.play_on_together([0, 1])
+}
+
+test "a peer that quits is dropped at once, with no silence limit" {
+  var umpire = start(3, Settings {})
+  umpire.watch_until(5s)
+  umpire.game.machines[2].player.session.quit()
+  umpire.watch_until(5_200ms)
+  umpire.game.leave(2)
+  umpire.watch_until(5_500ms)
+  expect umpire.play_on_together([0, 1])
+}
+
+test "a peer that was frozen learns that it was dropped, and its packets change nothing" {
+  var umpire = start(3)
+  umpire.watch_until(5s)
+  umpire.game.machines[2].due_at += 3s
+  umpire.watch_until(8s)
+  expect umpire.play_on_together([0, 1])
+
+  before = umpire.drops(0)
+  umpire.watch_until(8_500ms)
+  expect [0, 1].all(peer => umpire.why_gone(2, peer) == :gave_up_on_us)
+  umpire.watch_until(12s)
+  expect umpire.play_on_together([0, 1]) and umpire.drops(0) == before
+}
+
+test "a freeze that's shorter than the limit drops nobody" {
+  var umpire = start(3)
+  umpire.watch_until(5s)
+  umpire.game.machines[2].due_at += 1_500ms
+  umpire.watch_until(12s)
+  expect umpire.play_on_together([0, 1, 2])
+}
+
+test "on a bad network, a peer that never starts is dropped, and each side of a split plays on" {
+  var umpire = start(5, limited, Conditions { jitter: 30ms, loss: 0.2 }, seed: each(1..11))
+  umpire.game.leave(4)
+  umpire.watch_until(10s)
+  expect umpire.play_on_together([0, 1, 2, 3]) and umpire.drops(0) == [Drop { peer: 4, end: 0 }]
+
+  umpire.split([0, 1], [2, 3])
+  umpire.watch_until(15s)
+  expect umpire.play_on_together([0, 1]) and umpire.play_on_together([2, 3])
+}
+
+test "the stalls of one drop after another don't raise the delay" {
+  var umpire = start(6, Settings { ..limited, min_delay: 2 })
+  gap = each(2_100ms, 2_500ms, 3s)
+  for leaver in 2..6 {
+    umpire.watch_until(gap * leaver)
+    umpire.cut([leaver], [1])
+    umpire.watch_until(gap * leaver + 100ms)
+    umpire.game.leave(leaver)
+  }
+
+  umpire.watch_until(25s)
+  expect umpire.play_on_together([0, 1])
+  expect umpire.records.all(record => record.longest_delay == 2)
+}
