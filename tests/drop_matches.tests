@@ -239,3 +239,128 @@ test "the stalls of one drop after another don't raise the delay" {
   expect umpire.play_on_together([0, 1])
   expect umpire.records.all(record => record.longest_delay == 2)
 }
+
+type Small = Int where 0 <= it <= 4
+
+type Mishap =
+  | latency(u8)
+  | jitter(u8)
+  | loss(Small)
+  | cut(Small, Small)
+  | split_at(Small)
+  | mend
+  | freeze(Small, u8)
+  | give_up(Small, Small)
+  | quit(Small)
+  | die(Small)
+
+// Each mishap is followed by a pause, in units of 2 ms.
+type Mishaps = List<(Mishap, u8)> where it.size <= 14
+
+fn Umpire.suffer(edit self, mishap: Mishap) {
+  players = @records.size
+  match mishap {
+    :latency(ms) => @game.conditions.latency = 1ms * ms
+    :jitter(ms) => @game.conditions.jitter = 1ms * ms
+    :loss(fourths) => @game.conditions.loss = F64(fourths) / 4.0
+    :cut(from, to) => @cut([from % players], [to % players])
+    :split_at(first) => {
+      peers = List.filled_by(players, peer => peer)
+      @split(peers[..first % players], peers[first % players..])
+    }
+    :mend => @game.conditions.cuts.clear()
+    :freeze(peer, ms) => @game.machines[peer % players].due_at = @next_turn_at() + 3ms * ms
+    :give_up(me, peer) => if me % players != peer % players {
+      @game.machines[me % players].player.session.give_up(peer % players)
+    }
+    :quit(peer) => @game.machines[peer % players].player.session.quit()
+    :die(peer) => if @game.stayers().size > 1 { @game.leave(peer % players) }
+  }
+}
+
+// The limit is short, so that peers often go missing in the middle of another's drop.
+test "whatever goes wrong, those who play on together agree, and nobody is left stuck" (
+  more_players: Small,
+  prediction_limit: Small,
+  mishaps: Mishaps,
+  seed: Int,
+) {
+  set_time_limit(120s)
+  players = 3 + more_players % 3
+  settings = Settings {
+    silence_limit: 300ms,
+    prediction_limit: prediction_limit * 2,
+    max_delay: 4,
+    review_period: 30ms,
+  }
+
+  var umpire = start(players, settings, Conditions { repeats: 0.1, restlessness: 0.5 }, seed)
+  for (mishap, pause) in mishaps {
+    umpire.suffer(mishap)
+    umpire.watch_until(umpire.next_turn_at() + 2ms * pause)
+  }
+
+  umpire.game.conditions = Conditions {}
+  umpire.watch_until(umpire.next_turn_at() + 3s)
+  stayers = umpire.game.stayers()
+  for me in stayers {
+    side = stayers.filter(peer => umpire.why_gone(me, peer) is none)
+    expect umpire.play_on_together(side)
+    expect side.all(peer => umpire.delay(peer) == umpire.delay(me))
+      or umpire.is_changing_delay(side)
+  }
+}
+
+fn Umpire.delay(self, me: Peer) -> Int { @game.machines[me].player.session.delay }
+
+// Whether they hold one proposal, whose tick some of them have yet to run.
+fn Umpire.is_changing_delay(self, side: [Peer]) -> Bool {
+  sessions = side.map(me => @game.machines[me].player.session)
+  proposal = sessions[0].proposal
+  sessions.all(session => session.proposal == proposal)
+    and sessions.any(session => session.tick <= proposal.from_tick)
+}
+
+type Fate = dies | quits | goes_unheard | goes_deaf | freezes | is_given_up_on
+
+// A fate befalls one of a peer's routes at a time, with a pause after each, in units of 0.5 ms.
+data Exit { fate: Fate, first_route: Small, pause: u8 }
+
+type Exits = List<Exit> where 1 <= it.size <= 3
+
+test "however the others go, those who hear each other drop them and play on together" (
+  has_third_stayer: Bool,
+  exits: Exits,
+  is_lossy: Bool,
+  seed: Int,
+) {
+  set_time_limit(120s)
+  stayers = List.filled_by(if has_third_stayer { 3 } else { 2 }, peer => peer)
+  players = stayers.size + exits.size
+  conditions = if is_lossy { Conditions { jitter: 30ms, loss: 0.2 } } else { Conditions {} }
+  var umpire = start(players, Settings { silence_limit: 1s }, conditions, seed)
+  umpire.watch_until(500ms)
+
+  for index, exit in exits {
+    leaver = stayers.size + index
+    for route in 0..players {
+      other = (exit.first_route + route) % players
+      if exit.fate == :goes_deaf { umpire.cut([other], [leaver]) }
+      if exit.fate is :dies | :goes_unheard { umpire.cut([leaver], [other]) }
+      umpire.watch_until(umpire.next_turn_at() + 500us * exit.pause)
+    }
+
+    match exit.fate {
+      :dies => umpire.game.leave(leaver)
+      :quits => umpire.game.machines[leaver].player.session.quit()
+      :freezes => umpire.game.machines[leaver].due_at += 5s
+      :is_given_up_on => umpire.game.machines[0].player.session.give_up(leaver)
+      :goes_deaf | :goes_unheard => {}
+    }
+  }
+
+  umpire.watch_until(umpire.next_turn_at() + 3s)
+  expect umpire.play_on_together(stayers)
+  umpire.watch_until(umpire.next_turn_at() + 3s)
+  expect umpire.play_on_together(stayers)
+}
