@@ -61,7 +61,7 @@ pub fn Link.hear(edit self, report: Report, now: Duration, settings: Settings) {
   }
 
   @acknowledged = max(@acknowledged, report.received)
-  if covers(report.gone, @gone) { @gone = report.gone }
+  if not report.gone.is_empty() and covers(report.gone, @gone) { @gone = report.gone }
 
   // A report that was repeated or overtaken would make the route look slower than it is.
   if @newest is some(heard) and not is_newer(report, heard.report) { return }
