@@ -12,6 +12,8 @@ pub fn Session.silence(self, peer: Peer, now: MonotonicTime) -> Duration? {
 }
 
 fn Session.missing(self, time: Duration) -> Set<Peer> {
+  claim every peer: Peer { result.has(peer) == @is_missing(peer, time) }
+
   var missing = Set<Peer>()
   for peer, link in @links {
     if link.is_missing(time, @settings) { missing.add(peer) }
@@ -21,32 +23,59 @@ fn Session.missing(self, time: Duration) -> Set<Peer> {
 }
 
 fn Session.give_up_on_silent(edit self, time: Duration) {
+  claim @only_gives_up(old self)
+  claim every peer, _ in old @links { @has(peer) == not (old self).is_lost(peer, time) }
+  claim if @settings.silence_limit is none { identical(self, old self) }
+
   missing = @missing(time)
-  if missing.is_empty() { return }
+  if missing.is_empty() or not @has_current_news(missing) { return }
 
-  // If we've gone deaf, the last reports that we have may tell of an outage that's long over, and
-  // the others would follow us. So we go by them only while we're still hearing somebody.
-  heard_at =
-    @links.filter_map((peer, link) => if missing.has(peer) { none } else { link.heard_at() })
-  if heard_at.max() is some(latest) and @missing(latest).size < missing.size { return }
-
-  unheard = missing.filter(peer => {
+  lost = missing.filter(peer => {
     @links.all((other, link) => missing.has(other) or link.reports_missing(peer))
   })
 
-  for peer in unheard { @part_with(peer, :fell_silent) }
+  prove every peer: Peer { lost.has(peer) == @is_lost(peer, time) }
+
+  for peer in lost {
+    invariant @only_gives_up(old self)
+    invariant every other, _ in old @links {
+      @has(other) == (_rest.has(other) or not lost.has(other))
+    }
+
+    @part_with(peer, :fell_silent)
+  }
+}
+
+// If we've gone deaf, the last reports that we have may tell of an outage that's long over, and the
+// others would follow us in acting on them. So we go by reports only while we still hear somebody.
+fn Session.has_current_news(self, missing: Set<Peer>) -> Bool {
+  @links.all((peer, _) => missing.has(peer)) or @links.any((peer, heard) => {
+    not missing.has(peer) and @links.all((other, link) => {
+      not missing.has(other) or link.is_missing(heard.heard_at(), @settings)
+    })
+  })
 }
 
 // Gives up on a peer for good, and has those who stay with us do the same. If we already have, this
 // changes nothing.
 pub fn Session.give_up(edit self, peer: Peer) fails Refusal {
+  claim fails == not ((old self).has(peer) or (old self).has_given_up_on(peer))
+  claim @only_gives_up(old self) and @changes_only_link(peer, old self) and not @has(peer)
+
   if not (@links.has(peer) or @has_given_up_on(peer)) { fail :unknown_peer }
   @part_with(peer, :our_choice)
 }
 
 // Gives up on everyone at once. Go on sending them reports for a moment, in case some are lost.
 pub fn Session.quit(edit self) {
-  for peer in @links.keys() { @part_with(peer, :our_choice) }
+  claim @only_gives_up(old self) and every peer: Peer { not @has(peer) }
+
+  peers = @links.keys()
+  for done, peer in peers {
+    invariant @only_gives_up(old self) and every other in peers[..done] { not @has(other) }
+
+    @part_with(peer, :our_choice)
+  }
 }
 
 // Returns why a peer is no longer with us, from the moment that we give up on it.
@@ -65,6 +94,13 @@ fn Session.part_with(edit self, peer: Peer, reason: Reason, take stayers: Set<Pe
 // Gives up on a report's sender if it isn't staying with us, and otherwise on those that it has.
 // Giving up is final, so even a report that was overtaken counts.
 fn Session.follow(edit self, sender: Peer, report: Report) {
+  claim @only_gives_up(old self)
+  claim every peer, _ in old @links {
+    @has(peer) == not (old self).is_told_to_drop(peer, sender, report)
+  }
+
+  claim if names_nobody(report) { identical(self, old self) }
+
   // Its word must not turn us against the one who dropped it, whose own may be slow to come.
   if report.gone.any((peer, notice) => notice.parting == :dropped_sender and @links.has(peer)) {
     return @part_with(sender, :others_choice)
@@ -76,6 +112,13 @@ fn Session.follow(edit self, sender: Peer, report: Report) {
   }
 
   for peer, notice in report.gone {
+    invariant @only_gives_up(old self)
+    invariant every other, _ in old @links {
+      @has(other) == (_rest.has(other) or not names(report, other))
+    }
+
+    invariant if names_nobody(report) { identical(self, old self) }
+
     match notice.parting {
       :given_up => @part_with(peer, :others_choice)
       :dropped_both => @part_with(peer, :gave_up_on_us)
@@ -87,6 +130,11 @@ fn Session.follow(edit self, sender: Peer, report: Report) {
 // Returns the leavers' inputs to put in your next packet to a peer. Like your own, they're listed
 // until its reports say that it has them.
 pub fn Session.to_pass_on(self, peer: Peer) -> List<Relay> {
+  // You're asked only for inputs that you have, and were told to keep.
+  claim every relay in result {
+    @keep_from() <= relay.slots.start and relay.slots.end == @awaited_from(relay.leaver)
+  }
+
   link = @links.get(peer) else return []
   @gone.filter_map((leaver, departure) => {
     start = max(try link.holds_of(leaver), @keep_from())
@@ -99,6 +147,17 @@ pub fn Session.to_pass_on(self, peer: Peer) -> List<Relay> {
 // `end`. It fails unless the sender is with us and the leaver's drop is still being settled, and
 // you mustn't use those inputs then.
 pub fn Session.note_passed(edit self, sender: Peer, leaver: Peer, end: Tick) fails Refusal {
+  claim fails == not ((old self).has(sender) and (old self).is_leaving(leaver))
+  claim if fails { identical(self, old self) }
+  claim identical(self, Session { ..old self, gone: @gone })
+  claim every other: Peer {
+    other == leaver or identical(@gone.get(other), (old @gone).get(other))
+  }
+
+  claim if succeeds and (old @gone).get(leaver) is some(before) {
+    identical(@gone.get(leaver), Departure { ..before, received: max(before.received, end) })
+  }
+
   if not @links.has(sender) { fail :unknown_peer }
   edit departure = @gone.get(leaver) else fail :unknown_peer
   if departure.is_settled { fail :unknown_peer }
@@ -108,6 +167,8 @@ pub fn Session.note_passed(edit self, sender: Peer, leaver: Peer, end: Tick) fai
 // Returns the tick from which you have to keep each other peer's inputs, in case it leaves and they
 // have to be passed on.
 pub fn Session.keep_from(self) -> Tick {
+  claim 0 <= @confirmed() - result <= @settings.prediction_limit + @settings.max_delay + 1
+
   // Everyone has filled the slots before the confirmed tick, which nobody can do from further than
   // this beyond the inputs that it has.
   reach = @settings.prediction_limit + @settings.max_delay + 1
@@ -115,6 +176,20 @@ pub fn Session.keep_from(self) -> Tick {
 }
 
 fn Session.settle_drops(edit self) -> List<Drop> {
+  claim every peer: Peer {
+    if (old @gone).get(peer) is some(before) {
+      is_settled = before.is_settled or (old self).is_agreed(peer, before.received)
+      identical(@gone.get(peer), Departure { ..before, is_settled })
+    } else {
+      not @gone.has(peer)
+    }
+  }
+
+  claim every drop: Drop {
+    result.has(drop)
+      == ((old self).awaited_from(drop.peer) == drop.end and @awaited_from(drop.peer) is none)
+  }
+
   if @gone.all((_, departure) => departure.is_settled) { return [] }
 
   // These slots are late for want of a leaver's inputs, and no delay would have helped with that.
@@ -135,6 +210,10 @@ fn Session.settle_drops(edit self) -> List<Drop> {
 }
 
 fn Session.notices_for(self, recipient: Peer) -> Map<Peer, Notice> {
+  claim every peer: Peer {
+    result.get(peer) == @gone.get(peer).map(leaver => leaver.notice_for(recipient))
+  }
+
   var notices = Map<Peer, Notice>()
   for peer, leaver in @gone { notices[peer] = leaver.notice_for(recipient) }
   notices
@@ -156,5 +235,76 @@ fn Session.farewell_for(self, recipient: Peer, sent_at: Duration) -> Report {
     proposal: @proposal,
     gone: @notices_for(recipient),
     is_farewell: true,
+  }
+}
+
+// The claims are written in terms of these definitions, which are never compiled.
+
+// Whether we've given up on a peer, and haven't yet been told of its drop.
+pub spec fn Session.is_leaving(self, peer: Peer) -> Bool {
+  @gone.get(peer) is some(departure) and not departure.is_settled
+}
+
+// Each peer is as it was before, or else has been given up on with the inputs that we had.
+pub spec fn Session.only_gives_up(self, before: Session) -> Bool {
+  every peer: Peer {
+    if before.has(peer) and not @has(peer) {
+      @is_leaving(peer)
+        and @has_given_up_on(peer)
+        and @awaited_from(peer) == before.received_from(peer)
+    } else {
+      identical(@links.get(peer), before.links.get(peer))
+        and identical(@gone.get(peer), before.gone.get(peer))
+    }
+  }
+}
+
+pub spec fn Session.is_missing(self, peer: Peer, age: Duration) -> Bool {
+  @links.get(peer) is some(link)
+    and @settings.silence_limit is some(limit)
+    and age - (link.newest?.at else 0s) >= limit
+}
+
+// Whether a peer is missing, and each of the others is missing too or reports it missing. Unless
+// they all are, we must have heard from someone since the last of them went missing.
+pub spec fn Session.is_lost(self, peer: Peer, age: Duration) -> Bool {
+  @is_missing(peer, age)
+    and (every other, link in @links { @is_missing(other, age) or link.reports_missing(peer) })
+    and ((every other, _ in @links { @is_missing(other, age) }) or any other, link in @links {
+      not @is_missing(other, age) and every silent, _ in @links {
+        if @is_missing(silent, age) { @is_missing(silent, link.heard_at()) }
+      }
+    })
+}
+
+// Whether a report's sender hasn't given up on us, or been dropped by someone who's with us.
+pub spec fn Session.is_staying(self, report: Report) -> Bool {
+  not report.is_farewell
+    and every peer, notice in report.gone { notice.parting != :dropped_sender or not @has(peer) }
+}
+
+// Whether a report says that its sender has given up on a peer.
+pub spec fn names(report: Report, peer: Peer) -> Bool {
+  report.gone.get(peer) is some(notice) and notice.parting != :removed
+}
+
+pub spec fn names_nobody(report: Report) -> Bool {
+  not report.is_farewell and every _, notice in report.gone { notice.parting == :removed }
+}
+
+pub spec fn Session.has_given_up_on_nobody(self) -> Bool {
+  every _, departure in @gone { departure.reason == :removed and departure.is_settled }
+}
+
+// A peer that isn't staying with us takes nobody else with it.
+pub spec fn Session.is_told_to_drop(self, peer: Peer, sender: Peer, report: Report) -> Bool {
+  if @is_staying(report) { names(report, peer) } else { peer == sender }
+}
+
+// Whether each peer that's with us says that it has this many of a leaver's inputs, and has cut off
+// everyone that we have.
+pub spec fn Session.is_agreed(self, leaver: Peer, end: Tick) -> Bool {
+  every _, link in @links {
+    link.holds_of(leaver) == end and every peer, _ in @gone { link.gone.has(peer) }
   }
 }

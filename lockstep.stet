@@ -106,7 +106,7 @@ pub type Session {
   tuner: Tuner,
 }
   // No tick has run without an input of ours.
-  claim @tick <= @next_slot
+  claim @tick <= @next_slot <= @tick + @settings.max_delay + 1
   claim every _, link in @links { link.acknowledged <= @next_slot }
 
   // No tick has run beyond the prediction limit.
@@ -118,7 +118,7 @@ pub type Session {
   // Giving up is final.
   claim every peer, _ in @gone { not @links.has(peer) }
   claim every pub method {
-    every peer, _ in old @gone { @gone.has(peer) }
+    every peer: Peer { (old self).has(peer) or not @has(peer) }
   }
 
   // Whatever the others say, the delay stays within our limits.
@@ -137,7 +137,7 @@ pub fn Session.new(
   settings: Settings = Settings {},
 ) -> Session {
   claim result.tick == 0 and result.next_slot == 0 and result.settings == settings
-  claim result.delay == settings.first_delay
+  claim result.delay == settings.first_delay and result.gone.is_empty()
   claim result.proposal == Proposal { from_tick: 0, delay: settings.first_delay }
   claim every peer: Peer {
     if others.has(peer) {
@@ -167,7 +167,25 @@ pub fn Session.advance(edit self, now: MonotonicTime) -> Advice {
   claim terminates
   claim never panics except [later_tick, Meter.next_arrival]
   claim every peer, link in @links { identical((old @links).get(peer), link) }
-  claim if @settings.silence_limit is none { identical(@links, old @links) }
+  claim if @settings.silence_limit is none {
+    identical(@links, old @links)
+      and if (old self).has_given_up_on_nobody() { @has_given_up_on_nobody() }
+  }
+
+  // We give up on exactly the peers that nobody hears, and no input is forgotten.
+  claim every peer, _ in old @links { @has(peer) == not (old self).is_lost(peer, now - @started) }
+  claim every peer: Peer { @noted_for(peer) == (old self).noted_for(peer) }
+
+  // A drop is settled exactly when it's agreed, and that's when the game is told.
+  claim every peer, leaver in @gone {
+    leaver.is_settled
+      == ((old self).awaited_from(peer) is none or @is_agreed(peer, leaver.received))
+  }
+
+  claim every drop: Drop {
+    result.dropped.has(drop)
+      == ((old self).awaited_from(drop.peer) == drop.end and @awaited_from(drop.peer) is none)
+  }
 
   // The slots carry on from the last ones, and reach at least to the tick that's due.
   claim result.slots.start == old @next_slot and result.slots.end == @next_slot
@@ -186,17 +204,17 @@ pub fn Session.advance(edit self, now: MonotonicTime) -> Advice {
 
   // A wait is small, and a peer that's behind all the others gets none.
   claim if result.action is :run(run) {
-    0s <= run.wait <= @settings.max_wait() and if (old self).is_behind_all(now) { run.wait == 0s }
+    0s <= run.wait <= @settings.max_wait() and if @is_behind_all(run.tick, now) { run.wait == 0s }
   }
 
   // One that's ahead of anyone does get a wait, unless on lopsided routes that would stall a peer.
-  claim if result.action is :run(run) and (old self).is_ahead_of_any(now) {
-    run.wait > 0s or @settings.max_wait() == 0s or (old self).must_keep_going()
+  claim if result.action is :run(run) and @is_ahead_of_any(run.tick, now) {
+    run.wait > 0s or @settings.max_wait() == 0s or @must_keep_going()
   }
 
   // Two peers have no routes to compare, so for them that's simply a lead of over half a tick.
   claim if @links.size < 2 {
-    not (old self).must_keep_going() and every _, link in @links { link.skew(@mean_start()) == 0s }
+    not @must_keep_going() and every _, link in @links { link.skew(@mean_start()) == 0s }
   }
 
   // The delay changes only as proposed, and on the tick that was named.
@@ -225,7 +243,13 @@ pub fn Session.advance(edit self, now: MonotonicTime) -> Advice {
 
   time = now - @started
   @give_up_on_silent(time)
+  spec before_settling = self
   dropped = @settle_drops()
+  prove every peer: Peer { @noted_for(peer) == (old self).noted_for(peer) }
+  prove every peer: Peer {
+    before_settling.awaited_from(peer) == (old self).awaited_from(peer)
+  }
+
   if @tick >= @proposal.from_tick { @delay = @proposal.delay }
 
   // The slots come first, even in a stall, or peers that can't guess would wait for each other.
@@ -236,12 +260,22 @@ pub fn Session.advance(edit self, now: MonotonicTime) -> Advice {
   @was_stalled = @least_received() is some(received) and @is_stalled_by(received)
   if @was_stalled { return Advice { slots, action: :stall, dropped } }
 
-  lead = if @must_keep_going() { 0s } else { @lead_at(time) else 0s }
-  run = Run { tick: @tick, wait: pacing.wait_for(lead, @settings) }
+  run = Run { tick: @tick, wait: @wait_after_next(now) }
   @was_slowed = run.wait > 0s
   @tick = later_tick(@tick, 1)
   @due_at = time + @settings.tick_length + run.wait
   Advice { slots, action: :run(run), dropped }
+}
+
+fn Session.wait_after_next(self, now: MonotonicTime) -> Duration {
+  claim 0s <= result <= @settings.max_wait()
+  claim if @is_behind_all(@tick, now) { result == 0s }
+  claim if @is_ahead_of_any(@tick, now) {
+    result > 0s or @settings.max_wait() == 0s or @must_keep_going()
+  }
+
+  lead = if @must_keep_going() { 0s } else { @lead_at(now - @started) else 0s }
+  pacing.wait_for(lead, @settings)
 }
 
 // A longer delay makes one input fill several slots. After a shorter one, the slots are already
@@ -312,9 +346,28 @@ pub fn Session.confirmed(self) -> Tick {
 
 // Returns the first tick that we await anyone else's input for.
 fn Session.least_received(self) -> Tick? {
+  claim every peer: Peer {
+    if @awaited_from(peer) is some(end) { result is some(least) and least <= end }
+  }
+
+  claim result is none or any peer: Peer { @awaited_from(peer) == result }
+
   var least: Tick? = none
-  for _, link in @links { least = min(least else link.received, link.received) }
+  for _, link in @links {
+    invariant every peer, done in @links {
+      _rest.has(peer) or (least is some(end) and end <= done.received)
+    }
+
+    least = min(least else link.received, link.received)
+  }
+
   for _, leaver in @gone {
+    invariant every peer: Peer {
+      if @awaited_from(peer) is some(end) {
+        _rest.has(peer) or (least is some(lowest) and lowest <= end)
+      }
+    }
+
     if not leaver.is_settled { least = min(least else leaver.received, leaver.received) }
   }
 
@@ -421,6 +474,7 @@ pub fn Session.unacknowledged(self, peer: Peer) -> Slots fails Refusal {
 pub fn Session.report_for(self, peer: Peer, now: MonotonicTime) -> Report fails Refusal {
   claim fails == not (@has(peer) or @has_given_up_on(peer))
   claim if succeeds { result.is_farewell == not @has(peer) }
+  claim if succeeds and @has_given_up_on_nobody() { names_nobody(result) }
   claim if succeeds and @has(peer) {
     result.match_number == @settings.match_number
       and result.tick == @tick
@@ -462,13 +516,26 @@ pub fn Session.hear(edit self, peer: Peer, report: Report, now: MonotonicTime) f
 
   claim fails == not ((old self).has(peer) and fits)
   claim if fails { identical(self, old self) }
+  claim if succeeds and names_nobody(report) { @has(peer) and identical(@gone, old @gone) }
 
   // A report acknowledges inputs only for its sender, and never takes that back.
   claim every other: Peer {
     other == peer or not @has(other) or identical(@links.get(other), (old @links).get(other))
   }
 
-  claim every other: Peer { @awaited_from(other) == (old self).awaited_from(other) }
+  // We give up on its sender alone if that isn't staying with us, and otherwise on those that it
+  // has.
+  claim if succeeds {
+    every other, _ in old @links {
+      @has(other) == not (old self).is_told_to_drop(other, peer, report)
+    }
+  }
+
+  claim every other: Peer {
+    @awaited_from(other) == (old self).awaited_from(other)
+      and @noted_for(other) == (old self).noted_for(other)
+  }
+
   claim if succeeds and @has(peer) {
     @acknowledged_by(peer)
       == (old self).acknowledged_by(peer).map(before => max(before, report.received))
@@ -503,17 +570,17 @@ pub fn Session.round_trip(self, peer: Peer) -> Duration? { (try @links.get(peer)
 
 // The claims are written in terms of these definitions, which are never compiled.
 
-// Whether, for every peer, some recent report says or implies that it has run our next tick by now,
+// Whether, for every peer, some recent report says or implies that it has run this tick by now,
 // or will within half a tick.
-pub spec fn Session.is_behind_all(self, now: MonotonicTime) -> Bool {
-  every _, link in @links { link.is_seen_ahead(@tick, now - @started, @settings) }
+pub spec fn Session.is_behind_all(self, tick: Tick, now: MonotonicTime) -> Bool {
+  every _, link in @links { link.is_seen_ahead(tick, now - @started, @settings) }
 }
 
 // Whether all the recent reports of some peer put it behind us by more than half a tick, beyond
 // any skew in its route.
-pub spec fn Session.is_ahead_of_any(self, now: MonotonicTime) -> Bool {
+pub spec fn Session.is_ahead_of_any(self, tick: Tick, now: MonotonicTime) -> Bool {
   any _, link in @links {
-    link.is_seen_behind(@tick, now - @started, @mean_start(), @settings)
+    link.is_seen_behind(tick, now - @started, @mean_start(), @settings)
   }
 }
 
@@ -536,7 +603,12 @@ pub spec fn Session.has_sighted(self, peer: Peer, origin: Int, count: Int) -> Bo
 // Whether a peer is still with us.
 pub spec fn Session.has(self, peer: Peer) -> Bool { @links.has(peer) }
 
-// The highest `end` that was noted for a peer that's with us, or whose drop isn't settled yet.
+// The highest `end` that was noted for a peer, even one that has gone.
+pub spec fn Session.noted_for(self, peer: Peer) -> Tick? {
+  @gone.get(peer)?.received else @received_from(peer)
+}
+
+// The same, but only for a peer that's with us, or whose drop isn't settled yet.
 pub spec fn Session.awaited_from(self, peer: Peer) -> Tick? {
   leaver = @gone.get(peer) else return @received_from(peer)
   if leaver.is_settled { none } else { leaver.received }
@@ -562,5 +634,5 @@ pub spec fn Session.changes_only_link(self, peer: Peer, before: Session) -> Bool
 }
 
 pub spec fn Session.is_alone_with(self, other: Peer) -> Bool {
-  @links.has(other) and every peer, _ in @links { peer == other }
+  @has(other) and every peer: Peer { peer == other or @awaited_from(peer) is none }
 }

@@ -1,7 +1,7 @@
 // Laws about several calls, as a game sees them. This file is only here for its proofs, and the
 // package's users can't import it. The laws about several peers are in laws/.
 import ./laws/call { Call, apply }
-import ./lockstep { Peer, Session, Settings, Tick }
+import ./lockstep { Drop, Peer, Session, Settings, Tick }
 
 // Returns the tick of every slot that was handed out, and how many ticks were run.
 pub fn slots_given(
@@ -28,18 +28,15 @@ pub fn slots_given(
 
         if advice.action is :run(_) { ticks_run += 1 }
       }
-      :hear(peer, report, now) => session.hear(peer, report, now) catch _ {}
-      :note_guess(was_wrong) => session.note_guess(was_wrong)
-      :note_inputs(peer, end) => session.note_inputs(peer, end) catch _ {}
-      :note_rollback(redone) => session.note_rollback(redone)
-      :remove_peer(peer) => session.remove_peer(peer) catch _ {}
+      else => apply(edit session, call)
     }
   }
 
   (given, ticks_run)
 }
 
-// Returns the most ticks that were ever run past the inputs of one peer, until it was removed.
+// Returns the most ticks that were ever run past the inputs of one peer, until it was removed or we
+// were told of its drop.
 pub fn most_guessed(
   watched: Peer,
   others: [Peer],
@@ -51,25 +48,30 @@ pub fn most_guessed(
 
   claim result <= settings.prediction_limit
 
-  var session = Session.new(others, start, settings), received = 0, most = 0
+  var session = Session.new(others, start, settings), received: Tick = 0, most = 0
   for call in calls {
-    invariant session.received_from(watched) is some(end) and end == received
+    invariant session.awaited_from(watched) is some(end) and end == received
 
     match call {
-      :advance(now) => if session.advance(now).action is :run(run) {
-        most = max(most, run.tick + 1 - received)
+      :advance(now) => {
+        advice = session.advance(now)
+        if advice.dropped.has(Drop { peer: watched, end: received }) { break }
+        if advice.action is :run(run) { most = max(most, run.tick + 1 - received) }
       }
-      :hear(peer, report, now) => session.hear(peer, report, now) catch _ {}
-      :note_guess(was_wrong) => session.note_guess(was_wrong)
       :note_inputs(peer, end) => {
-        session.note_inputs(peer, end) catch _ {}
+        session.note_inputs(peer, end) catch _ { continue }
         if peer == watched { received = max(received, end) }
       }
-      :note_rollback(redone) => session.note_rollback(redone)
+      :note_passed(sender, leaver, end) => {
+        session.note_passed(sender, leaver, end) catch _ { continue }
+        if leaver == watched { received = max(received, end) }
+      }
       :remove_peer(peer) => {
         if peer == watched { break }
         session.remove_peer(peer) catch _ {}
       }
+      :give_up(_) | :hear(_, _, _) | :note_guess(_) | :note_rollback(_) | :quit =>
+        apply(edit session, call)
     }
   }
 
@@ -81,10 +83,15 @@ pub fn most_guessed(
 pub fn someone_runs(edit ann: Session, edit bob: Session, now: MonotonicTime) {
   proved require ann.is_alone_with(1) and bob.is_alone_with(0)
 
-  claim succeeds and (ann.tick > old ann.tick or bob.tick > old bob.tick)
+  claim ann.tick > old ann.tick or bob.tick > old bob.tick
+
+  // The inputs are refused only by a peer that has dropped the other for silence.
+  claim if fails { not (ann.has(1) and bob.has(0)) }
 
   _ = ann.advance(now)
   _ = bob.advance(now)
+  prove ann.tick > old ann.tick or ann.is_alone_with(1)
+  prove bob.tick > old bob.tick or bob.is_alone_with(0)
   ann.note_inputs(1, bob.next_slot)
   bob.note_inputs(0, ann.next_slot)
   _ = ann.advance(now)
@@ -110,6 +117,7 @@ pub fn other_matches_are_not_heard(
 // Whatever the game does next, it isn't asked for history that it was told it could throw away.
 pub fn history_is_not_needed_again(edit session: Session, peer: Peer, call: Call) {
   claim session.confirmed() >= (old session).confirmed()
+  claim session.keep_from() >= (old session).keep_from()
   claim if session.unacknowledged(peer) returns now {
     (old session).unacknowledged(peer).start <= now.start
   }

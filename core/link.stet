@@ -33,7 +33,7 @@ pub fn Link.hear(edit self, report: Report, now: Duration, settings: Settings) {
   // The newest report always counts, and is taken to have traveled for at least half a round trip.
   claim if old @newest is none
       or (old @newest is some(heard) and report.sent_at > heard.report.sent_at) {
-    @newest?.report == report
+    identical(@newest?.report, report)
       and if report.echo is some(echo) {
         @sightings.origins.last() is some(origin)
           and origin <= now - (now - echo) / 2 + report.due_in - settings.tick_length * report.tick
@@ -48,7 +48,8 @@ pub fn Link.hear(edit self, report: Report, now: Duration, settings: Settings) {
     true
   }
 
-  claim @newest == if counts { Heard { report, at: now } } else { old @newest }
+  claim identical(@newest, if counts { Heard { report, at: now } } else { old @newest })
+  claim identical(@gone, report.gone) or identical(@gone, old @gone)
 
   // It's taken to have traveled for half of the longer round trip, ours or its sender's.
   claim if counts and report.echo is some(echo) {

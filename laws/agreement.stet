@@ -1,5 +1,6 @@
 // Proves that everyone runs each tick with the same delay, on any network, even if a peer leaves.
-// This is only here for its proofs, and laws/round.stet says why they go through.
+// That's for a leaver who's removed by hand, with no silence limit. This is only here for its
+// proofs, and laws/round.stet says why they go through.
 import lockstep { Peer, Proposal, Settings, Tick, Ticks }
 import ./network { Network }
 import ./round { Round, Source, is_linked }
@@ -38,13 +39,15 @@ pub type Match {
     }
   }
 
-  claim is_linked(@network, @leaver)
+  claim @network.is_calm() and is_linked(@network, @leaver)
   claim @round.peers_are_in_step(@network, @leaver)
   claim @round.rivals_spread(@network, @leaver)
   claim @round.rivals_are_close(@network, @leaver)
   claim @round.news_is_known(@network, @leaver)
 
 pub fn Match.new(size: Size, start: MonotonicTime, settings: Settings) -> Match {
+  require settings.silence_limit is none
+
   Match {
     network: Network.new(size, start, settings),
     delays: List.filled(size, List<Ticks>()),

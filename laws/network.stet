@@ -1,7 +1,7 @@
 // Any number of real sessions, on a network that may lose, repeat, reorder or hold up any packet.
 // Its methods may be called in any order, with any clock readings, so its claims hold in every game
 // that passes packets as README.md says to. This is only here for its proofs.
-import lockstep { Advice, Peer, Proposal, Report, Session, Settings, Slots, Tick }
+import lockstep { Advice, Peer, Proposal, Report, Session, Settings, Slots, Tick, names_nobody }
 
 pub data Packet { from: Peer, to: Peer, report: Report, inputs: Slots }
 
@@ -16,7 +16,7 @@ pub type Network {
 }
   claim every me, session in @sessions {
     identical(session.settings, @settings) and every peer: Peer {
-      if session.has(peer) { @has(peer) and peer != me }
+      if session.noted_for(peer) is not none { @has(peer) and peer != me }
     }
   }
 
@@ -27,16 +27,24 @@ pub type Network {
 
   claim every packet in @sent { @is_honest(packet) }
 
-  // A packet's inputs never leave a gap after those that have arrived.
+  // A packet's inputs never leave a gap after those that have arrived. A farewell has none.
   claim every packet in @sent {
-    if @sessions[packet.to].received_from(packet.from) is some(end) { packet.inputs.start <= end }
+    if @sessions[packet.to].received_from(packet.from) is some(end) {
+      packet.report.is_farewell or packet.inputs.start <= end
+    }
   }
 
   claim every method { @follows(old self) }
 
+  // With no silence limit, nobody is given up on until some game says so.
+  claim every method except [give_up] {
+    if (old self).is_calm() { @is_calm() }
+  }
+
 pub fn Network.new(size: Size, start: MonotonicTime, settings: Settings) -> Network {
   claim result.sessions.size == size and result.sent.is_empty()
   claim identical(result.settings, settings)
+  claim settings.silence_limit is not none or result.is_calm()
   claim every me, session in result.sessions { is_fresh(session, me, size, settings) }
 
   var sessions = List<Session>()
@@ -84,6 +92,18 @@ pub fn Network.remove_peer(edit self, me: Peer, peer: Peer) {
   @sessions[me].remove_peer(peer)
 }
 
+pub fn Network.give_up(edit self, me: Peer, peer: Peer) {
+  require 0 <= me < @sessions.size
+
+  @sessions[me].give_up(peer)
+}
+
+pub fn Network.note_passed(edit self, me: Peer, sender: Peer, leaver: Peer, end: Tick) {
+  require 0 <= me < @sessions.size
+
+  @sessions[me].note_passed(sender, leaver, end)
+}
+
 // The packet may have room for only the inputs before `room_until`, or for none.
 pub fn Network.send(edit self, from: Peer, to: Peer, now: MonotonicTime, room_until: Tick) {
   require 0 <= from < @sessions.size
@@ -96,28 +116,30 @@ pub fn Network.send(edit self, from: Peer, to: Peer, now: MonotonicTime, room_un
 pub fn Network.deliver(edit self, index: Size, now: MonotonicTime) {
   require index < @sent.size
 
-  // A packet is refused only if its sender was removed.
+  // A packet is refused only if its sender was removed or given up on.
   spec sent = (old @sent)[index]
   claim fails == not (old @sessions)[sent.to].has(sent.from)
 
   packet = @sent[index]
   edit session = @sessions[packet.to]
   session.hear(packet.from, packet.report, now)
-  session.note_inputs(packet.from, packet.inputs.end)
+
+  // The report may have had it give up on the sender.
+  session.note_inputs(packet.from, packet.inputs.end) catch _ {}
 }
 
 // The game never locks up. Whatever has happened so far, once each of the others has asked for
 // advice and a packet of its inputs has arrived, a peer that none of them is behind runs a tick.
 pub fn the_last_runs(edit network: Network, last: Peer, now: MonotonicTime) {
   require 0 <= last < network.sessions.size
-  proved require network.is_last(last)
+  proved require network.is_last(last) and network.is_calm()
 
   claim network.sessions[last].tick == old network.sessions[last].tick + 1
 
   spec tick = network.sessions[last].tick
   for peer in 0..network.sessions.size {
     invariant network.sessions.size == old network.sessions.size
-    invariant network.sessions[last].tick == tick and network.is_last(last)
+    invariant network.sessions[last].tick == tick and network.is_last(last) and network.is_calm()
     invariant every done in 0..peer {
       if network.sessions[last].received_from(done) is some(end) { end > tick }
     }
@@ -131,6 +153,23 @@ pub fn the_last_runs(edit network: Network, last: Peer, now: MonotonicTime) {
   _ = network.advance(last, now)
 }
 
+// Nobody who's with us lacks an input that we were told we could discard, so what's passed on from
+// `keep_from()` leaves no gap.
+pub proof fn enough_is_kept(network: Network, me: Peer, peer: Peer, leaver: Peer) {
+  require network.has(me) and network.sessions[me].has(peer)
+
+  claim if network.sessions[peer].awaited_from(leaver) is some(end) {
+    network.sessions[me].keep_from() <= end
+  }
+}
+
+// There's no silence limit, and no game has given up on anyone.
+pub spec fn Network.is_calm(self) -> Bool {
+  @settings.silence_limit is none
+    and (every session in @sessions { session.has_given_up_on_nobody() })
+    and every packet in @sent { names_nobody(packet.report) }
+}
+
 pub spec fn Network.has(self, peer: Peer) -> Bool { 0 <= peer < @sessions.size }
 
 // None of the peers that it waits for is behind it, or has removed it.
@@ -142,6 +181,7 @@ pub spec fn Network.is_last(self, last: Peer) -> Bool {
 
 pub spec fn is_fresh(session: Session, me: Peer, size: Int, settings: Settings) -> Bool {
   identical(session.settings, settings)
+    and session.has_given_up_on_nobody()
     and session.tick == 0
     and session.next_slot == 0
     and session.delay == settings.first_delay
@@ -152,7 +192,7 @@ pub spec fn is_fresh(session: Session, me: Peer, size: Int, settings: Settings) 
           and session.acknowledged_by(peer) == 0
           and session.reported_tick(peer) == 0
       } else {
-        not session.has(peer)
+        session.noted_for(peer) is none
       }
     }
 }

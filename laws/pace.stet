@@ -41,11 +41,11 @@ pub fn exchange(edit ann: Session, edit bob: Session, times: Exchange) -> Report
     and is_young(bob, times.sent, times.returned)
 
   // The round trip is the time that the two reports really took.
-  claim if succeeds {
+  claim if succeeds and ann.has(1) {
     ann.round_trip(1) is some(trip) and trip.micros() == times.out() + times.back()
   }
 
-  claim if succeeds {
+  claim if succeeds and ann.has(1) {
     result.tick == bob.tick
       and result.sent_at == (old bob).age(times.replied)
       and ann.newest_from(1) == result
@@ -57,6 +57,7 @@ pub fn exchange(edit ann: Session, edit bob: Session, times: Exchange) -> Report
 
   // Ann puts Bob no later than he is, but for half of how much longer the way back took.
   claim if succeeds
+      and ann.has(1)
       and result.due_in <= millennium
       and -origin(ann, bob.tick, 0) <= millennium.micros() {
     due = ann.age(times.replied).micros() + result.due_in.micros()
@@ -76,10 +77,12 @@ pub fn report_says_when_due(edit bob: Session, asked: MonotonicTime, now: Monoto
   proved require bob.has(0) and asked <= now and is_young(bob, asked, now)
   proved require bob.settings.tick_length <= millennium
 
-  claim bob.report_for(0, now).due_in == match result {
-    :run(run) => max(bob.settings.tick_length + run.wait - (now - asked), 0s)
-    :stall => (old bob).report_for(0, now).due_in
-  }
+  claim bob.has(0) or bob.settings.silence_limit is not none
+  claim not bob.has(0)
+    or bob.report_for(0, now).due_in == match result {
+      :run(run) => max(bob.settings.tick_length + run.wait - (now - asked), 0s)
+      :stall => (old bob).report_for(0, now).due_in
+    }
 
   bob.advance(asked).action
 }
@@ -131,7 +134,9 @@ pub fn one_even_exchange_is_enough(
       ann.has_sighted(1, latest_origin, reports_from_bob(calls[..done]) + 1)
     }
 
+    spec before = ann
     apply(edit ann, call)
+    prove if ann.has(1) { before.has(1) }
   }
 
   reply
