@@ -132,7 +132,7 @@ fn Session.follow(edit self, sender: Peer, report: Report) {
 pub fn Session.to_pass_on(self, peer: Peer) -> List<Relay> {
   // You're asked only for inputs that you have, and were told to keep.
   claim every relay in result {
-    @keep_from() <= relay.slots.start and relay.slots.end == @awaited_from(relay.leaver)
+    @keep_from() <= relay.slots.start and relay.slots.end == @left_with(relay.leaver)
   }
 
   link = @links.get(peer) else return []
@@ -244,6 +244,12 @@ fn Session.farewell_for(self, recipient: Peer, sent_at: Duration) -> Report {
 pub spec fn Session.is_leaving(self, peer: Peer) -> Bool {
   @gone.get(peer) is some(departure) and not departure.is_settled
 }
+
+// How many inputs we have of a peer that's no longer with us.
+pub spec fn Session.left_with(self, peer: Peer) -> Tick? { @gone.get(peer)?.received }
+
+// What a peer that's with us has told us of those that are no longer with it.
+pub spec fn Session.account_from(self, peer: Peer) -> Map<Peer, Notice>? { @links.get(peer)?.gone }
 
 // Each peer is as it was before, or else has been given up on with the inputs that we had.
 pub spec fn Session.only_gives_up(self, before: Session) -> Bool {

@@ -121,6 +121,20 @@ pub type Session {
     every peer: Peer { (old self).has(peer) or not @has(peer) }
   }
 
+  // Only a report changes what we've heard from a peer, or ends its silence.
+  claim every pub method except [hear] {
+    every peer, link in @links {
+      (old @links).get(peer) is some(before)
+        and identical(link.newest, before.newest)
+        and identical(link.sightings, before.sightings)
+    }
+  }
+
+  // A leaver's inputs grow only as they're passed on.
+  claim every pub method except [note_passed] {
+    every peer, leaver in old @gone { @left_with(peer) == leaver.received }
+  }
+
   // Whatever the others say, the delay stays within our limits.
   claim @settings.min_delay <= @delay <= @settings.max_delay
   claim @settings.allows(@proposal.delay) and @settings.allows(@tuner.wanted)
@@ -138,6 +152,7 @@ pub fn Session.new(
 ) -> Session {
   claim result.tick == 0 and result.next_slot == 0 and result.settings == settings
   claim result.delay == settings.first_delay and result.gone.is_empty()
+  claim every _, link in result.links { link.gone.is_empty() }
   claim result.proposal == Proposal { from_tick: 0, delay: settings.first_delay }
   claim every peer: Peer {
     if others.has(peer) {
@@ -175,6 +190,9 @@ pub fn Session.advance(edit self, now: MonotonicTime) -> Advice {
   // We give up on exactly the peers that nobody hears, and no input is forgotten.
   claim every peer, _ in old @links { @has(peer) == not (old self).is_lost(peer, now - @started) }
   claim every peer: Peer { @noted_for(peer) == (old self).noted_for(peer) }
+  claim every peer: Peer {
+    @awaited_from(peer) is none or @awaited_from(peer) == (old self).awaited_from(peer)
+  }
 
   // A drop is settled exactly when it's agreed, and that's when the game is told.
   claim every peer, leaver in @gone {
@@ -474,6 +492,10 @@ pub fn Session.unacknowledged(self, peer: Peer) -> Slots fails Refusal {
 pub fn Session.report_for(self, peer: Peer, now: MonotonicTime) -> Report fails Refusal {
   claim fails == not (@has(peer) or @has_given_up_on(peer))
   claim if succeeds { result.is_farewell == not @has(peer) }
+  claim if succeeds {
+    every other: Peer { result.gone.get(other)?.received == @left_with(other) }
+  }
+
   claim if succeeds and @has_given_up_on_nobody() { names_nobody(result) }
   claim if succeeds and @has(peer) {
     result.match_number == @settings.match_number
@@ -521,6 +543,19 @@ pub fn Session.hear(edit self, peer: Peer, report: Report, now: MonotonicTime) f
   // A report acknowledges inputs only for its sender, and never takes that back.
   claim every other: Peer {
     other == peer or not @has(other) or identical(@links.get(other), (old @links).get(other))
+  }
+
+  // A repeated or overtaken report doesn't end a silence.
+  spec is_newest = if (old self).newest_from(peer) is some(newest) {
+    report.sent_at > newest.sent_at
+      or (report.sent_at == newest.sent_at and report.tick > newest.tick)
+  } else {
+    true
+  }
+
+  claim if succeeds and @has(peer) {
+    identical(@newest_from(peer), if is_newest { report } else { (old self).newest_from(peer) })
+      and @silence(peer, now) == if is_newest { 0s } else { (old self).silence(peer, now) }
   }
 
   // We give up on its sender alone if that isn't staying with us, and otherwise on those that it
@@ -605,7 +640,7 @@ pub spec fn Session.has(self, peer: Peer) -> Bool { @links.has(peer) }
 
 // The highest `end` that was noted for a peer, even one that has gone.
 pub spec fn Session.noted_for(self, peer: Peer) -> Tick? {
-  @gone.get(peer)?.received else @received_from(peer)
+  @left_with(peer) else @received_from(peer)
 }
 
 // The same, but only for a peer that's with us, or whose drop isn't settled yet.

@@ -94,8 +94,18 @@ pub fn someone_runs(edit ann: Session, edit bob: Session, now: MonotonicTime) {
   prove bob.tick > old bob.tick or bob.is_alone_with(0)
   ann.note_inputs(1, bob.next_slot)
   bob.note_inputs(0, ann.next_slot)
+  prove ann.tick > old ann.tick
+    or bob.tick > old bob.tick
+    or is_free_to_run(ann)
+    or is_free_to_run(bob)
   _ = ann.advance(now)
   _ = bob.advance(now)
+}
+
+spec fn is_free_to_run(session: Session) -> Bool {
+  every peer: Peer {
+    if session.awaited_from(peer) is some(end) { session.tick < end }
+  }
 }
 
 // A report is refused by a session of any other match, whatever state the two are in.

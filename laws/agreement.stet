@@ -141,6 +141,12 @@ pub fn Match.deliver(edit self, index: Size, now: MonotonicTime) {
   heard = @network.sessions[me].proposal
   proof @round.rivals_stay_valid(before, @network, @leaver)
   if heard != held and @round.rivals.get(heard) is some(source) and source.relay == source.maker {
+    // Our later inputs now carry the rival too.
+    spec slot = @round.made_at(heard, @network) + @round.reach(@network)
+    prove @network.sessions[me].next_slot <= slot
+    prove @network.has_told(me, heard, slot)
+    prove @round.spreads(heard, Source { maker: source.maker, relay: me }, @network, @leaver)
+
     @round.rivals[heard] = Source { maker: source.maker, relay: me }
   }
 }

@@ -137,6 +137,9 @@ pub fn one_even_exchange_is_enough(
     spec before = ann
     apply(edit ann, call)
     prove if ann.has(1) { before.has(1) }
+    prove if ann.has(1) and call is not :hear(1, _, _) {
+      identical(ann.newest_from(1), before.newest_from(1))
+    }
   }
 
   reply
