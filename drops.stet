@@ -265,6 +265,9 @@ pub spec fn Session.only_gives_up(self, before: Session) -> Bool {
   }
 }
 
+// The age at which we last heard from a peer that's with us.
+pub spec fn Session.heard_from(self, peer: Peer) -> Duration? { @links.get(peer)?.heard_at() }
+
 pub spec fn Session.is_missing(self, peer: Peer, age: Duration) -> Bool {
   @links.get(peer) is some(link)
     and @settings.silence_limit is some(limit)
