@@ -368,3 +368,17 @@ test "a peer that goes deaf doesn't act on an old report, which would turn the o
   table.tell(1, 0)
   for stayer in [0, 1] { expect table.reasons(stayer) == [none, none, :gave_up_on_us] }
 }
+
+test "a leaver's inputs that are passed on late, a few at a time, don't call for more delay" {
+  var table = Table.with_leaver([9, 0])
+  table.tell(0, 1)
+  edit bob = table.sessions[1]
+  bob.note_inputs(0, 50)
+  while bob.advance(at(0s)).action is :run(_) {}
+  for second in 1..=4 {
+    bob.note_passed(0, 2, 2 * second)
+    _ = bob.advance(at(1s * second))
+  }
+
+  expect bob.confirmed() == 8 and bob.wanted_delay() == 2
+}
