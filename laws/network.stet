@@ -120,6 +120,19 @@ pub fn Network.deliver(edit self, index: Size, now: MonotonicTime) {
   spec sent = (old @sent)[index]
   claim fails == not (old @sessions)[sent.to].has(sent.from)
 
+  // It runs no tick, and in a calm it has nobody given up on, so its inputs are taken.
+  claim every me, session in @sessions { session.tick == (old @sessions)[me].tick }
+  claim if (old self).is_calm() {
+    every me, session in @sessions {
+      every peer: Peer {
+        before = (old @sessions)[me].received_from(peer)
+        is_route = me == sent.to and peer == sent.from
+        session.received_from(peer)
+          == if is_route { before.map(end => max(end, sent.inputs.end)) } else { before }
+      }
+    }
+  }
+
   packet = @sent[index]
   edit session = @sessions[packet.to]
   session.hear(packet.from, packet.report, now)
