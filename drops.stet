@@ -28,6 +28,7 @@ fn Session.give_up_on_silent(edit self, time: Duration) {
   claim if @settings.silence_limit is none { identical(self, old self) }
 
   missing = @missing(time)
+  prove @has_current_news(missing) == @is_up_to_date(time)
   if missing.is_empty() or not @has_current_news(missing) { return }
 
   lost = missing.filter(peer => {
@@ -266,7 +267,9 @@ pub spec fn Session.only_gives_up(self, before: Session) -> Bool {
 }
 
 // The age at which we last heard from a peer that's with us.
-pub spec fn Session.heard_from(self, peer: Peer) -> Duration? { @links.get(peer)?.heard_at() }
+pub spec fn Session.heard_from(self, peer: Peer) -> Duration? {
+  @links.get(peer).map(link => link.newest?.at else 0s)
+}
 
 pub spec fn Session.is_missing(self, peer: Peer, age: Duration) -> Bool {
   @links.get(peer) is some(link)
@@ -274,16 +277,22 @@ pub spec fn Session.is_missing(self, peer: Peer, age: Duration) -> Bool {
     and age - (link.newest?.at else 0s) >= limit
 }
 
-// Whether a peer is missing, and each of the others is missing too or reports it missing. Unless
-// they all are, we must have heard from someone since the last of them went missing.
+// Whether a peer is missing, and each of the others is missing too or reports it missing.
 pub spec fn Session.is_lost(self, peer: Peer, age: Duration) -> Bool {
   @is_missing(peer, age)
-    and (every other, link in @links { @is_missing(other, age) or link.reports_missing(peer) })
-    and ((every other, _ in @links { @is_missing(other, age) }) or any other, link in @links {
-      not @is_missing(other, age) and every silent, _ in @links {
-        if @is_missing(silent, age) { @is_missing(silent, link.heard_at()) }
-      }
+    and (every other, link in @links {
+      @is_missing(other, age) or (link.newest is some(heard) and heard.report.missing.has(peer))
     })
+    and @is_up_to_date(age)
+}
+
+// Whether everyone is missing, or we've heard from someone since the latest of them went missing.
+pub spec fn Session.is_up_to_date(self, age: Duration) -> Bool {
+  (every other, _ in @links { @is_missing(other, age) }) or any other, link in @links {
+    not @is_missing(other, age) and every silent, _ in @links {
+      if @is_missing(silent, age) { @is_missing(silent, link.newest?.at else 0s) }
+    }
+  }
 }
 
 // Whether a report's sender hasn't given up on us, or been dropped by someone who's with us.

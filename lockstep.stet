@@ -492,8 +492,14 @@ pub fn Session.unacknowledged(self, peer: Peer) -> Slots fails Refusal {
 pub fn Session.report_for(self, peer: Peer, now: MonotonicTime) -> Report fails Refusal {
   claim fails == not (@has(peer) or @has_given_up_on(peer))
   claim if succeeds { result.is_farewell == not @has(peer) }
+
+  // It names exactly the peers that we've given up on, and those that are missing.
   claim if succeeds {
-    every other: Peer { result.gone.get(other)?.received == @left_with(other) }
+    every other: Peer {
+      result.gone.get(other)?.received == @left_with(other)
+        and names(result, other) == @has_given_up_on(other)
+        and (result.is_farewell or result.missing.has(other) == @is_missing(other, @age(now)))
+    }
   }
 
   claim if succeeds and @has_given_up_on_nobody() { names_nobody(result) }
