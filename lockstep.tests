@@ -125,6 +125,15 @@ test "a report that was written before there were match numbers reads back as on
   expect bytes.try_decode<Report>(written) == Session.new([0], at(0ms)).report_for(0, at(1s))
 }
 
+test "a report that was written before there were drops reads back as one that names nobody" {
+  written = try codec.from_hex(
+    "8b19000025022f1e369436f26bf984229343aa6ec725ece0e00200826c5e09bf000200e0001a40420f0007"
+  )
+
+  session = Session.new([0], at(0ms), Settings { match_number: 7 })
+  expect bytes.try_decode<Report>(written) == session.report_for(0, at(1s))
+}
+
 // With these, nobody stalls in a short test.
 const roomy = Settings { tick_length: 20ms, prediction_limit: 1000 }
 
