@@ -5,6 +5,12 @@
   deaf may hold a last report, from a passing outage, which calls someone missing. Acting on that
   would make the others drop each other. So unless everyone is missing, we give up for silence only
   once we've heard somebody since the latest peer went missing. That takes one more report at most.
+- **Should a peer act on one missing peer while it's still unsure of another?** We take it that it
+  should, as the rule says. But suppose that two peers still hear each other, and stop hearing the
+  rest one after another, while their own packets still get out. They give up on the first, and the
+  rest follow them and drop it too, though they hear it. Waiting until every missing peer can be
+  given up on at once should mend the usual case, but would hold up some drops that the rule calls
+  for.
 - **What if only some games remove a peer by hand?** We take "as today" to mean that all of them
   still have to, even with the silence limit set. The others' sessions don't settle that peer's
   drop, since they can't know which of its inputs the game that removed it went on to use.
@@ -34,10 +40,9 @@
 
 ## Other rules that a user would notice
 - Everyone starts at tick 0 and reports to everyone else. Nobody can join later.
-- A peer isn't staying with us if it reports that it was dropped by someone who still is. We give up
-  on it, and not on those whom it has given up on.
-- If two games give up on each other or on different peers at once, each of the others goes by the
-  report that it hears first. More peers may then be dropped than either game meant.
+- If two games give up on each other at once, each of the others sides with the one that it hears
+  first. If they side differently, both are dropped.
+- To the others, a peer that quits looks the same as one that has dropped them all.
 - A peer that gives up on the others for silence before it reads their farewells never learns that
   it was dropped. That happens if all that was sent to it during a long freeze is lost.
 - The time that inputs take while a drop is being settled doesn't count toward the delay.
@@ -84,6 +89,6 @@
 - A proposal that's heard after its tick takes effect at once.
 - Peers are trusted. A report is refused if it acknowledges inputs that we haven't given, is beyond
   the prediction limit or has a delay outside our limits, but a peer that lies can still slow a
-  game. Catching damaged packets is the game's job: a report that names a far-off tick stops the
-  delay from ever changing.
+  game, or have another dropped. Catching damaged packets is the game's job: a report that names a
+  far-off tick stops the delay from ever changing.
 - A delay or a prediction limit can be at most 65,535 ticks.

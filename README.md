@@ -2,8 +2,9 @@
 
 A Stet package that keeps the peers of a networked game, or any shared simulation, on the same tick.
 It gently slows whoever is ahead, and renegotiates the input delay from how late inputs arrive and
-how many ticks wrong guesses make you redo. It only gives advice: your game keeps the clock, the
-sockets and the inputs, so the package needs no grants.
+how many ticks wrong guesses make you redo. When a peer goes, those who stay drop it and agree
+on its last input. It only gives advice: your game keeps the clock, the sockets and the inputs, so
+the package needs no grants.
 
     stet add PATH/TO/THIS/FOLDER net/lockstep
 
@@ -33,21 +34,22 @@ fn main() {
 }
 ```
 
-[demo/player.stet](demo/player.stet) is a whole player, with guessing and rollback, to start from.
+[demo/player.stet](demo/player.stet) is a whole player, with guessing, rollback and drops.
 To watch two of them on a network that gets worse and then recovers, use `stet run demo/main.stet`.
 
 ## Using it
 
 | Call | When |
 |-|-|
-| `Session.new(others, now, settings)` | At the start. Every peer needs the same settings. |
+| `Session.new(others, now, settings)` | At the start. Every peer needs the same settings, and the same number for each peer. |
 | `advance(now)` | When a tick is due, after reading the network. After `:run`, the next is due in `tick_length + run.wait`. After `:stall`, ask again soon, and don't try to make up the lost time. |
 | `report_for(peer, now)`, `unacknowledged(peer)` | After each `advance`, to make that peer's packet. A report can be written with `bytes.encode`. Packets may be lost, repeated or reordered. |
-| `hear(peer, report, now)`, `note_inputs(peer, end)` | When a packet arrives. Both fail for a peer that isn't in the session, and `hear` for a report that's impossible or from another match. Catch that, and drop the packet. |
+| `hear(peer, report, now)`, `note_inputs(peer, end)` | When a packet arrives. Both fail for a peer that isn't in the session or was given up on, and `hear` for a report that's impossible or from another match. Catch that, and drop the packet. |
 | `note_rollback(redone)` | When a wrong guess made you run ticks again. |
 | `note_guess(was_wrong)` | When you run a tick whose inputs all came in time. It's optional: see below. |
-| `remove_peer(peer)` | When someone leaves. Everyone who stays has to remove it, or they all stall. |
-| `tick`, `delay`, `proposal`, `confirmed()`, `lead(now)`, `round_trip(peer)`, `wanted_delay()`, `waiting_for()` | To see how things stand. |
+| `to_pass_on(peer)`, `note_passed(sender, leaver, end)`, `give_up(peer)`, `quit()` | See [When a peer goes](#when-a-peer-goes). |
+| `remove_peer(peer)` | When someone leaves, if your game has its own way to agree on its inputs. Everyone who stays then has to remove it, or they all stall. |
+| `tick`, `delay`, `proposal`, `confirmed()`, `lead(now)`, `round_trip(peer)`, `wanted_delay()`, `waiting_for()`, `silence(peer, now)`, `why_gone(peer)`, `keep_from()` | To see how things stand. |
 
 `advice.slots` usually has one tick. It has several when the delay grows, so your input is repeated,
 and none after a stall or for a few ticks when it shrinks, so save a button press for the next slot.
@@ -80,6 +82,62 @@ settings. A report has no checksum, so catching damaged packets is your job.
 | `stall_cost` | 50 | The same, for stalling as long as a tick. |
 | `review_period` | 1 s | How often the delay is reconsidered. |
 | `match_number` | 0 | Any whole number that the peers of this match agree on. |
+| `silence_limit` | none | A peer that has been silent for this long is missing. |
+
+## When a peer goes
+
+`silence(peer, now)` is the time since you heard a peer's newest report, or else since your session
+started. Set `silence_limit`, and a peer that's been silent for that long is *missing*. Your session
+gives up on a peer when:
+
+- it's missing, and each of the others is missing too or reports it missing. While someone still
+  hears it, the stall goes on. Unless everyone is missing, you must also have heard somebody since
+  the latest one went missing.
+- you call `give_up(peer)`, or `quit()` to give up on everyone. These need no limit.
+- someone who's staying with you reports having given up on it.
+- it reports having given up on you, or having been dropped by someone who's staying with you.
+
+That's final. You take nothing more from it, get no waits on its account, and ignore the delay that
+it wanted. Its inputs still hold you to the prediction limit until those who stay all have the
+longest run of them that any has. Your game carries those inputs, as the demo's player does:
+
+```stet fragment
+// In each packet, add the leavers' inputs that its recipient lacks.
+for relay in session.to_pass_on(recipient) {
+  run = copy inputs[relay.leaver][relay.slots.start..relay.slots.end]
+  packet.passed.push(Passed { leaver: relay.leaver, first_tick: relay.slots.start, inputs: run })
+}
+
+// When a packet arrives, use only the inputs that the session takes. A report may itself have you
+// give up on its sender, so `note_inputs` can fail after `hear` has succeeded.
+session.hear(packet.sender, packet.report, now) catch _ { return }
+session.note_inputs(packet.sender, packet.first_tick + packet.inputs.size) catch _ { return }
+store(packet.sender, packet.first_tick, packet.inputs)
+for passed in packet.passed {
+  end = passed.first_tick + passed.inputs.size
+  session.note_passed(packet.sender, passed.leaver, end) catch _ { continue }
+  store(passed.leaver, passed.first_tick, passed.inputs)
+}
+
+// The advice tells you of each drop once. You have all of that peer's inputs before `drop.end`.
+advice = session.advance(now)
+for drop in advice.dropped { play_without(drop.peer, from_tick: drop.end) }
+```
+
+You may have run ticks from `drop.end` on with guesses, so redo any that the drop changes.
+
+**Keep every other peer's inputs from `keep_from()` on,** in case they have to be passed on. It
+never goes back, and trails `confirmed()` by at most `prediction_limit + max_delay + 1` ticks, which
+is 19 by default.
+
+**Go on sending to a peer that you've given up on,** for as long as it might be listening, and for a
+moment after you quit. `report_for` then makes a farewell, and `unacknowledged` is empty. Once a
+peer hears that, its `why_gone(you)` is `:gave_up_on_us`, where it would have been `:fell_silent`.
+So after a freeze, read the network before you call `advance`.
+
+**A split network can't be told from peers that have left.** Each side drops the other and plays on
+by itself, even a side of one. If only one side may go on, such as the larger, your game has to
+decide that.
 
 ## Lopsided routes
 
@@ -104,28 +162,38 @@ These hold whatever calls you make, and whatever the reports and clocks say:
   changes. No tick is run without its slot.
 - You're never told to run more than `prediction_limit` ticks past the inputs that you've noted for
   any peer in the session, and you're never stalled short of that. `waiting_for()` lists exactly the
-  peers that hold you up.
+  peers that hold you up. Here and in `confirmed()`, a leaver counts until you're told of its drop.
 - `confirmed()` is the first tick that lacks your input, or one that you've noted for a peer in the
   session. `unacknowledged(peer)` runs from the most that the peer's reports have acknowledged to
   your last slot. Neither goes back, so history that you drop on their word isn't asked for again.
+- `keep_from()` never goes back either, and stays within the bound above. You're never asked to pass
+  on an input before it, or one that you haven't noted.
+- A drop's `end` is the most inputs that you've noted for that peer, and is never before a tick that
+  was confirmed.
+- A refused, repeated or overtaken report doesn't end a silence, and a newer one does.
+- `advance` and `hear` give up on a peer exactly when the rules above say to, and a peer that was
+  given up on never comes back. A quitter's report costs you nobody but the quitter. If nobody was
+  missing when you went deaf, your session gives up on nobody, or on everyone at once. That a peer's
+  reports say rightly who dropped it is only tested.
 - A wait is never more than `max_slowdown_percent` of a tick.
-- You get no wait if, for every other peer, its newest report says that it has run your tick, or a
-  recent one puts it within half a tick of doing so. A report is taken to have traveled for half of
-  your round trip or its sender's, whichever is longer.
+- You get no wait if, for every peer that's still with you, its newest report says that it has run
+  your tick, or a recent one puts it within half a tick of doing so. A report is taken to have
+  traveled for half of your round trip or its sender's, whichever is longer.
 - You do get a wait once enough of one peer's reports have come, if all the recent ones put it more
   than half a tick (and 8 us) behind you, and it hasn't said that it has run your tick. That's
   unless your settings round the longest wait down to 0. With three or more peers there are two more
   exceptions, under [Lopsided routes](#lopsided-routes). That those leave even routes alone, that
   the waits are long enough to work off the lead, and that they die away, are only tested.
 - The delay stays between `min_delay` and `max_delay`, and changes only to a proposed one, at or
-  after the tick that was named. A proposal that you make is for the longest delay that you or
-  anyone's newest report wants. Which delay you want, and that it gets proposed, are only tested.
+  after the tick that was named. A proposal that you make is for the longest delay that you want, or
+  that's wanted in the newest report of anyone still with you. Which delay you want, and that it
+  gets proposed, are only tested.
 - A report that was made under another match number is refused, and changes nothing.
 - Nothing overflows or indexes out of range. The package panics only if it counts more than 2^56
   ticks.
 
-The demo's player is left unchanged by a packet from another match, and never comes back from `drop`
-with more of the leaver's inputs than were agreed.
+The demo's player is left unchanged by a packet from another match, and never comes back from
+removing a peer by hand with more of its inputs than were agreed.
 
 ### Of peers together
 
@@ -134,16 +202,23 @@ repeat, reorder or hold up any packet. They assume that everyone has the same se
 each packet has a fresh report, which is heard before its inputs are noted, as in the example above.
 Packets aren't forged, damaged or left over from another match with the same number.
 
-- A report is never refused, unless its sender was removed.
-- Every input before `unacknowledged(peer)` has really reached that peer, so a packet leaves no gap.
+- A report is never refused, unless its sender was removed or given up on.
+- Every input before `unacknowledged(peer)` has really reached a peer that's with you, so a packet
+  leaves no gap. Nor does such a peer lack any input before `keep_from()` that it still waits for.
+- From when you're told of a drop, everyone who's still with you has noted exactly that many of the
+  leaver's inputs, and never takes more. So none of them is told of another `end`, whatever is lost
+  and whoever else leaves. That drops do get settled is only tested.
+
+These two are proved only of matches with no silence limit, in which nobody gives up on anyone:
+
 - The game never locks up. Once each of the others has asked for advice and its inputs have arrived,
   a peer that none of them is behind runs. If a peer removes you, you have to remove it too.
 - Everyone runs each tick with the same delay. That still holds for those who stay when one peer
   stops playing, whenever each of them then removes it. The proof doesn't cover a second leaver, or
   a peer that plays on after it's removed, and [NOTES.md](NOTES.md) says what can happen then.
 
-These are proved of any two of the peers, for a session that's under 1,000 years old, on clocks that
-run at the same rate but needn't agree:
+These are proved of any two peers that haven't given up on each other, for a session that's under
+1,000 years old, on clocks that run at the same rate but needn't agree:
 
 - `round_trip(peer)` is the time that a report and its echo really took to be read.
 - A peer that has really run your tick isn't a reason for you to wait, on two conditions. One of the
@@ -153,8 +228,8 @@ run at the same rate but needn't agree:
 
 ## What's only tested
 
-Simulated matches of two to five peers, with jitter, loss, repeats, outages, freezes, slow machines,
-leavers, and routes that differ by pair and by direction, check that:
+Simulated matches of two to six peers, with jitter, loss, repeats, outages, freezes, slow machines,
+leavers, splits, and routes that differ by pair and by direction, check that:
 
 - the peer that's really last isn't slowed after late starts, freezes and jumps in latency, even if
   more than 16 reports are on their way. That can't hold on every network, so every match checks
@@ -166,7 +241,12 @@ leavers, and routes that differ by pair and by direction, check that:
   or a slow machine, it still settles within two ticks of what the latency calls for.
 - with `note_guess`, the delay comes down in a calm and goes up again in a fight
 - those who stay carry on at full speed as peers leave one after another
-- the demo's players see the same game
+- with the limit set, peers that die, quit, freeze, go deaf or go unheard are dropped, and those who
+  hear each other play on together. A dropped peer doesn't turn them against each other.
+- whatever mix of cuts, deaths and giving up came before, every drop is settled and nobody is left
+  stalled once the network works again
+- everyone runs each tick with the same delay when one leaver is given up on
+- the demo's players see the same game as those they play on with, and no confirmed tick changes
 
 Plain tests check that a report reads back from its bytes, and that those who stay end up with one
 delay when two peers leave at once. No test has clocks that drift, and nothing has been run on a
