@@ -158,8 +158,17 @@ pub fn the_last_runs(edit network: Network, last: Peer, now: MonotonicTime) {
     }
 
     if peer == last { continue }
+    spec before = network
     advice = network.advance(peer, now)
+    prove identical(network.sessions[last], before.sessions[last])
+    prove network.is_last(last)
+    spec advanced = network.sessions
     network.send(peer, last, now, room_until: advice.slots.end) catch _ { continue }
+    prove identical(network.sessions, advanced)
+    prove if network.sessions[last].has(peer) {
+      network.sent[network.sent.size - 1].inputs.end > tick
+    }
+
     network.deliver(network.sent.size - 1, now) catch _ {}
   }
 
