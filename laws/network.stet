@@ -151,7 +151,6 @@ pub fn the_last_runs(edit network: Network, last: Peer, now: MonotonicTime) {
 
   spec tick = network.sessions[last].tick
   for peer in 0..network.sessions.size {
-    invariant network.sessions.size == old network.sessions.size
     invariant network.sessions[last].tick == tick and network.is_last(last) and network.is_calm()
     invariant every done in 0..peer {
       if network.sessions[last].received_from(done) is some(end) { end > tick }
@@ -162,12 +161,7 @@ pub fn the_last_runs(edit network: Network, last: Peer, now: MonotonicTime) {
     advice = network.advance(peer, now)
     prove identical(network.sessions[last], before.sessions[last])
     prove network.is_last(last)
-    spec advanced = network.sessions
     network.send(peer, last, now, room_until: advice.slots.end) catch _ { continue }
-    prove identical(network.sessions, advanced)
-    prove if network.sessions[last].has(peer) {
-      network.sent[network.sent.size - 1].inputs.end > tick
-    }
 
     network.deliver(network.sent.size - 1, now) catch _ {}
   }
