@@ -1,19 +1,10 @@
 # Notes
 
 ## Open questions about the spec
-- **Does an old report still "report it missing"?** We take it that it doesn't. A peer that has gone
-  deaf may hold a last report, from a passing outage, which calls someone missing. Acting on that
-  would make the others drop each other. So unless everyone is missing, we give up for silence only
-  once we've heard somebody since the latest peer went missing. That takes one more report at most.
-- **Should a peer act on one missing peer while it's still unsure of another?** We take it that it
-  should, as the rule says. But suppose that two peers still hear each other, and stop hearing the
-  rest one after another, while their own packets still get out. They give up on the first, and the
-  rest follow them and drop it too, though they hear it. Waiting until every missing peer can be
-  given up on at once should mend the usual case, but would hold up some drops that the rule calls
-  for.
-- **What if only some games remove a peer by hand?** We take "as today" to mean that all of them
-  still have to, even with the silence limit set. The others' sessions don't settle that peer's
-  drop, since they can't know which of its inputs the game that removed it went on to use.
+- **Does "whoever gets such a farewell" include a peer that has already given up on the quitter?**
+  We take it that it doesn't, since rules 9 and 13 come first: it may have reported how many of the
+  quitter's inputs it has, and another may have settled on that. It still gets the last inputs if
+  someone who stays took them. If nobody did, they don't count.
 
 ## Rules that must always hold
 1. Every tick gets exactly one input from me, even when the delay grows or shrinks, and whatever I
@@ -37,12 +28,20 @@
     its drop is settled.
 14. The tick from which I must keep the others' inputs never goes back, and I'm never asked to pass
     on an earlier one.
+15. A quitter's farewell leaves no gap after the inputs that its recipient had acknowledged.
+16. No input that a game gives after quitting ever counts in the others' game.
 
 ## Other rules that a user would notice
 - Everyone starts at tick 0 and reports to everyone else. Nobody can join later.
 - If two games give up on each other at once, each of the others sides with the one that it hears
   first. If they side differently, both are dropped.
-- To the others, a peer that quits looks the same as one that has dropped them all.
+- After I quit, each farewell to a peer that was still with me carries the same inputs: those that I
+  gave before quitting, from the first that it hadn't acknowledged. A farewell to a peer that I gave
+  up on in any other way has none, even if I quit afterward.
+- A farewell's inputs are taken as it's heard, whatever reason it gives for dropping its sender. They
+  count toward the quitter's last input, and are passed on like any others.
+- Apart from those inputs, a peer that quits looks the same as one that has dropped all the others.
+- If one game removes a peer by hand, every game that stays has to, even with the silence limit set.
 - A peer that gives up on the others for silence before it reads their farewells never learns that
   it was dropped. That happens if all that was sent to it during a long freeze is lost.
 - The time that inputs take while a drop is being settled doesn't count toward the delay.
