@@ -67,7 +67,8 @@ pub fn Session.give_up(edit self, peer: Peer) fails Refusal {
   @part_with(peer, :our_choice)
 }
 
-// Gives up on everyone at once. Go on sending them reports for a moment, in case some are lost.
+// Gives up on everyone at once. Their farewells carry the inputs that you've given so far, so go on
+// sending for a moment, in case some are lost.
 pub fn Session.quit(edit self) {
   claim @only_gives_up(old self) and every peer: Peer { not @has(peer) }
 
@@ -75,7 +76,7 @@ pub fn Session.quit(edit self) {
   for done, peer in peers {
     invariant @only_gives_up(old self) and every other in peers[..done] { not @has(other) }
 
-    @part_with(peer, :our_choice)
+    @part_with(peer, :our_choice, is_quitting: true)
   }
 }
 
@@ -87,9 +88,16 @@ fn Session.has_given_up_on(self, peer: Peer) -> Bool {
 }
 
 // The first reason stands, so this does nothing to a peer that isn't with us.
-fn Session.part_with(edit self, peer: Peer, reason: Reason, take stayers: Set<Peer> = Set()) {
+fn Session.part_with(
+  edit self,
+  peer: Peer,
+  reason: Reason,
+  take stayers: Set<Peer> = Set(),
+  is_quitting: Bool = false,
+) {
   link = @links.swap_remove(peer) else return
-  @gone[peer] = Departure { reason, received: link.received, stayers }
+  owed = if is_quitting { Slots { start: link.acknowledged, end: @next_slot } } else { none }
+  @gone[peer] = Departure { reason, received: link.received, stayers, owed }
 }
 
 // Gives up on a report's sender if it isn't staying with us, and otherwise on those that it has.
@@ -248,6 +256,9 @@ pub spec fn Session.is_leaving(self, peer: Peer) -> Bool {
 
 // How many inputs we have of a peer that's no longer with us.
 pub spec fn Session.left_with(self, peer: Peer) -> Tick? { @gone.get(peer)?.received }
+
+// The inputs that go with each farewell to a peer, if it was with us when we quit.
+pub spec fn Session.owed_to(self, peer: Peer) -> Slots? { (try @gone.get(peer)).owed }
 
 // What a peer that's with us has told us of those that are no longer with it.
 pub spec fn Session.account_from(self, peer: Peer) -> Map<Peer, Notice>? { @links.get(peer)?.gone }

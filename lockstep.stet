@@ -24,6 +24,7 @@ pub type Notice = reports.Notice
 pub type Peer = settings.Peer
 pub type Tick = settings.Tick
 pub type Ticks = settings.Ticks
+pub type Slots = settings.Slots
 pub type Period = settings.Period
 pub type Percent = settings.Percent
 pub type Cost = settings.Cost
@@ -31,9 +32,6 @@ pub type Settings = settings.Settings
 pub type Report = reports.Report
 pub type Proposal = proposals.Proposal
 pub type Reason = departures.Reason
-
-// The ticks from `start` up to, but not including, `end`.
-pub data Slots { start: Tick, end: Tick } where start <= end
 
 pub data Advice {
   // Put your current input in each of these ticks and send it, even if you're told to stall.
@@ -474,14 +472,22 @@ pub fn Session.note_guess(edit self, was_wrong: Bool) { @tuner.note_guess(was_wr
 pub fn Session.wanted_delay(self) -> Ticks { @tuner.wanted }
 
 // Returns the ticks whose inputs a peer may still lack. Send them all in each packet, and a lost
-// packet needs no retry. A peer that we've given up on needs none.
+// packet needs no retry. A peer that we've given up on gets none, unless that was by quitting. It
+// then gets those that it hadn't acknowledged when we quit, and no later ones.
 pub fn Session.unacknowledged(self, peer: Peer) -> Slots fails Refusal {
   claim fails == not (@has(peer) or @has_given_up_on(peer))
   claim if succeeds {
-    result.start == (@acknowledged_by(peer) else @next_slot) and result.end == @next_slot
+    if @owed_to(peer) is some(owed) {
+      result == owed
+    } else {
+      result.start == (@acknowledged_by(peer) else @next_slot) and result.end == @next_slot
+    }
   }
 
-  if @has_given_up_on(peer) { return Slots { start: @next_slot, end: @next_slot } }
+  if @has_given_up_on(peer) {
+    return @gone[peer].owed else Slots { start: @next_slot, end: @next_slot }
+  }
+
   link = @links.get(peer) else fail :unknown_peer
   Slots { start: link.acknowledged, end: @next_slot }
 }

@@ -1,6 +1,6 @@
 // What we keep of a peer that's no longer with us.
 import ./report { Notice, Parting }
-import ./settings { Peer, Tick }
+import ./settings { Peer, Slots, Tick }
 
 // - `fell_silent`: it was missing, and nobody that we could hear still heard it.
 // - `our_choice`: our game gave up on it.
@@ -17,6 +17,9 @@ pub data Departure {
 
   // If it gave up on us, these are the peers of ours that it was staying with.
   stayers: Set<Peer> = Set(),
+
+  // If it was with us when we quit, these are the inputs of ours that it hadn't acknowledged.
+  owed: Slots? = none,
 
   // Until then, its inputs still hold us to the prediction limit.
   is_settled: Bool = false,

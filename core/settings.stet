@@ -9,6 +9,9 @@ pub type Tick = Int where 0 <= it <= 1 << 56
 // A short run of ticks, such as a delay.
 pub type Ticks = Int where 0 <= it <= 65_535
 
+// The ticks from `start` up to, but not including, `end`.
+pub data Slots { start: Tick, end: Tick } where start <= end
+
 pub type Period = Duration where it > 0s
 pub type Percent = Int where 1 <= it <= 100
 pub type Cost = F64 where it >= 0.0 and it.is_finite()
