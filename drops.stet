@@ -80,6 +80,20 @@ pub fn Session.quit(edit self) {
   }
 }
 
+// Takes in a farewell as `hear` does, and with it the sender's inputs for these ticks. They count
+// unless they'd leave a gap. It fails for any other report, and whenever `hear` would, and you
+// mustn't use the inputs then.
+pub fn Session.hear_farewell(edit self, peer: Peer, report: Report, inputs: Slots) fails Refusal {
+  // Once we've given up on it, another peer may have settled on the number that we reported.
+  if not @links.has(peer) { fail :unknown_peer }
+  if not (report.is_farewell and @is_possible(report)) { fail :impossible_report }
+
+  // A farewell with no inputs has an empty run, which may start far beyond those that we have.
+  edit link = @links[peer]
+  if inputs.start <= link.received { link.note_inputs(inputs.end) }
+  @follow(peer, report)
+}
+
 // Returns why a peer is no longer with us, from the moment that we give up on it.
 pub fn Session.why_gone(self, peer: Peer) -> Reason? { @gone.get(peer)?.reason }
 

@@ -540,6 +540,7 @@ pub fn Session.report_for(self, peer: Peer, now: MonotonicTime) -> Report fails 
 }
 
 // Takes in a report that a peer made for us. It may have us give up on others, or on its sender.
+// To take the inputs that come with a farewell, call `hear_farewell` instead.
 pub fn Session.hear(edit self, peer: Peer, report: Report, now: MonotonicTime) fails Refusal {
   spec limits = old @settings
   spec fits = report.match_number == limits.match_number

@@ -1,5 +1,5 @@
 // Sessions that quit with inputs still to deliver.
-import lockstep { Session, Slots }
+import lockstep { Drop, Peer, Report, Session, Slots }
 
 fn at(time: Duration) -> MonotonicTime { MonotonicTime.distant_past() + 24h + time }
 
@@ -52,4 +52,108 @@ test "each peer is owed inputs from its own acknowledgment, unless it had gone b
   for peer in [3, 4] {
     expect ann.unacknowledged(peer) == Slots { start: 3, end: 3 }
   }
+}
+
+data Farewell { report: Report, inputs: Slots }
+
+fn farewell(sender: Session, recipient: Peer) -> Farewell {
+  Farewell {
+    report: sender.report_for(recipient, at(0s)),
+    inputs: sender.unacknowledged(recipient),
+  }
+}
+
+// Ann's farewell arrives, and this returns the drops in Bob's next advice.
+fn Pair.part(edit self) -> List<Drop> {
+  Farewell { report, inputs } = farewell(@ann, 1)
+  @bob.hear_farewell(0, report, inputs)
+  @bob.advance(at(0s)).dropped
+}
+
+// The ticket's cases 1 to 4.
+
+test "a quitter's farewell brings its last inputs, and the next advice drops it" {
+  var pair = Pair.new()
+  pair.ann.quit()
+  expect farewell(pair.ann, 1).inputs == Slots { start: 3, end: 7 }
+  expect pair.part() == [Drop { peer: 0, end: 7 }] and pair.bob.why_gone(0) == :gave_up_on_us
+}
+
+test "the inputs that a quitter gives as it plays on alone don't go with its farewells" {
+  var pair = Pair.new()
+  pair.ann.quit()
+  for _ in 0..10 {
+    pair.run_ann(1)
+    expect farewell(pair.ann, 1).inputs == Slots { start: 3, end: 7 }
+  }
+
+  expect pair.ann.next_slot == 17 and pair.part() == [Drop { peer: 0, end: 7 }]
+}
+
+test "a farewell to a peer that we gave up on has no inputs, even if we then quit" {
+  var pair = Pair.new()
+  pair.ann.give_up(1)
+  if each(false, true) { pair.ann.quit() }
+  pair.run_ann(each(0, 10))
+  inputs = farewell(pair.ann, 1).inputs
+  expect inputs.start == inputs.end and pair.part() == [Drop { peer: 0, end: 3 }]
+}
+
+test "a quitter whose inputs were all acknowledged sends none" {
+  var pair = Pair.new()
+  pair.exchange()
+  pair.ann.quit()
+  pair.run_ann(each(0, 10))
+  inputs = farewell(pair.ann, 1).inputs
+  expect inputs.start == inputs.end and pair.part() == [Drop { peer: 0, end: 7 }]
+}
+
+test "a farewell's inputs count as far as they came, leave no gap, and take none back" {
+  var pair = Pair.new()
+  pair.bob.note_inputs(0, 5)
+  pair.ann.quit()
+  (start, end, told) = each((3, 7, 7), (3, 6, 6), (3, 4, 5), (5, 7, 7), (6, 7, 5))
+  pair.bob.hear_farewell(0, farewell(pair.ann, 1).report, Slots { start, end })
+  expect pair.bob.advance(at(0s)).dropped == [Drop { peer: 0, end: told }]
+}
+
+test "a report that isn't a farewell of this match brings no inputs, and drops nobody" {
+  var pair = Pair.new()
+  ordinary = pair.ann.report_for(1, at(0s))
+  pair.ann.quit()
+  Farewell { report, inputs } = farewell(pair.ann, 1)
+  wrong = each(ordinary, Report { ..report, match_number: 6 }, Report { ..report, received: 99 })
+  expect pair.bob.hear_farewell(0, wrong, inputs) fails :impossible_report
+  expect pair.bob.hear_farewell(7, report, inputs) fails :unknown_peer
+  expect pair.bob.why_gone(0) is none and pair.bob.report_for(0, at(0s)).received == 3
+}
+
+test "a farewell that comes after we've given up on the quitter brings no inputs" {
+  var pair = Pair.new()
+  pair.ann.quit()
+  pair.bob.give_up(0)
+  expect pair.part() fails :unknown_peer
+  expect pair.bob.advance(at(0s)).dropped == [Drop { peer: 0, end: 3 }]
+}
+
+test "a game that only hears a farewell isn't told of inputs that it didn't take" {
+  var pair = Pair.new()
+  pair.ann.quit()
+  expect pair.exchange() fails :unknown_peer
+  expect pair.bob.advance(at(0s)).dropped == [Drop { peer: 0, end: 3 }]
+}
+
+test "a quitter's inputs count even if it says that someone who's with us has dropped it" {
+  var ann = Session.new([1, 2], at(0s)), bob = Session.new([0, 2], at(0s))
+  var cat = Session.new([0, 1], at(0s))
+  _ = ann.advance(at(0s))
+  cat.give_up(0)
+  ann.hear(2, farewell(cat, 0).report, at(0s))
+  ann.quit()
+
+  Farewell { report, inputs } = farewell(ann, 1)
+  bob.hear_farewell(0, report, inputs)
+  bob.hear(2, cat.report_for(1, at(0s)), at(0s))
+  expect bob.why_gone(0) == :others_choice
+  expect bob.to_pass_on(2).map(relay => relay.slots) == [Slots { start: 0, end: 3 }]
 }
