@@ -45,6 +45,7 @@ To watch two of them on a network that gets worse and then recovers, use `stet r
 | `advance(now)` | When a tick is due, after reading the network. After `:run`, the next is due in `tick_length + run.wait`. After `:stall`, ask again soon, and don't try to make up the lost time. |
 | `report_for(peer, now)`, `unacknowledged(peer)` | After each `advance`, to make that peer's packet. A report can be written with `bytes.encode`. Packets may be lost, repeated or reordered. |
 | `hear(peer, report, now)`, `note_inputs(peer, end)` | When a packet arrives. Both fail for a peer that isn't in the session or was given up on, and `hear` for a report that's impossible or from another match. Catch that, and drop the packet. |
+| `hear_farewell(peer, report, inputs)` | In place of those two, if `report.is_farewell`. See [Quitting](#quitting). |
 | `note_rollback(redone)` | When a wrong guess made you run ticks again. |
 | `note_guess(was_wrong)` | When you run a tick whose inputs all came in time. It's optional: see below. |
 | `to_pass_on(peer)`, `note_passed(sender, leaver, end)`, `give_up(peer)`, `quit()` | See [When a peer goes](#when-a-peer-goes). |
@@ -108,8 +109,16 @@ for relay in session.to_pass_on(recipient) {
   packet.passed.push(Passed { leaver: relay.leaver, first_tick: relay.slots.start, inputs: run })
 }
 
-// When a packet arrives, use only the inputs that the session takes. A report may itself have you
-// give up on its sender, so `note_inputs` can fail after `hear` has succeeded.
+// When a packet arrives, use only the inputs that the session takes. A farewell may bring a
+// quitter's last ones.
+if packet.report.is_farewell {
+  slots = Slots { start: packet.first_tick, end: packet.first_tick + packet.inputs.size }
+  session.hear_farewell(packet.sender, packet.report, slots) catch _ { return }
+  store(packet.sender, packet.first_tick, packet.inputs)
+  return
+}
+
+// Another report may have you give up on its sender too, so `note_inputs` can fail after `hear`.
 session.hear(packet.sender, packet.report, now) catch _ { return }
 session.note_inputs(packet.sender, packet.first_tick + packet.inputs.size) catch _ { return }
 store(packet.sender, packet.first_tick, packet.inputs)
@@ -131,13 +140,40 @@ never goes back, and trails `confirmed()` by at most `prediction_limit + max_del
 is 19 by default.
 
 **Go on sending to a peer that you've given up on,** for as long as it might be listening, and for a
-moment after you quit. `report_for` then makes a farewell, and `unacknowledged` is empty. Once a
-peer hears that, its `why_gone(you)` is `:gave_up_on_us`, where it would have been `:fell_silent`.
-So after a freeze, read the network before you call `advance`.
+moment after you quit. `report_for` then makes a farewell, and `unacknowledged` is empty unless you
+gave up on that peer by quitting. Once a peer hears the farewell, its `why_gone(you)` is
+`:gave_up_on_us`, where it would have been `:fell_silent`. So after a freeze, read the network
+before you call `advance`.
 
 **A split network can't be told from peers that have left.** Each side drops the other and plays on
 by itself, even a side of one. If only one side may go on, such as the larger, your game has to
 decide that.
+
+### Quitting
+
+The inputs that you gave before `quit()` go with your farewells, so a last press of Resign counts
+even if its packet was lost or never sent. Make your packets as usual:
+
+```stet fragment
+advice = session.advance(now)
+for _ in advice.slots.start..advice.slots.end { inputs[me].push(input) }
+
+// A press that hasn't had a slot isn't an input yet, so save it and quit on a later turn.
+if input == resign and advice.slots.end > advice.slots.start { session.quit() }
+
+// Go on doing this for a moment after you quit, since a farewell can be lost too.
+for peer in others_at_start {
+  missing = session.unacknowledged(peer)
+  send(peer, session.report_for(peer, now), missing.start, inputs[me][missing.start..missing.end])
+}
+```
+
+For a peer that was still with you, `unacknowledged` stays as it was when you quit, so keep those
+inputs. Any that you give as you play on alone never count for the others.
+
+The recipient takes them with `hear_farewell`, as above. They count toward `drop.end`, and are passed
+on like any others, so it's enough for one peer that stays to take them. Plain `hear` drops the
+quitter without them, and a peer that has already given up on it refuses the farewell.
 
 ## Lopsided routes
 

@@ -1,6 +1,6 @@
 // One player of a tiny rollback game, which is the part of the demo to copy. Its state is just a
 // number that depends on every input so far, so any disagreement shows.
-import lockstep { Advice, Drop, Peer, Report, Session, Settings, Tick }
+import lockstep { Advice, Drop, Peer, Report, Session, Settings, Slots, Tick }
 
 pub type Input = u8
 
@@ -69,7 +69,8 @@ fn Player.would_misguess(self, tick: Tick) -> Bool {
 }
 
 // Send these after every `play`, even one that stalled. A player that was dropped may only be
-// frozen, so it goes on getting farewells. A real game would stop those after a while.
+// frozen, so it goes on getting farewells. After `session.quit()`, those carry our last inputs. A
+// real game would stop sending them after a while.
 pub fn Player.packets(self, now: MonotonicTime) -> List<Packet> {
   (@others + @dropped.map(drop => drop.peer)).map(recipient => @packet_for(recipient, now))
 }
@@ -101,6 +102,8 @@ pub fn Player.receive(edit self, packet: Packet, now: MonotonicTime) {
     identical(self, old self)
   }
 
+  if packet.report.is_farewell { return @receive_farewell(packet) }
+
   // It may be from a player that we've given up on, or be left over from the last match.
   @session.hear(packet.sender, packet.report, now) catch _ { return }
 
@@ -115,6 +118,13 @@ pub fn Player.receive(edit self, packet: Packet, now: MonotonicTime) {
     @session.note_passed(packet.sender, passed.leaver, leaver_end) catch _ { continue }
     @learn_inputs(passed.leaver, passed.first_tick, passed.inputs)
   }
+}
+
+// If its sender has quit, it brings the last inputs that it gave.
+fn Player.receive_farewell(edit self, packet: Packet) {
+  slots = Slots { start: packet.first_tick, end: packet.first_tick + packet.inputs.size }
+  @session.hear_farewell(packet.sender, packet.report, slots) catch _ { return }
+  @learn_inputs(packet.sender, packet.first_tick, packet.inputs)
 }
 
 // Returns how many of a peer's inputs we'd have, with no gaps, if we learned these.

@@ -93,3 +93,23 @@ test "a player doesn't use the inputs that come with a report that has it give u
 
   expect players[1].session.why_gone(2) == :others_choice and players[1].inputs[2].is_empty()
 }
+
+test "a player takes a quitter's last inputs and redoes its guesses, unless it's of another match" {
+  now = Clock.monotonic()
+  number = each(6, 7)
+  var ann = Player.new(0, 2, now, Settings { match_number: 7 })
+  var bob = Player.new(1, 2, now, Settings { match_number: number })
+  _ = ann.play(0, now)
+  _ = bob.play(5, now)
+  bob.session.quit()
+  _ = bob.play(9, now)
+
+  for packet in bob.packets(now) { ann.receive(packet, now) }
+  _ = ann.play(0, now)
+  if number == 7 {
+    expect ann.inputs[1] == [5, 5, 5] and ann.dropped == [Drop { peer: 1, end: 3 }]
+    expect ann.ticks_redone == 1
+  } else {
+    expect ann.inputs[1].is_empty() and ann.others == [1]
+  }
+}

@@ -14,6 +14,9 @@ data Record {
   longest_delay: Int = 0,
   last_run_at: Duration = 0s,
   last_held_up_at: Duration = 0s,
+
+  // How many inputs it had given when it first quit.
+  quit_with: Tick? = none,
 }
 
 const limited = Settings { silence_limit: 2s }
@@ -46,6 +49,14 @@ fn Umpire.watch_turn(edit self) {
   turn = @game.step()
   player = @game.machines[turn.peer].player
   session = player.session
+
+  // We have no input that a peer gave after quitting.
+  for peer, other in @records {
+    if peer != turn.peer and other.quit_with is some(given) {
+      expect player.inputs[peer].size <= given
+    }
+  }
+
   edit record = @records[turn.peer]
 
   // A leaver holds us to the prediction limit until we're told of its drop.
@@ -89,6 +100,11 @@ fn Umpire.cut(edit self, senders: [Peer], recipients: [Peer]) {
 fn Umpire.split(edit self, one_side: [Peer], other_side: [Peer]) {
   @cut(one_side, other_side)
   @cut(other_side, one_side)
+}
+
+fn Umpire.quit(edit self, peer: Peer) {
+  @game.machines[peer].player.session.quit()
+  @records[peer].quit_with = @records[peer].quit_with else @held(peer, peer)
 }
 
 // How many of a peer's inputs a player has.
@@ -185,7 +201,7 @@ test "a game can end that stall by giving up on the peer that it doesn't hear" {
 test "a peer that quits is dropped at once, with no silence limit" {
   var umpire = start(3, Settings {})
   umpire.watch_until(5s)
-  umpire.game.machines[2].player.session.quit()
+  umpire.quit(2)
   umpire.watch_until(5_200ms)
   umpire.game.leave(2)
   umpire.watch_until(5_500ms)
@@ -240,6 +256,43 @@ test "the stalls of one drop after another don't raise the delay" {
   expect umpire.records.all(record => record.longest_delay == 2)
 }
 
+// Cases 5 to 7 of the ticket on a quitter's last inputs.
+
+test "a quitter's last press counts for all who stay, even if only one of them hears it go" {
+  var umpire = start(3, Settings {}, seed: each(1..6))
+  umpire.watch_until(5s)
+  umpire.cut([2], [0, 1])
+  umpire.watch_until(5_100ms)
+
+  // The packets of this turn are lost too, which is as if they'd never been sent.
+  before = copy umpire.game.machines[2].player.inputs[2]
+  umpire.game.machines[2].input = 200
+  while umpire.held(2, 2) == before.size { umpire.watch_turn() }
+  umpire.quit(2)
+  given = copy umpire.game.machines[2].player.inputs[2]
+  expect not before.has(given[given.size - 1])
+
+  umpire.game.conditions.cuts.clear()
+  if each(false, true) { umpire.cut([2], [1]) }
+  umpire.watch_until(5_500ms)
+  expect umpire.play_on_together([0, 1]) and umpire.drops(0) == [Drop { peer: 2, end: given.size }]
+  for stayer in [0, 1] {
+    expect umpire.game.machines[stayer].player.inputs[2] == given
+    expect umpire.records[stayer].certain.size > given.size
+  }
+}
+
+test "a quitter's last inputs all get through a bad network" {
+  var umpire = start(2, Settings {}, Conditions { jitter: 30ms, loss: 0.2 }, seed: each(1..101))
+  while umpire.records[0].certain.size <= 60 { umpire.watch_turn() }
+  umpire.quit(0)
+  given = umpire.held(0, 0)
+
+  umpire.watch_until(umpire.game.time + 1s)
+  expect umpire.drops(1) == [Drop { peer: 0, end: given }]
+  expect umpire.records[1].certain[60] == umpire.records[0].certain[60]
+}
+
 type Small = Int where 0 <= it <= 4
 
 type Mishap =
@@ -273,7 +326,7 @@ fn Umpire.suffer(edit self, mishap: Mishap) {
     :give_up(me, peer) => if me % players != peer % players {
       @game.machines[me % players].player.session.give_up(peer % players)
     }
-    :quit(peer) => @game.machines[peer % players].player.session.quit()
+    :quit(peer) => @quit(peer % players)
     :die(peer) => if @game.stayers().size > 1 { @game.leave(peer % players) }
   }
 }
@@ -352,7 +405,7 @@ test "however the others go, those who hear each other drop them and play on tog
 
     match exit.fate {
       :dies => umpire.game.leave(leaver)
-      :quits => umpire.game.machines[leaver].player.session.quit()
+      :quits => umpire.quit(leaver)
       :freezes => umpire.game.machines[leaver].due_at += 5s
       :is_given_up_on => umpire.game.machines[0].player.session.give_up(leaver)
       :goes_deaf | :goes_unheard => {}
