@@ -41,7 +41,6 @@
 - A farewell's inputs are taken as it's heard, whatever reason it gives for dropping its sender. They
   count toward the quitter's last input, and are passed on like any others.
 - Apart from those inputs, a peer that quits looks the same as one that has dropped all the others.
-- If one game removes a peer by hand, every game that stays has to, even with the silence limit set.
 - A peer that gives up on the others for silence before it reads their farewells never learns that
   it was dropped. That happens if all that was sent to it during a long freeze is lost.
 - The time that inputs take while a drop is being settled doesn't count toward the delay.

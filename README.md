@@ -49,7 +49,7 @@ To watch two of them on a network that gets worse and then recovers, use `stet r
 | `note_rollback(redone)` | When a wrong guess made you run ticks again. |
 | `note_guess(was_wrong)` | When you run a tick whose inputs all came in time. It's optional: see below. |
 | `to_pass_on(peer)`, `note_passed(sender, leaver, end)`, `give_up(peer)`, `quit()` | See [When a peer goes](#when-a-peer-goes). |
-| `remove_peer(peer)` | When someone leaves, if your game has its own way to agree on its inputs. Everyone who stays then has to remove it, or they all stall. |
+| `remove_peer(peer)` | When someone leaves, if your game has its own way to agree on its inputs. Everyone who stays then has to remove it, even with `silence_limit` set, or they all stall. |
 | `tick`, `delay`, `proposal`, `confirmed()`, `lead(now)`, `round_trip(peer)`, `wanted_delay()`, `waiting_for()`, `silence(peer, now)`, `why_gone(peer)`, `keep_from()` | To see how things stand. |
 
 `advice.slots` usually has one tick. It has several when the delay grows, so your input is repeated,
@@ -148,6 +148,12 @@ before you call `advance`.
 **A split network can't be told from peers that have left.** Each side drops the other and plays on
 by itself, even a side of one. If only one side may go on, such as the larger, your game has to
 decide that.
+
+**Two peers that stop hearing the rest can split them.** Suppose that the two still hear each other,
+and their own packets still get out. They give up on whoever went missing first, and the rest follow
+them and drop that peer too, though they hear it. That happens when the two stop hearing the rest
+one after another, and also when they stop all at once, since the last packets that they heard
+needn't have come together.
 
 ### Quitting
 

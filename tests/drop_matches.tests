@@ -241,6 +241,27 @@ test "on a bad network, a peer that never starts is dropped, and each side of a 
   expect umpire.play_on_together([0, 1]) and umpire.play_on_together([2, 3])
 }
 
+// This is a limit that README.md gives. With jitter, routes that are cut at once still fall silent
+// at different times.
+test "two peers that stop hearing the rest, in turn or at once, can split those who hear everyone" {
+  (gap, jitter) = each((50ms, 0ms), (0ms, 30ms))
+  var splits = 0
+  for seed in 1..6 {
+    var umpire = start(4, limited, Conditions { jitter }, seed)
+    umpire.watch_until(5s)
+    umpire.cut([0], [2, 3])
+    umpire.watch_until(5s + gap)
+    umpire.cut([1], [2, 3])
+    umpire.watch_until(10s)
+    expect umpire.play_on_together([2, 3])
+    if umpire.play_on_together([0, 1]) { continue }
+    expect umpire.play_on_together([0]) and umpire.play_on_together([1])
+    splits += 1
+  }
+
+  expect splits > 0
+}
+
 test "the stalls of one drop after another don't raise the delay" {
   var umpire = start(6, Settings { ..limited, min_delay: 2 })
   gap = each(2_100ms, 2_500ms, 3s)
