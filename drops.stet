@@ -23,7 +23,7 @@ fn Session.missing(self, time: Duration) -> Set<Peer> {
 }
 
 fn Session.give_up_on_silent(edit self, time: Duration) {
-  claim @only_gives_up(old self)
+  claim @only_gives_up(old self) and @owes_the_same(old self)
   claim every peer, _ in old @links { @has(peer) == not (old self).is_lost(peer, time) }
   claim if @settings.silence_limit is none { identical(self, old self) }
 
@@ -38,7 +38,7 @@ fn Session.give_up_on_silent(edit self, time: Duration) {
   prove every peer: Peer { lost.has(peer) == @is_lost(peer, time) }
 
   for peer in lost {
-    invariant @only_gives_up(old self)
+    invariant @only_gives_up(old self) and @owes_the_same(old self)
     invariant every other, _ in old @links {
       @has(other) == (_rest.has(other) or not lost.has(other))
     }
@@ -72,18 +72,55 @@ pub fn Session.give_up(edit self, peer: Peer) fails Refusal {
 pub fn Session.quit(edit self) {
   claim @only_gives_up(old self) and every peer: Peer { not @has(peer) }
 
-  peers = @links.keys()
-  for done, peer in peers {
-    invariant @only_gives_up(old self) and every other in peers[..done] { not @has(other) }
-
-    @part_with(peer, :our_choice, is_quitting: true)
+  // Each that was with us is owed all that we've given, from the first that it hadn't acknowledged.
+  claim every peer: Peer {
+    if (old self).acknowledged_by(peer) is some(start) {
+      @owed_to(peer) is some(owed) and owed.start == start and owed.end == @next_slot
+    } else {
+      @owed_to(peer) == (old self).owed_to(peer)
+    }
   }
+
+  for peer, link in @links {
+    invariant every other: Peer {
+      if @links.get(other) is some(done) and not _rest.has(other) {
+        owed = Slots { start: done.acknowledged, end: @next_slot }
+        identical(@gone.get(other), Departure {
+          reason: :our_choice,
+          received: done.received,
+          owed,
+        })
+      } else {
+        identical(@gone.get(other), (old @gone).get(other))
+      }
+    }
+
+    owed = Slots { start: link.acknowledged, end: @next_slot }
+    @gone[peer] = Departure { reason: :our_choice, received: link.received, owed }
+  }
+
+  @links.clear()
 }
 
 // Takes in a farewell as `hear` does, and with it the sender's inputs for these ticks. They count
 // unless they'd leave a gap. It fails for any other report, and whenever `hear` would, and you
 // mustn't use the inputs then.
 pub fn Session.hear_farewell(edit self, peer: Peer, report: Report, inputs: Slots) fails Refusal {
+  claim fails
+    == not ((old self).has(peer) and report.is_farewell and (old self).is_possible(report))
+  claim if fails { identical(self, old self) }
+
+  // We give up on its sender alone, and have the inputs that came with it.
+  claim @changes_only_link(peer, old self)
+  claim every other: Peer {
+    other == peer or identical(@gone.get(other), (old @gone).get(other))
+  }
+
+  claim if succeeds and (old self).received_from(peer) is some(before) {
+    @is_leaving(peer)
+      and @left_with(peer) == if inputs.start <= before { max(before, inputs.end) } else { before }
+  }
+
   // Once we've given up on it, another peer may have settled on the number that we reported.
   if not @links.has(peer) { fail :unknown_peer }
   if not (report.is_farewell and @is_possible(report)) { fail :impossible_report }
@@ -102,22 +139,15 @@ fn Session.has_given_up_on(self, peer: Peer) -> Bool {
 }
 
 // The first reason stands, so this does nothing to a peer that isn't with us.
-fn Session.part_with(
-  edit self,
-  peer: Peer,
-  reason: Reason,
-  take stayers: Set<Peer> = Set(),
-  is_quitting: Bool = false,
-) {
+fn Session.part_with(edit self, peer: Peer, reason: Reason, take stayers: Set<Peer> = Set()) {
   link = @links.swap_remove(peer) else return
-  owed = if is_quitting { Slots { start: link.acknowledged, end: @next_slot } } else { none }
-  @gone[peer] = Departure { reason, received: link.received, stayers, owed }
+  @gone[peer] = Departure { reason, received: link.received, stayers }
 }
 
 // Gives up on a report's sender if it isn't staying with us, and otherwise on those that it has.
 // Giving up is final, so even a report that was overtaken counts.
 fn Session.follow(edit self, sender: Peer, report: Report) {
-  claim @only_gives_up(old self)
+  claim @only_gives_up(old self) and @owes_the_same(old self)
   claim every peer, _ in old @links {
     @has(peer) == not (old self).is_told_to_drop(peer, sender, report)
   }
@@ -135,7 +165,7 @@ fn Session.follow(edit self, sender: Peer, report: Report) {
   }
 
   for peer, notice in report.gone {
-    invariant @only_gives_up(old self)
+    invariant @only_gives_up(old self) and @owes_the_same(old self)
     invariant every other, _ in old @links {
       @has(other) == (_rest.has(other) or not names(report, other))
     }
@@ -273,6 +303,10 @@ pub spec fn Session.left_with(self, peer: Peer) -> Tick? { @gone.get(peer)?.rece
 
 // The inputs that go with each farewell to a peer, if it was with us when we quit.
 pub spec fn Session.owed_to(self, peer: Peer) -> Slots? { (try @gone.get(peer)).owed }
+
+pub spec fn Session.owes_the_same(self, before: Session) -> Bool {
+  every peer: Peer { @owed_to(peer) == before.owed_to(peer) }
+}
 
 // What a peer that's with us has told us of those that are no longer with it.
 pub spec fn Session.account_from(self, peer: Peer) -> Map<Peer, Notice>? { @links.get(peer)?.gone }

@@ -133,6 +133,13 @@ pub type Session {
     every peer, leaver in old @gone { @left_with(peer) == leaver.received }
   }
 
+  // Only quitting leaves a peer owed any inputs. They then stay the same, unless it's removed.
+  claim every _, leaver in @gone {
+    if leaver.owed is some(owed) { leaver.reason == :our_choice and owed.end <= @next_slot }
+  }
+
+  claim every pub method except [quit, remove_peer] { @owes_the_same(old self) }
+
   // Whatever the others say, the delay stays within our limits.
   claim @settings.min_delay <= @delay <= @settings.max_delay
   claim @settings.allows(@proposal.delay) and @settings.allows(@tuner.wanted)

@@ -62,6 +62,10 @@ pub fn most_guessed(
         session.note_inputs(peer, end) catch _ { continue }
         if peer == watched { received = max(received, end) }
       }
+      :hear_farewell(peer, report, inputs) => {
+        session.hear_farewell(peer, report, inputs) catch _ { continue }
+        if peer == watched and inputs.start <= received { received = max(received, inputs.end) }
+      }
       :note_passed(sender, leaver, end) => {
         session.note_passed(sender, leaver, end) catch _ { continue }
         if leaver == watched { received = max(received, end) }
@@ -156,6 +160,36 @@ pub fn a_quitter_takes_nobody_with_it(
 
   quitter.quit()
   mine.hear(sender, quitter.report_for(me, sent), heard)
+}
+
+// Whatever a quitter goes on to do, short of removing us, any one of its farewells leaves us with
+// exactly the inputs that it had given. laws/network.stet proves that two peers who are still
+// together have the counts that this requires.
+pub fn a_farewell_brings_the_last_inputs(
+  edit mine: Session,
+  edit quitter: Session,
+  me: Peer,
+  sender: Peer,
+  later_calls: [Call],
+  sent: MonotonicTime,
+) {
+  proved require identical(mine.settings, quitter.settings)
+  proved require quitter.acknowledged_by(me) is some(acknowledged)
+    and mine.received_from(sender) is some(held)
+    and acknowledged <= held <= quitter.next_slot
+
+  claim succeeds and mine.is_leaving(sender) and mine.left_with(sender) == old quitter.next_slot
+
+  quitter.quit()
+  spec owed = quitter.owed_to(me)
+  for call in later_calls {
+    invariant quitter.owed_to(me) == owed and identical(mine.settings, quitter.settings)
+
+    if call is :remove_peer(peer) and peer == me { continue }
+    apply(edit quitter, call)
+  }
+
+  mine.hear_farewell(sender, quitter.report_for(me, sent), quitter.unacknowledged(me))
 }
 
 // If nobody was missing when a peer went deaf, it gives up on nobody, or else on everyone at once

@@ -1,11 +1,12 @@
 // The calls that the laws are about. This is only here for their proofs.
-import ../lockstep { Peer, Report, Session, Tick }
+import ../lockstep { Peer, Report, Session, Slots, Tick }
 
 // Everything that a game can do to a session. The reports and times may be anything at all.
 pub type Call =
   | advance(MonotonicTime)
   | give_up(Peer)
   | hear(Peer, Report, MonotonicTime)
+  | hear_farewell(Peer, Report, Slots)
   | note_guess(Bool)
   | note_inputs(Peer, Tick)
   | note_passed(Peer, Peer, Tick)
@@ -18,6 +19,9 @@ pub fn apply(edit session: Session, call: Call) {
     :advance(now) => _ = session.advance(now)
     :give_up(leaver) => session.give_up(leaver) catch _ {}
     :hear(sender, report, now) => session.hear(sender, report, now) catch _ {}
+    :hear_farewell(sender, report, inputs) => session.hear_farewell(
+      sender, report, inputs,
+    ) catch _ {}
     :note_guess(was_wrong) => session.note_guess(was_wrong)
     :note_inputs(sender, end) => session.note_inputs(sender, end) catch _ {}
     :note_passed(sender, leaver, end) => session.note_passed(sender, leaver, end) catch _ {}

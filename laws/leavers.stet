@@ -4,7 +4,7 @@
 // When a drop is settled, each member of the settler's side has reported the same number of the
 // leaver's inputs, having cut off everyone outside. If one had more by now, it would have got them
 // from another member, who had them earlier, and so on without end. So none has, or ever will.
-import lockstep { Drop, Notice, Peer, Relay, Report, Session, Settings }
+import lockstep { Drop, Notice, Peer, Relay, Report, Session, Settings, Slots }
 import ./call { Call, apply }
 import ./network { Network }
 
@@ -85,7 +85,7 @@ fn Party.note_telling(edit self, me: Peer, dropped: [Drop]) {
 // The game may give up, quit, remove a peer by hand, and note whatever inputs it likes.
 pub fn Party.make_call(edit self, me: Peer, call: Call) {
   require 0 <= me < @sessions.size
-  require call is not :advance(_) | :hear(_, _, _) | :note_passed(_, _, _)
+  require call is not :advance(_) | :hear(_, _, _) | :hear_farewell(_, _, _) | :note_passed(_, _, _)
 
   apply(edit @sessions[me], call)
 }
@@ -108,6 +108,14 @@ pub fn Party.deliver_letter(edit self, index: Size, now: MonotonicTime) {
 
   letter = @letters[index]
   @sessions[letter.to].hear(letter.from, letter.report, now)
+}
+
+// A farewell may come with any inputs at all.
+pub fn Party.deliver_farewell(edit self, index: Size, inputs: Slots) {
+  require index < @letters.size
+
+  letter = @letters[index]
+  @sessions[letter.to].hear_farewell(letter.from, letter.report, inputs)
 }
 
 // Only the inputs before `end` may have fitted in the packet.

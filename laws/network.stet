@@ -27,17 +27,18 @@ pub type Network {
 
   claim every packet in @sent { @is_honest(packet) }
 
-  // A packet's inputs never leave a gap after those that have arrived. A farewell has none.
+  // A packet's inputs never leave a gap after those that have arrived. A farewell may have none.
   claim every packet in @sent {
     if @sessions[packet.to].received_from(packet.from) is some(end) {
-      packet.report.is_farewell or packet.inputs.start <= end
+      (packet.report.is_farewell and packet.inputs.start == packet.inputs.end)
+        or packet.inputs.start <= end
     }
   }
 
   claim every method { @follows(old self) }
 
   // With no silence limit, nobody is given up on until some game says so.
-  claim every method except [give_up] {
+  claim every method except [give_up, quit] {
     if (old self).is_calm() { @is_calm() }
   }
 
@@ -98,6 +99,12 @@ pub fn Network.give_up(edit self, me: Peer, peer: Peer) {
   @sessions[me].give_up(peer)
 }
 
+pub fn Network.quit(edit self, me: Peer) {
+  require 0 <= me < @sessions.size
+
+  @sessions[me].quit()
+}
+
 pub fn Network.note_passed(edit self, me: Peer, sender: Peer, leaver: Peer, end: Tick) {
   require 0 <= me < @sessions.size
 
@@ -135,6 +142,10 @@ pub fn Network.deliver(edit self, index: Size, now: MonotonicTime) {
 
   packet = @sent[index]
   edit session = @sessions[packet.to]
+  if packet.report.is_farewell {
+    return session.hear_farewell(packet.from, packet.report, packet.inputs)
+  }
+
   session.hear(packet.from, packet.report, now)
 
   // The report may have had it give up on the sender.
@@ -220,7 +231,7 @@ spec fn Network.is_true_belief(self, me: Peer, peer: Peer) -> Bool {
   (mine, theirs) = (@sessions[me], @sessions[peer])
   (if mine.received_from(peer) is some(end) { end <= theirs.next_slot })
     and (if mine.reported_tick(peer) is some(tick) { tick <= theirs.tick })
-    and if mine.acknowledged_by(peer) is some(acknowledged)
+    and if (mine.acknowledged_by(peer) else mine.owed_to(peer)?.start) is some(acknowledged)
         and theirs.received_from(me) is some(arrived) {
           acknowledged <= arrived
         }
