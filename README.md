@@ -206,8 +206,13 @@ These hold whatever calls you make, and whatever the reports and clocks say:
   any peer in the session, and you're never stalled short of that. `waiting_for()` lists exactly the
   peers that hold you up. Here and in `confirmed()`, a leaver counts until you're told of its drop.
 - `confirmed()` is the first tick that lacks your input, or one that you've noted for a peer in the
-  session. `unacknowledged(peer)` runs from the most that the peer's reports have acknowledged to
-  your last slot. Neither goes back, so history that you drop on their word isn't asked for again.
+  session. For such a peer, `unacknowledged(peer)` runs from the most that its reports have
+  acknowledged to your last slot. Neither goes back, so history that you drop on their word isn't
+  asked for again.
+- For a peer that was with you when you quit, `unacknowledged(peer)` stays just as it was, unless you
+  remove that peer. For one that you gave up on in any other way it's empty, even if you then quit.
+- `hear_farewell` gives up on the sender alone, and takes its inputs unless they'd leave a gap. If
+  it fails, it changes nothing. That it gives the same reason as `hear` is only tested.
 - `keep_from()` never goes back either, and stays within the bound above. You're never asked to pass
   on an input before it, or one that you haven't noted.
 - A drop's `end` is the most inputs that you've noted for that peer, and is never before a tick that
@@ -241,12 +246,16 @@ removing a peer by hand with more of its inputs than were agreed.
 
 These are proved in [laws/](laws/), of any number of real sessions on a network that may lose,
 repeat, reorder or hold up any packet. They assume that everyone has the same settings, and that
-each packet has a fresh report, which is heard before its inputs are noted, as in the example above.
-Packets aren't forged, damaged or left over from another match with the same number.
+each packet has a fresh report, which is heard before its inputs are noted, or with them if it's a
+farewell, as in the examples above. Packets aren't forged, damaged or left over from another match
+with the same number.
 
 - A report is never refused, unless its sender was removed or given up on.
 - Every input before `unacknowledged(peer)` has really reached a peer that's with you, so a packet
   leaves no gap. Nor does such a peer lack any input before `keep_from()` that it still waits for.
+- A quitter's farewell leaves no gap either. If neither had given up on the other before it quit,
+  any one whole farewell that you take leaves you with exactly the inputs that it had given by then.
+- Nobody ever notes an input that a peer gave after quitting, from a packet or as it's passed on.
 - From when you're told of a drop, everyone who's still with you has noted exactly that many of the
   leaver's inputs, and never takes more. So none of them is told of another `end`, whatever is lost
   and whoever else leaves. That drops do get settled is only tested.
@@ -285,6 +294,7 @@ leavers, splits, and routes that differ by pair and by direction, check that:
 - those who stay carry on at full speed as peers leave one after another
 - with the limit set, peers that die, quit, freeze, go deaf or go unheard are dropped, and those who
   hear each other play on together. A dropped peer doesn't turn them against each other.
+- a quitter's last inputs get through 20% loss, and reach all who stay if only one hears it go
 - whatever mix of cuts, deaths and giving up came before, every drop is settled and nobody is left
   stalled once the network works again
 - everyone runs each tick with the same delay when one leaver is given up on
