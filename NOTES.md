@@ -35,11 +35,7 @@
 - Everyone starts at tick 0 and reports to everyone else. Nobody can join later.
 - If two games give up on each other at once, each of the others sides with the one that it hears
   first. If they side differently, both are dropped.
-- After I quit, each farewell to a peer that was still with me carries the same inputs: those that I
-  gave before quitting, from the first that it hadn't acknowledged. A farewell to a peer that I gave
-  up on in any other way has none, even if I quit afterward.
-- A farewell's inputs are taken as it's heard, whatever reason it gives for dropping its sender. They
-  count toward the quitter's last input, and are passed on like any others.
+- A quitter's farewell brings its inputs whatever the reason that we then give for dropping it.
 - Apart from those inputs, a peer that quits looks the same as one that has dropped all the others.
 - A peer that gives up on the others for silence before it reads their farewells never learns that
   it was dropped. That happens if all that was sent to it during a long freeze is lost.
