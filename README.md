@@ -177,9 +177,9 @@ for peer in others_at_start {
 For a peer that was still with you, `unacknowledged` stays as it was when you quit, so keep those
 inputs. Any that you give as you play on alone never count for the others.
 
-The recipient takes them with `hear_farewell`, as above. They count toward `drop.end`, and are passed
-on like any others, so it's enough for one peer that stays to take them. Plain `hear` drops the
-quitter without them, and a peer that has already given up on it refuses the farewell.
+The recipient takes them with `hear_farewell`, as above. They count toward `drop.end`, and are
+passed on like any others, so it's enough for one peer that stays to take them. Plain `hear` drops
+the quitter without them, and a peer that has already given up on it refuses the farewell.
 
 ## Lopsided routes
 
@@ -209,8 +209,8 @@ These hold whatever calls you make, and whatever the reports and clocks say:
   session. For such a peer, `unacknowledged(peer)` runs from the most that its reports have
   acknowledged to your last slot. Neither goes back, so history that you drop on their word isn't
   asked for again.
-- For a peer that was with you when you quit, `unacknowledged(peer)` stays just as it was, unless you
-  remove that peer. For one that you gave up on in any other way it's empty, even if you then quit.
+- For a peer that was with you when you quit, `unacknowledged(peer)` stays just as it was, unless
+  you remove it. For one that you gave up on in any other way it's empty, even if you then quit.
 - `hear_farewell` gives up on the sender alone, and takes its inputs unless they'd leave a gap. If
   it fails, it changes nothing. That it gives the same reason as `hear` is only tested.
 - `keep_from()` never goes back either, and stays within the bound above. You're never asked to pass
