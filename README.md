@@ -196,6 +196,10 @@ half a tick on any of your routes, you also get no wait while a peer is short of
 
 ## What's proved
 
+A session only counts inputs, so the proofs say how many each peer has, and not what's in them.
+Storing and sending the right ones is your game's job. That the demo's player does so is only
+tested.
+
 ### Of one session
 
 These hold whatever calls you make, and whatever the reports and clocks say:
@@ -203,34 +207,39 @@ These hold whatever calls you make, and whatever the reports and clocks say:
 - The slots that you're given are ticks 0, 1, 2 and so on, with no gap or repeat, however the delay
   changes. No tick is run without its slot.
 - You're never told to run more than `prediction_limit` ticks past the inputs that you've noted for
-  any peer in the session, and you're never stalled short of that. `waiting_for()` lists exactly the
-  peers that hold you up. Here and in `confirmed()`, a leaver counts until you're told of its drop.
-- `confirmed()` is the first tick that lacks your input, or one that you've noted for a peer in the
-  session. For such a peer, `unacknowledged(peer)` runs from the most that its reports have
-  acknowledged to your last slot. Neither goes back, so history that you drop on their word isn't
-  asked for again.
+  any peer, and you're never stalled short of that. `waiting_for()` lists exactly the peers that
+  hold you up. A leaver counts until you're told of its drop, or remove it.
+- `confirmed()` is the first tick for which you lack anyone's input, including your own. It never
+  goes back. Leavers count here in the same way.
+- For a peer that's with you, `unacknowledged(peer)` runs from the most that its reports have
+  acknowledged to your last slot. Its start never goes back, so you're never asked to send that peer
+  an earlier input again.
 - For a peer that was with you when you quit, `unacknowledged(peer)` stays just as it was, unless
   you remove it. For one that you gave up on in any other way it's empty, even if you then quit.
 - `hear_farewell` gives up on the sender alone, and takes its inputs unless they'd leave a gap. If
-  it fails, it changes nothing. That it gives the same reason as `hear` is only tested.
-- `keep_from()` never goes back either, and stays within the bound above. You're never asked to pass
-  on an input before it, or one that you haven't noted.
+  it fails, it changes nothing.
+- `keep_from()` never goes back, and trails `confirmed()` by at most
+  `prediction_limit + max_delay + 1` ticks. You're never asked to pass on an input before it, or one
+  that you haven't noted.
 - A drop's `end` is the most inputs that you've noted for that peer, and is never before a tick that
   was confirmed.
 - A refused, repeated or overtaken report doesn't end a silence, and a newer one does.
-- `advance` and `hear` give up on a peer exactly when the rules above say to, and a peer that was
-  given up on never comes back. A quitter's report costs you nobody but the quitter. If nobody was
-  missing when you went deaf, your session gives up on nobody, or on everyone at once. That a peer's
-  reports say rightly who dropped it is only tested.
+- `advance` and `hear` give up on a peer exactly when the rules in
+  [When a peer goes](#when-a-peer-goes) say to, taking each report at its word. A peer that was
+  given up on never comes back. The reason that `why_gone` gives is only tested.
+- A quitter's farewell costs you nobody but the quitter.
+- If you stop hearing everyone while nobody is missing, your session gives up on nobody, or on
+  everyone at once.
 - A wait is never more than `max_slowdown_percent` of a tick.
 - You get no wait if, for every peer that's still with you, its newest report says that it has run
   your tick, or a recent one puts it within half a tick of doing so. A report is taken to have
   traveled for half of your round trip or its sender's, whichever is longer.
-- You do get a wait once enough of one peer's reports have come, if all the recent ones put it more
-  than half a tick (and 8 us) behind you, and it hasn't said that it has run your tick. That's
-  unless your settings round the longest wait down to 0. With three or more peers there are two more
-  exceptions, under [Lopsided routes](#lopsided-routes). That those leave even routes alone, that
-  the waits are long enough to work off the lead, and that they die away, are only tested.
+- In a match of two, you do get a wait if you're ahead, unless your settings round it down to 0.
+  You're ahead once enough reports have come, all the recent ones put the other peer more than half
+  a tick (and 8 us) behind you, and it hasn't said that it has run your tick. With more peers that's
+  only tested, since the proof excuses any wait that the check for
+  [lopsided routes](#lopsided-routes) holds back, rightly or not. That waits work off a lead and
+  then die away is only tested too.
 - The delay stays between `min_delay` and `max_delay`, and changes only to a proposed one, at or
   after the tick that was named. A proposal that you make is for the longest delay that you want, or
   that's wanted in the newest report of anyone still with you. Which delay you want, and that it
@@ -239,8 +248,9 @@ These hold whatever calls you make, and whatever the reports and clocks say:
 - Nothing overflows or indexes out of range. The package panics only if it counts more than 2^56
   ticks.
 
-The demo's player is left unchanged by a packet from another match, and never comes back from
-removing a peer by hand with more of its inputs than were agreed.
+The demo's player is left unchanged by a packet from another match. When it removes a peer by hand,
+it checks on every call that it has no more of that peer's inputs than were agreed, and panics if it
+has.
 
 ### Of peers together
 
@@ -251,8 +261,8 @@ farewell, as in the examples above. Packets aren't forged, damaged or left over 
 with the same number.
 
 - A report is never refused, unless its sender was removed or given up on.
-- Every input before `unacknowledged(peer)` has really reached a peer that's with you, so a packet
-  leaves no gap. Nor does such a peer lack any input before `keep_from()` that it still waits for.
+- A peer that's with you really has all your inputs before `unacknowledged(peer)`, so a packet
+  leaves no gap. Nor is it waiting for anyone's input from before your `keep_from()`.
 - A quitter's farewell leaves no gap either. If neither had given up on the other before it quit,
   any one whole farewell that you take leaves you with exactly the inputs that it had given by then.
 - Nobody ever notes an input that a peer gave after quitting, from a packet or as it's passed on.
@@ -260,7 +270,12 @@ with the same number.
   leaver's inputs, and never takes more. So none of them is told of another `end`, whatever is lost
   and whoever else leaves. That drops do get settled is only tested.
 
-These two are proved only of matches with no silence limit, in which nobody gives up on anyone:
+**It isn't proved that peers who hear each other stay together,** and they don't always. Besides the
+splits in [When a peer goes](#when-a-peer-goes), there's a known bug. If a game gives up on two or
+more peers at once, their reports can wrongly tell a peer that stays that it was dropped too. It
+then gives up on that game, with the reason `:gave_up_on_us`. See [REVIEWS.md](REVIEWS.md).
+
+These two are proved only of matches with no silence limit, in which nobody gives up or quits:
 
 - The game never locks up. Once each of the others has asked for advice and its inputs have arrived,
   a peer that none of them is behind runs. If a peer removes you, you have to remove it too.
@@ -272,10 +287,10 @@ These are proved of any two peers that haven't given up on each other, for a ses
 1,000 years old, on clocks that run at the same rate but needn't agree:
 
 - `round_trip(peer)` is the time that a report and its echo really took to be read.
-- A peer that has really run your tick isn't a reason for you to wait, on two conditions. One of the
-  last 16 reports that you heard from it wasn't overtaken, and took less than a tick longer to reach
-  you than the report that it echoes took to reach it. And since sending that, it has run no sooner
-  than its advice said. If that's so of all the others, you get no wait.
+- You get no wait if each of the others has really run your tick, as long as for each of them:
+  - one of the last 16 reports that you heard from it wasn't overtaken, and took less than a tick
+    longer to reach you than the last report of yours that it had read took to reach it
+  - since sending that report, it has run no tick sooner than its advice said.
 
 ## What's only tested
 
@@ -293,7 +308,8 @@ leavers, splits, and routes that differ by pair and by direction, check that:
 - with `note_guess`, the delay comes down in a calm and goes up again in a fight
 - those who stay carry on at full speed as peers leave one after another
 - with the limit set, peers that die, quit, freeze, go deaf or go unheard are dropped, and those who
-  hear each other play on together. A dropped peer doesn't turn them against each other.
+  hear each other play on together. One dropped peer doesn't turn them against each other, though
+  two that are dropped at once can.
 - a quitter's last inputs get through 20% loss, and reach all who stay if only one hears it go
 - whatever mix of cuts, deaths and giving up came before, every drop is settled and nobody is left
   stalled once the network works again
