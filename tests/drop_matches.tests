@@ -198,6 +198,17 @@ test "a game can end that stall by giving up on the peer that it doesn't hear" {
   expect umpire.play_on_together([0, 1])
 }
 
+test "a game that gives up on two peers keeps a third, though a few of its packets are lost" {
+  var umpire = start(4, Settings {})
+  umpire.watch_until(5s)
+  for peer in [2, 3] { umpire.game.machines[0].player.session.give_up(peer) }
+  umpire.cut([0], [1, 2])
+  umpire.watch_until(5_080ms)
+  umpire.game.conditions.cuts.clear()
+  umpire.watch_until(8s)
+  expect umpire.play_on_together([0, 1]) and umpire.play_on_together([2, 3])
+}
+
 test "a peer that quits is dropped at once, with no silence limit" {
   var umpire = start(3, Settings {})
   umpire.watch_until(5s)

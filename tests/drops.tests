@@ -131,6 +131,21 @@ test "nor does it by giving up on one of them before it knows" {
   expect table.reasons(1) == [none, none, :gave_up_on_us]
 }
 
+test "two peers that were dropped together don't turn a third against the one who dropped them" {
+  var table = Table.new(4)
+  for peer in [2, 3] { table.sessions[0].give_up(peer) }
+  table.sessions[3].hear_farewell(
+    0,
+    table.sessions[0].report_for(3, at(0s)),
+    table.sessions[0].unacknowledged(3),
+  )
+
+  table.tell(3, 2)
+  table.tell(2, 1)
+  expect table.reasons(2) == [:gave_up_on_us, none, none, none]
+  expect table.reasons(1) == [none, none, :others_choice, none]
+}
+
 test "a peer that's removed by hand isn't given up on by the others, and gets no farewell" {
   var table = Table.new(3)
   if each(false, true) { table.sessions[0].give_up(2) }
