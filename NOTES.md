@@ -30,6 +30,8 @@
     on an earlier one.
 15. A quitter's farewell leaves no gap after the inputs that its recipient had acknowledged.
 16. No input that a game gives after quitting ever counts in the others' game.
+17. When one game alone gives up on peers, however many, it and those that it kept never drop each
+    other because of that.
 
 ## Other rules that a user would notice
 - Everyone starts at tick 0 and reports to everyone else. Nobody can join later.

@@ -96,7 +96,8 @@ gives up on a peer when:
   the latest one went missing.
 - you call `give_up(peer)`, or `quit()` to give up on everyone. These need no limit.
 - someone who's staying with you reports having given up on it.
-- it reports having given up on you, or having been dropped by someone who's staying with you.
+- it reports having given up on you, or having parted from someone who's staying with you. Reports
+  say who was staying with each leaver, so peers that were dropped together stay together.
 
 That's final. You take nothing more from it, get no waits on its account, and ignore the delay that
 it wanted. Its inputs still hold you to the prediction limit until those who stay all have the
@@ -270,10 +271,8 @@ with the same number.
   leaver's inputs, and never takes more. So none of them is told of another `end`, whatever is lost
   and whoever else leaves. That drops do get settled is only tested.
 
-**It isn't proved that peers who hear each other stay together,** and they don't always. Besides the
-splits in [When a peer goes](#when-a-peer-goes), there's a known bug. If a game gives up on two or
-more peers at once, their reports can wrongly tell a peer that stays that it was dropped too. It
-then gives up on that game, with the reason `:gave_up_on_us`. See [REVIEWS.md](REVIEWS.md).
+**It isn't proved that peers who hear each other stay together,** and they don't always. See the
+splits in [When a peer goes](#when-a-peer-goes).
 
 These two are proved only of matches with no silence limit, in which nobody gives up or quits:
 
@@ -308,8 +307,7 @@ leavers, splits, and routes that differ by pair and by direction, check that:
 - with `note_guess`, the delay comes down in a calm and goes up again in a fight
 - those who stay carry on at full speed as peers leave one after another
 - with the limit set, peers that die, quit, freeze, go deaf or go unheard are dropped, and those who
-  hear each other play on together. One dropped peer doesn't turn them against each other, though
-  two that are dropped at once can.
+  hear each other play on together. Dropped peers don't turn them against each other.
 - a quitter's last inputs get through 20% loss, and reach all who stay if only one hears it go
 - whatever mix of cuts, deaths and giving up came before, every drop is settled and nobody is left
   stalled once the network works again

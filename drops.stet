@@ -3,6 +3,10 @@
 // Every report says whom its sender has given up on, and how many of each one's inputs it has.
 // Whoever has more passes them on. A drop is settled once each peer that's with us has cut off all
 // those that we have, and has just as many as we do. None of us can then get more from anyone.
+//
+// When two peers part, everyone else has to side with one of them. So the news also says who was
+// staying with the leaver. They side with it, and whoever hears it from them chooses in the same
+// way.
 part of lockstep
 
 // Returns how long it is since a peer's newest report was heard, or else since the session started.
@@ -155,13 +159,12 @@ fn Session.follow(edit self, sender: Peer, report: Report) {
   claim if names_nobody(report) { identical(self, old self) }
 
   // Its word must not turn us against the one who dropped it, whose own may be slow to come.
-  if report.gone.any((peer, notice) => notice.parting == :dropped_sender and @links.has(peer)) {
-    return @part_with(sender, :others_choice)
+  if @tells_of(report, :dropped_sender) {
+    return @part_with(sender, :others_choice, @stayers_with_sender(report))
   }
 
-  if report.is_farewell {
-    stayers = Set.of(@links.keys().filter(peer => not report.gone.has(peer)))
-    return @part_with(sender, :gave_up_on_us, stayers)
+  if report.is_farewell or @tells_of(report, :given_up_with_recipient) {
+    return @part_with(sender, :gave_up_on_us, @stayers_with_sender(report))
   }
 
   for peer, notice in report.gone {
@@ -173,11 +176,25 @@ fn Session.follow(edit self, sender: Peer, report: Report) {
     invariant if names_nobody(report) { identical(self, old self) }
 
     match notice.parting {
-      :given_up => @part_with(peer, :others_choice)
-      :dropped_both => @part_with(peer, :gave_up_on_us)
-      :dropped_sender | :removed => {}
+      :given_up => @part_with(peer, :others_choice, notice.stayers)
+      :dropped_both => @part_with(peer, :gave_up_on_us, notice.stayers)
+      :dropped_sender | :given_up_with_recipient | :removed => {}
     }
   }
+}
+
+// Whether a report's sender has parted in this way from a peer that's with us.
+fn Session.tells_of(self, report: Report, parting: Parting) -> Bool {
+  report.gone.any((peer, notice) => notice.parting == parting and @links.has(peer))
+}
+
+// Returns the peers of ours that a report's sender hasn't parted from, and isn't about to. It's
+// about to part from a leaver's stayers, unless that leaver has gone from us too.
+fn Session.stayers_with_sender(self, report: Report) -> Set<Peer> {
+  Set.of(@links.keys().filter(peer => {
+    not report.gone.has(peer)
+      and report.gone.all((leaver, notice) => @gone.has(leaver) or not notice.stayers.has(peer))
+  }))
 }
 
 // Returns the leavers' inputs to put in your next packet to a peer. Like your own, they're listed
@@ -354,10 +371,12 @@ pub spec fn Session.is_up_to_date(self, age: Duration) -> Bool {
   }
 }
 
-// Whether a report's sender hasn't given up on us, or been dropped by someone who's with us.
+// Whether a report's sender hasn't given up on us, or parted from a peer that's with us and was
+// staying with us.
 pub spec fn Session.is_staying(self, report: Report) -> Bool {
-  not report.is_farewell
-    and every peer, notice in report.gone { notice.parting != :dropped_sender or not @has(peer) }
+  not report.is_farewell and every peer, notice in report.gone {
+    notice.parting is not :dropped_sender | :given_up_with_recipient or not @has(peer)
+  }
 }
 
 // Whether a report says that its sender has given up on a peer.

@@ -134,6 +134,15 @@ test "a report that was written before there were drops reads back as one that n
   expect bytes.try_decode<Report>(written) == session.report_for(0, at(1s))
 }
 
+test "a report that was written before notices named stayers reads back as one that names none" {
+  written = try codec.from_hex(
+    "8e19000025022f1e369436f26bf984229343aaf3b4ccb5d0ba6ec725ece0e00200826c5e09bf000200e0001a40420f6062028251321e36c0108200000000"
+  )
+  var session = Session.new([0, 2], at(0ms))
+  session.give_up(2)
+  expect bytes.try_decode<Report>(written) == session.report_for(0, at(1s))
+}
+
 // With these, nobody stalls in a short test.
 const roomy = Settings { tick_length: 20ms, prediction_limit: 1000 }
 

@@ -5,7 +5,7 @@ import ./settings { Peer, Slots, Tick }
 // - `fell_silent`: it was missing, and nobody that we could hear still heard it.
 // - `our_choice`: our game gave up on it.
 // - `others_choice`: someone who was staying with us gave up on it.
-// - `gave_up_on_us`: it dropped us, or quit.
+// - `gave_up_on_us`: it dropped us, went with someone who did, or quit.
 // - `removed`: our game removed it by hand.
 pub type Reason = fell_silent | our_choice | others_choice | gave_up_on_us | removed
 
@@ -15,7 +15,7 @@ pub data Departure {
   // We have its inputs for all ticks before this one.
   received: Tick,
 
-  // If it gave up on us, these are the peers of ours that it was staying with.
+  // The peers that were staying with it, if the news that parted us said so.
   stayers: Set<Peer> = Set(),
 
   // If it was with us when we quit, these are the inputs of ours that it hadn't acknowledged.
@@ -26,11 +26,14 @@ pub data Departure {
 }
 
 pub fn Departure.notice_for(self, recipient: Peer) -> Notice {
+  is_stayer = @stayers.has(recipient)
   parting: Parting = match @reason {
-    :fell_silent | :our_choice | :others_choice => :given_up
-    :gave_up_on_us => if @stayers.has(recipient) { :dropped_sender } else { :dropped_both }
+    :fell_silent | :our_choice => :given_up
+    :others_choice => if is_stayer { :given_up_with_recipient } else { :given_up }
+    :gave_up_on_us => if is_stayer { :dropped_sender } else { :dropped_both }
     :removed => :removed
   }
 
-  Notice { parting, received: @received }
+  // Once it's settled, everyone who's with us has cut it off, so nobody has a side left to choose.
+  Notice { parting, received: @received, stayers: if @is_settled { Set() } else { @stayers } }
 }

@@ -49,12 +49,19 @@ pub data Report {
 }
 
 // How a peer came to leave the sender, who has its inputs for all ticks before `received`.
-pub data Notice { parting: Parting, received: Tick }
+pub data Notice {
+  parting: Parting,
+  received: Tick,
+
+  // Until its drop is settled, the peers that the sender takes to be staying with it.
+  stayers: Set<Peer> = Set(),
+}
 
 // - `given_up`: the sender gave up on it first.
 // - `dropped_sender`: it gave up on the sender, but was staying with the recipient.
 // - `dropped_both`: it gave up on the sender and on the recipient.
 // - `removed`: the sender's game removed it by hand.
-pub type Parting = given_up | dropped_sender | dropped_both | removed
+// - `given_up_with_recipient`: the sender follows someone who gave up on it and on the recipient.
+pub type Parting = given_up | dropped_sender | dropped_both | removed | given_up_with_recipient
 
 pub Report is Bytes

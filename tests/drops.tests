@@ -146,6 +146,15 @@ test "two peers that were dropped together don't turn a third against the one wh
   expect table.reasons(1) == [none, none, :others_choice, none]
 }
 
+test "two peers that were dropped together stay together, though one hears it from a bystander" {
+  var table = Table.new(4)
+  for peer in [2, 3] { table.sessions[0].give_up(peer) }
+  for (from, to) in [(0, 3), (3, 1), (1, 2), (2, 3), (1, 0)] { table.tell(from, to) }
+  expect table.reasons(2) == [none, :gave_up_on_us, none, none]
+  expect table.reasons(3) == [:gave_up_on_us, :gave_up_on_us, none, none]
+  expect table.reasons(0) == [none, none, :our_choice, :our_choice]
+}
+
 test "a peer that's removed by hand isn't given up on by the others, and gets no farewell" {
   var table = Table.new(3)
   if each(false, true) { table.sessions[0].give_up(2) }

@@ -36,11 +36,13 @@ fn Room.deliver(edit self, letter: Letter) {
   }
 }
 
-// Sends a few reports. After each, that one or any earlier one arrives.
+// Sends a few reports, and settles what drops it can. After each, that report or any earlier one
+// arrives.
 fn Room.stir(edit self) {
   for _ in 0..@rng.below(20) {
     from = @rng.below(@sessions.size)
     to = @pick_other_than(from)
+    _ = @sessions[from].advance(at(0s))
     @letters.push(@write(from, to))
     index = if @rng.chance(0.7) { @letters.size - 1 } else { @rng.below(@letters.size) }
     @deliver(@letters[index])
