@@ -252,25 +252,51 @@ test "on a bad network, a peer that never starts is dropped, and each side of a 
   expect umpire.play_on_together([0, 1]) and umpire.play_on_together([2, 3])
 }
 
-// This is a limit that README.md gives. With jitter, routes that are cut at once still fall silent
-// at different times.
-test "two peers that stop hearing the rest, in turn or at once, can split those who hear everyone" {
-  (gap, jitter) = each((50ms, 0ms), (0ms, 30ms))
-  var splits = 0
-  for seed in 1..6 {
-    var umpire = start(4, limited, Conditions { jitter }, seed)
-    umpire.watch_until(5s)
-    umpire.cut([0], [2, 3])
-    umpire.watch_until(5s + gap)
-    umpire.cut([1], [2, 3])
-    umpire.watch_until(10s)
-    expect umpire.play_on_together([2, 3])
-    if umpire.play_on_together([0, 1]) { continue }
-    expect umpire.play_on_together([0]) and umpire.play_on_together([1])
-    splits += 1
+// With jitter, routes that are cut at once still fall silent at different times.
+test "two peers that stop hearing the rest, in turn or at once, leave both groups whole" {
+  set_time_limit(120s)
+  rest = List.filled_by(each(2, 3), peer => peer)
+  deaf = [rest.size, rest.size + 1]
+  conditions = Conditions { latency: 30ms, jitter: 20ms }
+  var umpire = start(rest.size + 2, limited, conditions, seed: each(1..31))
+  umpire.watch_until(5s)
+  umpire.cut([0], deaf)
+  umpire.watch_until(5s + each(0ms, 50ms, 1s))
+  umpire.cut(rest, deaf)
+  umpire.watch_until(10s)
+  expect umpire.play_on_together(rest) and umpire.play_on_together(deaf)
+}
+
+test "an outage between two houses that ends right at the limit parts no housemates" {
+  set_time_limit(120s)
+  var umpire = start(4, limited, Conditions { jitter: 30ms }, seed: each(1..51))
+  umpire.watch_until(5s)
+  umpire.split([0, 1], [2, 3])
+  umpire.watch_until(7_020ms)
+  umpire.game.conditions.cuts.clear()
+  umpire.watch_until(10_020ms)
+  expect umpire.game.are_together(0, 1) and umpire.game.are_together(2, 3)
+}
+
+test "two peers that die a second apart are both dropped within the limit of the second" {
+  var umpire = start(5, limited, Conditions { latency: 30ms, jitter: 20ms }, seed: each(1..6))
+  for (time, leaver) in [(5s, 4), (6s, 3)] {
+    umpire.watch_until(time)
+    umpire.game.leave(leaver)
   }
 
-  expect splits > 0
+  umpire.watch_until(8_300ms)
+  expect umpire.play_on_together([0, 1, 2])
+}
+
+// The last packet takes a trip, and then so do the news that it's missing and the news of its drop.
+test "a single peer that dies is dropped within three trips of the limit" {
+  players = each(2, 3, 5)
+  var umpire = start(players, limited, Conditions { latency: 30ms, jitter: 20ms }, seed: each(1..6))
+  umpire.watch_until(5s)
+  umpire.game.leave(players - 1)
+  umpire.watch_until(7_150ms)
+  expect umpire.play_on_together(List.filled_by(players - 1, peer => peer))
 }
 
 test "the stalls of one drop after another don't raise the delay" {

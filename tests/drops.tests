@@ -393,6 +393,25 @@ test "a peer that goes deaf doesn't act on an old report, which would turn the o
   for stayer in [0, 1] { expect table.reasons(stayer) == [none, none, :gave_up_on_us] }
 }
 
+test "nor do two that go deaf together, though they still hear each other" {
+  var table = Table.new(4, limited)
+
+  // Peer 1 hasn't heard peer 0 for a while, and says so in the last reports that the two hear.
+  table.tell_at(2s, [(0, 2), (0, 3), (2, 1), (3, 1)])
+  table.tell_at(2_050ms, [(1, 2), (1, 3)])
+  table.tell_at(3s, [(0, 1), (1, 0), (2, 0), (3, 0)])
+  for time in [4s, 4_050ms] {
+    table.tell_at(time, [(2, 3), (3, 2)])
+    _ = table.drops(2)
+    table.tell(2, 1)
+  }
+
+  table.tell(1, 0)
+  for stayer in [0, 1] {
+    expect table.reasons(stayer) == [none, none, :gave_up_on_us, none]
+  }
+}
+
 test "a leaver's inputs that are passed on late, a few at a time, don't call for more delay" {
   var table = Table.with_leaver([9, 0])
   table.tell(0, 1)
