@@ -475,3 +475,41 @@ test "however the others go, those who hear each other drop them and play on tog
   umpire.watch_until(umpire.next_turn_at() + 3s)
   expect umpire.play_on_together(stayers)
 }
+
+// Something befalls the routes from some peers to others, which are picked by the bits of a byte.
+// It's followed by a pause, in units of 2 ms.
+data Outage { is_mended: Bool, senders: u8, recipients: u8, pause: u8 }
+
+type Outages = List<Outage> where it.size <= 8
+
+test "whatever befalls the routes between houses, housemates who hear each other stay together" (
+  more_players: Small,
+  has_third_house: Bool,
+  outages: Outages,
+  seed: Int,
+) {
+  set_time_limit(120s)
+  peers = List.filled_by(4 + more_players % 3, peer => peer)
+  houses = if has_third_house { 3 } else { 2 }
+  var umpire =
+    start(peers.size, Settings { silence_limit: 300ms }, Conditions { jitter: 30ms }, seed)
+  for outage in outages {
+    for from in peers.filter(peer => (outage.senders >> peer) & 1 == 0) {
+      for to in peers.filter(peer => (outage.recipients >> peer) & 1 == 0) {
+        edit cuts = umpire.game.conditions.cuts
+        if outage.is_mended { _ = cuts.swap_remove((from, to)) }
+        if not outage.is_mended and from % houses != to % houses { cuts.add((from, to)) }
+      }
+    }
+
+    umpire.watch_until(umpire.next_turn_at() + 2ms * outage.pause)
+  }
+
+  umpire.game.conditions.cuts.clear()
+  umpire.watch_until(umpire.next_turn_at() + 1s)
+  for me in peers {
+    side = peers.filter(peer => umpire.why_gone(me, peer) is none)
+    expect umpire.play_on_together(side)
+    expect peers.all(peer => peer % houses != me % houses or side.has(peer))
+  }
+}
