@@ -32,6 +32,8 @@
 16. No input that a game gives after quitting ever counts in the others' game.
 17. When one game alone gives up on peers, however many, it and those that it kept never drop each
     other because of that.
+18. Peers that stop hearing all the rest never make the rest drop each other, so long as the rest
+    hear each other.
 
 ## Other rules that a user would notice
 - Everyone starts at tick 0 and reports to everyone else. Nobody can join later.

@@ -91,9 +91,9 @@ settings. A report has no checksum, so catching damaged packets is your job.
 started. Set `silence_limit`, and a peer that's been silent for that long is *missing*. Your session
 gives up on a peer when:
 
-- it's missing, and each of the others is missing too or reports it missing. While someone still
-  hears it, the stall goes on. Unless everyone is missing, you must also have heard somebody since
-  the latest one went missing.
+- it's missing, and each peer that isn't has reported everyone who is as missing too, in a report
+  that you heard after they went missing. So you give up on all the missing at once, and while
+  someone still hears one of them, the stall goes on.
 - you call `give_up(peer)`, or `quit()` to give up on everyone. These need no limit.
 - someone who's staying with you reports having given up on it.
 - it reports having given up on you, or having parted from someone who's staying with you. Reports
@@ -149,12 +149,6 @@ before you call `advance`.
 **A split network can't be told from peers that have left.** Each side drops the other and plays on
 by itself, even a side of one. If only one side may go on, such as the larger, your game has to
 decide that.
-
-**Two peers that stop hearing the rest can split them.** Suppose that the two still hear each other,
-and their own packets still get out. They give up on whoever went missing first, and the rest follow
-them and drop that peer too, though they hear it. That happens when the two stop hearing the rest
-one after another, and also when they stop all at once, since the last packets that they heard
-needn't have come together.
 
 ### Quitting
 
@@ -271,8 +265,7 @@ with the same number.
   leaver's inputs, and never takes more. So none of them is told of another `end`, whatever is lost
   and whoever else leaves. That drops do get settled is only tested.
 
-**It isn't proved that peers who hear each other stay together,** and they don't always. See the
-splits in [When a peer goes](#when-a-peer-goes).
+**It isn't proved that peers who hear each other stay together.**
 
 These two are proved only of matches with no silence limit, in which nobody gives up or quits:
 

@@ -31,34 +31,30 @@ fn Session.give_up_on_silent(edit self, time: Duration) {
   claim every peer, _ in old @links { @has(peer) == not (old self).is_lost(peer, time) }
   claim if @settings.silence_limit is none { identical(self, old self) }
 
+  // It's all of them or none. Those that are left out might hear the rest, and would follow us in
+  // dropping them.
   missing = @missing(time)
-  prove @has_current_news(missing) == @is_up_to_date(time)
-  if missing.is_empty() or not @has_current_news(missing) { return }
+  if missing.is_empty() or not @is_heard_by_nobody(missing) { return }
 
-  lost = missing.filter(peer => {
-    @links.all((other, link) => missing.has(other) or link.reports_missing(peer))
-  })
-
-  prove every peer: Peer { lost.has(peer) == @is_lost(peer, time) }
-
-  for peer in lost {
+  for peer in missing {
     invariant @only_gives_up(old self) and @owes_the_same(old self)
     invariant every other, _ in old @links {
-      @has(other) == (_rest.has(other) or not lost.has(other))
+      @has(other) == (_rest.has(other) or not missing.has(other))
     }
 
     @part_with(peer, :fell_silent)
   }
 }
 
-// If we've gone deaf, the last reports that we have may tell of an outage that's long over, and the
-// others would follow us in acting on them. So we go by reports only while we still hear somebody.
-fn Session.has_current_news(self, missing: Set<Peer>) -> Bool {
-  @links.all((peer, _) => missing.has(peer)) or @links.any((peer, heard) => {
-    not missing.has(peer) and @links.all((other, link) => {
-      not missing.has(other) or link.is_missing(heard.heard_at(), @settings)
+// If we've stopped hearing someone, its last report may tell of an outage that's long over. So a
+// report counts against a peer only if we heard it after that peer went missing.
+fn Session.is_heard_by_nobody(self, missing: Set<Peer>) -> Bool {
+  @links.all(
+    (other, witness) => missing.has(other) or @links.all((peer, link) => {
+      not missing.has(peer)
+        or (witness.reports_missing(peer) and link.is_missing(witness.heard_at(), @settings))
     })
-  })
+  )
 }
 
 // Gives up on a peer for good, and has those who stay with us do the same. If we already have, this
@@ -353,20 +349,15 @@ pub spec fn Session.is_missing(self, peer: Peer, age: Duration) -> Bool {
     and age - (link.newest?.at else 0s) >= limit
 }
 
-// Whether a peer is missing, and each of the others is missing too or reports it missing.
+// Whether a peer is missing, and each peer that isn't has since said the same of all who are.
 pub spec fn Session.is_lost(self, peer: Peer, age: Duration) -> Bool {
-  @is_missing(peer, age)
-    and (every other, link in @links {
-      @is_missing(other, age) or (link.newest is some(heard) and heard.report.missing.has(peer))
-    })
-    and @is_up_to_date(age)
-}
-
-// Whether everyone is missing, or we've heard from someone since the latest of them went missing.
-pub spec fn Session.is_up_to_date(self, age: Duration) -> Bool {
-  (every other, _ in @links { @is_missing(other, age) }) or any other, link in @links {
-    not @is_missing(other, age) and every silent, _ in @links {
-      if @is_missing(silent, age) { @is_missing(silent, link.newest?.at else 0s) }
+  @is_missing(peer, age) and every other, link in @links {
+    @is_missing(other, age) or every silent, _ in @links {
+      if @is_missing(silent, age) {
+        link.newest is some(heard)
+          and heard.report.missing.has(silent)
+          and @is_missing(silent, heard.at)
+      }
     }
   }
 }

@@ -359,20 +359,24 @@ fn Table.tell_at(edit self, time: Duration, routes: [(Peer, Peer)]) {
   for (from, to) in routes { @tell(from, to) }
 }
 
-test "a missing peer is given up on only if each of the others is missing or reports it missing" {
+test "the missing are given up on together, and only if each of the others reports them all missing" {
   var table = Table.new(4, limited)
-  table.tell_at(1s, [(0, 1), (0, 2), (1, 2), (2, 1)])
-  (is_heard_by_2, is_2_missing) = (each(false, true), each(false, true))
-  if is_heard_by_2 { table.tell(3, 2) }
+  table.tell_at(1s, [(0, 1), (0, 2), (1, 2)])
+  (is_3_heard_by_2, is_2_heard_by_1) = (each(false, true), each(false, true))
+  if is_3_heard_by_2 { table.tell(3, 2) }
+  if is_2_heard_by_1 { table.tell(2, 1) }
   table.tell_at(2s, [(1, 0)])
+  is_2_missing = each(false, true)
   if not is_2_missing { table.tell(2, 0) }
 
   _ = table.drops(0)
   expect table.reasons(0)
-    == if is_heard_by_2 and not is_2_missing {
-      [none, none, none, none]
-    } else {
+    == if is_2_missing and not is_2_heard_by_1 {
+      [none, none, :fell_silent, :fell_silent]
+    } else if not is_2_missing and not is_3_heard_by_2 {
       [none, none, none, :fell_silent]
+    } else {
+      [none, none, none, none]
     }
 }
 
