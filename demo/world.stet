@@ -1,5 +1,5 @@
 // Runs players against each other on a made-up network, in made-up time.
-import lockstep { Advice, Peer, Settings }
+import lockstep { Action, Advice, Peer, Settings }
 import random
 import ./player { Input, Packet, Player }
 
@@ -27,8 +27,11 @@ pub data Machine {
   player: Player,
   input: Input = 0,
 
-  // When it will next ask for advice. Put this off to make it start late, or freeze.
+  // When it will next read the network. Put this off to make it start late, or freeze.
   due_at: Duration = 0s,
+
+  // With none, it wakes at the very moment that a tick is due.
+  frames: Frames? = none,
 
   // How much longer than it should each of its ticks takes.
   drag: Duration = 0s,
@@ -36,6 +39,10 @@ pub data Machine {
   // When it died. Nobody is told.
   left_at: Duration? = none,
 }
+
+// A game that's driven by frames reads the network on each one, and then plays any ticks that are
+// due.
+pub data Frames { length: Duration, tick_due_at: Duration }
 
 // A machine reads the packets that have reached it, and then asks for advice.
 pub data Turn { peer: Peer, packets: List<Packet>, advice: Advice }
@@ -70,24 +77,54 @@ pub fn World.new(
   World { conditions, machines, rng: random.new(seed) }
 }
 
-// Gives a turn to the machine that's due first.
-pub fn World.step(edit self) -> Turn {
-  peer = @stayers().min_by(stayer => @machines[stayer].due_at) else panic("there are no players")
-  @time = max(@time, @machines[peer].due_at)
-  now = clock_of(peer, @time)
-  packets = @take_packets_for(peer)
+// Has a machine that hasn't started make its session on its first frame, and go by frames from
+// then.
+pub fn World.drive_by_frames(edit self, peer: Peer, length: Duration, first_at: Duration = 0s) {
+  settings = @machines[peer].player.session.settings
+  @machines[peer] = Machine {
+    player: Player.new(peer, @machines.size, clock_of(peer, first_at), settings),
+    due_at: first_at,
+    frames: Frames { length, tick_due_at: first_at },
+  }
+}
 
-  edit machine = @machines[peer]
-  for packet in packets { machine.player.receive(packet, now) }
-  if @rng.chance(@conditions.restlessness) { machine.input +%= 1 }
-  advice = machine.player.play(machine.input, now)
-  machine.due_at = @time + match advice.action {
-    :run(run) => machine.player.session.settings.tick_length + run.wait + machine.drag
-    :stall => stall_retry
+// Gives a turn to the first machine that has a tick due.
+pub fn World.step(edit self) -> Turn {
+  loop {
+    peer = @stayers().min_by(stayer => @machines[stayer].due_at) else panic("there are no players")
+    @time = max(@time, @machines[peer].due_at)
+    now = clock_of(peer, @time)
+    packets = @take_packets_for(peer)
+
+    edit machine = @machines[peer]
+    for packet in packets { machine.player.receive(packet, now) }
+    if machine.frames is some(frames) and frames.tick_due_at > @time {
+      machine.due_at = @time + frames.length
+      continue
+    }
+
+    if @rng.chance(@conditions.restlessness) { machine.input +%= 1 }
+    advice = machine.player.play(machine.input, now)
+    machine.schedule(advice.action, @time)
+    for packet in machine.player.packets(now) { @send(packet) }
+    return Turn { peer, packets, advice }
+  }
+}
+
+// A game that's driven by frames makes up for a late tick, but not for a stall.
+fn Machine.schedule(edit self, action: Action, time: Duration) {
+  pause: Duration? = match action {
+    :run(run) => @player.session.settings.tick_length + run.wait + @drag
+    :stall => none
   }
 
-  for packet in machine.player.packets(now) { @send(packet) }
-  Turn { peer, packets, advice }
+  if edit @frames is some(frames) {
+    frames.tick_due_at =
+      pause.map(length => frames.tick_due_at + length) else (time + frames.length)
+    @due_at = if frames.tick_due_at <= time { time } else { time + frames.length }
+  } else {
+    @due_at = time + (pause else stall_retry)
+  }
 }
 
 // The packets that it has already sent are still delivered.
