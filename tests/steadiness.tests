@@ -48,3 +48,29 @@ test "a game that's driven by frames runs 60 ticks a second, whatever its frame 
   tally = play_until(edit game, 10s)
   expect tally.stalls == 0 and tally.ticks.all(ticks => 597 <= ticks <= 601)
 }
+
+// Peer 1 freezes once in each period. This returns the delays from `start` to `end`.
+fn delays_with_freezes(
+  edit game: World,
+  freeze: Duration,
+  period: Duration,
+  start: Duration,
+  end: Duration,
+) -> List<Int> {
+  var delays = List<Int>()
+  for count in 1..=end / period {
+    tally = play_until(edit game, period * count)
+    if period * count > start { delays += tally.delays }
+    game.machines[1].due_at += freeze
+  }
+
+  delays
+}
+
+test "a machine that freezes every second doesn't swing the delay" {
+  (prediction_limit, latency, freeze, longest) = each((0, 20ms, 200ms, 4), (8, 100ms, 300ms, 6))
+  var game = World.new(2, Settings { prediction_limit }, Conditions { latency })
+  delays = delays_with_freezes(edit game, freeze, period: 1s, start: 30s, end: 120s)
+  expect delays.all(delay => 2 <= delay <= longest)
+  expect delays.chunks_by(delay => delay).size - 1 <= 2
+}
