@@ -74,3 +74,32 @@ test "a machine that freezes every second doesn't swing the delay" {
   expect delays.all(delay => 2 <= delay <= longest)
   expect delays.chunks_by(delay => delay).size - 1 <= 2
 }
+
+type Small = Int where 0 <= it <= 8
+
+// A freeze is in units of 2 ms, and the play between two is in units of 0.1 s beyond half a second.
+data Hiccups { freeze: u8, calm: Small }
+
+// Every guess is wrong, so the right delay is the one that just covers the latency.
+test "however often and long a machine freezes, the delay is within two ticks of the latency" (
+  hiccups: Hiccups,
+  has_third_player: Bool,
+  has_frames: Bool,
+  prediction_limit: Small,
+  latency_ms: u8,
+) {
+  set_time_limit(120s)
+  settings = Settings { prediction_limit, max_delay: 40 }
+  latency = 1ms + 500us * latency_ms
+  players = if has_third_player { 3 } else { 2 }
+  var game = World.new(players, settings, Conditions { latency, restlessness: 1.0 })
+  if has_frames {
+    for peer in 0..players { game.drive_by_frames(peer, 8ms) }
+  }
+
+  freeze = 2ms * hiccups.freeze
+  period = freeze + 500ms + 100ms * hiccups.calm
+  delays = delays_with_freezes(edit game, freeze, period, start: 15s, end: 25s)
+  covering = latency.micros().ceil_div(settings.tick_length.micros())
+  expect delays.all(delay => covering - 2 <= delay <= covering + 2)
+}
