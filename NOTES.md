@@ -69,10 +69,12 @@
 - A stall isn't pacing. A peer that's behind can still stall for want of inputs.
 - A peer wants a longer delay after three reviews in a row call for one, and a shorter one after
   five. A change has to save at least a quarter of a tick's cost.
-- While a peer reports that it's plainly behind us, lateness counts for no more than half our
-  longest round trip plus half a tick. So the delay follows the latency and not the slow machine,
-  but it leaves no margin for lost packets until that peer has caught up. If the other routes show
-  that one takes over half a tick more than half its round trip, that extra counts too.
+- While a peer is plainly behind us, and for 60 ticks after any machine loses time, lateness counts
+  for no more than half our longest round trip plus half a tick. So the delay follows the latency
+  and not the machines. If the other routes show that one takes over half a tick more than half its
+  round trip, that extra counts too.
+- A machine loses time when it falls behind its own schedule by over half a tick more than a frame
+  or a tick, whichever is longer, at once or bit by bit. Stalls and waits don't count.
 - While everyone is stalling for want of delay, a lead can't be told from a slow route. So the first
   change may be to twice the delay that's needed, until five reviews have called for less.
 - How often guesses are wrong is taken to be one in ten at first. It's learned from rollbacks, and

@@ -14,6 +14,7 @@ import ./core/link { Link }
 import ./core/pacing
 import ./core/proposal as proposals
 import ./core/report as reports
+import ./core/rhythm { Rhythm }
 import ./core/settings { later_tick }
 import ./core/tuner { Tuner }
 
@@ -100,6 +101,7 @@ pub type Session {
   // The peers that are still with us, and those that no longer are.
   links: Map<Peer, Link>,
   gone: Map<Peer, Departure> = Map(),
+  rhythm: Rhythm = Rhythm.new(),
   meter: Meter = Meter.new(),
   tuner: Tuner,
 }
@@ -273,6 +275,7 @@ pub fn Session.advance(edit self, now: MonotonicTime) -> Advice {
     before_settling.awaited_from(peer) == (old self).awaited_from(peer)
   }
 
+  @rhythm.note_turn(time, if @was_stalled { none } else { @due_at }, @settings)
   if @tick >= @proposal.from_tick { @delay = @proposal.delay }
 
   // The slots come first, even in a stall, or peers that can't guess would wait for each other.
@@ -330,13 +333,18 @@ fn Session.measure(edit self, time: Duration) {
 }
 
 // A peer that's behind us is late whatever the delay, since we'd only use a longer one to get
-// further ahead. So while one is, we count no more lateness than there would be if it weren't: that
-// of the longest route, and the half tick that pacing leaves alone.
+// further ahead. Nor would a delay help with a machine that freezes, even our own. So then we count
+// no more lateness than there would be otherwise: that of the longest route, and the half tick that
+// pacing leaves alone.
 fn Session.most_lateness(self) -> Duration? {
-  if not @links.any((_, link) => link.is_trailing()) { return none }
+  if not (@has_anyone_lost_time() or @links.any((_, link) => link.is_trailing())) { return none }
   mean_start = @mean_start()
   longest = try @links.filter_map((_, link) => link.transit(mean_start, @settings)).max()
   longest + @settings.tick_length / 2
+}
+
+fn Session.has_anyone_lost_time(self) -> Bool {
+  @rhythm.has_lost_time() or @links.any((_, link) => link.has_lost_time())
 }
 
 // Proposes the longest delay that anyone wants.
@@ -534,6 +542,7 @@ pub fn Session.report_for(self, peer: Peer, now: MonotonicTime) -> Report fails 
     tick: @tick,
     due_in,
     is_trailing: link.is_plainly_ahead(@tick, due_in, @was_stalled or @was_slowed, @settings),
+    has_lost_time: @rhythm.has_lost_time(),
     received: link.received,
     round_trip: link.round_trip,
     sent_at,

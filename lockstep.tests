@@ -289,6 +289,16 @@ test "while a peer is behind, lateness counts for half the longest round trip an
   expect session.most_lateness() == if is_trailing { 100ms / 2 + 10ms } else { none }
 }
 
+test "that's so after any machine freezes too, and its reports say that it did" {
+  var session = after_a_second([1])
+  (is_ours, is_theirs) = (each(false, true), each(false, true))
+  now = if is_ours { 1_200ms } else { 1s }
+  session.hear(1, Report { ..report_at(now, origin: 0ms), has_lost_time: is_theirs }, at(now))
+  _ = session.advance(at(now))
+  expect session.most_lateness() == if is_ours or is_theirs { 60ms / 2 + 10ms } else { none }
+  expect session.report_for(1, at(now)).has_lost_time == is_ours
+}
+
 test "nobody is slowed for a peer whose distance is unknown" {
   var session = after_a_second([1])
   session.hear(1, Session.new([0], at(0ms), roomy).report_for(0, at(0ms)), at(1s))

@@ -22,7 +22,7 @@ pub data Standing {
   // We have everyone's inputs for all ticks before this one.
   confirmed: Tick,
 
-  // While a peer is behind us, the most lateness that the network can be blamed for.
+  // While a machine is at fault, the most lateness that the network can be blamed for.
   most_lateness: Duration?,
   was_stalled: Bool,
 }

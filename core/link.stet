@@ -146,6 +146,8 @@ pub fn Link.is_plainly_ahead(
 // Whether the peer has told us that it's plainly behind us.
 pub fn Link.is_trailing(self) -> Bool { @newest?.report.is_trailing else false }
 
+pub fn Link.has_lost_time(self) -> Bool { @newest?.report.has_lost_time else false }
+
 // Returns how much longer than half a round trip the peer's reports take to reach us, as far as the
 // other routes show, or 0 if they show nothing.
 //

@@ -15,6 +15,9 @@ pub data Report {
   // Whether the sender is plainly behind the recipient, which makes its inputs late.
   is_trailing: Bool,
 
+  // Whether the sender's machine has lately frozen or run too slowly, which does too.
+  has_lost_time: Bool = false,
+
   // The sender has the recipient's inputs for all ticks before this one.
   received: Tick,
 

@@ -1,0 +1,45 @@
+// Watches when our own game asks for advice, which shows whether its machine keeps up.
+//
+// The others can't tell a machine that froze from a network that held its packets up, and only the
+// second calls for more delay. But the machine itself can, since it was late for its own ticks.
+import ./settings { Settings }
+
+// A loss of time counts for this many ticks. By then pacing has seen any lead that it left, and a
+// slow machine has lost some more.
+const ticks_to_recover = 60
+
+pub type Rhythm {
+  // When the game last asked, and the latest gap between two of its turns that weren't at once.
+  last_at: Duration = 0s,
+  gap: Duration = 0s,
+
+  // How far it has fallen behind its schedule, since it last stalled or was found to have lost
+  // time.
+  behind: Duration = 0s,
+  ticks_left: Size = 0,
+}
+
+pub fn Rhythm.new() -> Rhythm { Rhythm {} }
+
+// Records a turn whose tick was due then, or with none, one that follows a stall.
+pub fn Rhythm.note_turn(edit self, now: Duration, due_at: Duration?, settings: Settings) {
+  if due_at is some(due) {
+    @behind = max(@behind + (now - due), 0s)
+    @ticks_left = max(@ticks_left - 1, 0)
+  } else {
+    @behind = 0s
+  }
+
+  // A game that's driven by frames is up to a frame late, and has lost nothing by that.
+  late = if due_at is none { now - @last_at } else { @behind }
+  if late > max(@gap, settings.tick_length) + settings.tick_length / 2 {
+    @behind = 0s
+    @ticks_left = ticks_to_recover
+  }
+
+  if now > @last_at { @gap = now - @last_at }
+  @last_at = now
+}
+
+// Whether the machine has lately frozen, or run too slowly.
+pub fn Rhythm.has_lost_time(self) -> Bool { @ticks_left > 0 }
