@@ -103,3 +103,19 @@ test "however often and long a machine freezes, the delay is within two ticks of
   covering = latency.micros().ceil_div(settings.tick_length.micros())
   expect delays.all(delay => covering - 2 <= delay <= covering + 2)
 }
+
+test "three games that are driven by frames stop waiting for each other" {
+  var game = framed(33_334us, [0ms, 8ms, 16ms])
+  _ = play_until(edit game, 2m)
+  tally = play_until(edit game, 3m)
+  expect tally.stalls == 0 and tally.waited.all(waited => waited <= 1ms)
+}
+
+// Each game is now and then a frame later or sooner than the other, as its frames slip past its
+// ticks.
+test "so do two, whose frames are nearly as long as their ticks" {
+  var game = framed(each(16_393us, 16_650us, 33_367us), [0ms, 40ms])
+  _ = play_until(edit game, 2m)
+  tally = play_until(edit game, 3m)
+  expect tally.stalls == 0 and tally.waited.all(waited => waited <= 1ms)
+}
