@@ -119,3 +119,28 @@ test "so do two, whose frames are nearly as long as their ticks" {
   tally = play_until(edit game, 3m)
   expect tally.stalls == 0 and tally.waited.all(waited => waited <= 1ms)
 }
+
+const frame_rates = [
+  20, 24, 25, 30, 40, 45, 48, 50, 55, 59, 60, 61, 72, 75, 85, 90, 100, 120, 144, 240,
+]
+
+// Two to four games with one frame rate. The latency is in units of 0.3 ms, and each first frame is
+// in units of 0.2 ms.
+data Screens { rate: u8, more_players: Small, latency: u8, first_frames: [u8; 4] }
+
+// Returns what happens once the match has had time to settle.
+fn Screens.settle(self, settings: Settings, restlessness: F64) -> Tally {
+  length = 1s / frame_rates[@rate % frame_rates.size]
+  first_frames = @first_frames[..2 + @more_players % 3].map(first => 200us * first)
+  conditions = Conditions { latency: 1ms + 300us * @latency, restlessness }
+  var game = framed(length, first_frames, settings, conditions)
+  _ = play_until(edit game, 25s)
+  play_until(edit game, 35s)
+}
+
+// With this delay nobody stalls, so only waits can hold a peer back.
+test "waits die away at any common frame rate" (screens: Screens) {
+  set_time_limit(120s)
+  tally = screens.settle(Settings { min_delay: 10, first_delay: 10 }, restlessness: 0.1)
+  expect tally.waited.all(waited => waited <= 1ms)
+}
