@@ -1,10 +1,10 @@
 # Notes
 
 ## Open questions about the spec
-- **Does "whoever gets such a farewell" include a peer that has already given up on the quitter?**
-  We take it that it doesn't, since rules 9 and 13 come first: it may have reported how many of the
-  quitter's inputs it has, and another may have settled on that. It still gets the last inputs if
-  someone who stays took them. If nobody did, they don't count.
+- **May two games that are driven by frames leave a lead of up to a tick alone, as three may?** The
+  ticket allows it only for three or more. But at frame rates near the tick rate, such as 61 a
+  second, two also waited for each other for good, against rule 7. So it goes by whether a game is
+  driven by frames, and not by how many peers it has. Other games still leave only half a tick.
 
 ## Rules that must always hold
 1. Every tick gets exactly one input from me, even when the delay grows or shrinks, and whatever I
@@ -15,7 +15,8 @@
 5. The game never locks up: once the inputs that were sent arrive, whoever is furthest behind runs.
 6. We all change to the same delay, at a tick named in advance, and within the limits that we set.
    The cases in which some of us may switch on another tick are listed below.
-7. On a steady network, a match whose machines keep up returns to full speed.
+7. On a steady network, a match whose machines keep up returns to full speed, whether or not it's
+   driven by frames.
 8. A report with another match number changes nothing in my session.
 9. Those who play on together agree on each leaver's last input, whatever is lost and whoever else
    leaves.
@@ -65,7 +66,9 @@
 - Under jitter, a small wait can still come now and then, less and less often.
 - Pacing is by the slowest peer, and goes by the least lead that its recent reports show. Those are
   at least the last 16 that timed a round trip, and span at least two round trips. There's no pacing
-  until there are that many. A lead of up to half a tick is left alone.
+  until there are that many.
+- A game is taken to be driven by frames, for the rest of the match, once it has asked for its ticks
+  sooner than they were due by more than an eighth of a tick in all.
 - A stall isn't pacing. A peer that's behind can still stall for want of inputs.
 - A peer wants a longer delay after three reviews in a row call for one, and a shorter one after
   five. A change has to save at least a quarter of a tick's cost.

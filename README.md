@@ -176,6 +176,18 @@ The recipient takes them with `hear_farewell`, as above. They count toward `drop
 passed on like any others, so it's enough for one peer that stays to take them. Plain `hear` drops
 the quitter without them, and a peer that has already given up on it refuses the farewell.
 
+## Frames and freezes
+
+Your game may be driven by frames. On each one, read the network, and then call `advance` for each
+tick that's due. Count each tick from when the last one was due, and after a stall, try again on the
+next frame. The session notices that you make up for late ticks, so there's nothing to set.
+
+Pacing leaves a lead of up to half a tick alone. **If your game is driven by frames, it leaves up to
+a whole tick,** however many peers there are. A wait can put such a game back by a tick at once, so
+working off less would only put someone else ahead.
+
+A machine that freezes or runs slowly makes the others stall, but doesn't drive up the delay.
+
 ## Lopsided routes
 
 No peer can time one direction of a route alone, so one that's slower one way than the other makes a
@@ -231,8 +243,8 @@ These hold whatever calls you make, and whatever the reports and clocks say:
   traveled for half of your round trip or its sender's, whichever is longer.
 - In a match of two, you do get a wait if you're ahead, unless your settings round it down to 0.
   You're ahead once enough reports have come, all the recent ones put the other peer more than half
-  a tick (and 8 us) behind you, and it hasn't said that it has run your tick. With more peers that's
-  only tested, since the proof excuses any wait that the check for
+  a tick (and 8 us) behind you, and it hasn't said that it has run your tick. If you've ever asked
+  for a tick before it was due, it may take a whole tick. With more peers that's only tested, since the proof excuses any wait that the check for
   [lopsided routes](#lopsided-routes) holds back, rightly or not. That waits work off a lead and
   then die away is only tested too.
 - The delay stays between `min_delay` and `max_delay`, and changes only to a proposed one, at or

@@ -150,6 +150,7 @@ pub type Session {
   }
 
   claim every pub method except [advance] { @delay == old @delay }
+  claim every pub method except [advance] { @rhythm.has_frames == old @rhythm.has_frames }
 
 // Starts at tick 0. `others` has every peer but this one.
 pub fn Session.new(
@@ -159,6 +160,7 @@ pub fn Session.new(
 ) -> Session {
   claim result.tick == 0 and result.next_slot == 0 and result.settings == settings
   claim result.delay == settings.first_delay and result.gone.is_empty()
+  claim not result.rhythm.has_frames
   claim every _, link in result.links { link.gone.is_empty() }
   claim result.proposal == Proposal { from_tick: 0, delay: settings.first_delay }
   claim every peer: Peer {
@@ -237,7 +239,10 @@ pub fn Session.advance(edit self, now: MonotonicTime) -> Advice {
     run.wait > 0s or @settings.max_wait() == 0s or @must_keep_going()
   }
 
-  // Two peers have no routes to compare, so for them that's simply a lead of over half a tick.
+  // We're taken to be driven by frames only if we ask for a tick before it's due.
+  claim if now - @started >= old @due_at { @rhythm.has_frames == old @rhythm.has_frames }
+
+  // Two peers have no routes to compare, so for them only the lead counts.
   claim if @links.size < 2 {
     not @must_keep_going() and every _, link in @links { link.skew(@mean_start()) == 0s }
   }
@@ -301,7 +306,7 @@ fn Session.wait_after_next(self, now: MonotonicTime) -> Duration {
   }
 
   lead = if @must_keep_going() { 0s } else { @lead_at(now - @started) else 0s }
-  pacing.wait_for(lead, @settings)
+  pacing.wait_for(lead, @settings, @rhythm.has_frames)
 }
 
 // A longer delay makes one input fill several slots. After a shorter one, the slots are already
@@ -640,11 +645,12 @@ pub spec fn Session.is_behind_all(self, tick: Tick, now: MonotonicTime) -> Bool 
   every _, link in @links { link.is_seen_ahead(tick, now - @started, @settings) }
 }
 
-// Whether all the recent reports of some peer put it behind us by more than half a tick, beyond
-// any skew in its route.
+// Whether all the recent reports of some peer put it behind us by more than half a tick, or a whole
+// one if we're driven by frames, beyond any skew in its route.
 pub spec fn Session.is_ahead_of_any(self, tick: Tick, now: MonotonicTime) -> Bool {
+  margin = if @rhythm.has_frames { @settings.tick_length } else { @settings.tick_length / 2 }
   any _, link in @links {
-    link.is_seen_behind(tick, now - @started, @mean_start(), @settings)
+    link.is_seen_behind(tick, now - @started, @mean_start(), margin, @settings)
   }
 }
 

@@ -139,7 +139,7 @@ pub fn Link.is_plainly_ahead(
   transit = if is_waiting { 0s } else { shorter_trip / 2 }
   lag = settings.origin(tick, due_in) - settings.origin(report.tick, report.due_in - transit)
 
-  // Pacing leaves half a tick alone, so that much is in step.
+  // Pacing always leaves half a tick alone, so that much is in step.
   lag > settings.tick_length * 3 / 4
 }
 
@@ -209,20 +209,21 @@ pub spec fn Link.is_seen_ahead(self, tick: Tick, now: Duration, settings: Settin
   }
 }
 
-// Whether the peer hasn't said so, and all 16 sightings put it plainly later than that, even
-// allowing for a route that's slower toward us.
+// Whether the peer hasn't said so, and all 16 sightings put it later than that by more than
+// `margin`, even allowing for a route that's slower toward us.
 pub spec fn Link.is_seen_behind(
   self,
   tick: Tick,
   now: Duration,
   mean_start: Duration?,
+  margin: Duration,
   settings: Settings,
 ) -> Bool {
   @reported_tick() <= tick
     and @sightings.origins.size >= 16
     and every origin in @sightings.origins {
       lead = origin - (now - settings.tick_length * tick) - max(@skew(mean_start), 0s)
-      lead - settings.tick_length / 2 >= 8us
+      lead - margin >= 8us
     }
 }
 

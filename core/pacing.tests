@@ -5,6 +5,8 @@ expect wait_for(10ms, usual) == 0s
 expect wait_for(18ms, usual) == 1ms
 expect wait_for(1h, usual) == 2ms
 expect wait_for(1h, Settings { ..usual, max_slowdown_percent: 50 }) == 10ms
+expect wait_for(20ms, usual, has_frames: true) == 0s
+expect wait_for(28ms, usual, has_frames: true) == 1ms
 
 test "a peer that looks slow is believed only once every sighting agrees" {
   var sightings = Sightings.new()

@@ -1,4 +1,5 @@
-// Watches when our own game asks for advice, which shows whether its machine keeps up.
+// Watches when our own game asks for advice, which shows whether it's driven by frames, and
+// whether its machine keeps up.
 //
 // The others can't tell a machine that froze from a network that held its packets up, and only the
 // second calls for more delay. But the machine itself can, since it was late for its own ticks.
@@ -17,6 +18,11 @@ pub type Rhythm {
   // time.
   behind: Duration = 0s,
   ticks_left: Size = 0,
+
+  // How much it has gained on its schedule. One that's driven by frames makes up for a late tick by
+  // asking sooner for the next, and once it has been seen to, this stays true.
+  made_up: Duration = 0s,
+  pub readonly has_frames: Bool = false,
 }
 
 pub fn Rhythm.new() -> Rhythm { Rhythm {} }
@@ -25,9 +31,12 @@ pub fn Rhythm.new() -> Rhythm { Rhythm {} }
 pub fn Rhythm.note_turn(edit self, now: Duration, due_at: Duration?, settings: Settings) {
   if due_at is some(due) {
     @behind = max(@behind + (now - due), 0s)
+    @made_up = max(@made_up + (due - now), 0s)
+    if now < due and @made_up > settings.tick_length / 8 { @has_frames = true }
     @ticks_left = max(@ticks_left - 1, 0)
   } else {
     @behind = 0s
+    @made_up = 0s
   }
 
   // A game that's driven by frames is up to a frame late, and has lost nothing by that.

@@ -50,3 +50,8 @@ test "a stall loses no time, unless the machine freezes during it" {
   rhythm.note_turn(rhythm.last_at + 200ms, none, usual)
   expect rhythm.has_lost_time()
 }
+
+// Neither a late tick nor a little noise looks like frames.
+expect not after([20ms, 21ms, 19ms, 19ms, 21ms, 200ms, 20ms]).has_frames
+expect after([25ms, 25ms, 25ms, 25ms, 0ms, 200ms]).has_frames
+expect after(List.filled(30, 19_900us)).has_frames
