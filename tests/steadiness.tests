@@ -144,3 +144,21 @@ test "waits die away at any common frame rate" (screens: Screens) {
   tally = screens.settle(Settings { min_delay: 10, first_delay: 10 }, restlessness: 0.1)
   expect tally.waited.all(waited => waited <= 1ms)
 }
+
+test "at 50 frames a second, the delay settles where nobody stalls" {
+  (prediction_limit, latency, restlessness, least) = each((0, 10ms, 0.1, 2), (8, 140ms, 0.0, 0))
+  var game =
+    framed(20ms, [0ms, 0ms], Settings { prediction_limit }, Conditions { latency, restlessness })
+  _ = play_until(edit game, 1m)
+  tally = play_until(edit game, 2m)
+  expect tally.stalls == 0 and tally.delays.all(delay => least <= delay <= 2)
+}
+
+// The delay that's needed changes as the frames slip past the ticks, which takes 17 s.
+test "so it does at 59.94 or 60.06" {
+  conditions = Conditions { latency: each(9ms, 21ms, 38ms) }
+  var game =
+    framed(each(16_683us, 16_650us), [0ms, 10ms], Settings { prediction_limit: 0 }, conditions)
+  _ = play_until(edit game, 90s)
+  expect play_until(edit game, 150s).stalls == 0
+}
