@@ -124,16 +124,18 @@ const frame_rates = [
   20, 24, 25, 30, 40, 45, 48, 50, 55, 59, 60, 61, 72, 75, 85, 90, 100, 120, 144, 240,
 ]
 
-// Two to four games with one frame rate. The latency is in units of 0.3 ms, and each first frame is
+// Two to four games with one frame rate. The route is in units of 0.3 ms, and each first frame is
 // in units of 0.2 ms.
-data Screens { rate: u8, more_players: Small, latency: u8, first_frames: [u8; 4] }
+data Screens { rate: u8, more_players: Small, route: u8, first_frames: [u8; 4] }
+
+fn Screens.frame(self) -> Duration { 1s / frame_rates[@rate % frame_rates.size] }
+fn Screens.latency(self) -> Duration { 1ms + 300us * @route }
 
 // Returns what happens once the match has had time to settle.
 fn Screens.settle(self, settings: Settings, restlessness: F64) -> Tally {
-  length = 1s / frame_rates[@rate % frame_rates.size]
   first_frames = @first_frames[..2 + @more_players % 3].map(first => 200us * first)
-  conditions = Conditions { latency: 1ms + 300us * @latency, restlessness }
-  var game = framed(length, first_frames, settings, conditions)
+  conditions = Conditions { latency: @latency(), restlessness }
+  var game = framed(@frame(), first_frames, settings, conditions)
   _ = play_until(edit game, 25s)
   play_until(edit game, 35s)
 }
@@ -161,4 +163,20 @@ test "so it does at 59.94 or 60.06" {
     framed(each(16_683us, 16_650us), [0ms, 10ms], Settings { prediction_limit: 0 }, conditions)
   _ = play_until(edit game, 90s)
   expect play_until(edit game, 150s).stalls == 0
+}
+
+test "at any common frame rate, a match comes to full speed" (
+  screens: Screens,
+  prediction_limit: Small,
+  is_calm: Bool,
+) {
+  set_time_limit(120s)
+  settings = Settings { prediction_limit: prediction_limit / 3 }
+  tally = screens.settle(settings, restlessness: if is_calm { 0.0 } else { 0.1 })
+  expect tally.stalls == 0 and tally.waited.all(waited => waited <= 1ms)
+
+  // Nor is that bought with needless delay. An input may lie unread for a frame, and its sender may
+  // be a frame late and a tick behind.
+  covering = (screens.latency() + screens.frame() * 2) / settings.tick_length + 2
+  expect tally.delays.all(delay => delay <= covering)
 }
