@@ -76,6 +76,8 @@
   for no more than half our longest round trip plus half a tick. So the delay follows the latency
   and not the machines. If the other routes show that one takes over half a tick more than half its
   round trip, that extra counts too.
+- A peer is plainly behind us if it says so, and our own lead is over a quarter of a tick more than
+  pacing leaves alone.
 - A machine loses time when it falls behind its own schedule by over half a tick more than a frame
   or a tick, whichever is longer, at once or bit by bit. Stalls and waits don't count.
 - While everyone is stalling for want of delay, a lead can't be told from a slow route. So the first

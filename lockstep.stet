@@ -314,7 +314,7 @@ fn Session.wait_after_next(self, now: MonotonicTime) -> Duration {
 fn Session.fill_slots(edit self, time: Duration) -> Slots {
   start = @next_slot
   @next_slot = max(start, later_tick(@tick, @delay + 1))
-  for tick in start..@next_slot { @meter.note_slot(tick, time) }
+  for tick in start..@next_slot { @meter.note_slot(tick, @tick, time) }
   Slots { start, end: @next_slot }
 }
 
@@ -342,7 +342,7 @@ fn Session.measure(edit self, time: Duration) {
 // no more lateness than there would be otherwise: that of the longest route, and the half tick that
 // pacing leaves alone.
 fn Session.most_lateness(self) -> Duration? {
-  if not (@has_anyone_lost_time() or @links.any((_, link) => link.is_trailing())) { return none }
+  if not (@has_anyone_lost_time() or @is_plainly_leading()) { return none }
   mean_start = @mean_start()
   longest = try @links.filter_map((_, link) => link.transit(mean_start, @settings)).max()
   longest + @settings.tick_length / 2
@@ -350,6 +350,14 @@ fn Session.most_lateness(self) -> Duration? {
 
 fn Session.has_anyone_lost_time(self) -> Bool {
   @rhythm.has_lost_time() or @links.any((_, link) => link.has_lost_time())
+}
+
+// Frames can make a peer feel behind by a lead that pacing leaves alone. That lead is there to
+// stay, so the delay has to cover it.
+fn Session.is_plainly_leading(self) -> Bool {
+  @links.any((_, link) => link.is_trailing())
+    and @lead_at(@due_at) is some(lead)
+    and lead > pacing.lead_left_alone(@settings, @rhythm.has_frames) + @settings.tick_length / 4
 }
 
 // Proposes the longest delay that anyone wants.

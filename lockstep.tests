@@ -283,10 +283,12 @@ test "a report says whether its sender is plainly behind, allowing for the time 
 
 test "while a peer is behind, lateness counts for half the longest round trip and half a tick" {
   var session = after_a_second([1, 2])
-  is_trailing = each(true, false)
-  session.hear(1, Report { ..report_at(1s, origin: 100ms), is_trailing }, at(1s))
+  (is_trailing, origin, is_capped) =
+    each((true, 100ms, true), (false, 100ms, false), (true, 16ms, true), (true, 15ms, false))
+  sight(edit session, 1, origin, now: 990ms)
+  session.hear(1, Report { ..report_at(1s, origin), is_trailing }, at(1s))
   session.hear(2, Report { ..report_at(1s, origin: 0ms), echo: 900ms }, at(1s))
-  expect session.most_lateness() == if is_trailing { 100ms / 2 + 10ms } else { none }
+  expect session.most_lateness() == if is_capped { 100ms / 2 + 10ms } else { none }
 }
 
 test "that's so after any machine freezes too, and its reports say that it did" {

@@ -27,15 +27,16 @@ pub data Standing {
   was_stalled: Bool,
 }
 
-type Slot { tick: Tick, filled_at: Duration }
+// We filled the slot for `tick` at this time, when `filled_on` was due.
+type Slot { tick: Tick, filled_on: Tick, filled_at: Duration }
 
 // The slots that we've filled, and someone else's input is still missing for.
 pub type Meter { open: Deque<Slot> }
 
 pub fn Meter.new() -> Meter { Meter { open: Deque() } }
 
-pub fn Meter.note_slot(edit self, tick: Tick, now: Duration) {
-  @open.push_back(Slot { tick, filled_at: now })
+pub fn Meter.note_slot(edit self, tick: Tick, filled_on: Tick, now: Duration) {
+  @open.push_back(Slot { tick, filled_on, filled_at: now })
 }
 
 // Leaves the slots so far unmeasured.
@@ -50,12 +51,15 @@ pub fn Meter.next_arrival(edit self, standing: Standing, settings: Settings) -> 
   @open.pop_front()
 
   exposed = max(standing.tick - slot.tick, 0)
-  taken = standing.now - slot.filled_at
+
+  // A game that's driven by frames can run two ticks at once, and each of them uses up a tick of
+  // delay.
+  length = settings.tick_length
+  taken = max(standing.now - slot.filled_at, length * (standing.tick - slot.filled_on))
   lateness = min(taken, standing.most_lateness else taken)
 
   // Usually a tick has come due, and the time is a whole number of ticks but for noise. After a
   // stall it's when the inputs came, and a delay that's short of that would stall again.
-  length = settings.tick_length
   rounding = if standing.was_stalled { length - 1us } else { length / 2 }
   ticks = max(lateness + rounding, 0s) / length
   needed_delay = Size.of(ticks) else panic("the session has run out of tick numbers")

@@ -8,10 +8,10 @@ const confirmed_at_5 = Standing {
   was_stalled: false,
 }
 
-// The arrival of tick 2, whose slot we filled at time 0.
+// The arrival of tick 2, whose slot we filled on tick 0, at time 0.
 fn arrival(standing: Standing) -> Arrival? {
   var meter = Meter.new()
-  meter.note_slot(2, 0s)
+  meter.note_slot(2, filled_on: 0, now: 0s)
   meter.next_arrival(standing, usual)
 }
 
@@ -23,6 +23,10 @@ expect arrival(Standing { ..confirmed_at_5, now: 20ms, tick: 1 })
 
 test "noise in the game's timing doesn't change what a tick needed" {
   expect arrival(Standing { ..confirmed_at_5, now: each(91ms, 109ms) })?.needed_delay == 5
+}
+
+test "ticks that came due together each count" {
+  expect arrival(Standing { ..confirmed_at_5, now: 85ms })?.needed_delay == 5
 }
 
 test "after a stall, part of a tick counts as a whole one" {
@@ -39,7 +43,7 @@ test "lateness that comes of our being ahead isn't counted" {
 
 test "each tick arrives once, and in order" {
   var meter = Meter.new()
-  for tick in 1..4 { meter.note_slot(tick, 20ms * tick) }
+  for tick in 1..4 { meter.note_slot(tick, filled_on: tick, now: 20ms * tick) }
   expect meter.next_arrival(confirmed_at_5, usual) == Arrival { needed_delay: 4, exposed: 4 }
   expect meter.next_arrival(confirmed_at_5, usual) == Arrival { needed_delay: 3, exposed: 3 }
   expect meter.next_arrival(confirmed_at_5, usual) is none
