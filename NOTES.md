@@ -72,6 +72,11 @@
 - A stall isn't pacing. A peer that's behind can still stall for want of inputs.
 - A peer wants a longer delay after three reviews in a row call for one, and a shorter one after
   five. A change has to save at least a quarter of a tick's cost.
+- A game that's driven by frames also allows for the most that any tick needed in each of its last
+  40 reviews, if that's within two ticks of the least that one needs now. So its delay takes 45
+  reviews to follow a small fall in latency.
+- If frames slip past ticks more slowly than that, as they do at 60.01 a second, a delay that only
+  just covers the latency can still let a brief stall through each time that they do.
 - While a peer is plainly behind us, and for 60 ticks after any machine loses time, lateness counts
   for no more than half our longest round trip plus half a tick. So the delay follows the latency
   and not the machines. If the other routes show that one takes over half a tick more than half its

@@ -334,7 +334,7 @@ fn Session.measure(edit self, time: Duration) {
     @tuner.note_arrival(arrival)
   }
 
-  @tuner.review_if_due(time, @settings)
+  @tuner.review_if_due(time, @settings, @rhythm.has_frames)
 }
 
 // A peer that's behind us is late whatever the delay, since we'd only use a longer one to get

@@ -15,6 +15,12 @@ const least_saving = 0.25
 // The miss rate is taken over about this many exposed ticks.
 const guesses_remembered = 1000.0
 
+// Frames slip past ticks, which takes 17 s at 59.94 a second, and what's needed goes up and down by
+// as many as two ticks as they do. So a game that's driven by them allows for such a peak, as if it
+// came on one tick in ten, for this many reviews.
+const peaks_remembered = 40
+const peak_height = 2
+
 pub type Tuner {
   pub readonly wanted: Ticks,
   period_start: Duration = 0s,
@@ -24,6 +30,9 @@ pub type Tuner {
 
   // The best delay at each of the latest reviews.
   verdicts: List<Ticks> = [],
+
+  // The most delay that any tick needed, at each of the latest reviews.
+  peaks: List<Size> = [],
 
   // The ticks that wrong guesses could have made us redo, and those that they did. Until there's
   // evidence, we suppose that one guess in ten is wrong.
@@ -46,8 +55,9 @@ pub fn Tuner.note_guess(edit self, was_wrong: Bool) {
   if was_wrong { @redone += 1.0 }
 }
 
-pub fn Tuner.review_if_due(edit self, now: Duration, settings: Settings) {
+pub fn Tuner.review_if_due(edit self, now: Duration, settings: Settings, has_frames: Bool = false) {
   if now - @period_start < settings.review_period or @needs.is_empty() { return }
+  if has_frames { @allow_for_peaks() }
 
   if @verdicts.size >= reviews_to_shorten { _ = @verdicts.remove(0) }
   @verdicts.push(@best_delay(settings))
@@ -59,6 +69,18 @@ pub fn Tuner.review_if_due(edit self, now: Duration, settings: Settings) {
   @needs.clear()
   @period_start = now
   @forget_old_guesses()
+}
+
+// A higher peak than frames explain came of a network that has since got better.
+fn Tuner.allow_for_peaks(edit self) {
+  needed = @needs.keys()
+  least = needed.min() else return
+  if @peaks.size >= peaks_remembered { _ = @peaks.remove(0) }
+  @peaks.push(needed.max() else least)
+
+  peak = @peaks.filter(most => most <= least + peak_height).max() else return
+  ticks = @needs.values().sum()
+  @needs.get_or_insert(peak, 0) += ticks / 10
 }
 
 // Returns that many verdicts, or none at all if there haven't been enough reviews.

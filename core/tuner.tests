@@ -61,6 +61,20 @@ test "a freeze that spoils two reviews changes nothing" {
   }
 }
 
+test "with frames, a rare tick that needs a little more is allowed for, until it's long past" {
+  rules = Settings { prediction_limit: 0 }
+  (has_frames, rare, allowed) = each((true, 3, 3), (true, 4, 4), (true, 5, 2), (false, 3, 2))
+  var tuner = Tuner.new(2), history = List<Ticks>()
+  tuner.note_arrival(Arrival { needed_delay: rare, exposed: 0 })
+  for second in 1..=45 {
+    for _ in 0..60 { tuner.note_arrival(Arrival { needed_delay: 2, exposed: 0 }) }
+    tuner.review_if_due(1s * second, rules, has_frames)
+    history.push(tuner.wanted)
+  }
+
+  expect history[2..44].all(delay => delay == allowed) and history[44] == 2
+}
+
 test "a delay that ends all guessing is kept" {
   var tuner = Tuner.new(2)
   for _ in 0..3 { tuner.play(7, 60) }

@@ -93,15 +93,19 @@ test "however often and long a machine freezes, the delay is within two ticks of
   latency = 1ms + 500us * latency_ms
   players = if has_third_player { 3 } else { 2 }
   var game = World.new(players, settings, Conditions { latency, restlessness: 1.0 })
+  frame = if has_frames { 8ms } else { 0s }
   if has_frames {
-    for peer in 0..players { game.drive_by_frames(peer, 8ms) }
+    for peer in 0..players { game.drive_by_frames(peer, frame) }
   }
 
   freeze = 2ms * hiccups.freeze
   period = freeze + 500ms + 100ms * hiccups.calm
   delays = delays_with_freezes(edit game, freeze, period, start: 15s, end: 25s)
-  covering = latency.micros().ceil_div(settings.tick_length.micros())
-  expect delays.all(delay => covering - 2 <= delay <= covering + 2)
+
+  // Frames can hold an input up at each end.
+  least = latency.micros().ceil_div(settings.tick_length.micros())
+  most = (latency + frame * 2).micros().ceil_div(settings.tick_length.micros())
+  expect delays.all(delay => least - 2 <= delay <= most + 2)
 }
 
 test "three games that are driven by frames stop waiting for each other" {
@@ -175,8 +179,8 @@ test "at any common frame rate, a match comes to full speed" (
   tally = screens.settle(settings, restlessness: if is_calm { 0.0 } else { 0.1 })
   expect tally.stalls == 0 and tally.waited.all(waited => waited <= 1ms)
 
-  // Nor is that bought with needless delay. An input may lie unread for a frame, and its sender may
-  // be a frame late and a tick behind.
-  covering = (screens.latency() + screens.frame() * 2) / settings.tick_length + 2
-  expect tally.delays.all(delay => delay <= covering)
+  // Nor is that bought with needless delay. Frames can hold an input up at each end, and a lead of
+  // a tick is left alone. The leads at the start may still count as a peak.
+  needed = (screens.latency() + screens.frame() * 2) / settings.tick_length + 2
+  expect tally.delays.all(delay => delay <= needed + 1)
 }
