@@ -26,7 +26,7 @@ pub type Tuner {
   period_start: Duration = 0s,
 
   // How many of this period's ticks needed each delay.
-  needs: Map<Size, Int> = Map(),
+  needs: Map<Size, F64> = Map(),
 
   // The best delay at each of the latest reviews.
   verdicts: List<Ticks> = [],
@@ -43,7 +43,7 @@ pub type Tuner {
 pub fn Tuner.new(wanted: Ticks) -> Tuner { Tuner { wanted } }
 
 pub fn Tuner.note_arrival(edit self, arrival: Arrival) {
-  @needs.increment(arrival.needed_delay)
+  @needs.get_or_insert(arrival.needed_delay, 0.0) += 1.0
   @exposed += F64(arrival.exposed)
 }
 
@@ -80,7 +80,7 @@ fn Tuner.allow_for_peaks(edit self) {
 
   peak = @peaks.filter(most => most <= least + peak_height).max() else return
   ticks = @needs.values().sum()
-  @needs.get_or_insert(peak, 0) += ticks / 10
+  @needs.get_or_insert(peak, 0.0) += ticks / 10.0
 }
 
 // Returns that many verdicts, or none at all if there haven't been enough reviews.
@@ -119,9 +119,9 @@ fn Tuner.saving(self, from: Ticks, to: Ticks, settings: Settings) -> F64 {
   var rollbacks = 0.0, stalls = 0.0, ticks = 0.0
   for needed, count in @needs {
     (before, after) = (harm(needed, from, settings), harm(needed, to, settings))
-    rollbacks += F64(count) * (before.rollback - after.rollback)
-    stalls += F64(count) * (before.stall - after.stall)
-    ticks += F64(count)
+    rollbacks += count * (before.rollback - after.rollback)
+    stalls += count * (before.stall - after.stall)
+    ticks += count
   }
 
   miss_rate = @redone / @exposed
