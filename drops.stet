@@ -27,7 +27,7 @@ fn Session.missing(self, time: Duration) -> Set<Peer> {
 }
 
 fn Session.give_up_on_silent(edit self, time: Duration) {
-  claim @only_gives_up(old self) and @owes_the_same(old self)
+  claim @only_gives_up(old self) and @owes_the_same(old self) and @has_same_stayers(old self)
   claim every peer, _ in old @links { @has(peer) == not (old self).is_lost(peer, time) }
   claim if @settings.silence_limit is none { identical(self, old self) }
 
@@ -37,7 +37,7 @@ fn Session.give_up_on_silent(edit self, time: Duration) {
   if missing.is_empty() or not @is_heard_by_nobody(missing) { return }
 
   for peer in missing {
-    invariant @only_gives_up(old self) and @owes_the_same(old self)
+    invariant @only_gives_up(old self) and @owes_the_same(old self) and @has_same_stayers(old self)
     invariant every other, _ in old @links {
       @has(other) == (_rest.has(other) or not missing.has(other))
     }
@@ -121,6 +121,8 @@ pub fn Session.hear_farewell(edit self, peer: Peer, report: Report, inputs: Slot
       and @left_with(peer) == if inputs.start <= before { max(before, inputs.end) } else { before }
   }
 
+  claim if succeeds { @has_stayers_of_sender(peer, report, old self) }
+
   // Once we've given up on it, another peer may have settled on the number that we reported.
   if not @links.has(peer) { fail :unknown_peer }
   if not (report.is_farewell and @is_possible(report)) { fail :impossible_report }
@@ -153,6 +155,7 @@ fn Session.follow(edit self, sender: Peer, report: Report) {
   }
 
   claim if names_nobody(report) { identical(self, old self) }
+  claim @has_stayers_from(sender, report, old self)
 
   // Its word must not turn us against the one who dropped it, whose own may be slow to come.
   if @tells_of(report, :dropped_sender) {
@@ -170,6 +173,7 @@ fn Session.follow(edit self, sender: Peer, report: Report) {
     }
 
     invariant if names_nobody(report) { identical(self, old self) }
+    invariant @has_stayers_from(sender, report, old self)
 
     match notice.parting {
       :given_up => @part_with(peer, :others_choice, notice.stayers)
@@ -187,6 +191,8 @@ fn Session.tells_of(self, report: Report, parting: Parting) -> Bool {
 // Returns the peers of ours that a report's sender hasn't parted from, and isn't about to. It's
 // about to part from a leaver's stayers, unless that leaver has gone from us too.
 fn Session.stayers_with_sender(self, report: Report) -> Set<Peer> {
+  claim every peer: Peer { result.has(peer) == @is_kept_by_sender(peer, report) }
+
   Set.of(@links.keys().filter(peer => {
     not report.gone.has(peer)
       and report.gone.all((leaver, notice) => @gone.has(leaver) or not notice.stayers.has(peer))
@@ -309,6 +315,53 @@ fn Session.farewell_for(self, recipient: Peer, sent_at: Duration) -> Report {
 // Whether we've given up on a peer, and haven't yet been told of its drop.
 pub spec fn Session.is_leaving(self, peer: Peer) -> Bool {
   @gone.get(peer) is some(departure) and not departure.is_settled
+}
+
+pub spec fn Session.has_parted_from(self, peer: Peer) -> Bool { @gone.has(peer) }
+
+pub spec fn Session.has_settled(self, leaver: Peer) -> Bool {
+  @gone.get(leaver) is some(departure) and departure.is_settled
+}
+
+// Whether we took a peer to be staying with a leaver, when we parted from that.
+pub spec fn Session.is_stayer(self, peer: Peer, leaver: Peer) -> Bool {
+  @gone.get(leaver) is some(departure) and departure.stayers.has(peer)
+}
+
+// Whether a report's sender is staying with a peer, as far as we can tell from it.
+pub spec fn Session.is_kept_by_sender(self, peer: Peer, report: Report) -> Bool {
+  @has(peer) and not report.gone.has(peer) and every leaver, notice in report.gone {
+    @has_parted_from(leaver) or not notice.stayers.has(peer)
+  }
+}
+
+pub spec fn Session.has_stayers_of_sender(
+  self,
+  sender: Peer,
+  report: Report,
+  before: Session,
+) -> Bool {
+  every peer: Peer {
+    @is_stayer(peer, sender) == before.is_kept_by_sender(peer, report)
+  }
+}
+
+// Each leaver has the stayers that it had, or if it's new, those that the report gave it.
+pub spec fn Session.has_stayers_from(self, sender: Peer, report: Report, before: Session) -> Bool {
+  (every leaver, departure in before.gone { identical(@gone.get(leaver), departure) })
+    and if before.is_staying(report) {
+      every leaver, departure in @gone {
+        before.gone.has(leaver) or identical(report.gone.get(leaver)?.stayers, departure.stayers)
+      }
+    } else {
+      not before.has(sender) or @has_stayers_of_sender(sender, report, before)
+    }
+}
+
+pub spec fn Session.has_same_stayers(self, before: Session) -> Bool {
+  every leaver: Peer {
+    every peer: Peer { @is_stayer(peer, leaver) == before.is_stayer(peer, leaver) }
+  }
 }
 
 // How many inputs we have of a peer that's no longer with us.

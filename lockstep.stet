@@ -135,6 +135,15 @@ pub type Session {
     every peer, leaver in old @gone { @left_with(peer) == leaver.received }
   }
 
+  // Only a report says who's staying with a leaver.
+  claim every pub method except [hear, hear_farewell, remove_peer] { @has_same_stayers(old self) }
+
+  claim every pub method except [remove_peer] {
+    every peer: Peer {
+      (@why_gone(peer) == :removed) == ((old self).why_gone(peer) == :removed)
+    }
+  }
+
   // Only quitting leaves a peer owed any inputs. They then stay the same, unless it's removed.
   claim every _, leaver in @gone {
     if leaver.owed is some(owed) { leaver.reason == :our_choice and owed.end <= @next_slot }
@@ -161,7 +170,7 @@ pub fn Session.new(
   claim result.tick == 0 and result.next_slot == 0 and result.settings == settings
   claim result.delay == settings.first_delay and result.gone.is_empty()
   claim not result.rhythm.has_frames
-  claim every _, link in result.links { link.gone.is_empty() }
+  claim every _, link in result.links { link.gone.is_empty() and link.newest is none }
   claim result.proposal == Proposal { from_tick: 0, delay: settings.first_delay }
   claim every peer: Peer {
     if others.has(peer) {
@@ -608,6 +617,7 @@ pub fn Session.hear(edit self, peer: Peer, report: Report, now: MonotonicTime) f
     }
   }
 
+  claim if succeeds { @has_stayers_from(peer, report, old self) }
   claim every other: Peer {
     @awaited_from(other) == (old self).awaited_from(other)
       and @noted_for(other) == (old self).noted_for(other)

@@ -28,8 +28,11 @@ pub data Departure {
 pub fn Departure.notice_for(self, recipient: Peer) -> Notice {
   is_stayer = @stayers.has(recipient)
   parting: Parting = match @reason {
-    :fell_silent | :our_choice => :given_up
-    :others_choice => if is_stayer { :given_up_with_recipient } else { :given_up }
+    :fell_silent | :our_choice | :others_choice => if is_stayer {
+      :given_up_with_recipient
+    } else {
+      :given_up
+    }
     :gave_up_on_us => if is_stayer { :dropped_sender } else { :dropped_both }
     :removed => :removed
   }

@@ -218,6 +218,7 @@ pub spec fn is_fresh(session: Session, me: Peer, size: Int, settings: Settings) 
         session.received_from(peer) == 0
           and session.acknowledged_by(peer) == 0
           and session.reported_tick(peer) == 0
+          and session.newest_from(peer) is none
           and session.account_from(peer) is some(notices)
           and notices.is_empty()
       } else {
