@@ -22,6 +22,7 @@ pub type Room {
 
   claim every me, session in @sessions { @knows_everyone(me, session) }
   claim every session in @sessions { @is_well_informed(session) }
+  claim every session in @sessions { @hears_members_vouch(session) }
   claim every me, session in @sessions {
     if @group.has(me) { @leaves_group_out(session) } else { @is_harmless(session) }
   }
@@ -116,156 +117,170 @@ pub fn Room.note(edit self, me: Peer, call: Call) {
 pub fn Room.send(edit self, from: Peer, to: Peer, now: MonotonicTime) {
   proved require @has(from) and @has(to) and @hears_group(from, now)
 
-  report = @sessions[from].report_for(to, now)
-  prove every leaver, notice in report.gone {
-    is_with_leaver = notice.parting is :dropped_sender | :given_up_with_recipient
-    is_with_leaver == @sessions[from].is_stayer(to, leaver)
-      and (@sessions[from].has_settled(leaver) or notice.stayers.has(to) == is_with_leaver)
-  }
-
-  prove every leaver: Peer {
-    if @sessions[from].has(to) and @sessions[from].has_settled(leaver) {
-      @sessions[to].has_parted_from(leaver)
-    }
-  }
-
-  spec sender = @sessions[from]
-  prove every leaver, notice in report.gone {
-    every peer: Peer {
-      notice.stayers.has(peer)
-        == (sender.is_stayer(peer, leaver) and not sender.has_settled(leaver))
-    }
-  }
-
-  prove every peer: Peer { report.gone.has(peer) == sender.has_parted_from(peer) }
-  prove if @group.has(from) {
-    every member in @group { not report.missing.has(member) }
-  }
-
-  prove if @treats_group_as_one(sender) { @shows_group_as_one(report.gone) }
-
-  // No member cuts off another, so a member's drop is settled only once they've all gone.
-  prove every first in @group {
-    if sender.has_settled(first) {
-      every member in @group { not sender.has(member) }
-    }
-  }
-
-  prove every first in @group {
-    if not @group.has(from) and @has_left(sender, first) { @shows_it_left(report.gone, first) }
-  }
-
-  @letters.push(Letter { from, to, report })
+  letter = Letter { from, to, report: @sessions[from].report_for(to, now) }
+  prove is_account_of(@sessions[from], letter)
+  proof @letter_is_harmless(letter)
+  @letters.push(letter)
 }
 
 pub fn Room.deliver(edit self, index: Size, now: MonotonicTime) {
   require index < @letters.size
 
   letter = @letters[index]
-  spec before = @sessions[letter.to]
-  prove if @group.has(letter.to) { @spares_group(before, letter) }
+  spec room = self
   @sessions[letter.to].hear(letter.from, letter.report, now)
-  spec after = @sessions[letter.to]
-  spec report = letter.report
-  prove every leaver: Peer {
-    after.has_settled(leaver) == before.has_settled(leaver)
-      and if before.has_parted_from(leaver) { after.has_parted_from(leaver) }
-  }
 
+  spec (before, after) = (room.sessions[letter.to], @sessions[letter.to])
+  prove has_followed(before, after, letter)
+  proof room.hearing_is_harmless(letter, after)
+
+  // Its accounts are those that it had, or the letter's.
   prove every peer: Peer {
     if after.account_from(peer) is some(notices) {
       before.has(peer)
         and (identical(before.account_from(peer), notices)
-          or (peer == letter.from and identical(notices, report.gone)))
+          or (peer == letter.from and identical(notices, letter.report.gone)))
     }
   }
 
-  prove @is_well_informed(after)
-  prove every leaver: Peer {
-    every peer: Peer {
-      after.is_stayer(peer, leaver)
-        == if not before.has(leaver) or after.has(leaver) {
-          before.is_stayer(peer, leaver)
-        } else if before.is_staying(report) {
-          report.gone.get(leaver) is some(notice) and notice.stayers.has(peer)
-        } else {
-          before.is_kept_by_sender(peer, report)
-        }
-    }
-  }
-
-  prove if @group.has(letter.to) { @leaves_group_out(after) }
-  prove every member in @group {
-    if @has_left(before, member) { @has_left(after, member) }
-  }
-
-  prove every peer: Peer {
-    after.has(peer) == (before.has(peer) and not before.is_told_to_drop(peer, letter.from, report))
-      and after.has_parted_from(peer)
-        == (before.has_parted_from(peer) or (before.has(peer) and not after.has(peer)))
-  }
-
-  prove if @treats_group_as_one(before)
-      and not before.is_staying(report)
-      and @group.has(letter.from) {
-    @has_left(after, letter.from)
-  }
-
-  prove every first in @group {
-    if @treats_group_as_one(before)
-        and before.is_staying(report)
-        and @shows_it_left(report.gone, first) {
-      @has_left(after, first)
-    }
-  } by {
-    prove if report.gone.has(first) and before.has(first) and before.is_staying(report) {
-      not after.has(first)
-    }
-  }
-
-  prove every first in @group {
-    if @treats_group_as_one(before) and @shows_it_left(report.gone, first) {
-      not before.has_parted_from(first)
-        and every member in @group { not before.is_kept_by_sender(member, report) }
-    }
-  }
-
-  prove every a in @group {
-    every b in @group {
-      if @treats_group_as_one(before)
-          and @shows_group_as_one(report.gone)
-          and before.is_kept_by_sender(a, report) {
-        before.is_kept_by_sender(b, report)
-      }
-    }
-  }
-
-  prove if @treats_group_as_one(before)
-      and before.is_staying(report)
-      and @shows_group_as_one(report.gone) {
-    every member in @group { after.has(member) }
-  }
-
-  prove if @treats_group_as_one(before)
-      and not before.is_staying(report)
-      and not @group.has(letter.from) {
-    @treats_group_as_one(after)
-  }
-
-  prove if @treats_group_as_one(before)
-      and before.is_staying(report)
-      and @shows_group_as_one(report.gone) {
-    @treats_group_as_one(after)
-  }
+  prove room.is_well_informed(after)
 }
 
 pub fn Room.deliver_farewell(edit self, index: Size, inputs: Slots) {
   require index < @letters.size
 
   letter = @letters[index]
-  spec before = @sessions[letter.to]
-  prove if @group.has(letter.to) { @spares_group(before, letter) }
+  spec room = self
   @sessions[letter.to].hear_farewell(letter.from, letter.report, inputs)
+  prove has_followed(room.sessions[letter.to], @sessions[letter.to], letter)
+  proof room.hearing_is_harmless(letter, @sessions[letter.to])
+}
+
+proof fn Room.letter_is_harmless(self, letter: Letter) {
+  require @has(letter.from) and @has(letter.to) and is_account_of(@sessions[letter.from], letter)
+  require not @group.has(letter.from)
+    or every member in @group { not letter.report.missing.has(member) }
+
+  claim @is_honest(letter)
+  claim @is_harmless_letter(letter)
+
+  sender = @sessions[letter.from]
+  notices = letter.report.gone
+  prove every leaver: Peer {
+    if sender.has(letter.to) and sender.has_settled(leaver) {
+      @sessions[letter.to].has_parted_from(leaver)
+    }
+  }
+
+  if @group.has(letter.from) {
+    prove every member in @group { not notices.has(member) }
+    prove every member in @group {
+      every _, notice in notices { not notice.stayers.has(member) }
+    }
+  } else {
+    prove if @treats_group_as_one(sender) { @shows_group_as_one(notices) }
+
+    // No member cuts off another, so a member's drop is settled only once they've all gone.
+    prove every first in @group {
+      if sender.has_settled(first) {
+        every member in @group { not sender.has(member) }
+      }
+    }
+
+    prove every first in @group {
+      if @has_left(sender, first) { @shows_it_left(notices, first) }
+    }
+  }
+}
+
+proof fn Room.hearing_is_harmless(self, letter: Letter, after: Session) {
+  require @is_honest(letter) and @is_harmless_letter(letter)
+  require has_followed(@sessions[letter.to], after, letter)
+
+  claim if @group.has(letter.to) {
+    @leaves_group_out(after) and every member in @group { member == letter.to or after.has(member) }
+  } else {
+    @is_harmless(after)
+  }
+
+  before = @sessions[letter.to]
+  report = letter.report
+  if @group.has(letter.to) {
+    prove @spares_group(before, letter)
+  } else if not @treats_group_as_one(before) {
+    // It has left the group already, and nothing undoes that.
+    prove every first in @group {
+      if @has_left(before, first) { @has_left(after, first) }
+    }
+  } else if before.is_staying(report) {
+    // It follows the sender, and ends up as the sender was.
+    prove every first in @group {
+      if @shows_it_left(report.gone, first) { not after.has(first) and @has_left(after, first) }
+    }
+
+    if @shows_group_as_one(report.gone) {
+      prove every member in @group { after.has(member) }
+      prove @treats_group_as_one(after)
+    }
+  } else if @group.has(letter.from) {
+    prove @has_left(after, letter.from)
+  } else {
+    // It parts from an outsider, whom it takes to be staying with all of the group or none.
+    prove every first in @group {
+      if @shows_it_left(report.gone, first) {
+        not before.has_parted_from(first)
+          and every member in @group { not before.is_kept_by_sender(member, report) }
+      }
+    }
+
+    prove every a in @group {
+      every b in @group {
+        if @shows_group_as_one(report.gone) and before.is_kept_by_sender(a, report) {
+          before.is_kept_by_sender(b, report)
+        }
+      }
+    }
+
+    prove @treats_group_as_one(after)
+  }
+}
+
+// What a letter says of the peers that have left its sender.
+spec fn is_account_of(sender: Session, letter: Letter) -> Bool {
+  Letter { to, report, .. } = letter
+  to != letter.from
+    and report.is_farewell == not sender.has(to)
+    and (every peer: Peer { report.gone.has(peer) == sender.has_parted_from(peer) })
+    and every leaver, notice in report.gone {
+      notice.parting != :removed
+        and (notice.parting is :dropped_sender | :given_up_with_recipient)
+          == sender.is_stayer(to, leaver)
+        and every peer: Peer {
+          notice.stayers.has(peer)
+            == (sender.is_stayer(peer, leaver) and not sender.has_settled(leaver))
+        }
+    }
+}
+
+// What hearing a letter does to a session's peers and leavers.
+spec fn has_followed(before: Session, after: Session, letter: Letter) -> Bool {
+  Letter { from, report, .. } = letter
+  before.has(from) and every leaver: Peer {
+    is_dropped = before.has(leaver) and before.is_told_to_drop(leaver, from, report)
+    after.has(leaver) == (before.has(leaver) and not is_dropped)
+      and after.has_parted_from(leaver) == (before.has_parted_from(leaver) or is_dropped)
+      and after.has_settled(leaver) == before.has_settled(leaver)
+      and every peer: Peer {
+        after.is_stayer(peer, leaver)
+          == if not is_dropped {
+            before.is_stayer(peer, leaver)
+          } else if before.is_staying(report) {
+            report.gone.get(leaver) is some(notice) and notice.stayers.has(peer)
+          } else {
+            before.is_kept_by_sender(peer, report)
+          }
+      }
+  }
 }
 
 spec fn Room.has(self, peer: Peer) -> Bool { 0 <= peer < @sessions.size }
@@ -284,17 +299,22 @@ spec fn Room.knows_everyone(self, me: Peer, session: Session) -> Bool {
   }
 }
 
-// What it has heard from those that are with it is true.
+// Those that are with it have really parted from the leavers that it takes them to have.
 spec fn Room.is_well_informed(self, session: Session) -> Bool {
   every peer, other in @sessions {
-    (if session.account_from(peer) is some(notices) {
+    if session.account_from(peer) is some(notices) {
       every leaver: Peer {
         if notices.has(leaver) or session.has_settled(leaver) { other.has_parted_from(leaver) }
       }
-    })
-      and if @group.has(peer) and session.newest_from(peer) is some(report) {
-        every member in @group { not report.missing.has(member) }
-      }
+    }
+  }
+}
+
+spec fn Room.hears_members_vouch(self, session: Session) -> Bool {
+  every witness in @group {
+    if session.newest_from(witness) is some(report) {
+      every member in @group { not report.missing.has(member) }
+    }
   }
 }
 
