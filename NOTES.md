@@ -38,8 +38,8 @@
 
 ## Other rules that a user would notice
 - Everyone starts at tick 0 and reports to everyone else. Nobody can join later.
-- If two games give up on each other at once, each of the others sides with the one that it hears
-  first. If they side differently, both are dropped.
+- A peer that's about to drop us, since it has sided with someone who did, is gone for the reason
+  `:gave_up_on_us`.
 - A quitter's farewell brings its inputs whatever the reason that we then give for dropping it.
 - Apart from those inputs, a peer that quits looks the same as one that has dropped all the others.
 - A peer that gives up on the others for silence before it reads their farewells never learns that

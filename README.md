@@ -159,8 +159,10 @@ even if its packet was lost or never sent. Make your packets as usual:
 advice = session.advance(now)
 for _ in advice.slots.start..advice.slots.end { inputs[me].push(input) }
 
-// A press that hasn't had a slot isn't an input yet, so save it and quit on a later turn.
-if input == resign and advice.slots.end > advice.slots.start { session.quit() }
+// A press that hasn't had a slot isn't an input yet, so save it and quit on a later turn. If a stall
+// goes on, no slot comes, so quit anyway. The press then doesn't count.
+has_slot = advice.slots.end > advice.slots.start
+if input == resign and (has_slot or now - pressed_at >= 1s) { session.quit() }
 
 // Go on doing this for a moment after you quit, since a farewell can be lost too.
 for peer in others_at_start {
@@ -200,6 +202,18 @@ peer is far enough behind.
 Three or more peers check their routes against each other, so that they don't wait for each other in
 a ring. As much of a lead as the check puts down to a lopsided route is left alone. If that's over
 half a tick on any of your routes, you also get no wait while a peer is short of your inputs.
+
+## Limits
+
+- **A leftover farewell ends a rematch that has the same match number,** as it does if you keep the
+  default. The new session drops its sender at once, so give each match its own number.
+- **Settings that differ can stop a match partway,** and not at its start. If one peer's `max_delay`
+  is higher, for example, all goes well until it wants a delay that another doesn't allow. Its
+  reports are then refused, and they stall.
+- **Two peers that give up on each other can both be dropped.** Each of the others sides with the
+  one that it hears first, and if they side differently, they drop both.
+- **A slow machine leaves the delay no margin for loss.** While one is behind, or has just frozen,
+  the delay covers only the latency, so lost packets stall the others more than they would.
 
 ## What's proved
 
