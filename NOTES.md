@@ -67,16 +67,17 @@
 - Pacing is by the slowest peer, and goes by the least lead that its recent reports show. Those are
   at least the last 16 that timed a round trip, and span at least two round trips. There's no pacing
   until there are that many.
-- A game is taken to be driven by frames, for the rest of the match, once it has asked for its ticks
-  sooner than they were due by more than an eighth of a tick in all.
+- A game is taken to be driven by frames, for the rest of the match, once it has asked for ticks
+  sooner after the last than its advice said, by more than an eighth of a tick in all.
 - A stall isn't pacing. A peer that's behind can still stall for want of inputs.
 - A peer wants a longer delay after three reviews in a row call for one, and a shorter one after
   five. A change has to save at least a quarter of a tick's cost.
 - A game that's driven by frames also allows for the most that any tick needed in each of its last
   40 reviews, if that's within two ticks of the least that one needs now. So its delay takes 45
   reviews to follow a small fall in latency.
-- If frames slip past ticks more slowly than that, as they do at 60.01 a second, a delay that only
-  just covers the latency can still let a brief stall through each time that they do.
+- If frames slip past ticks more slowly than that, as they do at 59.99 a second, the delay can come
+  down by a tick between peaks. If it only just covers the latency, the next peak then brings a
+  brief stall.
 - While a peer is plainly behind us, and for 60 ticks after any machine loses time, lateness counts
   for no more than half our longest round trip plus half a tick. So the delay follows the latency
   and not the machines. If the other routes show that one takes over half a tick more than half its
@@ -85,6 +86,8 @@
   pacing leaves alone.
 - A machine loses time when it falls behind its own schedule by over half a tick more than a frame
   or a tick, whichever is longer, at once or bit by bit. Stalls and waits don't count.
+- Hiccups that are shorter than that count as lateness. So the delay of a game that's driven by
+  frames and keeps freezing can still move by a tick or two.
 - While everyone is stalling for want of delay, a lead can't be told from a slow route. So the first
   change may be to twice the delay that's needed, until five reviews have called for less.
 - How often guesses are wrong is taken to be one in ten at first. It's learned from rollbacks, and

@@ -91,9 +91,9 @@ settings. A report has no checksum, so catching damaged packets is your job.
 started. Set `silence_limit`, and a peer that's been silent for that long is *missing*. Your session
 gives up on a peer when:
 
-- it's missing, and each peer that isn't has reported everyone who is as missing too, in a report
-  that you heard after they went missing. So you give up on all the missing at once, and while
-  someone still hears one of them, the stall goes on.
+- it's missing, and everyone that you still hear has since reported all of your missing peers as
+  missing too. So you give up on them all at once, and while someone still hears one of them, the
+  stall goes on.
 - you call `give_up(peer)`, or `quit()` to give up on everyone. These need no limit.
 - someone who's staying with you reports having given up on it.
 - it reports having given up on you, or having parted from someone who's staying with you. Reports
@@ -147,8 +147,8 @@ gave up on that peer by quitting. Once a peer hears the farewell, its `why_gone(
 before you call `advance`.
 
 **A split network can't be told from peers that have left.** Each side drops the other and plays on
-by itself, even a side of one. If only one side may go on, such as the larger, your game has to
-decide that.
+by itself, even a side of one. That's so even if only one side has stopped hearing the other. If
+only one side may go on, such as the larger, your game has to decide that.
 
 ### Quitting
 
@@ -159,8 +159,8 @@ even if its packet was lost or never sent. Make your packets as usual:
 advice = session.advance(now)
 for _ in advice.slots.start..advice.slots.end { inputs[me].push(input) }
 
-// A press that hasn't had a slot isn't an input yet, so save it and quit on a later turn. If a stall
-// goes on, no slot comes, so quit anyway. The press then doesn't count.
+// A press that hasn't had a slot isn't an input yet, so save it and quit on a later turn. If a
+// stall goes on, no slot comes, so quit anyway. The press then doesn't count.
 has_slot = advice.slots.end > advice.slots.start
 if input == resign and (has_slot or now - pressed_at >= 1s) { session.quit() }
 
@@ -258,9 +258,10 @@ These hold whatever calls you make, and whatever the reports and clocks say:
 - In a match of two, you do get a wait if you're ahead, unless your settings round it down to 0.
   You're ahead once enough reports have come, all the recent ones put the other peer more than half
   a tick (and 8 us) behind you, and it hasn't said that it has run your tick. If you've ever asked
-  for a tick before it was due, it may take a whole tick. With more peers that's only tested, since the proof excuses any wait that the check for
-  [lopsided routes](#lopsided-routes) holds back, rightly or not. That waits work off a lead and
-  then die away is only tested too.
+  for a tick sooner after the last than its advice said, as a game that's driven by frames does, it
+  may take a whole tick. With more peers that's only tested, since the proof excuses any wait that
+  the check for [lopsided routes](#lopsided-routes) holds back, rightly or not. That waits work off
+  a lead and then die away is only tested too.
 - The delay stays between `min_delay` and `max_delay`, and changes only to a proposed one, at or
   after the tick that was named. A proposal that you make is for the longest delay that you want, or
   that's wanted in the newest report of anyone still with you. Which delay you want, and that it
@@ -291,7 +292,16 @@ with the same number.
   leaver's inputs, and never takes more. So none of them is told of another `end`, whatever is lost
   and whoever else leaves. That drops do get settled is only tested.
 
-**It isn't proved that peers who hear each other stay together.**
+**Peers who hear each other stay together.** Take any group in which no member ever goes missing for
+another. No member gives up on another, whoever stops hearing them, and however many of the others
+die, quit or are given up on by any game. That assumes that:
+
+- no member quits, and no game removes a peer by hand
+- no game calls `give_up` on a member, unless it's outside the group and has already parted from
+  one.
+
+That the group then drops the others and plays on is only tested. So is a group that an outsider
+drops by calling `give_up` on each member, or whose members have only just begun to hear each other.
 
 These two are proved only of matches with no silence limit, in which nobody gives up or quits:
 
@@ -313,7 +323,7 @@ These are proved of any two peers that haven't given up on each other, for a ses
 ## What's only tested
 
 Simulated matches of two to six peers, with jitter, loss, repeats, outages, freezes, slow machines,
-leavers, splits, and routes that differ by pair and by direction, check that:
+frames, leavers, splits, and routes that differ by pair and by direction, check that:
 
 - the peer that's really last isn't slowed after late starts, freezes and jumps in latency, even if
   more than 16 reports are on their way. That can't hold on every network, so every match checks
@@ -321,12 +331,16 @@ leavers, splits, and routes that differ by pair and by direction, check that:
 - a peer that's really ahead sees its lead, and on even routes works it off
 - on steady routes, however lopsided, the match returns to full speed, and nobody is held back by
   more than the limit above. [NOTES.md](NOTES.md) says where that stops.
-- a delay is proposed when one is needed, and follows the lateness and the rollbacks. With a freeze
-  or a slow machine, it still settles within two ticks of what the latency calls for.
+- on even routes, games that are driven by frames come to full speed, at 20 common rates from 20 to
+  240 a second. [NOTES.md](NOTES.md) says where that stops too.
+- a delay is proposed when one is needed, and follows the lateness and the rollbacks. With a slow
+  machine, or one that freezes once or again and again, it still settles within two ticks of what
+  the latency calls for. Any time that packets wait for a frame counts as latency.
 - with `note_guess`, the delay comes down in a calm and goes up again in a fight
 - those who stay carry on at full speed as peers leave one after another
 - with the limit set, peers that die, quit, freeze, go deaf or go unheard are dropped, and those who
   hear each other play on together. Dropped peers don't turn them against each other.
+- whatever befalls the routes between two or three houses, housemates play on together
 - a quitter's last inputs get through 20% loss, and reach all who stay if only one hears it go
 - whatever mix of cuts, deaths and giving up came before, every drop is settled and nobody is left
   stalled once the network works again

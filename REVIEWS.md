@@ -145,3 +145,8 @@ heard with the time that it arrived, so did 14 of 60 matches of three.
   tick of what the latency calls for.
 
 All of it was simulated.
+
+## Since then
+
+The bugs in both reviews are mended, and each input above is now a test. README.md gives the limits
+that the owner chose to keep.

@@ -138,6 +138,7 @@ pub type Session {
   // Only a report says who's staying with a leaver.
   claim every pub method except [hear, hear_farewell, remove_peer] { @has_same_stayers(old self) }
 
+  // Only the game removes a peer by hand.
   claim every pub method except [remove_peer] {
     every peer: Peer {
       (@why_gone(peer) == :removed) == ((old self).why_gone(peer) == :removed)
@@ -248,7 +249,7 @@ pub fn Session.advance(edit self, now: MonotonicTime) -> Advice {
     run.wait > 0s or @settings.max_wait() == 0s or @must_keep_going()
   }
 
-  // We're taken to be driven by frames only if we ask for a tick before it's due.
+  // We're taken to be driven by frames only if we ask for a tick sooner than we were told to.
   claim if now - @started >= old @due_at { @rhythm.has_frames == old @rhythm.has_frames }
 
   // Two peers have no routes to compare, so for them only the lead counts.
