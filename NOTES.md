@@ -40,6 +40,8 @@
 - Everyone starts at tick 0 and reports to everyone else. Nobody can join later.
 - A peer that's about to drop us, since it has sided with someone who did, is gone for the reason
   `:gave_up_on_us`.
+- Until a drop is settled, reports may list who was staying with each leaver. When 256 peers split
+  in half, that makes them about 18 KB for a few turns.
 - A quitter's farewell brings its inputs whatever the reason that we then give for dropping it.
 - Apart from those inputs, a peer that quits looks the same as one that has dropped all the others.
 - A peer that gives up on the others for silence before it reads their farewells never learns that

@@ -111,7 +111,14 @@ pub fn Room.note(edit self, me: Peer, call: Call) {
     | :note_passed(_, _, _)
     | :note_rollback(_)
 
+  spec before = @sessions[me]
   apply(edit @sessions[me], call)
+  spec after = @sessions[me]
+  prove every peer: Peer {
+    identical(after.account_from(peer), before.account_from(peer))
+      and after.has_parted_from(peer) == before.has_parted_from(peer)
+      and after.has_settled(peer) == before.has_settled(peer)
+  }
 }
 
 pub fn Room.send(edit self, from: Peer, to: Peer, now: MonotonicTime) {
