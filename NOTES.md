@@ -80,10 +80,10 @@
 - If frames slip past ticks more slowly than that, as they do at 59.99 a second, the delay can come
   down by a tick between peaks. If it only just covers the latency, the next peak then brings a
   brief stall.
-- While a peer is plainly behind us, and for 60 ticks after any machine loses time, lateness counts
-  for no more than half our longest round trip plus half a tick. So the delay follows the latency
-  and not the machines. If the other routes show that one takes over half a tick more than half its
-  round trip, that extra counts too.
+- While a peer is plainly behind us, and for 60 ticks and three round trips after any machine loses
+  time, lateness counts for no more than half our longest round trip plus half a tick. So the delay
+  follows the latency and not the machines. If the other routes show that one takes over half a tick
+  more than half its round trip, that extra counts too.
 - A peer is plainly behind us if it says so, and our own lead is over a quarter of a tick more than
   pacing leaves alone.
 - A machine loses time when it falls behind its own schedule by over half a tick more than a frame

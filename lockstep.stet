@@ -290,7 +290,7 @@ pub fn Session.advance(edit self, now: MonotonicTime) -> Advice {
     before_settling.awaited_from(peer) == (old self).awaited_from(peer)
   }
 
-  @rhythm.note_turn(time, if @was_stalled { none } else { @due_at }, @settings)
+  @rhythm.note_turn(time, if @was_stalled { none } else { @due_at }, @longest_trip(), @settings)
   if @tick >= @proposal.from_tick { @delay = @proposal.delay }
 
   // The slots come first, even in a stall, or peers that can't guess would wait for each other.
@@ -356,6 +356,10 @@ fn Session.most_lateness(self) -> Duration? {
   mean_start = @mean_start()
   longest = try @links.filter_map((_, link) => link.transit(mean_start, @settings)).max()
   longest + @settings.tick_length / 2
+}
+
+fn Session.longest_trip(self) -> Duration {
+  @links.filter_map((_, link) => link.round_trip).max() else 0s
 }
 
 fn Session.has_anyone_lost_time(self) -> Bool {

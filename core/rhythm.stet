@@ -5,9 +5,10 @@
 // second calls for more delay. But the machine itself can, since it was late for its own ticks.
 import ./settings { Settings }
 
-// A loss of time counts for this many ticks. By then pacing has seen any lead that it left, and a
-// slow machine has lost some more.
+// A loss of time counts for as long as this many ticks, in which a slow machine loses some more. It
+// also counts for this many round trips, which pacing needs to see any lead that it left.
 const ticks_to_recover = 60
+const round_trips_to_recover = 3
 
 pub type Rhythm {
   // When the game last asked, and the latest gap between two of its turns that weren't at once.
@@ -17,7 +18,7 @@ pub type Rhythm {
   // How far it has fallen behind its schedule, since it last stalled or was found to have lost
   // time.
   behind: Duration = 0s,
-  ticks_left: Size = 0,
+  recovers_at: Duration = 0s,
 
   // How much it has gained on its schedule. One that's driven by frames makes up for a late tick by
   // asking sooner for the next, and once it has been seen to, this stays true.
@@ -28,12 +29,17 @@ pub type Rhythm {
 pub fn Rhythm.new() -> Rhythm { Rhythm {} }
 
 // Records a turn whose tick was due then, or with none, one that follows a stall.
-pub fn Rhythm.note_turn(edit self, now: Duration, due_at: Duration?, settings: Settings) {
+pub fn Rhythm.note_turn(
+  edit self,
+  now: Duration,
+  due_at: Duration?,
+  longest_trip: Duration,
+  settings: Settings,
+) {
   if due_at is some(due) {
     @behind = max(@behind + (now - due), 0s)
     @made_up = max(@made_up + (due - now), 0s)
     if now < due and @made_up > settings.tick_length / 8 { @has_frames = true }
-    @ticks_left = max(@ticks_left - 1, 0)
   } else {
     @behind = 0s
     @made_up = 0s
@@ -43,7 +49,8 @@ pub fn Rhythm.note_turn(edit self, now: Duration, due_at: Duration?, settings: S
   late = if due_at is none { now - @last_at } else { @behind }
   if late > max(@gap, settings.tick_length) + settings.tick_length / 2 {
     @behind = 0s
-    @ticks_left = ticks_to_recover
+    @recovers_at =
+      now + settings.tick_length * ticks_to_recover + longest_trip * round_trips_to_recover
   }
 
   if now > @last_at { @gap = now - @last_at }
@@ -51,4 +58,4 @@ pub fn Rhythm.note_turn(edit self, now: Duration, due_at: Duration?, settings: S
 }
 
 // Whether the machine has lately frozen, or run too slowly.
-pub fn Rhythm.has_lost_time(self) -> Bool { @ticks_left > 0 }
+pub fn Rhythm.has_lost_time(self) -> Bool { @last_at < @recovers_at }

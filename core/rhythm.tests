@@ -1,9 +1,10 @@
 const usual = Settings { tick_length: 20ms }
+const round_trip = 40ms
 
 // Gives a turn after each of these gaps, and none of them follows a stall.
 fn Rhythm.play(edit self, gaps: [Duration]) {
   for gap in gaps {
-    @note_turn(@last_at + gap, @last_at + usual.tick_length, usual)
+    @note_turn(@last_at + gap, @last_at + usual.tick_length, round_trip, usual)
   }
 }
 
@@ -16,9 +17,9 @@ fn after(gaps: [Duration]) -> Rhythm {
 expect not after([20ms, 50ms]).has_lost_time()
 expect after([20ms, 51ms]).has_lost_time()
 
-test "a freeze counts for 60 ticks, whether or not the game makes up for it" {
+test "a freeze counts for 60 ticks and three round trips, whether or not the game makes up for it" {
   var rhythm = after([20ms, 200ms])
-  rhythm.play(List.filled(9, each(0ms, 20ms)) + List.filled(50, 20ms))
+  rhythm.play(List.filled(each(0, 9), 0ms) + List.filled(65, 20ms))
   expect rhythm.has_lost_time()
   rhythm.play([20ms])
   expect not rhythm.has_lost_time()
@@ -39,15 +40,18 @@ test "frames lose no time, however long each is" {
   var rhythm = Rhythm.new()
   for round in 0..40 {
     rhythm.play(gaps)
-    expect round < 13 or not rhythm.has_lost_time()
+    expect round < 14 or not rhythm.has_lost_time()
   }
 }
 
 test "a stall loses no time, unless the machine freezes during it" {
   var rhythm = after([20ms])
-  for _ in 0..100 { rhythm.note_turn(rhythm.last_at + 20ms, none, usual) }
+  for _ in 0..100 {
+    rhythm.note_turn(rhythm.last_at + 20ms, none, round_trip, usual)
+  }
+
   expect not rhythm.has_lost_time()
-  rhythm.note_turn(rhythm.last_at + 200ms, none, usual)
+  rhythm.note_turn(rhythm.last_at + 200ms, none, round_trip, usual)
   expect rhythm.has_lost_time()
 }
 

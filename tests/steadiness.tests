@@ -75,6 +75,15 @@ test "a machine that freezes every second doesn't swing the delay" {
   expect delays.chunks_by(delay => delay).size - 1 <= 2
 }
 
+// It makes up for each freeze in a burst of ticks, and is then ahead of the others, who stalled.
+test "nor does a distant one that's driven by frames" {
+  settings = Settings { prediction_limit: 4, max_delay: 40 }
+  conditions = Conditions { latency: 118_500us, restlessness: 1.0 }
+  var game = framed(8ms, [0ms, 0ms, 0ms], settings, conditions)
+  delays = delays_with_freezes(edit game, 438ms, period: 1_438ms, start: 15s, end: 60s)
+  expect delays.all(delay => 8 <= delay <= 9)
+}
+
 type Small = Int where 0 <= it <= 8
 
 // A freeze is in units of 2 ms, and the play between two is in units of 0.1 s beyond half a second.
