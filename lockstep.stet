@@ -290,11 +290,12 @@ pub fn Session.advance(edit self, now: MonotonicTime) -> Advice {
     before_settling.awaited_from(peer) == (old self).awaited_from(peer)
   }
 
-  @rhythm.note_turn(time, if @was_stalled { none } else { @due_at }, @longest_trip(), @settings)
+  @note_turn(time)
   if @tick >= @proposal.from_tick { @delay = @proposal.delay }
 
   // The slots come first, even in a stall, or peers that can't guess would wait for each other.
   slots = @fill_slots(time)
+  prove slots.start == old @next_slot
   @measure(time)
   @propose_if_needed()
 
@@ -317,6 +318,11 @@ fn Session.wait_after_next(self, now: MonotonicTime) -> Duration {
 
   lead = if @must_keep_going() { 0s } else { @lead_at(now - @started) else 0s }
   pacing.wait_for(lead, @settings, @rhythm.has_frames)
+}
+
+fn Session.note_turn(edit self, time: Duration) {
+  longest_trip = @links.filter_map((_, link) => link.round_trip).max() else 0s
+  @rhythm.note_turn(time, if @was_stalled { none } else { @due_at }, longest_trip, @settings)
 }
 
 // A longer delay makes one input fill several slots. After a shorter one, the slots are already
@@ -356,10 +362,6 @@ fn Session.most_lateness(self) -> Duration? {
   mean_start = @mean_start()
   longest = try @links.filter_map((_, link) => link.transit(mean_start, @settings)).max()
   longest + @settings.tick_length / 2
-}
-
-fn Session.longest_trip(self) -> Duration {
-  @links.filter_map((_, link) => link.round_trip).max() else 0s
 }
 
 fn Session.has_anyone_lost_time(self) -> Bool {
