@@ -28,6 +28,22 @@ test "a peer stalls at the prediction limit until the slowest inputs arrive" {
   expect session.advance(at(0ms)).action == :stall
 }
 
+test "the longest delay and prediction limit fill 131,071 slots before a stall" {
+  most = 65_535
+  settings = Settings {
+    prediction_limit: most,
+    min_delay: most,
+    first_delay: most,
+    max_delay: most,
+  }
+
+  var session = Session.new([1], at(0ms), settings)
+  expect session.advance(at(0ms)) == Advice { slots: slots(0, 65_536), action: runs(0) }
+  for tick in 1..65_535 { expect session.advance(at(0ms)).action == runs(tick) }
+  expect session.advance(at(0ms)).action == :stall
+  expect session.next_slot == 131_071 and session.waiting_for() == [1]
+}
+
 test "peers with no delay and no prediction don't wait for each other forever" {
   settings = Settings { prediction_limit: 0, first_delay: 0 }
   var ann = Session.new([1], at(0ms), settings), bob = Session.new([0], at(0ms), settings)

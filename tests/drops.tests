@@ -1,4 +1,6 @@
 // Sessions that lose a peer, with packets that arrive only when a test says so.
+import bytes
+import codec
 import lockstep { Drop, Peer, Reason, Relay, Report, Session, Settings, Slots, Tick }
 
 fn at(time: Duration) -> MonotonicTime { MonotonicTime.distant_past() + 24h + time }
@@ -153,6 +155,38 @@ test "two peers that were dropped together stay together, though one hears it fr
   expect table.reasons(2) == [none, :gave_up_on_us, none, none]
   expect table.reasons(3) == [:gave_up_on_us, :gave_up_on_us, none, none]
   expect table.reasons(0) == [none, none, :our_choice, :our_choice]
+}
+
+// Peer 0 drops peers 2 and 3. The news goes by way of 3 and then 1, and has just reached 4.
+fn Table.with_news_at_third_hand() -> Table {
+  var table = Table.new(5)
+  for peer in [2, 3] { table.sessions[0].give_up(peer) }
+  for (from, to) in [(0, 3), (3, 1), (1, 4)] { table.tell(from, to) }
+  table
+}
+
+test "two peers that were dropped together stay together, though the news passes two bystanders" {
+  var table = Table.with_news_at_third_hand()
+  table.tell(4, 2)
+  expect table.reasons(4) == [none, none, none, :others_choice, none]
+  expect table.reasons(2) == [none, none, none, none, :gave_up_on_us]
+}
+
+test "a report that names a leaver's stayers is written as these bytes, and reads back" {
+  report = Table.with_news_at_third_hand().sessions[4].report_for(2, at(0s))
+  written = bytes.encode(report)
+  expect codec.hex(written)
+    == "8f190046090025022f1e369436f26bf984229343aaf3b4ccb5d0ba6ec725ece000e00200826c5e09bf000200e000006062038351321e3657d1c0608700620203000000"
+  expect bytes.try_decode<Report>(written) == report
+}
+
+test "two peers that give up on each other are both dropped, if the others side differently" {
+  var table = Table.new(4)
+  for (me, peer) in [(0, 1), (1, 0)] { table.sessions[me].give_up(peer) }
+  for (from, to) in [(0, 2), (1, 3), (2, 3), (3, 2)] { table.tell(from, to) }
+  for stayer in [2, 3] {
+    expect table.reasons(stayer) == [:others_choice, :others_choice, none, none]
+  }
 }
 
 test "a peer that's removed by hand isn't given up on by the others, and gets no farewell" {

@@ -1,5 +1,5 @@
 // Sessions that quit with inputs still to deliver.
-import lockstep { Drop, Peer, Report, Session, Slots }
+import lockstep { Drop, Peer, Report, Session, Settings, Slots }
 
 fn at(time: Duration) -> MonotonicTime { MonotonicTime.distant_past() + 24h + time }
 
@@ -156,4 +156,33 @@ test "a quitter's inputs count even if it says that someone who's with us has dr
   bob.hear(2, cat.report_for(1, at(0s)), at(0s))
   expect bob.why_gone(0) == :others_choice
   expect bob.to_pass_on(2).map(relay => relay.slots) == [Slots { start: 0, end: 3 }]
+}
+
+test "a leftover farewell ends a rematch, unless that has another match number" {
+  var quitter = Session.new([1], at(0s))
+  for _ in 0..5 { expect quitter.advance(at(0s)).action is :run(_) }
+  quitter.quit()
+  Farewell { report, inputs } = farewell(quitter, 1)
+  expect inputs == Slots { start: 0, end: 7 }
+
+  var rematch = Session.new([0], at(0s))
+  rematch.hear_farewell(0, report, inputs)
+  expect rematch.why_gone(0) == :gave_up_on_us
+  expect rematch.advance(at(0s)).dropped == [Drop { peer: 0, end: 7 }]
+
+  var renumbered = Session.new([0], at(0s), Settings { match_number: 1 })
+  expect renumbered.hear_farewell(0, report, inputs) fails :impossible_report
+  expect renumbered.why_gone(0) is none
+}
+
+test "a peer that a quitter removes by hand is owed nothing, and the others are owed as before" {
+  var session = Session.new([1, 2], at(0s))
+  expect session.advance(at(0s)).action is :run(_)
+  session.quit()
+  session.remove_peer(1)
+  expect session.why_gone(1) == :removed
+  expect session.unacknowledged(1) fails :unknown_peer
+  expect session.report_for(1, at(0s)) fails :unknown_peer
+  expect session.unacknowledged(2) == Slots { start: 0, end: 3 }
+  expect session.advance(at(0s)).dropped == [Drop { peer: 2, end: 0 }]
 }

@@ -178,6 +178,16 @@ test "so it does at 59.94 or 60.06" {
   expect play_until(edit game, 150s).stalls == 0
 }
 
+test "two frame rates and a game without frames come to full speed together, with one delay" {
+  var game = World.new(3, Settings { prediction_limit: 0 }, Conditions {})
+  game.drive_by_frames(0, 20ms)
+  game.drive_by_frames(1, 6_944us)
+  _ = play_until(edit game, 1m)
+  tally = play_until(edit game, 2m)
+  expect tally.stalls == 0 and tally.waited.all(waited => waited == 0s)
+  expect tally.delays.all(delay => delay == 3)
+}
+
 test "at any common frame rate, a match comes to full speed" (
   screens: Screens,
   prediction_limit: Small,
