@@ -6,7 +6,7 @@ pub module
 
 must only panic explicitly
 
-part drops
+part session/drops, session/terms
 
 import ./core/departure as departures { Departure }
 import ./core/lateness { Meter, Standing }
@@ -661,73 +661,3 @@ fn Session.is_possible(self, report: Report) -> Bool {
 // Returns the latest round trip to a peer, or none if there hasn't been one. It includes the time
 // that reports lay unread at either end.
 pub fn Session.round_trip(self, peer: Peer) -> Duration? { (try @links.get(peer)).round_trip }
-
-// The claims are written in terms of these definitions, which are never compiled.
-
-// Whether, for every peer, some recent report says or implies that it has run this tick by now,
-// or will within half a tick.
-pub spec fn Session.is_behind_all(self, tick: Tick, now: MonotonicTime) -> Bool {
-  every _, link in @links { link.is_seen_ahead(tick, now - @started, @settings) }
-}
-
-// Whether all the recent reports of some peer put it behind us by more than half a tick, or a whole
-// one if we're driven by frames, beyond any skew in its route.
-pub spec fn Session.is_ahead_of_any(self, tick: Tick, now: MonotonicTime) -> Bool {
-  margin = if @rhythm.has_frames { @settings.tick_length } else { @settings.tick_length / 2 }
-  any _, link in @links {
-    link.is_seen_behind(tick, now - @started, @mean_start(), margin, @settings)
-  }
-}
-
-// Whether that's so of one peer.
-pub spec fn Session.is_behind(self, peer: Peer, now: MonotonicTime) -> Bool {
-  @links.get(peer) is some(link) and link.is_seen_ahead(@tick, now - @started, @settings)
-}
-
-pub spec fn Session.age(self, now: MonotonicTime) -> Duration { now - @started }
-
-pub spec fn Session.newest_from(self, peer: Peer) -> Report? { @links.get(peer)?.newest?.report }
-
-// Whether one of a peer's `count` latest sightings has it run tick 0 by this age of ours.
-pub spec fn Session.has_sighted(self, peer: Peer, origin: Int, count: Int) -> Bool {
-  @links.get(peer) is some(link) and any at, seen in link.sightings.origins {
-    at >= link.sightings.origins.size - count and seen.micros() <= origin
-  }
-}
-
-// Whether a peer is still with us.
-pub spec fn Session.has(self, peer: Peer) -> Bool { @links.has(peer) }
-
-// The highest `end` that was noted for a peer, even one that has gone.
-pub spec fn Session.noted_for(self, peer: Peer) -> Tick? {
-  @left_with(peer) else @received_from(peer)
-}
-
-// The same, but only for a peer that's with us, or whose drop isn't settled yet.
-pub spec fn Session.awaited_from(self, peer: Peer) -> Tick? {
-  leaver = @gone.get(peer) else return @received_from(peer)
-  if leaver.is_settled { none } else { leaver.received }
-}
-
-// The highest `end` that was noted for a peer, or none if it isn't in the session.
-pub spec fn Session.received_from(self, peer: Peer) -> Tick? { @links.get(peer)?.received }
-
-// The most of our inputs that a peer's reports have said it has, or none if it isn't in the
-// session.
-pub spec fn Session.acknowledged_by(self, peer: Peer) -> Tick? { @links.get(peer)?.acknowledged }
-
-// The tick in a peer's newest report, or none if it isn't in the session.
-pub spec fn Session.reported_tick(self, peer: Peer) -> Tick? { @links.get(peer)?.reported_tick() }
-
-pub spec fn Session.changes_only_link(self, peer: Peer, before: Session) -> Bool {
-  @tick == before.tick
-    and @next_slot == before.next_slot
-    and @proposal == before.proposal
-    and every other: Peer {
-      other == peer or identical(@links.get(other), before.links.get(other))
-    }
-}
-
-pub spec fn Session.is_alone_with(self, other: Peer) -> Bool {
-  @has(other) and every peer: Peer { peer == other or @awaited_from(peer) is none }
-}

@@ -309,142 +309,3 @@ fn Session.farewell_for(self, recipient: Peer, sent_at: Duration) -> Report {
     is_farewell: true,
   }
 }
-
-// The claims are written in terms of these definitions, which are never compiled.
-
-// Whether we've given up on a peer, and haven't yet been told of its drop.
-pub spec fn Session.is_leaving(self, peer: Peer) -> Bool {
-  @gone.get(peer) is some(departure) and not departure.is_settled
-}
-
-pub spec fn Session.has_parted_from(self, peer: Peer) -> Bool { @gone.has(peer) }
-
-pub spec fn Session.has_settled(self, leaver: Peer) -> Bool {
-  @gone.get(leaver) is some(departure) and departure.is_settled
-}
-
-// Whether we took a peer to be staying with a leaver, when we parted from that.
-pub spec fn Session.is_stayer(self, peer: Peer, leaver: Peer) -> Bool {
-  @gone.get(leaver) is some(departure) and departure.stayers.has(peer)
-}
-
-// Whether a report's sender is staying with a peer, as far as we can tell from it.
-pub spec fn Session.is_kept_by_sender(self, peer: Peer, report: Report) -> Bool {
-  @has(peer) and not report.gone.has(peer) and every leaver, notice in report.gone {
-    @has_parted_from(leaver) or not notice.stayers.has(peer)
-  }
-}
-
-pub spec fn Session.has_stayers_of_sender(
-  self,
-  sender: Peer,
-  report: Report,
-  before: Session,
-) -> Bool {
-  every peer: Peer {
-    @is_stayer(peer, sender) == before.is_kept_by_sender(peer, report)
-  }
-}
-
-// Each leaver has the stayers that it had, or if it's new, those that the report gave it.
-pub spec fn Session.has_stayers_from(self, sender: Peer, report: Report, before: Session) -> Bool {
-  (every leaver, departure in before.gone { identical(@gone.get(leaver), departure) })
-    and if before.is_staying(report) {
-      every leaver, departure in @gone {
-        before.gone.has(leaver) or identical(report.gone.get(leaver)?.stayers, departure.stayers)
-      }
-    } else {
-      not before.has(sender) or @has_stayers_of_sender(sender, report, before)
-    }
-}
-
-pub spec fn Session.has_same_stayers(self, before: Session) -> Bool {
-  every leaver: Peer {
-    every peer: Peer { @is_stayer(peer, leaver) == before.is_stayer(peer, leaver) }
-  }
-}
-
-// How many inputs we have of a peer that's no longer with us.
-pub spec fn Session.left_with(self, peer: Peer) -> Tick? { @gone.get(peer)?.received }
-
-// The inputs that go with each farewell to a peer, if it was with us when we quit.
-pub spec fn Session.owed_to(self, peer: Peer) -> Slots? { (try @gone.get(peer)).owed }
-
-pub spec fn Session.owes_the_same(self, before: Session) -> Bool {
-  every peer: Peer { @owed_to(peer) == before.owed_to(peer) }
-}
-
-// What a peer that's with us has told us of those that are no longer with it.
-pub spec fn Session.account_from(self, peer: Peer) -> Map<Peer, Notice>? { @links.get(peer)?.gone }
-
-// Each peer is as it was before, or else has been given up on with the inputs that we had.
-pub spec fn Session.only_gives_up(self, before: Session) -> Bool {
-  every peer: Peer {
-    if before.has(peer) and not @has(peer) {
-      @is_leaving(peer)
-        and @has_given_up_on(peer)
-        and @awaited_from(peer) == before.received_from(peer)
-    } else {
-      identical(@links.get(peer), before.links.get(peer))
-        and identical(@gone.get(peer), before.gone.get(peer))
-    }
-  }
-}
-
-// The age at which we last heard from a peer that's with us.
-pub spec fn Session.heard_from(self, peer: Peer) -> Duration? {
-  @links.get(peer).map(link => link.newest?.at else 0s)
-}
-
-pub spec fn Session.is_missing(self, peer: Peer, age: Duration) -> Bool {
-  @links.get(peer) is some(link)
-    and @settings.silence_limit is some(limit)
-    and age - (link.newest?.at else 0s) >= limit
-}
-
-// Whether a peer is missing, and each peer that isn't has since said the same of all who are.
-pub spec fn Session.is_lost(self, peer: Peer, age: Duration) -> Bool {
-  @is_missing(peer, age) and every other, link in @links {
-    @is_missing(other, age) or every silent, _ in @links {
-      if @is_missing(silent, age) {
-        link.newest is some(heard)
-          and heard.report.missing.has(silent)
-          and @is_missing(silent, heard.at)
-      }
-    }
-  }
-}
-
-// Whether a report's sender hasn't given up on us, or parted from a peer that's with us and was
-// staying with us.
-pub spec fn Session.is_staying(self, report: Report) -> Bool {
-  not report.is_farewell and every peer, notice in report.gone {
-    notice.parting is not :dropped_sender | :given_up_with_recipient or not @has(peer)
-  }
-}
-
-// Whether a report says that its sender has given up on a peer.
-pub spec fn names(report: Report, peer: Peer) -> Bool {
-  report.gone.get(peer) is some(notice) and notice.parting != :removed
-}
-
-pub spec fn names_nobody(report: Report) -> Bool {
-  not report.is_farewell and every _, notice in report.gone { notice.parting == :removed }
-}
-
-pub spec fn Session.has_given_up_on_nobody(self) -> Bool {
-  every _, departure in @gone { departure.reason == :removed and departure.is_settled }
-}
-
-// A peer that isn't staying with us takes nobody else with it.
-pub spec fn Session.is_told_to_drop(self, peer: Peer, sender: Peer, report: Report) -> Bool {
-  if @is_staying(report) { names(report, peer) } else { peer == sender }
-}
-
-// Whether each peer that's with us says that it has this many of a leaver's inputs, and has cut off
-// everyone that we have.
-pub spec fn Session.is_agreed(self, leaver: Peer, end: Tick) -> Bool {
-  every _, link in @links {
-    link.holds_of(leaver) == end and every peer, _ in @gone { link.gone.has(peer) }
-  }
-}
