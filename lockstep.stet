@@ -6,7 +6,7 @@ pub module
 
 must only panic explicitly
 
-part session/drops, session/terms
+part session/delay, session/drops, session/inputs, session/pace, session/terms
 
 import ./core/departure as departures { Departure }
 import ./core/lateness { Meter, Standing }
@@ -309,188 +309,9 @@ pub fn Session.advance(edit self, now: MonotonicTime) -> Advice {
   Advice { slots, action: :run(run), dropped }
 }
 
-fn Session.wait_after_next(self, now: MonotonicTime) -> Duration {
-  claim 0s <= result <= @settings.max_wait()
-  claim if @is_behind_all(@tick, now) { result == 0s }
-  claim if @is_ahead_of_any(@tick, now) {
-    result > 0s or @settings.max_wait() == 0s or @must_keep_going()
-  }
-
-  lead = if @must_keep_going() { 0s } else { @lead_at(now - @started) else 0s }
-  pacing.wait_for(lead, @settings, @rhythm.has_frames)
-}
-
 fn Session.note_turn(edit self, time: Duration) {
   longest_trip = @links.filter_map((_, link) => link.round_trip).max() else 0s
   @rhythm.note_turn(time, if @was_stalled { none } else { @due_at }, longest_trip, @settings)
-}
-
-// A longer delay makes one input fill several slots. After a shorter one, the slots are already
-// filled for a few ticks.
-fn Session.fill_slots(edit self, time: Duration) -> Slots {
-  start = @next_slot
-  @next_slot = max(start, later_tick(@tick, @delay + 1))
-  for tick in start..@next_slot { @meter.note_slot(tick, @tick, time) }
-  Slots { start, end: @next_slot }
-}
-
-// Tells the tuner about the ticks whose inputs have all arrived since the last call.
-fn Session.measure(edit self, time: Duration) {
-  standing = Standing {
-    now: time,
-    tick: @tick,
-    confirmed: @confirmed(),
-    most_lateness: @most_lateness(),
-    was_stalled: @was_stalled,
-  }
-
-  while @meter.next_arrival(standing, @settings) is some(arrival) {
-    decreases @meter.open_count()
-
-    @tuner.note_arrival(arrival)
-  }
-
-  @tuner.review_if_due(time, @settings, @rhythm.has_frames)
-}
-
-// A peer that's behind us is late whatever the delay, since we'd only use a longer one to get
-// further ahead. Nor would a delay help with a machine that freezes, even our own. So then we count
-// no more lateness than there would be otherwise: that of the longest route, and the half tick that
-// pacing leaves alone.
-fn Session.most_lateness(self) -> Duration? {
-  if not (@has_anyone_lost_time() or @is_plainly_leading()) { return none }
-  mean_start = @mean_start()
-  longest = try @links.filter_map((_, link) => link.transit(mean_start, @settings)).max()
-  longest + @settings.tick_length / 2
-}
-
-fn Session.has_anyone_lost_time(self) -> Bool {
-  @rhythm.has_lost_time() or @links.any((_, link) => link.has_lost_time())
-}
-
-// Frames can make a peer feel behind by a lead that pacing leaves alone. That lead is there to
-// stay, so the delay has to cover it.
-fn Session.is_plainly_leading(self) -> Bool {
-  @links.any((_, link) => link.is_trailing())
-    and @lead_at(@due_at) is some(lead)
-    and lead > pacing.lead_left_alone(@settings, @rhythm.has_frames) + @settings.tick_length / 4
-}
-
-// Proposes the longest delay that anyone wants.
-fn Session.propose_if_needed(edit self) {
-  // A new proposal replaces the last, so a peer that hadn't switched yet would skip that change.
-  if @tick < @proposal.from_tick or not @links.all((_, link) => link.has_switched(@proposal)) {
-    return
-  }
-
-  var delay = @tuner.wanted
-  for _, link in @links {
-    if link.wanted_delay() is some(wanted) { delay = max(delay, wanted) }
-  }
-
-  if delay == @delay { return }
-  @proposal = Proposal {
-    from_tick: proposals.first_safe_tick(@next_slot, @delay, @settings),
-    delay,
-  }
-}
-
-// Returns the first tick that anyone's input is missing for. No earlier tick will be guessed at
-// again.
-pub fn Session.confirmed(self) -> Tick {
-  claim result <= @next_slot and every peer: Peer { result <= (@awaited_from(peer) else result) }
-  claim result == @next_slot or any peer: Peer { @awaited_from(peer) == result }
-
-  min(@next_slot, @least_received() else @next_slot)
-}
-
-// Returns the first tick that we await anyone else's input for.
-fn Session.least_received(self) -> Tick? {
-  claim every peer: Peer {
-    if @awaited_from(peer) is some(end) { result is some(least) and least <= end }
-  }
-
-  claim result is none or any peer: Peer { @awaited_from(peer) == result }
-
-  var least: Tick? = none
-  for _, link in @links {
-    invariant every peer, done in @links {
-      _rest.has(peer) or (least is some(end) and end <= done.received)
-    }
-
-    least = min(least else link.received, link.received)
-  }
-
-  for _, leaver in @gone {
-    invariant every peer: Peer {
-      if @awaited_from(peer) is some(end) {
-        _rest.has(peer) or (least is some(lowest) and lowest <= end)
-      }
-    }
-
-    if not leaver.is_settled { least = min(least else leaver.received, leaver.received) }
-  }
-
-  least
-}
-
-fn Session.is_stalled_by(self, received: Tick) -> Bool {
-  @tick >= received + @settings.prediction_limit
-}
-
-// On lopsided routes, a peer may have to stay behind for our inputs to reach it in time. If we
-// waited, it would stall and fall back again, and the others would follow it, and so on forever.
-fn Session.must_keep_going(self) -> Bool {
-  mean_start = @mean_start()
-  @links.any((_, link) => link.is_short_of_inputs(@settings))
-    and @links.any((_, link) => link.is_lopsided(mean_start, @settings))
-}
-
-// Estimates how far we are ahead of the slowest peer. It's negative if we're behind them all, and
-// none until enough reports have made the round trip.
-pub fn Session.lead(self, now: MonotonicTime) -> Duration? {
-  @lead_at(max(now - @started, @due_at))
-}
-
-// Returns the lead that we'd have if we ran the next tick at this time.
-fn Session.lead_at(self, time: Duration) -> Duration? {
-  mean_start = @mean_start()
-  @links.filter_map((_, link) => link.lead(@tick, time, mean_start, @settings)).max()
-}
-
-// Returns when the peers' sessions started, on average, counted from the start of ours. It's none
-// until everyone has been timed, and for two peers, whose route has no other to be checked against.
-fn Session.mean_start(self) -> Duration? {
-  if @links.size < 2 { return none }
-  var total = 0s
-  for _, link in @links { total += try link.start }
-  total / (@links.size + 1)
-}
-
-// Lists the peers whose inputs have to arrive, or whose drop has to be settled, before the next
-// tick can run.
-pub fn Session.waiting_for(self) -> List<Peer> {
-  claim every peer: Peer {
-    result.has(peer)
-      == (@awaited_from(peer) is some(end) and @tick >= end + @settings.prediction_limit)
-  }
-
-  @links.filter_map((peer, link) => if @is_stalled_by(link.received) { peer } else { none })
-    + @gone.filter_map((peer, leaver) => {
-      if not leaver.is_settled and @is_stalled_by(leaver.received) { peer } else { none }
-    })
-}
-
-// Records that you have a peer's inputs for all ticks before `end`, with no gaps. A lower number
-// than before changes nothing.
-pub fn Session.note_inputs(edit self, peer: Peer, end: Tick) fails Refusal {
-  claim fails == not (old self).has(peer)
-  claim @changes_only_link(peer, old self)
-  claim @received_from(peer) == (old self).received_from(peer).map(before => max(before, end))
-  claim @acknowledged_by(peer) == (old self).acknowledged_by(peer)
-
-  edit link = @links.get(peer) else fail :unknown_peer
-  link.note_inputs(end)
 }
 
 // Stops waiting for a peer that has left, and forgets what delay it wanted. The game has to agree
@@ -503,37 +324,6 @@ pub fn Session.remove_peer(edit self, peer: Peer) fails Refusal {
   edit leaver = @gone.get(peer) else fail :unknown_peer
   if leaver.is_settled { fail :unknown_peer }
   leaver = Departure { reason: :removed, received: leaver.received, is_settled: true }
-}
-
-// Records that a wrong guess made you run this many ticks again.
-pub fn Session.note_rollback(edit self, redone: Size) { @tuner.note_rollback(redone) }
-
-// Records whether you'd have guessed wrongly at a tick whose inputs all came in time. Without this,
-// a delay that ends all guessing stays up when play calms down.
-pub fn Session.note_guess(edit self, was_wrong: Bool) { @tuner.note_guess(was_wrong) }
-
-// Returns the delay that would suit this peer best.
-pub fn Session.wanted_delay(self) -> Ticks { @tuner.wanted }
-
-// Returns the ticks whose inputs a peer may still lack. Send them all in each packet, and a lost
-// packet needs no retry. A peer that we've given up on gets none, unless that was by quitting. It
-// then gets those that it hadn't acknowledged when we quit, and no later ones.
-pub fn Session.unacknowledged(self, peer: Peer) -> Slots fails Refusal {
-  claim fails == not (@has(peer) or @has_given_up_on(peer))
-  claim if succeeds {
-    if @owed_to(peer) is some(owed) {
-      result == owed
-    } else {
-      result.start == (@acknowledged_by(peer) else @next_slot) and result.end == @next_slot
-    }
-  }
-
-  if @has_given_up_on(peer) {
-    return @gone[peer].owed else Slots { start: @next_slot, end: @next_slot }
-  }
-
-  link = @links.get(peer) else fail :unknown_peer
-  Slots { start: link.acknowledged, end: @next_slot }
 }
 
 // Makes the report to send to a peer. Put a fresh one in each packet of inputs, or else the peer
@@ -657,7 +447,3 @@ fn Session.is_possible(self, report: Report) -> Bool {
     and @settings.allows(report.wanted_delay)
     and @settings.allows(report.proposal.delay)
 }
-
-// Returns the latest round trip to a peer, or none if there hasn't been one. It includes the time
-// that reports lay unread at either end.
-pub fn Session.round_trip(self, peer: Peer) -> Duration? { (try @links.get(peer)).round_trip }

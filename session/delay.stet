@@ -1,0 +1,73 @@
+// Feeds the tuner with lateness and rollbacks, and proposes a new delay when someone wants one.
+part of lockstep
+
+// Records that a wrong guess made you run this many ticks again.
+pub fn Session.note_rollback(edit self, redone: Size) { @tuner.note_rollback(redone) }
+
+// Records whether you'd have guessed wrongly at a tick whose inputs all came in time. Without this,
+// a delay that ends all guessing stays up when play calms down.
+pub fn Session.note_guess(edit self, was_wrong: Bool) { @tuner.note_guess(was_wrong) }
+
+// Returns the delay that would suit this peer best.
+pub fn Session.wanted_delay(self) -> Ticks { @tuner.wanted }
+
+// Tells the tuner about the ticks whose inputs have all arrived since the last call.
+fn Session.measure(edit self, time: Duration) {
+  standing = Standing {
+    now: time,
+    tick: @tick,
+    confirmed: @confirmed(),
+    most_lateness: @most_lateness(),
+    was_stalled: @was_stalled,
+  }
+
+  while @meter.next_arrival(standing, @settings) is some(arrival) {
+    decreases @meter.open_count()
+
+    @tuner.note_arrival(arrival)
+  }
+
+  @tuner.review_if_due(time, @settings, @rhythm.has_frames)
+}
+
+// A peer that's behind us is late whatever the delay, since we'd only use a longer one to get
+// further ahead. Nor would a delay help with a machine that freezes, even our own. So then we count
+// no more lateness than there would be otherwise: that of the longest route, and the half tick that
+// pacing leaves alone.
+fn Session.most_lateness(self) -> Duration? {
+  if not (@has_anyone_lost_time() or @is_plainly_leading()) { return none }
+  mean_start = @mean_start()
+  longest = try @links.filter_map((_, link) => link.transit(mean_start, @settings)).max()
+  longest + @settings.tick_length / 2
+}
+
+fn Session.has_anyone_lost_time(self) -> Bool {
+  @rhythm.has_lost_time() or @links.any((_, link) => link.has_lost_time())
+}
+
+// Frames can make a peer feel behind by a lead that pacing leaves alone. That lead is there to
+// stay, so the delay has to cover it.
+fn Session.is_plainly_leading(self) -> Bool {
+  @links.any((_, link) => link.is_trailing())
+    and @lead_at(@due_at) is some(lead)
+    and lead > pacing.lead_left_alone(@settings, @rhythm.has_frames) + @settings.tick_length / 4
+}
+
+// Proposes the longest delay that anyone wants.
+fn Session.propose_if_needed(edit self) {
+  // A new proposal replaces the last, so a peer that hadn't switched yet would skip that change.
+  if @tick < @proposal.from_tick or not @links.all((_, link) => link.has_switched(@proposal)) {
+    return
+  }
+
+  var delay = @tuner.wanted
+  for _, link in @links {
+    if link.wanted_delay() is some(wanted) { delay = max(delay, wanted) }
+  }
+
+  if delay == @delay { return }
+  @proposal = Proposal {
+    from_tick: proposals.first_safe_tick(@next_slot, @delay, @settings),
+    delay,
+  }
+}
