@@ -1,12 +1,20 @@
 // Keeps the peers of a shared simulation on the same tick, and renegotiates their input delay.
 //
 // A Session only gives advice. The game owns the clock, the network and the inputs themselves.
+// This file has its state, and `advance`, which puts its parts together. The parts are in session/,
+// the types that they're built from are in core/, and the proofs about several calls are in laws/.
 
 pub module
 
 must only panic explicitly
 
-part session/delay, session/drops, session/inputs, session/pace, session/terms
+part session/inputs   // Slots, and the prediction limit.
+part session/pace     // Leads and waits.
+part session/delay    // The delay that we want, and proposals.
+part session/reports  // Making and hearing reports.
+part session/silence  // Missing peers.
+part session/drops    // Giving up on a peer, and agreeing on its last input.
+part session/terms    // The definitions that the claims use.
 
 import ./core/departure as departures { Departure }
 import ./core/lateness { Meter, Standing }
@@ -312,138 +320,4 @@ pub fn Session.advance(edit self, now: MonotonicTime) -> Advice {
 fn Session.note_turn(edit self, time: Duration) {
   longest_trip = @links.filter_map((_, link) => link.round_trip).max() else 0s
   @rhythm.note_turn(time, if @was_stalled { none } else { @due_at }, longest_trip, @settings)
-}
-
-// Stops waiting for a peer that has left, and forgets what delay it wanted. The game has to agree
-// among those who stay on what its remaining inputs are.
-pub fn Session.remove_peer(edit self, peer: Peer) fails Refusal {
-  claim fails == ((old self).awaited_from(peer) is none)
-  claim @changes_only_link(peer, old self) and @awaited_from(peer) is none
-
-  @part_with(peer, :removed)
-  edit leaver = @gone.get(peer) else fail :unknown_peer
-  if leaver.is_settled { fail :unknown_peer }
-  leaver = Departure { reason: :removed, received: leaver.received, is_settled: true }
-}
-
-// Makes the report to send to a peer. Put a fresh one in each packet of inputs, or else the peer
-// may hear of a new delay late, and switch after the others. If we've given up on the peer, the
-// report is a farewell that tells it so.
-pub fn Session.report_for(self, peer: Peer, now: MonotonicTime) -> Report fails Refusal {
-  claim fails == not (@has(peer) or @has_given_up_on(peer))
-  claim if succeeds { result.is_farewell == not @has(peer) }
-
-  // It names exactly the peers that we've given up on, and those that are missing.
-  claim if succeeds {
-    every other: Peer {
-      result.gone.get(other)?.received == @left_with(other)
-        and names(result, other) == @has_given_up_on(other)
-        and (result.is_farewell or result.missing.has(other) == @is_missing(other, @age(now)))
-    }
-  }
-
-  claim if succeeds and @has_given_up_on_nobody() { names_nobody(result) }
-  claim if succeeds and @has(peer) {
-    result.match_number == @settings.match_number
-      and result.tick == @tick
-      and result.received == @received_from(peer)
-      and result.proposal == @proposal
-      and result.wanted_delay == @wanted_delay()
-      and result.round_trip == @round_trip(peer)
-  }
-
-  sent_at = now - @started
-  if @has_given_up_on(peer) { return @farewell_for(peer, sent_at) }
-  link = @links.get(peer) else fail :unknown_peer
-  due_in = max(@due_at - sent_at, 0s)
-  Report {
-    match_number: @settings.match_number,
-    tick: @tick,
-    due_in,
-    is_trailing: link.is_plainly_ahead(@tick, due_in, @was_stalled or @was_slowed, @settings),
-    has_lost_time: @rhythm.has_lost_time(),
-    received: link.received,
-    round_trip: link.round_trip,
-    sent_at,
-    echo: link.echo(sent_at),
-    mean_start: @mean_start(),
-    wanted_delay: @tuner.wanted,
-    proposal: @proposal,
-    missing: @missing(sent_at),
-    gone: @notices_for(peer),
-  }
-}
-
-// Takes in a report that a peer made for us. It may have us give up on others, or on its sender.
-// To take the inputs that come with a farewell, call `hear_farewell` instead.
-pub fn Session.hear(edit self, peer: Peer, report: Report, now: MonotonicTime) fails Refusal {
-  spec limits = old @settings
-  spec fits = report.match_number == limits.match_number
-    and report.received <= old @next_slot
-    and report.tick <= report.received + limits.prediction_limit
-    and limits.min_delay <= report.wanted_delay <= limits.max_delay
-    and limits.min_delay <= report.proposal.delay <= limits.max_delay
-
-  claim fails == not ((old self).has(peer) and fits)
-  claim if fails { identical(self, old self) }
-  claim if succeeds and names_nobody(report) { @has(peer) and identical(@gone, old @gone) }
-
-  // A report acknowledges inputs only for its sender, and never takes that back.
-  claim every other: Peer {
-    other == peer or not @has(other) or identical(@links.get(other), (old @links).get(other))
-  }
-
-  // A repeated or overtaken report doesn't end a silence.
-  spec is_newest = if (old self).newest_from(peer) is some(newest) {
-    report.sent_at > newest.sent_at
-      or (report.sent_at == newest.sent_at and report.tick > newest.tick)
-  } else {
-    true
-  }
-
-  claim if succeeds and @has(peer) {
-    identical(@newest_from(peer), if is_newest { report } else { (old self).newest_from(peer) })
-      and @silence(peer, now) == if is_newest { 0s } else { (old self).silence(peer, now) }
-  }
-
-  // We give up on its sender alone if that isn't staying with us, and otherwise on those that it
-  // has.
-  claim if succeeds {
-    every other, _ in old @links {
-      @has(other) == not (old self).is_told_to_drop(other, peer, report)
-    }
-  }
-
-  claim if succeeds { @has_stayers_from(peer, report, old self) }
-  claim every other: Peer {
-    @awaited_from(other) == (old self).awaited_from(other)
-      and @noted_for(other) == (old self).noted_for(other)
-  }
-
-  claim if succeeds and @has(peer) {
-    @acknowledged_by(peer)
-      == (old self).acknowledged_by(peer).map(before => max(before, report.received))
-  }
-
-  claim if succeeds and @has(peer) {
-    @proposal == if report.proposal.beats(old @proposal) { report.proposal } else { old @proposal }
-  }
-
-  if not @links.has(peer) { fail :unknown_peer }
-  if not @is_possible(report) { fail :impossible_report }
-  @follow(peer, report)
-
-  edit link = @links.get(peer) else return
-  link.hear(report, now - @started, @settings)
-  if report.proposal.beats(@proposal) { @proposal = report.proposal }
-}
-
-// The sender can't have inputs that we haven't given, or have run too far past the ones that it
-// has.
-fn Session.is_possible(self, report: Report) -> Bool {
-  report.match_number == @settings.match_number
-    and report.received <= @next_slot
-    and report.tick <= report.received + @settings.prediction_limit
-    and @settings.allows(report.wanted_delay)
-    and @settings.allows(report.proposal.delay)
 }

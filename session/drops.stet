@@ -1,4 +1,4 @@
-// How a session notices that a peer has gone, gives up on it, and agrees on its last input.
+// How a session gives up on a peer, and agrees with those who stay on its last input.
 //
 // Every report says whom its sender has given up on, and how many of each one's inputs it has.
 // Whoever has more passes them on. A drop is settled once each peer that's with us has cut off all
@@ -8,54 +8,6 @@
 // staying with the leaver. They side with it, and whoever hears it from them chooses in the same
 // way.
 part of lockstep
-
-// Returns how long it is since a peer's newest report was heard, or else since the session started.
-// It's none if the peer isn't with us.
-pub fn Session.silence(self, peer: Peer, now: MonotonicTime) -> Duration? {
-  now - @started - (try @links.get(peer)).heard_at()
-}
-
-fn Session.missing(self, time: Duration) -> Set<Peer> {
-  claim every peer: Peer { result.has(peer) == @is_missing(peer, time) }
-
-  var missing = Set<Peer>()
-  for peer, link in @links {
-    if link.is_missing(time, @settings) { missing.add(peer) }
-  }
-
-  missing
-}
-
-fn Session.give_up_on_silent(edit self, time: Duration) {
-  claim @only_gives_up(old self) and @owes_the_same(old self) and @has_same_stayers(old self)
-  claim every peer, _ in old @links { @has(peer) == not (old self).is_lost(peer, time) }
-  claim if @settings.silence_limit is none { identical(self, old self) }
-
-  // It's all of them or none. Those that are left out might hear the rest, and would follow us in
-  // dropping them.
-  missing = @missing(time)
-  if missing.is_empty() or not @is_heard_by_nobody(missing) { return }
-
-  for peer in missing {
-    invariant @only_gives_up(old self) and @owes_the_same(old self) and @has_same_stayers(old self)
-    invariant every other, _ in old @links {
-      @has(other) == (_rest.has(other) or not missing.has(other))
-    }
-
-    @part_with(peer, :fell_silent)
-  }
-}
-
-// If we've stopped hearing someone, its last report may tell of an outage that's long over. So a
-// report counts against a peer only if we heard it after that peer went missing.
-fn Session.is_heard_by_nobody(self, missing: Set<Peer>) -> Bool {
-  @links.all(
-    (other, witness) => missing.has(other) or @links.all((peer, link) => {
-      not missing.has(peer)
-        or (witness.reports_missing(peer) and link.is_missing(witness.heard_at(), @settings))
-    })
-  )
-}
 
 // Gives up on a peer for good, and has those who stay with us do the same. If we already have, this
 // changes nothing.
@@ -102,35 +54,16 @@ pub fn Session.quit(edit self) {
   @links.clear()
 }
 
-// Takes in a farewell as `hear` does, and with it the sender's inputs for these ticks. They count
-// unless they'd leave a gap. It fails for any other report, and whenever `hear` would, and you
-// mustn't use the inputs then.
-pub fn Session.hear_farewell(edit self, peer: Peer, report: Report, inputs: Slots) fails Refusal {
-  claim fails
-    == not ((old self).has(peer) and report.is_farewell and (old self).is_possible(report))
-  claim if fails { identical(self, old self) }
+// Stops waiting for a peer that has left, and forgets what delay it wanted. The game has to agree
+// among those who stay on what its remaining inputs are.
+pub fn Session.remove_peer(edit self, peer: Peer) fails Refusal {
+  claim fails == ((old self).awaited_from(peer) is none)
+  claim @changes_only_link(peer, old self) and @awaited_from(peer) is none
 
-  // We give up on its sender alone, and have the inputs that came with it.
-  claim @changes_only_link(peer, old self)
-  claim every other: Peer {
-    other == peer or identical(@gone.get(other), (old @gone).get(other))
-  }
-
-  claim if succeeds and (old self).received_from(peer) is some(before) {
-    @is_leaving(peer)
-      and @left_with(peer) == if inputs.start <= before { max(before, inputs.end) } else { before }
-  }
-
-  claim if succeeds { @has_stayers_of_sender(peer, report, old self) }
-
-  // Once we've given up on it, another peer may have settled on the number that we reported.
-  if not @links.has(peer) { fail :unknown_peer }
-  if not (report.is_farewell and @is_possible(report)) { fail :impossible_report }
-
-  // A farewell with no inputs has an empty run, which may start far beyond those that we have.
-  edit link = @links[peer]
-  if inputs.start <= link.received { link.note_inputs(inputs.end) }
-  @follow(peer, report)
+  @part_with(peer, :removed)
+  edit leaver = @gone.get(peer) else fail :unknown_peer
+  if leaver.is_settled { fail :unknown_peer }
+  leaver = Departure { reason: :removed, received: leaver.received, is_settled: true }
 }
 
 // Returns why a peer is no longer with us, from the moment that we give up on it.
@@ -289,23 +222,4 @@ fn Session.notices_for(self, recipient: Peer) -> Map<Peer, Notice> {
   var notices = Map<Peer, Notice>()
   for peer, leaver in @gone { notices[peer] = leaver.notice_for(recipient) }
   notices
-}
-
-// We may have run far past the recipient's inputs, so our real tick would look impossible to it.
-fn Session.farewell_for(self, recipient: Peer, sent_at: Duration) -> Report {
-  Report {
-    match_number: @settings.match_number,
-    tick: 0,
-    due_in: 0s,
-    is_trailing: false,
-    received: 0,
-    round_trip: none,
-    sent_at,
-    echo: none,
-    mean_start: none,
-    wanted_delay: @tuner.wanted,
-    proposal: @proposal,
-    gone: @notices_for(recipient),
-    is_farewell: true,
-  }
 }
