@@ -22,7 +22,7 @@ import ./core/link { Link }
 import ./core/pacing
 import ./core/proposal as proposals
 import ./core/report as reports
-import ./core/rhythm { Rhythm }
+import ./core/schedule { Schedule }
 import ./core/settings { later_tick }
 import ./core/tuner { Tuner }
 
@@ -99,17 +99,14 @@ pub type Session {
 
   // The newest change of delay, which is still to come if its `from_tick` is.
   pub readonly proposal: Proposal,
-  started: MonotonicTime,
 
-  // When we expect to run the next tick, counted from `started`.
-  due_at: Duration = 0s,
-  was_stalled: Bool = false,
-  was_slowed: Bool = false,
+  // All other times are counted from this one.
+  started: MonotonicTime,
+  schedule: Schedule = Schedule.new(),
 
   // The peers that are still with us, and those that no longer are.
   links: Map<Peer, Link>,
   gone: Map<Peer, Departure> = Map(),
-  rhythm: Rhythm = Rhythm.new(),
   meter: Meter = Meter.new(),
   tuner: Tuner,
 }
@@ -168,7 +165,7 @@ pub type Session {
   }
 
   claim every pub method except [advance] { @delay == old @delay }
-  claim every pub method except [advance] { @rhythm.has_frames == old @rhythm.has_frames }
+  claim every pub method except [advance] { @schedule.has_frames == old @schedule.has_frames }
 
 // Starts at tick 0. `others` has every peer but this one.
 pub fn Session.new(
@@ -178,7 +175,7 @@ pub fn Session.new(
 ) -> Session {
   claim result.tick == 0 and result.next_slot == 0 and result.settings == settings
   claim result.delay == settings.first_delay and result.gone.is_empty()
-  claim not result.rhythm.has_frames
+  claim not result.schedule.has_frames
   claim every _, link in result.links { link.gone.is_empty() and link.newest is none }
   claim result.proposal == Proposal { from_tick: 0, delay: settings.first_delay }
   claim every peer: Peer {
@@ -258,7 +255,9 @@ pub fn Session.advance(edit self, now: MonotonicTime) -> Advice {
   }
 
   // We're taken to be driven by frames only if we ask for a tick sooner than we were told to.
-  claim if now - @started >= old @due_at { @rhythm.has_frames == old @rhythm.has_frames }
+  claim if now - @started >= old @schedule.due_at {
+    @schedule.has_frames == old @schedule.has_frames
+  }
 
   // Two peers have no routes to compare, so for them only the lead counts.
   claim if @links.size < 2 {
@@ -298,7 +297,7 @@ pub fn Session.advance(edit self, now: MonotonicTime) -> Advice {
     before_settling.awaited_from(peer) == (old self).awaited_from(peer)
   }
 
-  @note_turn(time)
+  @schedule.note_turn(time, @longest_round_trip(), @settings)
   if @tick >= @proposal.from_tick { @delay = @proposal.delay }
 
   // The slots come first, even in a stall, or peers that can't guess would wait for each other.
@@ -307,17 +306,13 @@ pub fn Session.advance(edit self, now: MonotonicTime) -> Advice {
   @measure(time)
   @propose_if_needed()
 
-  @was_stalled = @least_received() is some(received) and @is_stalled_by(received)
-  if @was_stalled { return Advice { slots, action: :stall, dropped } }
+  if @least_received() is some(received) and @is_stalled_by(received) {
+    @schedule.note_stall()
+    return Advice { slots, action: :stall, dropped }
+  }
 
   run = Run { tick: @tick, wait: @wait_after_next(now) }
-  @was_slowed = run.wait > 0s
+  @schedule.note_run(time, run.wait, @settings)
   @tick = later_tick(@tick, 1)
-  @due_at = time + @settings.tick_length + run.wait
   Advice { slots, action: :run(run), dropped }
-}
-
-fn Session.note_turn(edit self, time: Duration) {
-  longest_trip = @links.filter_map((_, link) => link.round_trip).max() else 0s
-  @rhythm.note_turn(time, if @was_stalled { none } else { @due_at }, longest_trip, @settings)
 }

@@ -18,7 +18,7 @@ fn Session.measure(edit self, time: Duration) {
     tick: @tick,
     confirmed: @confirmed(),
     most_lateness: @most_lateness(),
-    was_stalled: @was_stalled,
+    was_stalled: @schedule.was_stalled(),
   }
 
   while @meter.next_arrival(standing, @settings) is some(arrival) {
@@ -27,7 +27,7 @@ fn Session.measure(edit self, time: Duration) {
     @tuner.note_arrival(arrival)
   }
 
-  @tuner.review_if_due(time, @settings, @rhythm.has_frames)
+  @tuner.review_if_due(time, @settings, @schedule.has_frames)
 }
 
 // A peer that's behind us is late whatever the delay, since we'd only use a longer one to get
@@ -42,15 +42,15 @@ fn Session.most_lateness(self) -> Duration? {
 }
 
 fn Session.has_anyone_lost_time(self) -> Bool {
-  @rhythm.has_lost_time() or @links.any((_, link) => link.has_lost_time())
+  @schedule.has_lost_time() or @links.any((_, link) => link.has_lost_time())
 }
 
 // Frames can make a peer feel behind by a lead that pacing leaves alone. That lead is there to
 // stay, so the delay has to cover it.
 fn Session.is_plainly_leading(self) -> Bool {
   @links.any((_, link) => link.is_trailing())
-    and @lead_at(@due_at) is some(lead)
-    and lead > pacing.lead_left_alone(@settings, @rhythm.has_frames) + @settings.tick_length / 4
+    and @lead_at(@schedule.due_at) is some(lead)
+    and lead > pacing.lead_left_alone(@settings, @schedule.has_frames) + @settings.tick_length / 4
 }
 
 // Proposes the longest delay that anyone wants.

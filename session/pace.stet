@@ -9,7 +9,7 @@ fn Session.wait_after_next(self, now: MonotonicTime) -> Duration {
   }
 
   lead = if @must_keep_going() { 0s } else { @lead_at(now - @started) else 0s }
-  pacing.wait_for(lead, @settings, @rhythm.has_frames)
+  pacing.wait_for(lead, @settings, @schedule.has_frames)
 }
 
 // On lopsided routes, a peer may have to stay behind for our inputs to reach it in time. If we
@@ -23,7 +23,7 @@ fn Session.must_keep_going(self) -> Bool {
 // Estimates how far we are ahead of the slowest peer. It's negative if we're behind them all, and
 // none until enough reports have made the round trip.
 pub fn Session.lead(self, now: MonotonicTime) -> Duration? {
-  @lead_at(max(now - @started, @due_at))
+  @lead_at(max(now - @started, @schedule.due_at))
 }
 
 // Returns the lead that we'd have if we ran the next tick at this time.
@@ -44,3 +44,7 @@ fn Session.mean_start(self) -> Duration? {
 // Returns the latest round trip to a peer, or none if there hasn't been one. It includes the time
 // that reports lay unread at either end.
 pub fn Session.round_trip(self, peer: Peer) -> Duration? { (try @links.get(peer)).round_trip }
+
+fn Session.longest_round_trip(self) -> Duration {
+  @links.filter_map((_, link) => link.round_trip).max() else 0s
+}

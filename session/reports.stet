@@ -30,13 +30,13 @@ pub fn Session.report_for(self, peer: Peer, now: MonotonicTime) -> Report fails 
   sent_at = now - @started
   if @has_given_up_on(peer) { return @farewell_for(peer, sent_at) }
   link = @links.get(peer) else fail :unknown_peer
-  due_in = max(@due_at - sent_at, 0s)
+  due_in = max(@schedule.due_at - sent_at, 0s)
   Report {
     match_number: @settings.match_number,
     tick: @tick,
     due_in,
-    is_trailing: link.is_plainly_ahead(@tick, due_in, @was_stalled or @was_slowed, @settings),
-    has_lost_time: @rhythm.has_lost_time(),
+    is_trailing: link.is_plainly_ahead(@tick, due_in, @schedule.last_outcome != :ran, @settings),
+    has_lost_time: @schedule.has_lost_time(),
     received: link.received,
     round_trip: link.round_trip,
     sent_at,

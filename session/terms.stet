@@ -11,7 +11,7 @@ pub spec fn Session.is_behind_all(self, tick: Tick, now: MonotonicTime) -> Bool 
 // Whether all the recent reports of some peer put it behind us by more than half a tick, or a whole
 // one if we're driven by frames, beyond any skew in its route.
 pub spec fn Session.is_ahead_of_any(self, tick: Tick, now: MonotonicTime) -> Bool {
-  margin = if @rhythm.has_frames { @settings.tick_length } else { @settings.tick_length / 2 }
+  margin = if @schedule.has_frames { @settings.tick_length } else { @settings.tick_length / 2 }
   any _, link in @links {
     link.is_seen_behind(tick, now - @started, @mean_start(), margin, @settings)
   }
