@@ -8,13 +8,14 @@ pub module
 
 must only panic explicitly
 
-part session/inputs   // Slots, and the prediction limit.
-part session/pace     // Leads and waits.
-part session/delay    // The delay that we want, and proposals.
-part session/reports  // Making and hearing reports.
-part session/silence  // Missing peers.
-part session/drops    // Giving up on a peer, and agreeing on its last input.
-part session/terms    // The definitions that the claims use.
+part session/inputs        // Slots, and the prediction limit.
+part session/pace          // Leads and waits.
+part session/delay         // The delay that we want, and proposals.
+part session/lateness_cap  // When lateness is a machine's fault.
+part session/reports       // Making and hearing reports.
+part session/silence       // Missing peers.
+part session/drops         // Giving up on a peer, and agreeing on its last input.
+part session/terms         // The definitions that the claims use.
 
 import ./core/departure as departures { Departure }
 import ./core/lateness { Meter, Standing }

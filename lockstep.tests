@@ -304,7 +304,7 @@ test "while a peer is behind, lateness counts for half the longest round trip an
   sight(edit session, 1, origin, now: 990ms)
   session.hear(1, Report { ..report_at(1s, origin), is_trailing }, at(1s))
   session.hear(2, Report { ..report_at(1s, origin: 0ms), echo: 900ms }, at(1s))
-  expect session.most_lateness() == if is_capped { 100ms / 2 + 10ms } else { none }
+  expect session.lateness_cap() == if is_capped { 100ms / 2 + 10ms } else { none }
 }
 
 test "that's so after any machine freezes too, and its reports say that it did" {
@@ -313,7 +313,7 @@ test "that's so after any machine freezes too, and its reports say that it did" 
   now = if is_ours { 1_200ms } else { 1s }
   session.hear(1, Report { ..report_at(now, origin: 0ms), has_lost_time: is_theirs }, at(now))
   _ = session.advance(at(now))
-  expect session.most_lateness() == if is_ours or is_theirs { 60ms / 2 + 10ms } else { none }
+  expect session.lateness_cap() == if is_ours or is_theirs { 60ms / 2 + 10ms } else { none }
   expect session.report_for(1, at(now)).has_lost_time == is_ours
 }
 

@@ -23,7 +23,7 @@ pub data Standing {
   confirmed: Tick,
 
   // While a machine is at fault, the most lateness that the network can be blamed for.
-  most_lateness: Duration?,
+  lateness_cap: Duration?,
   was_stalled: Bool,
 }
 
@@ -56,7 +56,7 @@ pub fn Meter.next_arrival(edit self, standing: Standing, settings: Settings) -> 
   // delay.
   length = settings.tick_length
   taken = max(standing.now - slot.filled_at, length * (standing.tick - slot.filled_on))
-  lateness = min(taken, standing.most_lateness else taken)
+  lateness = min(taken, standing.lateness_cap else taken)
 
   // Usually a tick has come due, and the time is a whole number of ticks but for noise. After a
   // stall it's when the inputs came, and a delay that's short of that would stall again.

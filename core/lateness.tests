@@ -4,7 +4,7 @@ const confirmed_at_5 = Standing {
   now: 100ms,
   tick: 5,
   confirmed: 3,
-  most_lateness: none,
+  lateness_cap: none,
   was_stalled: false,
 }
 
@@ -36,8 +36,8 @@ test "after a stall, part of a tick counts as a whole one" {
 }
 
 test "lateness that comes of our being ahead isn't counted" {
-  expect arrival(Standing { ..confirmed_at_5, most_lateness: 1s }) == arrival(confirmed_at_5)
-  expect arrival(Standing { ..confirmed_at_5, most_lateness: 40ms })
+  expect arrival(Standing { ..confirmed_at_5, lateness_cap: 1s }) == arrival(confirmed_at_5)
+  expect arrival(Standing { ..confirmed_at_5, lateness_cap: 40ms })
     == Arrival { needed_delay: 2, exposed: 3 }
 }
 

@@ -121,33 +121,6 @@ pub fn Link.has_run(self, tick: Tick) -> Bool {
   @newest is some(heard) and heard.report.tick > tick
 }
 
-// Whether the peer's newest report puts it plainly ahead of us, who are due to run `tick`.
-// Sightings won't do here, since they take two round trips to show that someone has lost time.
-pub fn Link.is_plainly_ahead(
-  self,
-  tick: Tick,
-  due_in: Duration,
-  is_waiting: Bool,
-  settings: Settings,
-) -> Bool {
-  report = @newest?.report else return false
-
-  // Too long a trip would make us look slow, so we go by the shorter measurement. On a lopsided
-  // route even that may be too long. A slow machine is neither stalled nor slowed, so if we are, we
-  // count only the lag that no route could explain.
-  shorter_trip = min(@round_trip else 0s, report.round_trip else 0s)
-  transit = if is_waiting { 0s } else { shorter_trip / 2 }
-  lag = settings.origin(tick, due_in) - settings.origin(report.tick, report.due_in - transit)
-
-  // Pacing always leaves half a tick alone, so that much is in step.
-  lag > settings.tick_length * 3 / 4
-}
-
-// Whether the peer has told us that it's plainly behind us.
-pub fn Link.is_trailing(self) -> Bool { @newest?.report.is_trailing else false }
-
-pub fn Link.has_lost_time(self) -> Bool { @newest?.report.has_lost_time else false }
-
 // Returns how much longer than half a round trip the peer's reports take to reach us, as far as the
 // other routes show, or 0 if they show nothing.
 //

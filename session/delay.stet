@@ -17,7 +17,7 @@ fn Session.measure(edit self, time: Duration) {
     now: time,
     tick: @tick,
     confirmed: @confirmed(),
-    most_lateness: @most_lateness(),
+    lateness_cap: @lateness_cap(),
     was_stalled: @schedule.was_stalled(),
   }
 
@@ -28,29 +28,6 @@ fn Session.measure(edit self, time: Duration) {
   }
 
   @tuner.review_if_due(time, @settings, @schedule.has_frames)
-}
-
-// A peer that's behind us is late whatever the delay, since we'd only use a longer one to get
-// further ahead. Nor would a delay help with a machine that freezes, even our own. So then we count
-// no more lateness than there would be otherwise: that of the longest route, and the half tick that
-// pacing leaves alone.
-fn Session.most_lateness(self) -> Duration? {
-  if not (@has_anyone_lost_time() or @is_plainly_leading()) { return none }
-  mean_start = @mean_start()
-  longest = try @links.filter_map((_, link) => link.transit(mean_start, @settings)).max()
-  longest + @settings.tick_length / 2
-}
-
-fn Session.has_anyone_lost_time(self) -> Bool {
-  @schedule.has_lost_time() or @links.any((_, link) => link.has_lost_time())
-}
-
-// Frames can make a peer feel behind by a lead that pacing leaves alone. That lead is there to
-// stay, so the delay has to cover it.
-fn Session.is_plainly_leading(self) -> Bool {
-  @links.any((_, link) => link.is_trailing())
-    and @lead_at(@schedule.due_at) is some(lead)
-    and lead > pacing.lead_left_alone(@settings, @schedule.has_frames) + @settings.tick_length / 4
 }
 
 // Proposes the longest delay that anyone wants.

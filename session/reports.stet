@@ -35,7 +35,7 @@ pub fn Session.report_for(self, peer: Peer, now: MonotonicTime) -> Report fails 
     match_number: @settings.match_number,
     tick: @tick,
     due_in,
-    is_trailing: link.is_plainly_ahead(@tick, due_in, @schedule.last_outcome != :ran, @settings),
+    is_trailing: @is_trailing(link, due_in),
     has_lost_time: @schedule.has_lost_time(),
     received: link.received,
     round_trip: link.round_trip,
