@@ -64,7 +64,7 @@ pub fn lead_left_alone(settings: Settings, has_frames: Bool) -> Duration {
   if has_frames { settings.tick_length } else { settings.tick_length / 2 }
 }
 
-pub fn wait_for(lead: Duration, settings: Settings, has_frames: Bool = false) -> Duration {
+pub fn wait_for(lead: Duration, settings: Settings, has_frames: Bool) -> Duration {
   claim 0s <= result <= settings.max_wait()
   claim result <= max(lead, 0s)
   claim (result > 0s)

@@ -55,7 +55,7 @@ pub fn Tuner.note_guess(edit self, was_wrong: Bool) {
   if was_wrong { @redone += 1.0 }
 }
 
-pub fn Tuner.review_if_due(edit self, now: Duration, settings: Settings, has_frames: Bool = false) {
+pub fn Tuner.review_if_due(edit self, now: Duration, settings: Settings, has_frames: Bool) {
   if now - @period_start < settings.review_period or @needs.is_empty() { return }
   if has_frames { @allow_for_peaks() }
 

@@ -6,7 +6,7 @@ fn Tuner.play(edit self, needed: Size, misses: Size, rules: Settings = usual) {
   exposed = min(max(needed - @wanted, 0), rules.prediction_limit)
   for _ in 0..60 { @note_arrival(Arrival { needed_delay: needed, exposed }) }
   for _ in 0..misses { @note_rollback(exposed) }
-  @review_if_due(@period_start + rules.review_period, rules)
+  @review_if_due(@period_start + rules.review_period, rules, has_frames: false)
 }
 
 fn settled_delay(needed: Size, misses: Size, rules: Settings = usual) -> Ticks {
