@@ -15,6 +15,7 @@ part session/lateness_cap  // When lateness is a machine's fault.
 part session/reports       // Making and hearing reports.
 part session/silence       // Missing peers.
 part session/drops         // Giving up on a peer, and agreeing on its last input.
+part session/sides         // Choosing a side when two others part.
 part session/terms         // The definitions that the claims use.
 
 import ./core/departure as departures { Departure }

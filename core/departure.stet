@@ -1,5 +1,4 @@
 // What we keep of a peer that's no longer with us.
-import ./report { Notice, Parting }
 import ./settings { Peer, Slots, Tick }
 
 // - `fell_silent`: it was missing, and nobody that we could hear still heard it.
@@ -23,20 +22,4 @@ pub data Departure {
 
   // Until then, its inputs still hold us to the prediction limit.
   is_settled: Bool = false,
-}
-
-pub fn Departure.notice_for(self, recipient: Peer) -> Notice {
-  is_stayer = @stayers.has(recipient)
-  parting: Parting = match @reason {
-    :fell_silent | :our_choice | :others_choice => if is_stayer {
-      :given_up_with_recipient
-    } else {
-      :given_up
-    }
-    :gave_up_on_us => if is_stayer { :dropped_sender } else { :dropped_both }
-    :removed => :removed
-  }
-
-  // Once it's settled, everyone who's with us has cut it off, so nobody has a side left to choose.
-  Notice { parting, received: @received, stayers: if @is_settled { Set() } else { @stayers } }
 }

@@ -60,11 +60,18 @@ pub data Notice {
   stayers: Set<Peer> = Set(),
 }
 
-// - `given_up`: the sender gave up on it first.
-// - `dropped_sender`: it gave up on the sender, but was staying with the recipient.
-// - `dropped_both`: it gave up on the sender and on the recipient.
-// - `removed`: the sender's game removed it by hand.
-// - `given_up_with_recipient`: the sender follows someone who gave up on it and on the recipient.
+// Says which side gave up first, and which side the recipient is on. A side may be several peers,
+// so the sender or the leaver may only have followed someone else. session/sides.stet has the rule.
+//
+// - `given_up`: the sender's side gave up first, and the recipient is on it.
+// - `dropped_sender`: the leaver's side gave up first, and the recipient is on it.
+// - `dropped_both`: the leaver's side gave up first, and the recipient is on the sender's.
+// - `given_up_with_recipient`: the sender's side gave up first, and the recipient is on the
+//   leaver's.
+// - `removed`: the sender's game removed the leaver by hand, so there are no sides.
+//
+// The cases are declared in the order that they were added, since games can see that order in
+// `Parting.all`. A report's bytes go by their names.
 pub type Parting = given_up | dropped_sender | dropped_both | removed | given_up_with_recipient
 
 pub Report is Bytes

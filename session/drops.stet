@@ -3,10 +3,6 @@
 // Every report says whom its sender has given up on, and how many of each one's inputs it has.
 // Whoever has more passes them on. A drop is settled once each peer that's with us has cut off all
 // those that we have, and has just as many as we do. None of us can then get more from anyone.
-//
-// When two peers part, everyone else has to side with one of them. So the news also says who was
-// staying with the leaver. They side with it, and whoever hears it from them chooses in the same
-// way.
 part of lockstep
 
 // Gives up on a peer for good, and has those who stay with us do the same. If we already have, this
@@ -77,59 +73,6 @@ fn Session.has_given_up_on(self, peer: Peer) -> Bool {
 fn Session.part_with(edit self, peer: Peer, reason: Reason, take stayers: Set<Peer> = Set()) {
   link = @links.swap_remove(peer) else return
   @gone[peer] = Departure { reason, received: link.received, stayers }
-}
-
-// Gives up on a report's sender if it isn't staying with us, and otherwise on those that it has.
-// Giving up is final, so even a report that was overtaken counts.
-fn Session.follow(edit self, sender: Peer, report: Report) {
-  claim @only_gives_up(old self) and @owes_the_same(old self)
-  claim every peer, _ in old @links {
-    @has(peer) == not (old self).is_told_to_drop(peer, sender, report)
-  }
-
-  claim if names_nobody(report) { identical(self, old self) }
-  claim @has_stayers_from(sender, report, old self)
-
-  // Its word must not turn us against the one who dropped it, whose own may be slow to come.
-  if @tells_of(report, :dropped_sender) {
-    return @part_with(sender, :others_choice, @stayers_with_sender(report))
-  }
-
-  if report.is_farewell or @tells_of(report, :given_up_with_recipient) {
-    return @part_with(sender, :gave_up_on_us, @stayers_with_sender(report))
-  }
-
-  for peer, notice in report.gone {
-    invariant @only_gives_up(old self) and @owes_the_same(old self)
-    invariant every other, _ in old @links {
-      @has(other) == (_rest.has(other) or not names(report, other))
-    }
-
-    invariant if names_nobody(report) { identical(self, old self) }
-    invariant @has_stayers_from(sender, report, old self)
-
-    match notice.parting {
-      :given_up => @part_with(peer, :others_choice, notice.stayers)
-      :dropped_both => @part_with(peer, :gave_up_on_us, notice.stayers)
-      :dropped_sender | :given_up_with_recipient | :removed => {}
-    }
-  }
-}
-
-// Whether a report's sender has parted in this way from a peer that's with us.
-fn Session.tells_of(self, report: Report, parting: Parting) -> Bool {
-  report.gone.any((peer, notice) => notice.parting == parting and @links.has(peer))
-}
-
-// Returns the peers of ours that a report's sender hasn't parted from, and isn't about to. It's
-// about to part from a leaver's stayers, unless that leaver has gone from us too.
-fn Session.stayers_with_sender(self, report: Report) -> Set<Peer> {
-  claim every peer: Peer { result.has(peer) == @is_kept_by_sender(peer, report) }
-
-  Set.of(@links.keys().filter(peer => {
-    not report.gone.has(peer)
-      and report.gone.all((leaver, notice) => @gone.has(leaver) or not notice.stayers.has(peer))
-  }))
 }
 
 // Returns the leavers' inputs to put in your next packet to a peer. Like your own, they're listed
@@ -212,14 +155,4 @@ fn Session.settle_drops(edit self) -> List<Drop> {
   }
 
   dropped
-}
-
-fn Session.notices_for(self, recipient: Peer) -> Map<Peer, Notice> {
-  claim every peer: Peer {
-    result.get(peer) == @gone.get(peer).map(leaver => leaver.notice_for(recipient))
-  }
-
-  var notices = Map<Peer, Notice>()
-  for peer, leaver in @gone { notices[peer] = leaver.notice_for(recipient) }
-  notices
 }
