@@ -133,7 +133,7 @@ pub type Session {
     every peer, link in @links {
       (old @links).get(peer) is some(before)
         and identical(link.newest, before.newest)
-        and identical(link.sightings, before.sightings)
+        and identical(link.origins, before.origins)
     }
   }
 

@@ -1,8 +1,8 @@
 // What we know about one other peer. Times are counted from the start of our session.
-import ./pacing { Sightings }
 import ./proposal { Proposal }
 import ./report { Notice, Report }
 import ./settings { Peer, Settings, Tick, Ticks }
+import ./sightings { Sightings }
 
 pub type Link {
   // We have its inputs for all ticks before this one.
@@ -12,10 +12,13 @@ pub type Link {
   pub readonly acknowledged: Tick = 0,
   pub readonly round_trip: Duration? = none,
   pub readonly newest: Heard? = none,
-  pub readonly sightings: Sightings = Sightings.new(),
+
+  // A peer's position is kept as its *origin*: when it would have run tick 0, had it always run at
+  // full speed. That stays the same from tick to tick, and gets later whenever the peer loses time.
+  pub readonly origins: Sightings = Sightings.new(),
 
   // When its session started, if its reports take half a round trip to reach us. That's the median
-  // of `starts`, which are sightings of its clock and not of its ticks, so waits don't move them.
+  // of `starts`. Unlike its origin, this goes by its clock alone, so waits don't move it.
   pub readonly start: Duration? = none,
   starts: Sightings = Sightings.new(),
 
@@ -35,7 +38,7 @@ pub fn Link.hear(edit self, report: Report, now: Duration, settings: Settings) {
       or (old @newest is some(heard) and report.sent_at > heard.report.sent_at) {
     identical(@newest?.report, report)
       and if report.echo is some(echo) {
-        @sightings.origins.last() is some(origin)
+        @origins.times.last() is some(origin)
           and origin <= now - (now - echo) / 2 + report.due_in - settings.tick_length * report.tick
       }
   }
@@ -56,9 +59,9 @@ pub fn Link.hear(edit self, report: Report, now: Duration, settings: Settings) {
     trip = max(now - echo, 0s)
     sent = now - max(trip, report.round_trip else 0s) / 2
     origin = sent + report.due_in - settings.tick_length * report.tick
-    @round_trip == trip and @sightings.follow(old @sightings, origin, now, trip)
+    @round_trip == trip and @origins.are_updated_from(old @origins, origin, now, trip)
   } else {
-    @round_trip == old @round_trip and identical(@sightings, old @sightings)
+    @round_trip == old @round_trip and identical(@origins, old @origins)
   }
 
   @acknowledged = max(@acknowledged, report.received)
@@ -79,7 +82,7 @@ pub fn Link.hear(edit self, report: Report, now: Duration, settings: Settings) {
 
   // Too short a trip would make the peer look slow, so we go by the longer of the two measurements.
   transit = max(round_trip, report.round_trip else round_trip) / 2
-  @sightings.add(settings.origin(report.tick, now - transit + report.due_in), now, round_trip)
+  @origins.add(settings.origin(report.tick, now - transit + report.due_in), now, round_trip)
 }
 
 // A peer that's catching up may run several ticks at one reading of its clock.
@@ -161,7 +164,7 @@ pub fn Link.lead(
 ) -> Duration? {
   // Without the skew, each peer of a ring could seem ahead of the next, and all would wait forever.
   // It's never a reason to wait longer, since it may come of somebody else's route.
-  estimate = (try @sightings.lead_of(settings.origin(tick, now))) - max(@skew(mean_start), 0s)
+  estimate = (try @origins.earliest()) - settings.origin(tick, now) - max(@skew(mean_start), 0s)
 
   // What the peer has told us outranks any estimate.
   if @has_run(tick) { min(estimate, 0s) } else { estimate }
@@ -177,13 +180,13 @@ pub fn Link.wanted_delay(self) -> Ticks? { @newest?.report.wanted_delay }
 // Whether the peer has said that it has run `tick`, or would run it within half a tick from now at
 // the pace of any one of its sightings.
 pub spec fn Link.is_seen_ahead(self, tick: Tick, now: Duration, settings: Settings) -> Bool {
-  (@newest is some(heard) and heard.report.tick > tick) or any origin in @sightings.origins {
+  (@newest is some(heard) and heard.report.tick > tick) or any origin in @origins.times {
     origin - (now - settings.tick_length * tick) <= settings.tick_length / 2
   }
 }
 
-// Whether the peer hasn't said so, and all 16 sightings put it later than that by more than
-// `margin`, even allowing for a route that's slower toward us.
+// Whether the peer hasn't said that it has run `tick`, and all 16 sightings have it do so more than
+// `margin` from now, even allowing for a route that's slower toward us.
 pub spec fn Link.is_seen_behind(
   self,
   tick: Tick,
@@ -192,12 +195,10 @@ pub spec fn Link.is_seen_behind(
   margin: Duration,
   settings: Settings,
 ) -> Bool {
-  @reported_tick() <= tick
-    and @sightings.origins.size >= 16
-    and every origin in @sightings.origins {
-      lead = origin - (now - settings.tick_length * tick) - max(@skew(mean_start), 0s)
-      lead - margin >= 8us
-    }
+  @reported_tick() <= tick and @origins.times.size >= 16 and every origin in @origins.times {
+    lead = origin - (now - settings.tick_length * tick) - max(@skew(mean_start), 0s)
+    lead - margin >= 8us
+  }
 }
 
 pub spec fn Link.reported_tick(self) -> Tick { @newest?.report.tick else 0 }

@@ -28,8 +28,8 @@ pub spec fn Session.newest_from(self, peer: Peer) -> Report? { @links.get(peer)?
 
 // Whether one of a peer's `count` latest sightings has it run tick 0 by this age of ours.
 pub spec fn Session.has_sighted(self, peer: Peer, origin: Int, count: Int) -> Bool {
-  @links.get(peer) is some(link) and any at, seen in link.sightings.origins {
-    at >= link.sightings.origins.size - count and seen.micros() <= origin
+  @links.get(peer) is some(link) and any at, seen in link.origins.times {
+    at >= link.origins.times.size - count and seen.micros() <= origin
   }
 }
 
