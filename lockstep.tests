@@ -515,7 +515,7 @@ test "those who stay switch together, though a leaver's last packet brings one o
 test "if that one leaves too, the others may switch apart, but end up with the same delay" {
   (ann, bob, cat, dan) = (0, 1, 2, 3)
   var table = Table.with_rivals(4)
-  for stayer in [cat, dan] { table.sessions[stayer].remove_peer(ann) }
+  for me in [cat, dan] { table.sessions[me].remove_peer(ann) }
   table.play_among([bob, cat, dan])
   table.sessions[dan].remove_peer(bob)
   table.play_among([cat, dan])

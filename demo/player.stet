@@ -136,7 +136,7 @@ fn Player.end_with(self, peer: Peer, first_tick: Tick, inputs: [Input]) -> Tick 
 // Removes a peer by hand, for a game that has its own way to agree. Those who stay have to stop
 // receiving the peer's packets, and then agree on the longest run of its inputs that any of them
 // has.
-pub fn Player.drop(edit self, peer: Peer, agreed_inputs: [Input]) {
+pub fn Player.remove_peer(edit self, peer: Peer, agreed_inputs: [Input]) {
   // Otherwise we'd play on with inputs that the others don't have, and see a different game.
   require agreed_inputs.size >= @inputs[peer].size
 

@@ -48,18 +48,18 @@ test "a player panics if it has more of a leaver's inputs than were agreed" {
   ann.receive(bob.packet_for(0, now), now)
   expect ann.inputs[1].size == 3
 
-  expect inputs_after_drop(ann, [7, 7, 7]) == 3
-  expect inputs_after_drop(ann, [7, 7, 7, 8]) == 4
+  expect inputs_after_removal(ann, [7, 7, 7]) == 3
+  expect inputs_after_removal(ann, [7, 7, 7, 8]) == 4
 
   sim.allow_panics(1)
-  expect tasks.isolated(() => inputs_after_drop(ann, [7, 7])) fails tasks.StopReport {
+  expect tasks.isolated(() => inputs_after_removal(ann, [7, 7])) fails tasks.StopReport {
     reason: :panic,
     ..,
   }
 }
 
-fn inputs_after_drop(take player: Player, agreed: [Input]) -> Int {
-  player.drop(1, agreed)
+fn inputs_after_removal(take player: Player, agreed: [Input]) -> Int {
+  player.remove_peer(1, agreed)
   player.inputs[1].size
 }
 

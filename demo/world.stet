@@ -37,7 +37,7 @@ pub data Machine {
   drag: Duration = 0s,
 
   // When it died. Nobody is told.
-  left_at: Duration? = none,
+  died_at: Duration? = none,
 }
 
 // A game that's driven by frames reads the network on each one, and then plays any ticks that are
@@ -91,7 +91,7 @@ pub fn World.drive_by_frames(edit self, peer: Peer, length: Duration, first_at: 
 // Gives a turn to the first machine that has a tick due.
 pub fn World.step(edit self) -> Turn {
   loop {
-    peer = @stayers().min_by(stayer => @machines[stayer].due_at) else panic("there are no players")
+    peer = @survivors().min_by(other => @machines[other].due_at) else panic("there are no players")
     @time = max(@time, @machines[peer].due_at)
     now = clock_of(peer, @time)
     packets = @take_packets_for(peer)
@@ -127,11 +127,12 @@ fn Machine.schedule(edit self, action: Action, time: Duration) {
   }
 }
 
-// The packets that it has already sent are still delivered.
-pub fn World.leave(edit self, peer: Peer) { @machines[peer].left_at = @time }
+// Stops a machine for good. The packets that it has already sent are still delivered.
+pub fn World.kill(edit self, peer: Peer) { @machines[peer].died_at = @time }
 
-pub fn World.stayers(self) -> List<Peer> {
-  List.filled_by(@machines.size, peer => peer).filter(peer => @machines[peer].left_at is none)
+// Returns the peers whose machines haven't died.
+pub fn World.survivors(self) -> List<Peer> {
+  List.filled_by(@machines.size, peer => peer).filter(peer => @machines[peer].died_at is none)
 }
 
 fn World.take_packets_for(edit self, peer: Peer) -> List<Packet> {
@@ -146,7 +147,7 @@ fn Delivery.has_reached(self, peer: Peer, time: Duration) -> Bool {
 }
 
 fn World.send(edit self, packet: Packet) {
-  if @machines[packet.recipient].left_at is not none { return }
+  if @machines[packet.recipient].died_at is not none { return }
   route = (packet.sender, packet.recipient)
   if @conditions.cuts.has(route) { return }
   detour = @conditions.detours.get(route) else 0s
@@ -160,8 +161,8 @@ fn World.send(edit self, packet: Packet) {
 
 // Whether those who play on together have the same states, as far as both have everyone's inputs.
 pub fn World.is_in_agreement(self) -> Bool {
-  stayers = @stayers()
-  stayers.all(a => stayers.all(b => not @are_together(a, b) or @have_same_states(a, b)))
+  survivors = @survivors()
+  survivors.all(a => survivors.all(b => not @are_together(a, b) or @have_same_states(a, b)))
 }
 
 // Whether neither has given up on the other.

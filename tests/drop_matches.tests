@@ -42,7 +42,8 @@ fn Umpire.watch_until(edit self, end: Duration) {
 }
 
 fn Umpire.next_turn_at(self) -> Duration {
-  @game.stayers().map(peer => @game.machines[peer].due_at).min() else panic("there are no players")
+  @game.survivors().map(peer => @game.machines[peer].due_at).min()
+    else panic("there are no players")
 }
 
 fn Umpire.watch_turn(edit self) {
@@ -135,7 +136,7 @@ test "those who stay agree on the longer run of a leaver's inputs, and return to
   umpire.watch_until(5s)
   umpire.cut([2], [1])
   umpire.watch_until(5_100ms)
-  umpire.game.leave(2)
+  umpire.game.kill(2)
   umpire.watch_until(6s)
   end = umpire.held(0, 2)
   expect end - umpire.held(1, 2) == 6
@@ -154,14 +155,14 @@ test "inputs that one peer was passing on when it died count only if they reache
   umpire.cut([3], [1, 2])
   shared = umpire.held(3, 3)
   while umpire.held(3, 3) < shared + 5 { umpire.watch_turn() }
-  umpire.game.leave(3)
+  umpire.game.kill(3)
   while umpire.why_gone(0, 3) is none { umpire.watch_turn() }
   expect [0, 1, 2].map(me => umpire.held(me, 3)) == [shared + 5, shared, shared]
 
   is_reached = each(true, false)
   umpire.cut([0], if is_reached { [2] } else { [1, 2] })
   while umpire.game.machines[0].player.session.to_pass_on(1).is_empty() { umpire.watch_turn() }
-  umpire.game.leave(0)
+  umpire.game.kill(0)
 
   umpire.watch_until(10s)
   last = Drop { peer: 3, end: if is_reached { shared + 5 } else { shared } }
@@ -214,7 +215,7 @@ test "a peer that quits is dropped at once, with no silence limit" {
   umpire.watch_until(5s)
   umpire.quit(2)
   umpire.watch_until(5_200ms)
-  umpire.game.leave(2)
+  umpire.game.kill(2)
   umpire.watch_until(5_500ms)
   expect umpire.play_on_together([0, 1])
 }
@@ -243,7 +244,7 @@ test "a freeze that's shorter than the limit drops nobody" {
 
 test "on a bad network, a peer that never starts is dropped, and each side of a split plays on" {
   var umpire = start(5, limited, Conditions { jitter: 30ms, loss: 0.2 }, seed: each(1..11))
-  umpire.game.leave(4)
+  umpire.game.kill(4)
   umpire.watch_until(10s)
   expect umpire.play_on_together([0, 1, 2, 3]) and umpire.drops(0) == [Drop { peer: 4, end: 0 }]
 
@@ -282,7 +283,7 @@ test "two peers that die a second apart are both dropped within the limit of the
   var umpire = start(5, limited, Conditions { latency: 30ms, jitter: 20ms }, seed: each(1..6))
   for (time, leaver) in [(5s, 4), (6s, 3)] {
     umpire.watch_until(time)
-    umpire.game.leave(leaver)
+    umpire.game.kill(leaver)
   }
 
   umpire.watch_until(8_300ms)
@@ -294,7 +295,7 @@ test "a single peer that dies is dropped within three trips of the limit" {
   players = each(2, 3, 5)
   var umpire = start(players, limited, Conditions { latency: 30ms, jitter: 20ms }, seed: each(1..6))
   umpire.watch_until(5s)
-  umpire.game.leave(players - 1)
+  umpire.game.kill(players - 1)
   umpire.watch_until(7_150ms)
   expect umpire.play_on_together(List.filled_by(players - 1, peer => peer))
 }
@@ -306,7 +307,7 @@ test "the stalls of one drop after another don't raise the delay" {
     umpire.watch_until(gap * leaver)
     umpire.cut([leaver], [1])
     umpire.watch_until(gap * leaver + 100ms)
-    umpire.game.leave(leaver)
+    umpire.game.kill(leaver)
   }
 
   umpire.watch_until(25s)
@@ -334,9 +335,9 @@ test "a quitter's last press counts for all who stay, even if only one of them h
   if each(false, true) { umpire.cut([2], [1]) }
   umpire.watch_until(5_500ms)
   expect umpire.play_on_together([0, 1]) and umpire.drops(0) == [Drop { peer: 2, end: given.size }]
-  for stayer in [0, 1] {
-    expect umpire.game.machines[stayer].player.inputs[2] == given
-    expect umpire.records[stayer].certain.size > given.size
+  for me in [0, 1] {
+    expect umpire.game.machines[me].player.inputs[2] == given
+    expect umpire.records[me].certain.size > given.size
   }
 }
 
@@ -385,7 +386,7 @@ fn Umpire.suffer(edit self, mishap: Mishap) {
       @game.machines[me % players].player.session.give_up(peer % players)
     }
     :quit(peer) => @quit(peer % players)
-    :die(peer) => if @game.stayers().size > 1 { @game.leave(peer % players) }
+    :die(peer) => if @game.survivors().size > 1 { @game.kill(peer % players) }
   }
 }
 
@@ -413,9 +414,9 @@ test "whatever goes wrong, those who play on together agree, and nobody is left 
 
   umpire.game.conditions = Conditions {}
   umpire.watch_until(umpire.next_turn_at() + 3s)
-  stayers = umpire.game.stayers()
-  for me in stayers {
-    side = stayers.filter(peer => umpire.why_gone(me, peer) is none)
+  survivors = umpire.game.survivors()
+  for me in survivors {
+    side = survivors.filter(peer => umpire.why_gone(me, peer) is none)
     expect umpire.play_on_together(side)
     expect side.all(peer => umpire.delay(peer) == umpire.delay(me))
       or umpire.is_changing_delay(side)
@@ -440,20 +441,20 @@ data Exit { fate: Fate, first_route: Small, pause: u8 }
 type Exits = List<Exit> where 1 <= it.size <= 3
 
 test "however the others go, those who hear each other drop them and play on together" (
-  has_third_stayer: Bool,
+  has_third_member: Bool,
   exits: Exits,
   is_lossy: Bool,
   seed: Int,
 ) {
   set_time_limit(120s)
-  stayers = List.filled_by(if has_third_stayer { 3 } else { 2 }, peer => peer)
-  players = stayers.size + exits.size
+  group = List.filled_by(if has_third_member { 3 } else { 2 }, peer => peer)
+  players = group.size + exits.size
   conditions = if is_lossy { Conditions { jitter: 30ms, loss: 0.2 } } else { Conditions {} }
   var umpire = start(players, Settings { silence_limit: 1s }, conditions, seed)
   umpire.watch_until(500ms)
 
   for index, exit in exits {
-    leaver = stayers.size + index
+    leaver = group.size + index
     for route in 0..players {
       other = (exit.first_route + route) % players
       if exit.fate == :goes_deaf { umpire.cut([other], [leaver]) }
@@ -462,7 +463,7 @@ test "however the others go, those who hear each other drop them and play on tog
     }
 
     match exit.fate {
-      :dies => umpire.game.leave(leaver)
+      :dies => umpire.game.kill(leaver)
       :quits => umpire.quit(leaver)
       :freezes => umpire.game.machines[leaver].due_at += 5s
       :is_given_up_on => umpire.game.machines[0].player.session.give_up(leaver)
@@ -471,9 +472,9 @@ test "however the others go, those who hear each other drop them and play on tog
   }
 
   umpire.watch_until(umpire.next_turn_at() + 3s)
-  expect umpire.play_on_together(stayers)
+  expect umpire.play_on_together(group)
   umpire.watch_until(umpire.next_turn_at() + 3s)
-  expect umpire.play_on_together(stayers)
+  expect umpire.play_on_together(group)
 }
 
 // Something befalls the routes from some peers to others, which are picked by the bits of a byte.

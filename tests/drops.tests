@@ -80,7 +80,7 @@ test "we follow someone who's staying with us, and a farewell tells the one who'
   var table = Table.new(3)
   table.sessions[0].give_up(2)
   table.tell(0, 1)
-  for stayer in [0, 1] { table.tell(stayer, 2) }
+  for me in [0, 1] { table.tell(me, 2) }
   expect table.reasons(0) == [none, none, :our_choice]
   expect table.reasons(1) == [none, none, :others_choice]
   expect table.reasons(2) == [:gave_up_on_us, :gave_up_on_us, none]
@@ -108,7 +108,7 @@ test "a peer that quits takes nobody with it, even if only one hears it go" {
   table.tell(2, 0)
   table.tell(0, 1)
   table.tell(1, 0)
-  for stayer in [0, 1] { expect table.reasons(stayer) == [none, none, :gave_up_on_us] }
+  for me in [0, 1] { expect table.reasons(me) == [none, none, :gave_up_on_us] }
 }
 
 test "a peer that was dropped doesn't turn the others against anyone, though they hear it first" {
@@ -116,10 +116,10 @@ test "a peer that was dropped doesn't turn the others against anyone, though the
   table.sessions[0].give_up(3)
   table.tell(0, 3)
   table.sessions[3].give_up(2)
-  for stayer in [1, 2] { table.tell(3, stayer) }
+  for me in [1, 2] { table.tell(3, me) }
   table.tell(2, 1)
-  for stayer in [1, 2] {
-    expect table.reasons(stayer) == [none, none, none, :others_choice]
+  for me in [1, 2] {
+    expect table.reasons(me) == [none, none, none, :others_choice]
   }
 }
 
@@ -184,8 +184,8 @@ test "two peers that give up on each other are both dropped, if the others side 
   var table = Table.new(4)
   for (me, peer) in [(0, 1), (1, 0)] { table.sessions[me].give_up(peer) }
   for (from, to) in [(0, 2), (1, 3), (2, 3), (3, 2)] { table.tell(from, to) }
-  for stayer in [2, 3] {
-    expect table.reasons(stayer) == [:others_choice, :others_choice, none, none]
+  for me in [2, 3] {
+    expect table.reasons(me) == [:others_choice, :others_choice, none, none]
   }
 }
 
@@ -241,9 +241,9 @@ test "whoever has the most of a leaver's inputs passes them on, and each is then
 
   table.pass_among([0, 1])
   expect table.sessions[0].to_pass_on(1).is_empty()
-  for stayer in [0, 1] {
-    expect table.drops(stayer) == [Drop { peer: 2, end: 9 }]
-    expect table.drops(stayer).is_empty()
+  for me in [0, 1] {
+    expect table.drops(me) == [Drop { peer: 2, end: 9 }]
+    expect table.drops(me).is_empty()
   }
 
   expect table.sessions[1].note_passed(0, 2, 10) fails :unknown_peer
@@ -268,9 +268,9 @@ test "inputs are taken as passed on only for a leaver, and from a peer that's wi
 
 test "a drop isn't settled while someone could still get more from a second leaver" {
   var table = Table.with_leaver([9, 4, 4])
-  for stayer in [1, 2] {
-    table.tell(0, stayer)
-    table.tell(stayer, 0)
+  for me in [1, 2] {
+    table.tell(0, me)
+    table.tell(me, 0)
   }
 
   // Peers 1 and 2 have the same, and peer 2 no longer listens to the one who has more.
@@ -280,8 +280,8 @@ test "a drop isn't settled while someone could still get more from a second leav
 
   table.pass(0, 1)
   table.pass_among([1, 2])
-  for stayer in [1, 2] {
-    expect table.drops(stayer) == [Drop { peer: 0, end: 0 }, Drop { peer: 3, end: 9 }]
+  for me in [1, 2] {
+    expect table.drops(me) == [Drop { peer: 0, end: 0 }, Drop { peer: 3, end: 9 }]
   }
 }
 
@@ -304,7 +304,7 @@ test "three peers that drop each other in a ring don't leave a fourth waiting fo
   }
 
   table.pass_among([1, 3])
-  for stayer in [1, 3] { expect table.drops(stayer).map(drop => drop.peer) == [0, 2] }
+  for me in [1, 3] { expect table.drops(me).map(drop => drop.peer) == [0, 2] }
 }
 
 test "a peer that one game removes by hand is left for the others to remove, and holds up no more" {
@@ -312,7 +312,7 @@ test "a peer that one game removes by hand is left for the others to remove, and
   table.sessions[1].remove_peer(3)
   table.sessions[0].give_up(2)
   table.pass_among([0, 1])
-  for stayer in [0, 1] { expect table.drops(stayer) == [Drop { peer: 2, end: 0 }] }
+  for me in [0, 1] { expect table.drops(me) == [Drop { peer: 2, end: 0 }] }
   expect table.sessions[0].confirmed() == 0
 
   table.sessions[0].note_inputs(1, 50)
@@ -428,7 +428,7 @@ test "a peer that goes deaf doesn't act on an old report, which would turn the o
   }
 
   table.tell(1, 0)
-  for stayer in [0, 1] { expect table.reasons(stayer) == [none, none, :gave_up_on_us] }
+  for me in [0, 1] { expect table.reasons(me) == [none, none, :gave_up_on_us] }
 }
 
 test "nor do two that go deaf together, though they still hear each other" {
@@ -445,8 +445,8 @@ test "nor do two that go deaf together, though they still hear each other" {
   }
 
   table.tell(1, 0)
-  for stayer in [0, 1] {
-    expect table.reasons(stayer) == [none, none, :gave_up_on_us, none]
+  for me in [0, 1] {
+    expect table.reasons(me) == [none, none, :gave_up_on_us, none]
   }
 }
 

@@ -74,13 +74,17 @@ fn Referee.watch(edit self, length: Duration) {
 
 fn Referee.tell_of_leavers(edit self) {
   for leaver in 0..@records.size {
-    left_at = @game.machines[leaver].left_at else continue
-    for peer in @game.stayers() {
+    died_at = @game.machines[leaver].died_at else continue
+    for peer in @game.survivors() {
       is_told = @game.machines[peer].player.session.why_gone(leaver) is not none
-      if is_told or @game.time < left_at + @patience[peer] { continue }
+      if is_told or @game.time < died_at + @patience[peer] { continue }
       inputs = copy @game.machines[leaver].player.inputs[leaver]
       edit player = @game.machines[peer].player
-      if @removes_by_hand { player.drop(leaver, inputs) } else { player.session.give_up(leaver) }
+      if @removes_by_hand {
+        player.remove_peer(leaver, inputs)
+      } else {
+        player.session.give_up(leaver)
+      }
     }
   }
 }
@@ -137,7 +141,7 @@ fn Referee.reset(edit self) {
 }
 
 fn Referee.gap(self) -> Int {
-  ticks = @game.stayers().map(peer => @records[peer].ticks).sorted()
+  ticks = @game.survivors().map(peer => @records[peer].ticks).sorted()
   ticks[ticks.size - 1] - ticks[0]
 }
 
@@ -411,7 +415,7 @@ test "those who stay carry on at full speed, however long each takes to drop a p
   referee.removes_by_hand = each(true, false)
   for leaver in [3, 0, 2] {
     referee.watch(1s)
-    referee.game.leave(leaver)
+    referee.game.kill(leaver)
     referee.watch(5s)
 
     referee.reset()
@@ -429,7 +433,7 @@ test "the delay that a distant peer needed goes when it leaves" {
   expect referee.delay() == 8
 
   referee.removes_by_hand = each(true, false)
-  referee.game.leave(2)
+  referee.game.kill(2)
   referee.watch(8s)
   expect referee.delay() == 1
 }
@@ -524,7 +528,7 @@ type Mishap =
   | freeze(Small, u8)
   | drag(Small, Small)
   | patience(Small, u8)
-  | leave(Small)
+  | die(Small)
 
 type Mishaps = List<Mishap> where it.size <= 10
 
@@ -558,7 +562,7 @@ test "the rules hold whatever goes wrong" (
       :patience(peer, ms) => referee.patience[peer % players] = 3ms * ms
 
       // Only one leaves, since NOTES.md doesn't promise that everyone switches together after two.
-      :leave(peer) => if game.stayers().size == players { game.leave(peer % players) }
+      :die(peer) => if game.survivors().size == players { game.kill(peer % players) }
     }
 
     referee.watch(600ms)
@@ -568,7 +572,7 @@ test "the rules hold whatever goes wrong" (
   referee.game.conditions = Conditions {}
   before = referee.delays.size
   referee.watch(3s)
-  expect referee.game.stayers().all(peer => referee.records[peer].ticks > before + 20)
+  expect referee.game.survivors().all(peer => referee.records[peer].ticks > before + 20)
 }
 
 // For a while, the network has one latency, and one machine may freeze and be slow.
