@@ -20,6 +20,6 @@ pub data Departure {
   // If it was with us when we quit, these are the inputs of ours that it hadn't acknowledged.
   owed: Slots? = none,
 
-  // Until then, its inputs still hold us to the prediction limit.
+  // Until its drop is settled, its inputs still hold us to the prediction limit.
   is_settled: Bool = false,
 }

@@ -15,7 +15,7 @@ pub data Report {
   // Whether the sender is plainly behind the recipient, which makes its inputs late.
   is_trailing: Bool,
 
-  // Whether the sender's machine has lately frozen or run too slowly, which does too.
+  // Whether the sender's machine has lately frozen or run too slowly, which makes inputs late.
   has_lost_time: Bool = false,
 
   // The sender has the recipient's inputs for all ticks before this one.
@@ -47,7 +47,7 @@ pub data Report {
   // The peers that are no longer with the sender. They stay here for the rest of the match.
   gone: Map<Peer, Notice> = Map(),
 
-  // Whether the recipient is one of those. Nothing but `match_number` and `gone` then counts.
+  // Whether the recipient is in `gone`. Nothing but `match_number` and `gone` then counts.
   is_farewell: Bool = false,
 }
 

@@ -42,7 +42,7 @@ pub data Settings {
   // rollback of n ticks costs n * n times this.
   rollback_cost: Cost = 1.5,
 
-  // How bad it is to stall for the length of a tick, in the same units.
+  // How bad it is to stall for the length of a tick, in the units of `rollback_cost`.
   stall_cost: Cost = 50.0,
 
   // How often the delay is reconsidered.

@@ -364,7 +364,8 @@ spec fn Room.is_honest(self, letter: Letter) -> Bool {
     }
 }
 
-// These are the same three cases, as a report shows them.
+// A member's letter says nothing against any member. An outsider's either treats the group as one,
+// or shows that it has left a member with whom all the rest were staying.
 spec fn Room.is_harmless_letter(self, letter: Letter) -> Bool {
   notices = letter.report.gone
   if @group.has(letter.from) {
