@@ -1,6 +1,6 @@
 // Laws about several calls, as a game sees them. This file is only here for its proofs, and the
 // package's users can't import it. The laws about several peers are in laws/.
-import ./laws/call { Call, apply }
+import ./laws/common/call { Call, apply }
 import ./lockstep { Drop, Peer, Session, Settings, Tick }
 
 // Returns the tick of every slot that was handed out, and how many ticks were run.

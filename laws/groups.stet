@@ -4,9 +4,9 @@
 // An outsider either treats the group as one, or has parted from a member and says that all the
 // rest were staying with it. Either way, no member that hears from it is told to drop another.
 import lockstep { Notice, Peer, Report, Session, Settings, Slots }
-import ./call { Call, apply }
-import ./leavers { Letter }
-import ./network { Network }
+import ./common/call { Call, apply }
+import ./common/mail { Letter }
+import ./common/start { new_sessions }
 
 // Its methods may be called in any order, with any settings and clock readings, and any letter can
 // arrive at any time.
@@ -38,7 +38,7 @@ pub fn Room.new(
 ) -> Room {
   proved require every member in group { 0 <= member < size }
 
-  Room { sessions: Network.new(size, start, settings).sessions, group }
+  Room { sessions: new_sessions(size, start, settings), group }
 }
 
 pub fn Room.advance(edit self, me: Peer, now: MonotonicTime) {

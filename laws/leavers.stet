@@ -4,13 +4,10 @@
 // When a drop is settled, each member of the settler's side has reported the same number of the
 // leaver's inputs, having cut off everyone outside. If one had more by now, it would have got them
 // from another member, who had them earlier, and so on without end. So none has, or ever will.
-import lockstep { Drop, Notice, Peer, Relay, Report, Session, Settings, Slots }
-import ./call { Call, apply }
-import ./network { Network }
-
-// Reports and passed inputs may travel apart here, and any of them can arrive at any time.
-pub data Letter { from: Peer, to: Peer, report: Report }
-pub data Parcel { from: Peer, to: Peer, relay: Relay }
+import lockstep { Drop, Notice, Peer, Session, Settings, Slots }
+import ./common/call { Call, apply }
+import ./common/mail { Letter, Parcel }
+import ./common/start { new_sessions }
 
 // The drops in one piece of advice, and the session that gave it, as it was then.
 pub data Telling { me: Peer, dropped: List<Drop>, view: Session }
@@ -47,7 +44,7 @@ pub type Party {
   claim every telling in @tellings { @is_sealed(telling) }
 
 pub fn Party.new(size: Size, start: MonotonicTime, settings: Settings) -> Party {
-  Party { sessions: Network.new(size, start, settings).sessions }
+  Party { sessions: new_sessions(size, start, settings) }
 }
 
 // Two peers that play on together are never told of different last inputs.

@@ -1,9 +1,9 @@
 // Any number of real sessions, on a network that may lose, repeat, reorder or hold up any packet.
 // Its methods may be called in any order, with any clock readings, so its claims hold in every game
 // that passes packets as README.md says to. This is only here for its proofs.
-import lockstep { Advice, Peer, Proposal, Report, Session, Settings, Slots, Tick, names_nobody }
-
-pub data Packet { from: Peer, to: Peer, report: Report, inputs: Slots }
+import lockstep { Advice, Peer, Proposal, Session, Settings, Slots, Tick, names_nobody }
+import ./common/mail { Packet }
+import ./common/start { is_fresh, new_sessions }
 
 pub type Network {
   pub readonly settings: Settings,
@@ -48,25 +48,7 @@ pub fn Network.new(size: Size, start: MonotonicTime, settings: Settings) -> Netw
   claim settings.silence_limit is not none or result.is_calm()
   claim every me, session in result.sessions { is_fresh(session, me, size, settings) }
 
-  var sessions = List<Session>()
-  for me in 0..size {
-    invariant sessions.size == me
-
-    sessions.push(Session.new(others_than(me, size), start, settings))
-  }
-
-  Network { settings, sessions }
-}
-
-fn others_than(me: Peer, size: Size) -> List<Peer> {
-  claim every peer: Peer { result.has(peer) == (0 <= peer < size and peer != me) }
-
-  var others = List<Peer>()
-  for next in 0..size {
-    if next != me { others.push(next) }
-  }
-
-  others
+  Network { settings, sessions: new_sessions(size, start, settings) }
 }
 
 pub fn Network.advance(edit self, me: Peer, now: MonotonicTime) -> Advice {
@@ -204,27 +186,6 @@ pub spec fn Network.is_last(self, last: Peer) -> Bool {
   @has(last) and every peer, session in @sessions {
     if @sessions[last].has(peer) { session.tick >= @sessions[last].tick and session.has(last) }
   }
-}
-
-pub spec fn is_fresh(session: Session, me: Peer, size: Int, settings: Settings) -> Bool {
-  identical(session.settings, settings)
-    and session.has_given_up_on_nobody()
-    and session.tick == 0
-    and session.next_slot == 0
-    and session.delay == settings.first_delay
-    and session.proposal == Proposal { from_tick: 0, delay: settings.first_delay }
-    and every peer: Peer {
-      if 0 <= peer < size and peer != me {
-        session.received_from(peer) == 0
-          and session.acknowledged_by(peer) == 0
-          and session.reported_tick(peer) == 0
-          and session.newest_from(peer) is none
-          and session.account_from(peer) is some(notices)
-          and notices.is_empty()
-      } else {
-        session.noted_for(peer) is none
-      }
-    }
 }
 
 spec fn Network.is_true_belief(self, me: Peer, peer: Peer) -> Bool {

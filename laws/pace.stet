@@ -3,7 +3,7 @@
 // have other peers too. All times are on one clock, but the sessions may have started at any times,
 // which is all that clocks that disagree come to. This is only here for its proofs.
 import lockstep { Action, Report, Session }
-import ./call { Call, apply }
+import ./common/call { Call, apply }
 
 // Times are clamped at 36,000 years, so these laws keep well short of that.
 const millennium = 24h * 365_250

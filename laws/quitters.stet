@@ -1,9 +1,9 @@
 // Proves that no input that a game gives after quitting ever counts in the others' game, whether it
 // would come in a packet or be passed on. This is only here for its proofs.
 import lockstep { Peer, Relay, Session, Settings, Tick }
-import ./call { Call, apply }
-import ./leavers { Parcel }
-import ./network { Network, Packet }
+import ./common/call { Call, apply }
+import ./common/mail { Packet, Parcel }
+import ./common/start { new_sessions }
 
 // Its methods may be called in any order, and any packet or parcel can arrive at any time.
 pub type Lobby {
@@ -40,7 +40,7 @@ pub type Lobby {
   }
 
 pub fn Lobby.new(size: Size, start: MonotonicTime, settings: Settings) -> Lobby {
-  Lobby { sessions: Network.new(size, start, settings).sessions }
+  Lobby { sessions: new_sessions(size, start, settings) }
 }
 
 // The game may do anything but make up inputs. That includes hearing any report at all.

@@ -1,5 +1,5 @@
 // The calls that the laws are about. This is only here for their proofs.
-import ../lockstep { Peer, Report, Session, Slots, Tick }
+import lockstep { Peer, Report, Session, Slots, Tick }
 
 // Everything that a game can do to a session. The reports and times may be anything at all.
 pub type Call =
