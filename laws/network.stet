@@ -1,6 +1,9 @@
-// Any number of real sessions, on a network that may lose, repeat, reorder or hold up any packet.
-// Its methods may be called in any order, with any clock readings, so its claims hold in every game
-// that passes packets as README.md says to. This is only here for its proofs.
+// Packets fit: a report is never refused unless its sender has gone, and a packet's inputs
+// never leave a gap. Other laws build on this one.
+//
+// A Network is any number of real sessions, whose packets may be lost, repeated, reordered or held
+// up. Its methods may be called in any order, with any clock readings, so its claims hold in every
+// game that passes packets as README.md says to.
 import lockstep { Advice, Peer, Proposal, Session, Settings, Slots, Tick, names_nobody }
 import ./common/mail { Packet }
 import ./common/start { is_fresh, new_sessions }

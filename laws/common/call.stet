@@ -1,4 +1,4 @@
-// The calls that the laws are about. This is only here for their proofs.
+// The calls that the laws are about.
 import lockstep { Peer, Report, Session, Slots, Tick }
 
 // Everything that a game can do to a session. The reports and times may be anything at all.

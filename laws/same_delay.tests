@@ -1,10 +1,10 @@
-// The proof would hold of a Match in which nothing could happen, so this plays one.
+// The proof would hold of a match in which nothing could happen, so this plays one.
 test "a match that the proof covers changes its delay, both before and after a peer leaves" {
   start = Clock.monotonic()
-  var game = Match.new(3, start, Settings { first_delay: 6, review_period: 30ms })
+  var game = SameDelay.new(3, start, Settings { first_delay: 6, review_period: 30ms })
   for turn in 0..200 {
     now = start + 16_667us * turn
-    if turn == 100 { game.leave(2) }
+    if turn == 100 { game.stop_playing(2) }
     players = if turn < 100 { 3 } else { 2 }
     if turn == 102 { game.remove_leaver(0) }
     if turn == 105 { game.remove_leaver(1) }

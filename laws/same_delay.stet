@@ -1,12 +1,13 @@
-// Proves that everyone runs each tick with the same delay, on any network, even if a peer leaves.
-// That's for a leaver who's removed by hand, with no silence limit. This is only here for its
-// proofs, and laws/round.stet says why they go through.
+// The same delay: everyone runs each tick with the same delay, on any network, even if a peer
+// leaves. That's for a leaver who's removed by hand, with no silence limit. same_delay_rounds.stet
+// says why the proofs go through.
 import lockstep { Peer, Proposal, Settings, Tick, Ticks }
 import ./network { Network }
-import ./round { Round, Source, is_linked }
+import ./same_delay_rounds { Round, Source, is_linked }
 
-// Its methods may be called in any order, with any clock readings.
-pub type Match {
+// A match whose claims state the law. Its methods may be called in any order, with any clock
+// readings.
+pub type SameDelay {
   pub readonly network: Network,
 
   // One peer may stop playing. Each of the others may then remove it, in its own time.
@@ -45,17 +46,17 @@ pub type Match {
   claim @round.rivals_are_close(@network, @leaver)
   claim @round.news_is_known(@network, @leaver)
 
-pub fn Match.new(size: Size, start: MonotonicTime, settings: Settings) -> Match {
+pub fn SameDelay.new(size: Size, start: MonotonicTime, settings: Settings) -> SameDelay {
   require settings.silence_limit is none
 
-  Match {
+  SameDelay {
     network: Network.new(size, start, settings),
     delays: List.filled(size, List<Ticks>()),
     round: Round { settled: Proposal { from_tick: 0, delay: settings.first_delay } },
   }
 }
 
-pub fn Match.advance(edit self, me: Peer, now: MonotonicTime) {
+pub fn SameDelay.advance(edit self, me: Peer, now: MonotonicTime) {
   require 0 <= me < @network.sessions.size and @leaver != me
 
   spec before = @network
@@ -110,25 +111,25 @@ pub fn Match.advance(edit self, me: Peer, now: MonotonicTime) {
   proof so_far.admits(made, source, @round, @network, @leaver)
 }
 
-pub fn Match.note_guess(edit self, me: Peer, was_wrong: Bool) {
+pub fn SameDelay.note_guess(edit self, me: Peer, was_wrong: Bool) {
   require 0 <= me < @network.sessions.size
 
   @network.note_guess(me, was_wrong)
 }
 
-pub fn Match.note_rollback(edit self, me: Peer, redone: Size) {
+pub fn SameDelay.note_rollback(edit self, me: Peer, redone: Size) {
   require 0 <= me < @network.sessions.size
 
   @network.note_rollback(me, redone)
 }
 
-pub fn Match.send(edit self, from: Peer, to: Peer, now: MonotonicTime, room_until: Tick) {
+pub fn SameDelay.send(edit self, from: Peer, to: Peer, now: MonotonicTime, room_until: Tick) {
   require 0 <= from < @network.sessions.size and @leaver != from
 
   @network.send(from, to, now, room_until)
 }
 
-pub fn Match.deliver(edit self, index: Size, now: MonotonicTime) {
+pub fn SameDelay.deliver(edit self, index: Size, now: MonotonicTime) {
   require index < @network.sent.size and @leaver != @network.sent[index].to
 
   spec before = @network
@@ -151,13 +152,13 @@ pub fn Match.deliver(edit self, index: Size, now: MonotonicTime) {
   }
 }
 
-pub fn Match.leave(edit self, me: Peer) {
+pub fn SameDelay.stop_playing(edit self, me: Peer) {
   require @leaver is none
 
   @leaver = me
 }
 
-pub fn Match.remove_leaver(edit self, me: Peer) {
+pub fn SameDelay.remove_leaver(edit self, me: Peer) {
   require 0 <= me < @network.sessions.size
 
   if @leaver is some(leaver) { @network.remove_peer(me, leaver) }

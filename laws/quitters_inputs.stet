@@ -1,12 +1,12 @@
-// Proves that no input that a game gives after quitting ever counts in the others' game, whether it
-// would come in a packet or be passed on. This is only here for its proofs.
+// A quitter's inputs: none that a game gives after quitting ever counts in the others' game,
+// whether it would come in a packet or be passed on.
 import lockstep { Peer, Relay, Session, Settings, Tick }
 import ./common/call { Call, apply }
 import ./common/mail { Packet, Parcel }
 import ./common/start { new_sessions }
 
-// Its methods may be called in any order, and any packet or parcel can arrive at any time.
-pub type Lobby {
+// A match whose first claim states the law. Its methods may be called in any order.
+pub type NothingAfterQuitting {
   pub readonly sessions: List<Session>,
   pub readonly packets: List<Packet> = [],
   pub readonly parcels: List<Parcel> = [],
@@ -39,12 +39,16 @@ pub type Lobby {
     }
   }
 
-pub fn Lobby.new(size: Size, start: MonotonicTime, settings: Settings) -> Lobby {
-  Lobby { sessions: new_sessions(size, start, settings) }
+pub fn NothingAfterQuitting.new(
+  size: Size,
+  start: MonotonicTime,
+  settings: Settings,
+) -> NothingAfterQuitting {
+  NothingAfterQuitting { sessions: new_sessions(size, start, settings) }
 }
 
 // The game may do anything but make up inputs. That includes hearing any report at all.
-pub fn Lobby.make_call(edit self, me: Peer, call: Call) {
+pub fn NothingAfterQuitting.make_call(edit self, me: Peer, call: Call) {
   require 0 <= me < @sessions.size
   require call is not :hear_farewell(_, _, _) | :note_inputs(_, _) | :note_passed(_, _, _)
 
@@ -52,20 +56,20 @@ pub fn Lobby.make_call(edit self, me: Peer, call: Call) {
   if call is :quit and not @quit_with.has(me) { @quit_with[me] = @sessions[me].next_slot }
 }
 
-pub fn Lobby.send(edit self, from: Peer, to: Peer, now: MonotonicTime) {
+pub fn NothingAfterQuitting.send(edit self, from: Peer, to: Peer, now: MonotonicTime) {
   require 0 <= from < @sessions.size and 0 <= to < @sessions.size
 
   report = @sessions[from].report_for(to, now)
   @packets.push(Packet { from, to, report, inputs: @sessions[from].unacknowledged(to) })
 }
 
-pub fn Lobby.pass_on(edit self, from: Peer, to: Peer) {
+pub fn NothingAfterQuitting.pass_on(edit self, from: Peer, to: Peer) {
   require 0 <= from < @sessions.size and 0 <= to < @sessions.size
 
   @parcels.append(@sessions[from].to_pass_on(to).map(relay => Parcel { from, to, relay }))
 }
 
-pub fn Lobby.deliver_packet(edit self, index: Size, now: MonotonicTime) {
+pub fn NothingAfterQuitting.deliver_packet(edit self, index: Size, now: MonotonicTime) {
   require index < @packets.size
 
   Packet { from, to, report, inputs } = @packets[index]
@@ -74,16 +78,16 @@ pub fn Lobby.deliver_packet(edit self, index: Size, now: MonotonicTime) {
   @sessions[to].note_inputs(from, inputs.end)
 }
 
-pub fn Lobby.deliver_parcel(edit self, index: Size) {
+pub fn NothingAfterQuitting.deliver_parcel(edit self, index: Size) {
   require index < @parcels.size
 
   Parcel { from, to, relay } = @parcels[index]
   @sessions[to].note_passed(from, relay.leaver, relay.slots.end)
 }
 
-spec fn Lobby.has(self, peer: Peer) -> Bool { 0 <= peer < @sessions.size }
+spec fn NothingAfterQuitting.has(self, peer: Peer) -> Bool { 0 <= peer < @sessions.size }
 
 // Whether a peer has given this many inputs, not counting any since it quit.
-spec fn Lobby.has_given(self, peer: Peer, count: Tick) -> Bool {
+spec fn NothingAfterQuitting.has_given(self, peer: Peer, count: Tick) -> Bool {
   @has(peer) and count <= (@quit_with.get(peer) else @sessions[peer].next_slot)
 }

@@ -1,5 +1,5 @@
-// Proves that a group of peers who hear each other never drop each other, whoever stops hearing
-// them and however many others are given up on. This is only here for its proofs.
+// Staying together: a group of peers who hear each other never drop each other, whoever stops
+// hearing them and however many others are given up on.
 //
 // An outsider either treats the group as one, or has parted from a member and says that all the
 // rest were staying with it. Either way, no member that hears from it is told to drop another.
@@ -8,9 +8,9 @@ import ./common/call { Call, apply }
 import ./common/mail { Letter }
 import ./common/start { new_sessions }
 
-// Its methods may be called in any order, with any settings and clock readings, and any letter can
-// arrive at any time.
-pub type Room {
+// A match whose first claim states the law. Its methods may be called in any order, with any
+// settings and clock readings, so long as their `proved require` lines are met.
+pub type StayingTogether {
   pub readonly sessions: List<Session>,
   pub readonly group: Set<Peer>,
   pub readonly letters: List<Letter> = [],
@@ -30,18 +30,18 @@ pub type Room {
   claim every letter in @letters { @is_honest(letter) }
   claim every letter in @letters { @is_harmless_letter(letter) }
 
-pub fn Room.new(
+pub fn StayingTogether.new(
   size: Size,
   take group: Set<Peer>,
   start: MonotonicTime,
   settings: Settings,
-) -> Room {
+) -> StayingTogether {
   proved require every member in group { 0 <= member < size }
 
-  Room { sessions: new_sessions(size, start, settings), group }
+  StayingTogether { sessions: new_sessions(size, start, settings), group }
 }
 
-pub fn Room.advance(edit self, me: Peer, now: MonotonicTime) {
+pub fn StayingTogether.advance(edit self, me: Peer, now: MonotonicTime) {
   proved require @has(me) and @hears_group(me, now)
 
   spec before = @sessions[me]
@@ -89,7 +89,7 @@ pub fn Room.advance(edit self, me: Peer, now: MonotonicTime) {
 
 // Anyone may give up on an outsider, and an outsider that has parted from a member on anyone at
 // all.
-pub fn Room.give_up(edit self, me: Peer, peer: Peer) {
+pub fn StayingTogether.give_up(edit self, me: Peer, peer: Peer) {
   proved require @has(me)
   proved require not @group.has(peer)
     or any member in @group { @sessions[me].has_parted_from(member) }
@@ -97,14 +97,14 @@ pub fn Room.give_up(edit self, me: Peer, peer: Peer) {
   @sessions[me].give_up(peer)
 }
 
-pub fn Room.quit(edit self, me: Peer) {
+pub fn StayingTogether.quit(edit self, me: Peer) {
   proved require @has(me) and not @group.has(me)
 
   @sessions[me].quit()
   prove every member in @group { @has_left(@sessions[me], member) }
 }
 
-pub fn Room.note(edit self, me: Peer, call: Call) {
+pub fn StayingTogether.note(edit self, me: Peer, call: Call) {
   proved require @has(me)
   proved require call is :note_guess(_)
     | :note_inputs(_, _)
@@ -121,7 +121,7 @@ pub fn Room.note(edit self, me: Peer, call: Call) {
   }
 }
 
-pub fn Room.send(edit self, from: Peer, to: Peer, now: MonotonicTime) {
+pub fn StayingTogether.send(edit self, from: Peer, to: Peer, now: MonotonicTime) {
   proved require @has(from) and @has(to) and @hears_group(from, now)
 
   letter = Letter { from, to, report: @sessions[from].report_for(to, now) }
@@ -130,16 +130,16 @@ pub fn Room.send(edit self, from: Peer, to: Peer, now: MonotonicTime) {
   @letters.push(letter)
 }
 
-pub fn Room.deliver(edit self, index: Size, now: MonotonicTime) {
+pub fn StayingTogether.deliver(edit self, index: Size, now: MonotonicTime) {
   require index < @letters.size
 
   letter = @letters[index]
-  spec room = self
+  spec earlier = self
   @sessions[letter.to].hear(letter.from, letter.report, now)
 
-  spec (before, after) = (room.sessions[letter.to], @sessions[letter.to])
+  spec (before, after) = (earlier.sessions[letter.to], @sessions[letter.to])
   prove has_followed(before, after, letter)
-  proof room.hearing_is_harmless(letter, after)
+  proof earlier.hearing_is_harmless(letter, after)
 
   // Its accounts are those that it had, or the letter's.
   prove every peer: Peer {
@@ -150,20 +150,20 @@ pub fn Room.deliver(edit self, index: Size, now: MonotonicTime) {
     }
   }
 
-  prove room.is_well_informed(after)
+  prove earlier.is_well_informed(after)
 }
 
-pub fn Room.deliver_farewell(edit self, index: Size, inputs: Slots) {
+pub fn StayingTogether.deliver_farewell(edit self, index: Size, inputs: Slots) {
   require index < @letters.size
 
   letter = @letters[index]
-  spec room = self
+  spec earlier = self
   @sessions[letter.to].hear_farewell(letter.from, letter.report, inputs)
-  prove has_followed(room.sessions[letter.to], @sessions[letter.to], letter)
-  proof room.hearing_is_harmless(letter, @sessions[letter.to])
+  prove has_followed(earlier.sessions[letter.to], @sessions[letter.to], letter)
+  proof earlier.hearing_is_harmless(letter, @sessions[letter.to])
 }
 
-proof fn Room.letter_is_harmless(self, letter: Letter) {
+proof fn StayingTogether.letter_is_harmless(self, letter: Letter) {
   require @has(letter.from) and @has(letter.to) and is_account_of(@sessions[letter.from], letter)
   require not @group.has(letter.from)
     or every member in @group { not letter.report.missing.has(member) }
@@ -200,7 +200,7 @@ proof fn Room.letter_is_harmless(self, letter: Letter) {
   }
 }
 
-proof fn Room.hearing_is_harmless(self, letter: Letter, after: Session) {
+proof fn StayingTogether.hearing_is_harmless(self, letter: Letter, after: Session) {
   require @is_honest(letter) and @is_harmless_letter(letter)
   require has_followed(@sessions[letter.to], after, letter)
 
@@ -290,16 +290,16 @@ spec fn has_followed(before: Session, after: Session, letter: Letter) -> Bool {
   }
 }
 
-spec fn Room.has(self, peer: Peer) -> Bool { 0 <= peer < @sessions.size }
+spec fn StayingTogether.has(self, peer: Peer) -> Bool { 0 <= peer < @sessions.size }
 
 // No member is missing for a member. An outsider may hear whom it likes.
-spec fn Room.hears_group(self, me: Peer, now: MonotonicTime) -> Bool {
+spec fn StayingTogether.hears_group(self, me: Peer, now: MonotonicTime) -> Bool {
   not @group.has(me)
     or every member in @group { not @sessions[me].is_missing(member, @sessions[me].age(now)) }
 }
 
 // Each of the others is either with a peer or was given up on.
-spec fn Room.knows_everyone(self, me: Peer, session: Session) -> Bool {
+spec fn StayingTogether.knows_everyone(self, me: Peer, session: Session) -> Bool {
   every peer: Peer {
     (session.noted_for(peer) is not none) == (@has(peer) and peer != me)
       and session.why_gone(peer) != :removed
@@ -307,7 +307,7 @@ spec fn Room.knows_everyone(self, me: Peer, session: Session) -> Bool {
 }
 
 // Those that are with it have really parted from the leavers that it takes them to have.
-spec fn Room.is_well_informed(self, session: Session) -> Bool {
+spec fn StayingTogether.is_well_informed(self, session: Session) -> Bool {
   every peer, other in @sessions {
     if session.account_from(peer) is some(notices) {
       every leaver: Peer {
@@ -317,7 +317,7 @@ spec fn Room.is_well_informed(self, session: Session) -> Bool {
   }
 }
 
-spec fn Room.hears_members_vouch(self, session: Session) -> Bool {
+spec fn StayingTogether.hears_members_vouch(self, session: Session) -> Bool {
   every witness in @group {
     if session.newest_from(witness) is some(report) {
       every member in @group { not report.missing.has(member) }
@@ -325,17 +325,17 @@ spec fn Room.hears_members_vouch(self, session: Session) -> Bool {
   }
 }
 
-spec fn Room.leaves_group_out(self, session: Session) -> Bool {
+spec fn StayingTogether.leaves_group_out(self, session: Session) -> Bool {
   every leaver: Peer {
     every member in @group { not session.is_stayer(member, leaver) }
   }
 }
 
-spec fn Room.is_harmless(self, session: Session) -> Bool {
+spec fn StayingTogether.is_harmless(self, session: Session) -> Bool {
   @treats_group_as_one(session) or any member in @group { @has_left(session, member) }
 }
 
-spec fn Room.treats_group_as_one(self, session: Session) -> Bool {
+spec fn StayingTogether.treats_group_as_one(self, session: Session) -> Bool {
   every a in @group {
     session.has(a) and every b in @group {
       every leaver: Peer { session.is_stayer(a, leaver) == session.is_stayer(b, leaver) }
@@ -344,13 +344,13 @@ spec fn Room.treats_group_as_one(self, session: Session) -> Bool {
 }
 
 // It has parted from this member, and takes any that are still with it to be staying with that one.
-spec fn Room.has_left(self, session: Session, first: Peer) -> Bool {
+spec fn StayingTogether.has_left(self, session: Session, first: Peer) -> Bool {
   session.has_parted_from(first) and every member in @group {
     session.has_parted_from(member) or session.is_stayer(member, first)
   }
 }
 
-spec fn Room.is_honest(self, letter: Letter) -> Bool {
+spec fn StayingTogether.is_honest(self, letter: Letter) -> Bool {
   Letter { from, to, report } = letter
   @has(from)
     and @has(to)
@@ -366,7 +366,7 @@ spec fn Room.is_honest(self, letter: Letter) -> Bool {
 
 // A member's letter says nothing against any member. An outsider's either treats the group as one,
 // or shows that it has left a member with whom all the rest were staying.
-spec fn Room.is_harmless_letter(self, letter: Letter) -> Bool {
+spec fn StayingTogether.is_harmless_letter(self, letter: Letter) -> Bool {
   notices = letter.report.gone
   if @group.has(letter.from) {
     every member in @group {
@@ -379,7 +379,7 @@ spec fn Room.is_harmless_letter(self, letter: Letter) -> Bool {
   }
 }
 
-spec fn Room.shows_group_as_one(self, notices: Map<Peer, Notice>) -> Bool {
+spec fn StayingTogether.shows_group_as_one(self, notices: Map<Peer, Notice>) -> Bool {
   every a in @group {
     not notices.has(a) and every b in @group {
       every _, notice in notices { notice.stayers.has(a) == notice.stayers.has(b) }
@@ -387,13 +387,13 @@ spec fn Room.shows_group_as_one(self, notices: Map<Peer, Notice>) -> Bool {
   }
 }
 
-spec fn Room.shows_it_left(self, notices: Map<Peer, Notice>, first: Peer) -> Bool {
+spec fn StayingTogether.shows_it_left(self, notices: Map<Peer, Notice>, first: Peer) -> Bool {
   notices.get(first) is some(notice)
     and every member in @group { notices.has(member) or notice.stayers.has(member) }
 }
 
 // What a member makes of a letter.
-spec fn Room.spares_group(self, session: Session, letter: Letter) -> Bool {
+spec fn StayingTogether.spares_group(self, session: Session, letter: Letter) -> Bool {
   Letter { from, report, .. } = letter
   if session.is_staying(report) {
     every member in @group {

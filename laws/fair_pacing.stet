@@ -1,7 +1,8 @@
-// Proves that a peer isn't slowed for one that's really ahead of it, from when things really
-// happened and not from what the sessions believe. Ann is peer 0 and Bob is peer 1, and either may
-// have other peers too. All times are on one clock, but the sessions may have started at any times,
-// which is all that clocks that disagree come to. This is only here for its proofs.
+// Fair pacing: a peer isn't slowed for one that's really ahead of it. This goes by when things
+// really happened, where the claims on `Session.advance` go by what the reports say.
+//
+// Ann is peer 0 and Bob is peer 1, and either may have other peers too. All times are on one clock,
+// but the sessions may have started at any times, which is all that clocks that disagree come to.
 import lockstep { Action, Report, Session }
 import ./common/call { Call, apply }
 

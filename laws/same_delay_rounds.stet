@@ -1,4 +1,4 @@
-// Why peers switch delay on the same tick. laws/agreement.stet proves that every call keeps these
+// Why peers switch delay on the same tick. same_delay.stet proves that every call keeps these
 // facts true.
 //
 // Delays change in *rounds*. A round begins when everyone is using the same proposal, and each peer

@@ -1,5 +1,5 @@
-// Proves that those who play on together agree on each leaver's last input, whatever is lost and
-// whoever else leaves. This is only here for its proofs.
+// The same last input: those who play on together agree on each leaver's last input, whatever is
+// lost and whoever else leaves.
 //
 // When a drop is settled, each member of the settler's side has reported the same number of the
 // leaver's inputs, having cut off everyone outside. If one had more by now, it would have got them
@@ -15,8 +15,9 @@ pub data Telling { me: Peer, dropped: List<Drop>, view: Session }
 // Who last added to a peer's inputs from a leaver, and how many hands those had been through.
 spec data Source { from: Peer, hops: Int }
 
-// Its methods may be called in any order, with any settings and clock readings.
-pub type Party {
+// A match whose first claim states the law. Its methods may be called in any order, with any
+// settings and clock readings, and reports and passed inputs may travel apart.
+pub type SameLastInput {
   pub readonly sessions: List<Session>,
   pub readonly letters: List<Letter> = [],
   pub readonly parcels: List<Parcel> = [],
@@ -43,12 +44,18 @@ pub type Party {
   claim @sources_are_true()
   claim every telling in @tellings { @is_sealed(telling) }
 
-pub fn Party.new(size: Size, start: MonotonicTime, settings: Settings) -> Party {
-  Party { sessions: new_sessions(size, start, settings) }
+pub fn SameLastInput.new(size: Size, start: MonotonicTime, settings: Settings) -> SameLastInput {
+  SameLastInput { sessions: new_sessions(size, start, settings) }
 }
 
 // Two peers that play on together are never told of different last inputs.
-pub proof fn Party.agrees(self, mine: Telling, theirs: Telling, my_drop: Drop, their_drop: Drop) {
+pub proof fn SameLastInput.agrees(
+  self,
+  mine: Telling,
+  theirs: Telling,
+  my_drop: Drop,
+  their_drop: Drop,
+) {
   require @tellings.has(mine) and mine.dropped.has(my_drop)
   require @tellings.has(theirs) and theirs.dropped.has(their_drop)
 
@@ -57,7 +64,7 @@ pub proof fn Party.agrees(self, mine: Telling, theirs: Telling, my_drop: Drop, t
   }
 }
 
-pub fn Party.advance(edit self, me: Peer, now: MonotonicTime) -> List<Drop> {
+pub fn SameLastInput.advance(edit self, me: Peer, now: MonotonicTime) -> List<Drop> {
   require 0 <= me < @sessions.size
 
   dropped = @sessions[me].advance(now).dropped
@@ -65,7 +72,7 @@ pub fn Party.advance(edit self, me: Peer, now: MonotonicTime) -> List<Drop> {
   dropped
 }
 
-fn Party.note_telling(edit self, me: Peer, dropped: [Drop]) {
+fn SameLastInput.note_telling(edit self, me: Peer, dropped: [Drop]) {
   proved require @has(me) and every drop in dropped { @is_agreed(me, drop) }
 
   prove every drop in dropped {
@@ -80,27 +87,27 @@ fn Party.note_telling(edit self, me: Peer, dropped: [Drop]) {
 }
 
 // The game may give up, quit, remove a peer by hand, and note whatever inputs it likes.
-pub fn Party.make_call(edit self, me: Peer, call: Call) {
+pub fn SameLastInput.make_call(edit self, me: Peer, call: Call) {
   require 0 <= me < @sessions.size
   require call is not :advance(_) | :hear(_, _, _) | :hear_farewell(_, _, _) | :note_passed(_, _, _)
 
   apply(edit @sessions[me], call)
 }
 
-pub fn Party.send(edit self, from: Peer, to: Peer, now: MonotonicTime) {
+pub fn SameLastInput.send(edit self, from: Peer, to: Peer, now: MonotonicTime) {
   require 0 <= from < @sessions.size and 0 <= to < @sessions.size
 
   report = @sessions[from].report_for(to, now)
   @letters.push(Letter { from, to, report })
 }
 
-pub fn Party.pass_on(edit self, from: Peer, to: Peer) {
+pub fn SameLastInput.pass_on(edit self, from: Peer, to: Peer) {
   require 0 <= from < @sessions.size and 0 <= to < @sessions.size
 
   @parcels.append(@sessions[from].to_pass_on(to).map(relay => Parcel { from, to, relay }))
 }
 
-pub fn Party.deliver_letter(edit self, index: Size, now: MonotonicTime) {
+pub fn SameLastInput.deliver_letter(edit self, index: Size, now: MonotonicTime) {
   require index < @letters.size
 
   letter = @letters[index]
@@ -108,7 +115,7 @@ pub fn Party.deliver_letter(edit self, index: Size, now: MonotonicTime) {
 }
 
 // A farewell may come with any inputs at all.
-pub fn Party.deliver_farewell(edit self, index: Size, inputs: Slots) {
+pub fn SameLastInput.deliver_farewell(edit self, index: Size, inputs: Slots) {
   require index < @letters.size
 
   letter = @letters[index]
@@ -116,7 +123,7 @@ pub fn Party.deliver_farewell(edit self, index: Size, inputs: Slots) {
 }
 
 // Only the inputs before `end` may have fitted in the packet.
-pub fn Party.deliver_parcel(edit self, index: Size, end: Size) {
+pub fn SameLastInput.deliver_parcel(edit self, index: Size, end: Size) {
   require index < @parcels.size and end <= @parcels[index].relay.slots.end
 
   Parcel { from, to, relay } = @parcels[index]
@@ -127,18 +134,18 @@ pub fn Party.deliver_parcel(edit self, index: Size, end: Size) {
     proof_only(if is_more { @sources.with_entry((to, relay.leaver), source) } else { @sources })
 }
 
-spec fn Party.has(self, peer: Peer) -> Bool { 0 <= peer < @sessions.size }
+spec fn SameLastInput.has(self, peer: Peer) -> Bool { 0 <= peer < @sessions.size }
 
-spec fn Party.is_agreed(self, me: Peer, drop: Drop) -> Bool {
+spec fn SameLastInput.is_agreed(self, me: Peer, drop: Drop) -> Bool {
   @sessions[me].left_with(drop.peer) == drop.end and @sessions[me].is_agreed(drop.peer, drop.end)
 }
 
-spec fn Party.hops(self, peer: Peer, leaver: Peer) -> Int {
+spec fn SameLastInput.hops(self, peer: Peer, leaver: Peer) -> Int {
   @sources.get((peer, leaver))?.hops else 0
 }
 
 // Each of the others is either with a peer or has gone from it.
-spec fn Party.knows_everyone(self) -> Bool {
+spec fn SameLastInput.knows_everyone(self) -> Bool {
   every me, session in @sessions {
     every peer: Peer {
       (session.noted_for(peer) is not none) == (@has(peer) and peer != me)
@@ -146,7 +153,7 @@ spec fn Party.knows_everyone(self) -> Bool {
   }
 }
 
-spec fn Party.accounts_are_true(self) -> Bool {
+spec fn SameLastInput.accounts_are_true(self) -> Bool {
   (every letter in @letters {
     @has(letter.to) and @is_true_account(letter.from, letter.report.gone)
   })
@@ -158,7 +165,7 @@ spec fn Party.accounts_are_true(self) -> Bool {
 }
 
 // If a peer has more inputs now than it reported, they came from someone whom it hadn't cut off.
-spec fn Party.is_true_account(self, peer: Peer, notices: Map<Peer, Notice>) -> Bool {
+spec fn SameLastInput.is_true_account(self, peer: Peer, notices: Map<Peer, Notice>) -> Bool {
   @has(peer) and every leaver, notice in notices {
     @sessions[peer].left_with(leaver) is some(held)
       and notice.received <= held
@@ -167,7 +174,7 @@ spec fn Party.is_true_account(self, peer: Peer, notices: Map<Peer, Notice>) -> B
   }
 }
 
-spec fn Party.parcels_are_true(self) -> Bool {
+spec fn SameLastInput.parcels_are_true(self) -> Bool {
   every parcel in @parcels {
     @has(parcel.from)
       and @has(parcel.to)
@@ -177,7 +184,7 @@ spec fn Party.parcels_are_true(self) -> Bool {
 }
 
 // A source has more than the peer that it supplied, or had as many first.
-spec fn Party.sources_are_true(self) -> Bool {
+spec fn SameLastInput.sources_are_true(self) -> Bool {
   every peer: Peer {
     every leaver: Peer {
       if @sources.get((peer, leaver)) is some(source) {
@@ -193,7 +200,7 @@ spec fn Party.sources_are_true(self) -> Bool {
 }
 
 // Those who were on the side that was told all have the same inputs, and listen only to each other.
-spec fn Party.is_sealed(self, telling: Telling) -> Bool {
+spec fn SameLastInput.is_sealed(self, telling: Telling) -> Bool {
   @has(telling.me)
     and telling.view.left_with(telling.me) is none
     and every drop in telling.dropped {
@@ -207,7 +214,7 @@ spec fn Party.is_sealed(self, telling: Telling) -> Bool {
     }
 }
 
-proof fn Party.has_no_more(self, me: Peer, peer: Peer, drop: Drop) {
+proof fn SameLastInput.has_no_more(self, me: Peer, peer: Peer, drop: Drop) {
   require @has(me) and @has(peer) and @is_agreed(me, drop)
   decreases ((1 << 56) - (@sessions[peer].left_with(drop.peer) else 0), @hops(peer, drop.peer))
 
