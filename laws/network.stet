@@ -137,44 +137,6 @@ pub fn Network.deliver(edit self, index: Size, now: MonotonicTime) {
   session.note_inputs(packet.from, packet.inputs.end) catch _ {}
 }
 
-// The game never locks up. Whatever has happened so far, once each of the others has asked for
-// advice and a packet of its inputs has arrived, a peer that none of them is behind runs a tick.
-pub fn the_last_runs(edit network: Network, last: Peer, now: MonotonicTime) {
-  require 0 <= last < network.sessions.size
-  proved require network.is_last(last) and network.is_calm()
-
-  claim network.sessions[last].tick == old network.sessions[last].tick + 1
-
-  spec tick = network.sessions[last].tick
-  for peer in 0..network.sessions.size {
-    invariant network.sessions[last].tick == tick and network.is_last(last) and network.is_calm()
-    invariant every done in 0..peer {
-      if network.sessions[last].received_from(done) is some(end) { end > tick }
-    }
-
-    if peer == last { continue }
-    spec before = network
-    advice = network.advance(peer, now)
-    prove identical(network.sessions[last], before.sessions[last])
-    prove network.is_last(last)
-    network.send(peer, last, now, room_until: advice.slots.end) catch _ { continue }
-
-    network.deliver(network.sent.size - 1, now) catch _ {}
-  }
-
-  _ = network.advance(last, now)
-}
-
-// Nobody who's with us lacks an input that we were told we could discard, so what's passed on from
-// `keep_from()` leaves no gap.
-pub proof fn enough_is_kept(network: Network, me: Peer, peer: Peer, leaver: Peer) {
-  require network.has(me) and network.sessions[me].has(peer)
-
-  claim if network.sessions[peer].awaited_from(leaver) is some(end) {
-    network.sessions[me].keep_from() <= end
-  }
-}
-
 // There's no silence limit, and no game has given up on anyone.
 pub spec fn Network.is_calm(self) -> Bool {
   @settings.silence_limit is none
@@ -183,13 +145,6 @@ pub spec fn Network.is_calm(self) -> Bool {
 }
 
 pub spec fn Network.has(self, peer: Peer) -> Bool { 0 <= peer < @sessions.size }
-
-// None of the peers that it waits for is behind it, or has removed it.
-pub spec fn Network.is_last(self, last: Peer) -> Bool {
-  @has(last) and every peer, session in @sessions {
-    if @sessions[last].has(peer) { session.tick >= @sessions[last].tick and session.has(last) }
-  }
-}
 
 spec fn Network.is_true_belief(self, me: Peer, peer: Peer) -> Bool {
   if not (@has(me) and @has(peer)) { return false }

@@ -1,11 +1,41 @@
-// A quitter's inputs: none that a game gives after quitting ever counts in the others' game,
-// whether it would come in a packet or be passed on.
+// A quitter's inputs: its farewell brings all that it gave before quitting, and none that it gives
+// later ever counts in the others' game, whether it would come in a packet or be passed on.
 import lockstep { Peer, Relay, Session, Settings, Tick }
 import ./common/call { Call, apply }
 import ./common/mail { Packet, Parcel }
 import ./common/start { new_sessions }
 
-// A match whose first claim states the law. Its methods may be called in any order.
+// Whatever a quitter goes on to do, short of removing us, any one of its farewells leaves us with
+// exactly the inputs that it had given. network.stet proves that two peers who are still
+// together have the counts that this requires.
+pub fn a_farewell_brings_the_last_inputs(
+  edit mine: Session,
+  edit quitter: Session,
+  me: Peer,
+  sender: Peer,
+  later_calls: [Call],
+  sent: MonotonicTime,
+) {
+  proved require identical(mine.settings, quitter.settings)
+  proved require quitter.acknowledged_by(me) is some(acknowledged)
+    and mine.received_from(sender) is some(held)
+    and acknowledged <= held <= quitter.next_slot
+
+  claim succeeds and mine.is_leaving(sender) and mine.left_with(sender) == old quitter.next_slot
+
+  quitter.quit()
+  spec owed = quitter.owed_to(me)
+  for call in later_calls {
+    invariant quitter.owed_to(me) == owed and identical(mine.settings, quitter.settings)
+
+    if call is :remove_peer(peer) and peer == me { continue }
+    apply(edit quitter, call)
+  }
+
+  mine.hear_farewell(sender, quitter.report_for(me, sent), quitter.unacknowledged(me))
+}
+
+// A match whose first claim is that no later input counts. Its methods may be called in any order.
 pub type NothingAfterQuitting {
   pub readonly sessions: List<Session>,
   pub readonly packets: List<Packet> = [],

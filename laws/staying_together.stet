@@ -163,6 +163,37 @@ pub fn StayingTogether.deliver_farewell(edit self, index: Size, inputs: Slots) {
   proof earlier.hearing_is_harmless(letter, @sessions[letter.to])
 }
 
+// Whatever state a peer quits in, its next report costs us nobody but itself.
+pub fn a_quitter_takes_nobody_with_it(
+  edit mine: Session,
+  edit quitter: Session,
+  me: Peer,
+  sender: Peer,
+  sent: MonotonicTime,
+  heard: MonotonicTime,
+) {
+  claim if succeeds { not mine.has(sender) }
+  claim every peer: Peer { peer == sender or mine.has(peer) == (old mine).has(peer) }
+
+  quitter.quit()
+  mine.hear(sender, quitter.report_for(me, sent), heard)
+}
+
+// If nobody was missing when a peer went deaf, it gives up on nobody, or else on everyone at once
+// as a quitter does.
+pub fn a_deaf_peer_takes_no_sides(edit session: Session, deaf_from: Duration, now: MonotonicTime) {
+  proved require every peer: Peer {
+    if session.heard_from(peer) is some(age) {
+      age <= deaf_from and not session.is_missing(peer, deaf_from)
+    }
+  }
+
+  claim (every peer: Peer { not session.has(peer) })
+    or every peer: Peer { session.has(peer) == (old session).has(peer) }
+
+  _ = session.advance(now)
+}
+
 proof fn StayingTogether.letter_is_harmless(self, letter: Letter) {
   require @has(letter.from) and @has(letter.to) and is_account_of(@sessions[letter.from], letter)
   require not @group.has(letter.from)
