@@ -1,7 +1,6 @@
 import bytes
 import codec
-
-fn at(time: Duration) -> MonotonicTime { MonotonicTime.distant_past() + 24h + time }
+import ./tests/helpers/table { Table, at, routes_among }
 
 fn slots(start: Tick, end: Tick) -> Slots { Slots { start, end } }
 fn runs(tick: Tick) -> Action { :run(Run { tick, wait: 0s }) }
@@ -431,43 +430,12 @@ test "a peer that has left holds up neither ticks nor a change of delay" {
   expect session.hear(2, report_wanting(2), at(0ms)) fails :unknown_peer
 }
 
-// Peers whose packets arrive only when a test says so, with the delay that each ran each tick with.
-data Table { sessions: List<Session>, delays: List<List<Ticks>> }
-
 // Everyone has run tick 0, and heard from everyone else.
-fn Table.new(size: Size) -> Table {
-  settings = Settings { prediction_limit: 2, first_delay: 0 }
-  peers = List.filled_by(size, peer => peer)
-  var table = Table {
-    sessions: peers.map(me => Session.new(peers.filter(peer => peer != me), at(0ms), settings)),
-    delays: List.filled(size, List<Ticks>()),
-  }
-
-  for peer in peers { _ = table.advance(peer) }
-  for from in peers {
-    for to in peers {
-      if from != to { table.send(from, to) }
-    }
-  }
-
+fn Table.started(size: Size) -> Table {
+  var table = Table.new(size, Settings { prediction_limit: 2, first_delay: 0 })
+  for peer in table.peers() { _ = table.advance(peer) }
+  for (from, to) in routes_among(table.peers()) { table.send(from, to) }
   table
-}
-
-fn Table.advance(edit self, peer: Peer) -> Bool {
-  has_run = @sessions[peer].advance(at(0ms)).action is :run(_)
-  if has_run { @delays[peer].push(@sessions[peer].delay) }
-  has_run
-}
-
-fn Table.run_to_stall(edit self, peer: Peer) {
-  while @advance(peer) {}
-}
-
-fn Table.send(edit self, from: Peer, to: Peer) {
-  report = @sessions[from].report_for(to, at(0ms))
-  end = @sessions[from].next_slot
-  @sessions[to].hear(from, report, at(0ms))
-  @sessions[to].note_inputs(from, end)
 }
 
 fn Table.propose(edit self, peer: Peer, delay: Ticks) {
@@ -492,7 +460,7 @@ fn Table.play_among(edit self, peers: [Peer]) {
 // Peer 0 gets as far ahead as it can, so that its proposal of 5 beats the last peer's proposal
 // of 3. Peer 1 has all its inputs up to then.
 fn Table.with_rivals(size: Size) -> Table {
-  var table = Table.new(size)
+  var table = Table.started(size)
   table.run_to_stall(0)
   table.send(0, 1)
   table.propose(0, 5)

@@ -1,9 +1,8 @@
 // Sessions that lose a peer, with packets that arrive only when a test says so.
 import bytes
 import codec
-import lockstep { Drop, Peer, Reason, Relay, Report, Session, Settings, Slots, Tick }
-
-fn at(time: Duration) -> MonotonicTime { MonotonicTime.distant_past() + 24h + time }
+import lockstep { Drop, Peer, Relay, Report, Session, Settings, Slots, Tick }
+import ./helpers/table { Table, at, routes_among }
 
 const limited = Settings { silence_limit: 2s }
 
@@ -38,27 +37,6 @@ test "a report names the peers that have been silent for the limit, if there is 
   (now, missing) = each((1_999ms, Set<Int>()), (2s, Set.of([2])), (3s, Set.of([1, 2])))
   expect ann.report_for(1, at(now)).missing == missing
   expect Session.new([1, 2], at(0s)).report_for(1, at(1h)).missing.is_empty()
-}
-
-// Peers are numbered from 0. Time stands still unless a test moves it on.
-data Table { sessions: List<Session>, time: Duration = 0s }
-
-fn Table.new(size: Size, settings: Settings = Settings {}) -> Table {
-  peers = List.filled_by(size, peer => peer)
-  Table {
-    sessions: peers.map(me => Session.new(peers.filter(peer => peer != me), at(0s), settings)),
-  }
-}
-
-// Sends a report and no inputs.
-fn Table.tell(edit self, from: Peer, to: Peer) {
-  report = @sessions[from].report_for(to, at(@time))
-  @sessions[to].hear(from, report, at(@time))
-}
-
-// Returns why each peer has gone, as one of them sees it.
-fn Table.reasons(self, me: Peer) -> List<Reason?> {
-  List.filled_by(@sessions.size, peer => @sessions[me].why_gone(peer))
 }
 
 test "once we give up on a peer we take nothing from it, but its inputs still hold us up" {
@@ -136,12 +114,7 @@ test "nor does it by giving up on one of them before it knows" {
 test "two peers that were dropped together don't turn a third against the one who dropped them" {
   var table = Table.new(4)
   for peer in [2, 3] { table.sessions[0].give_up(peer) }
-  table.sessions[3].hear_farewell(
-    0,
-    table.sessions[0].report_for(3, at(0s)),
-    table.sessions[0].unacknowledged(3),
-  )
-
+  table.send_farewell(0, 3)
   table.tell(3, 2)
   table.tell(2, 1)
   expect table.reasons(2) == [:gave_up_on_us, none, none, none]
@@ -173,7 +146,7 @@ test "two peers that were dropped together stay together, though the news passes
 }
 
 test "a report that names a leaver's stayers is written as these bytes, and reads back" {
-  report = Table.with_news_at_third_hand().sessions[4].report_for(2, at(0s))
+  report = Table.with_news_at_third_hand().packet(4, 2).report
   written = bytes.encode(report)
   expect codec.hex(written)
     == "8f190046090025022f1e369436f26bf984229343aaf3b4ccb5d0ba6ec725ece000e00200826c5e09bf000200e000006062038351321e3657d1c0608700620203000000"
@@ -199,28 +172,10 @@ test "a peer that's removed by hand isn't given up on by the others, and gets no
   expect table.sessions[0].give_up(2) fails :unknown_peer
 }
 
-// Sends a report, with whatever there is to pass on.
-fn Table.pass(edit self, from: Peer, to: Peer) {
-  relays = @sessions[from].to_pass_on(to)
-  @tell(from, to)
-  for relay in relays {
-    @sessions[to].note_passed(from, relay.leaver, relay.slots.end)
-  }
-}
-
 fn Table.pass_among(edit self, peers: [Peer]) {
   for _ in 0..3 {
-    for from in peers {
-      for to in peers {
-        if from != to { @pass(from, to) }
-      }
-    }
+    for (from, to) in routes_among(peers) { @pass(from, to) }
   }
-}
-
-// Asks for advice, and returns its drops in order of peer.
-fn Table.drops(edit self, me: Peer) -> List<Drop> {
-  @sessions[me].advance(at(@time)).dropped.sorted_by(drop => drop.peer)
 }
 
 // The others have these many of the last peer's inputs, and peer 0 has given up on it.
@@ -253,9 +208,9 @@ test "whoever has the most of a leaver's inputs passes them on, and each is then
 test "an overtaken report doesn't have inputs passed on again" {
   var table = Table.with_leaver([9, 4])
   table.tell(0, 1)
-  overtaken = table.sessions[1].report_for(0, at(0s))
+  overtaken = table.packet(1, 0)
   table.pass_among([0, 1])
-  table.sessions[0].hear(1, overtaken, at(0s))
+  table.hear(overtaken)
   expect table.sessions[0].to_pass_on(1).is_empty()
 }
 
@@ -296,8 +251,8 @@ test "a peer that has settled a drop goes on reporting it, for those that haven'
 test "three peers that drop each other in a ring don't leave a fourth waiting for good" {
   var table = Table.new(4)
   for peer in 0..3 { table.sessions[peer].give_up((peer + 1) % 3) }
-  farewells = List.filled_by(3, peer => table.sessions[peer].report_for((peer + 1) % 3, at(0s)))
-  for peer, farewell in farewells { table.sessions[(peer + 1) % 3].hear(peer, farewell, at(0s)) }
+  farewells = List.filled_by(3, peer => table.packet(peer, (peer + 1) % 3))
+  for farewell in farewells { table.hear(farewell) }
 
   for peer in 0..3 {
     table.tell(peer, 3) catch :unknown_peer {}
@@ -316,7 +271,7 @@ test "a peer that one game removes by hand is left for the others to remove, and
   expect table.sessions[0].confirmed() == 0
 
   table.sessions[0].note_inputs(1, 50)
-  while table.sessions[0].advance(at(0s)).action is :run(_) {}
+  table.run_to_stall(0)
   expect table.sessions[0].waiting_for() == [3]
   table.sessions[0].remove_peer(3)
   expect table.sessions[0].advance(at(0s)).action is :run(_)
@@ -331,10 +286,10 @@ test "the inputs to keep reach back just as far as a peer that stays can be shor
     table.sessions[me].note_inputs(peer, end)
   }
 
-  while table.sessions[1].advance(at(0s)).action is :run(_) {}
+  table.run_to_stall(1)
   filled = table.sessions[1].next_slot
   table.sessions[0].note_inputs(1, filled)
-  while table.sessions[0].advance(at(0s)).action is :run(_) {}
+  table.run_to_stall(0)
   expect table.sessions[0].confirmed() == 49 and table.sessions[0].keep_from() == 30
 }
 

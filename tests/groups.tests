@@ -1,65 +1,56 @@
 // Peers that nobody has decided to part stay together, in whatever order the news reaches them.
-import lockstep { Peer, Report, Session }
+import lockstep { Peer }
 import random
+import ./helpers/table { Packet, Table, routes_among }
 
-fn at(time: Duration) -> MonotonicTime { MonotonicTime.distant_past() + 24h + time }
-
-data Letter { from: Peer, to: Peer, report: Report }
-
-// The peers before `group_size` are the group, and the rest are outsiders.
-data Room { sessions: List<Session>, group_size: Size, letters: List<Letter> = [], rng: random.Rng }
+// A table whose reports arrive in a random order. The peers before `group_size` are the group, and
+// the rest are outsiders.
+data Gossip { table: Table, group_size: Size, sent: List<Packet> = [], rng: random.Rng }
 
 type Count = Int where 2 <= it <= 4
 
-fn Room.new(group_size: Count, outsiders: Count, seed: Int) -> Room {
-  peers = List.filled_by(group_size + outsiders, peer => peer)
-  sessions = peers.map(me => Session.new(peers.filter(peer => peer != me), at(0s)))
-  Room { sessions, group_size, rng: random.new(seed) }
+fn Gossip.new(group_size: Count, outsiders: Count, seed: Int) -> Gossip {
+  Gossip { table: Table.new(group_size + outsiders), group_size, rng: random.new(seed) }
 }
 
-fn Room.pick_outsider(edit self) -> Peer { @rng.between(@group_size, @sessions.size - 1) }
+fn Gossip.pick_outsider(edit self) -> Peer { @rng.between(@group_size, @table.sessions.size - 1) }
 
-fn Room.pick_other_than(edit self, peer: Peer) -> Peer {
-  (peer + @rng.between(1, @sessions.size - 1)) % @sessions.size
+fn Gossip.pick_other_than(edit self, peer: Peer) -> Peer {
+  (peer + @rng.between(1, @table.sessions.size - 1)) % @table.sessions.size
 }
 
-fn Room.has_parted(self, me: Peer, peer: Peer) -> Bool { @sessions[me].why_gone(peer) is not none }
-
-fn Room.write(self, from: Peer, to: Peer) -> Letter {
-  Letter { from, to, report: @sessions[from].report_for(to, at(0s)) }
+fn Gossip.has_parted(self, me: Peer, peer: Peer) -> Bool {
+  @table.sessions[me].why_gone(peer) is not none
 }
 
-fn Room.deliver(edit self, letter: Letter) {
-  @sessions[letter.to].hear(letter.from, letter.report, at(0s)) catch :unknown_peer {}
-  if letter.to < @group_size {
-    for member in 0..@group_size { expect not @has_parted(letter.to, member) }
+// No member may part from another on hearing it.
+fn Gossip.deliver(edit self, packet: Packet) {
+  @table.hear(packet) catch :unknown_peer {}
+  if packet.to < @group_size {
+    for member in 0..@group_size { expect not @has_parted(packet.to, member) }
   }
 }
 
 // Sends a few reports, and settles what drops it can. After each, that report or any earlier one
 // arrives.
-fn Room.stir(edit self) {
+fn Gossip.stir(edit self) {
   for _ in 0..@rng.below(20) {
-    from = @rng.below(@sessions.size)
+    from = @rng.below(@table.sessions.size)
     to = @pick_other_than(from)
-    _ = @sessions[from].advance(at(0s))
-    @letters.push(@write(from, to))
-    index = if @rng.chance(0.7) { @letters.size - 1 } else { @rng.below(@letters.size) }
-    @deliver(@letters[index])
+    _ = @table.advance(from)
+    @sent.push(@table.packet(from, to))
+    index = if @rng.chance(0.7) { @sent.size - 1 } else { @rng.below(@sent.size) }
+    @deliver(@sent[index])
   }
 }
 
 // Everyone hears everyone, until there's no more news. Any two peers then agree on who's with them,
 // or else they've parted, since their drops couldn't be settled otherwise.
-fn Room.finish(edit self) {
+fn Gossip.finish(edit self) {
   for _ in 0..5 { @stir() }
-  size = @sessions.size
+  size = @table.sessions.size
   for _ in 0..size {
-    for from in 0..size {
-      for to in 0..size {
-        if from != to { @deliver(@write(from, to)) }
-      }
-    }
+    for (from, to) in routes_among(@table.peers()) { @deliver(@table.packet(from, to)) }
   }
 
   for a in 0..size {
@@ -75,22 +66,22 @@ test "a game and those that it keeps stay together, whatever those that it dropp
   outsiders: Count,
   seed: Int,
 ) {
-  var room = Room.new(group_size, outsiders, seed)
+  var gossip = Gossip.new(group_size, outsiders, seed)
   for outsider in group_size..group_size + outsiders {
-    room.sessions[0].give_up(outsider)
-    if room.rng.chance(0.5) { room.stir() }
+    gossip.table.sessions[0].give_up(outsider)
+    if gossip.rng.chance(0.5) { gossip.stir() }
   }
 
   for _ in 0..4 {
-    room.stir()
-    dropped = room.pick_outsider()
-    if room.has_parted(dropped, 0) {
-      room.sessions[dropped].give_up(room.pick_other_than(dropped))
+    gossip.stir()
+    dropped = gossip.pick_outsider()
+    if gossip.has_parted(dropped, 0) {
+      gossip.table.sessions[dropped].give_up(gossip.pick_other_than(dropped))
     }
   }
 
-  room.finish()
-  for outsider in group_size..group_size + outsiders { expect room.has_parted(1, outsider) }
+  gossip.finish()
+  for outsider in group_size..group_size + outsiders { expect gossip.has_parted(1, outsider) }
 }
 
 test "a group stays together while others give up on all of it, or on each other, or quit" (
@@ -98,18 +89,18 @@ test "a group stays together while others give up on all of it, or on each other
   outsiders: Count,
   seed: Int,
 ) {
-  var room = Room.new(group_size, outsiders, seed)
+  var gossip = Gossip.new(group_size, outsiders, seed)
   for _ in 0..3 {
-    (outsider, other) = (room.pick_outsider(), room.pick_outsider())
-    match room.rng.below(4) {
-      0 => room.sessions[outsider].quit()
-      1 => for member in 0..group_size { room.sessions[outsider].give_up(member) }
-      2 => room.sessions[room.rng.below(group_size)].give_up(outsider)
-      else => if other != outsider { room.sessions[outsider].give_up(other) }
+    (outsider, other) = (gossip.pick_outsider(), gossip.pick_outsider())
+    match gossip.rng.below(4) {
+      0 => gossip.table.sessions[outsider].quit()
+      1 => for member in 0..group_size { gossip.table.sessions[outsider].give_up(member) }
+      2 => gossip.table.sessions[gossip.rng.below(group_size)].give_up(outsider)
+      else => if other != outsider { gossip.table.sessions[outsider].give_up(other) }
     }
 
-    room.stir()
+    gossip.stir()
   }
 
-  room.finish()
+  gossip.finish()
 }
