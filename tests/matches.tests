@@ -1,161 +1,8 @@
-// Whole matches on a made-up network. A referee that can see every machine checks the rules at each
-// turn, from what really happened and not from what the sessions believe.
-import lockstep { Peer, Report, Settings }
+// Whole matches on a made-up network, which test pacing and the delay.
+import lockstep { Peer, Settings }
 import random
-import ../demo/world { Conditions, World }
-
-type Referee {
-  game: World,
-  settings: Settings,
-  records: List<Record>,
-
-  // The delay that the first peer to run each tick used for it.
-  delays: List<Int> = [],
-
-  // By sender and recipient.
-  routes: Map<(Peer, Peer), Route> = Map(),
-
-  // How long each game takes to find out that a peer has left. It then removes that peer by hand,
-  // with inputs from the referee, or else gives up on it.
-  patience: List<Duration>,
-  removes_by_hand: Bool = true,
-}
-
-// What one peer's reports went through on their way to another. A report is lopsided if it took
-// more than a tick longer to be read than the one that it echoes.
-data Route {
-  newest_sent_at: Duration = -1s,
-  last_even_read_at: Duration = 0s,
-
-  // The round trip of each lopsided report since then.
-  lopsided_trips: List<Duration> = [],
-}
-
-// Every session starts at time 0, so the times in reports are the referee's too.
-fn Route.note(edit self, report: Report, now: Duration, tick_length: Duration) {
-  if report.sent_at <= @newest_sent_at { return }
-  @newest_sent_at = report.sent_at
-  echo = report.echo else return
-  out = report.sent_at - echo
-  back = now - report.sent_at
-  if back - out > tick_length {
-    @lopsided_trips.push(out + back)
-  } else {
-    @last_even_read_at = now
-    @lopsided_trips.clear()
-  }
-}
-
-// The limit that NOTES.md gives. No peer could tell such a route from a sender that's late.
-fn Route.is_misleading(self, now: Duration) -> Bool {
-  shortest_trip = @lopsided_trips.min() else return false
-  @lopsided_trips.size >= 16 and now - @last_even_read_at >= shortest_trip * 2
-}
-
-data Record {
-  slots: Int = 0,
-  ticks: Int = 0,
-  stalls: Int = 0,
-  waited: Duration = 0s,
-  waits_while_last: Int = 0,
-}
-
-fn start(players: Size, settings: Settings, conditions: Conditions, seed: Int = 1) -> Referee {
-  game = World.new(players, settings, conditions, seed)
-  records = List.filled(players, Record {})
-  Referee { game, settings, records, patience: List.filled(players, 500ms) }
-}
-
-fn Referee.watch(edit self, length: Duration) {
-  end = @game.time + length
-  while @game.time < end { @watch_turn() }
-  expect @game.is_in_agreement()
-}
-
-fn Referee.tell_of_leavers(edit self) {
-  for leaver in 0..@records.size {
-    died_at = @game.machines[leaver].died_at else continue
-    for peer in @game.survivors() {
-      is_told = @game.machines[peer].player.session.why_gone(leaver) is not none
-      if is_told or @game.time < died_at + @patience[peer] { continue }
-      inputs = copy @game.machines[leaver].player.inputs[leaver]
-      edit player = @game.machines[peer].player
-      if @removes_by_hand {
-        player.remove_peer(leaver, inputs)
-      } else {
-        player.session.give_up(leaver)
-      }
-    }
-  }
-}
-
-fn Referee.watch_turn(edit self) {
-  @tell_of_leavers()
-  turn = @game.step()
-  now = @game.time
-  for packet in turn.packets {
-    edit route = @routes.get_or_insert((packet.sender, turn.peer), Route {})
-    route.note(packet.report, now, @settings.tick_length)
-  }
-
-  player = @game.machines[turn.peer].player
-  ticks = @records[turn.peer].ticks
-  is_last = player.others.all(other => @records[other].ticks > ticks)
-  edit record = @records[turn.peer]
-
-  // Each tick gets one slot.
-  expect turn.advice.slots.start == record.slots
-  record.slots = turn.advice.slots.end
-  expect record.slots > ticks
-
-  // A peer stalls when it has to, and only then.
-  limit = @settings.prediction_limit
-  may_run = player.others.all(other => ticks < player.inputs[other].size + limit)
-  expect (turn.advice.action is :run(_)) == may_run
-  :run(run) = turn.advice.action else {
-    record.stalls += 1
-    return
-  }
-
-  expect run.tick == ticks
-  record.ticks += 1
-
-  expect 0s <= run.wait <= @settings.tick_length * @settings.max_slowdown_percent / 100
-  record.waited += run.wait
-
-  // The last peer isn't slowed, unless a route has misled it.
-  if is_last and run.wait > 0s {
-    expect @routes.any((ends, route) => ends.1 == turn.peer and route.is_misleading(now))
-    record.waits_while_last += 1
-  }
-
-  // Everyone runs each tick with the same delay.
-  if ticks == @delays.size { @delays.push(player.session.delay) }
-  expect player.session.delay == @delays[ticks]
-  expect @settings.min_delay <= player.session.delay <= @settings.max_delay
-}
-
-// Starts the counts of stalls and waits again.
-fn Referee.reset(edit self) {
-  for edit record in @records { record = Record { slots: record.slots, ticks: record.ticks } }
-}
-
-fn Referee.gap(self) -> Int {
-  ticks = @game.survivors().map(peer => @records[peer].ticks).sorted()
-  ticks[ticks.size - 1] - ticks[0]
-}
-
-fn Referee.delay(self) -> Int { @delays[@delays.size - 1] }
-fn Referee.delay_changes(self) -> Int { @delays.chunks_by(delay => delay).size - 1 }
-fn Referee.stalls(self) -> Int { @records.sum(record => record.stalls) }
-
-fn Referee.is_at_full_speed(self) -> Bool {
-  @records.all(record => record.waited == 0s and record.stalls == 0)
-}
-
-fn Referee.never_slowed_the_last(self) -> Bool {
-  @records.all(record => record.waits_while_last == 0)
-}
+import ../demo/world { Conditions }
+import ./helpers/referee { Referee }
 
 test "late starters are waited for, and the last of them never waits" {
   players = each(2, 4)
@@ -165,7 +12,7 @@ test "late starters are waited for, and the last of them never waits" {
     loss: each(0.0, 0.1),
   }
 
-  var referee = start(players, Settings {}, conditions)
+  var referee = Referee.new(players, Settings {}, conditions)
   for peer, edit machine in referee.game.machines { machine.due_at = 43ms * peer }
   referee.watch(5s)
   expect referee.gap() <= 2 and referee.never_slowed_the_last()
@@ -174,7 +21,7 @@ test "late starters are waited for, and the last of them never waits" {
 test "the first few reports don't slow the last peer, however they're held up" {
   conditions = Conditions { latency: 30ms, jitter: 100ms, loss: 0.3 }
   seed = each(0..20)
-  var referee = start(4, Settings {}, conditions, seed)
+  var referee = Referee.new(4, Settings {}, conditions, seed)
   for peer, edit machine in referee.game.machines { machine.due_at = 7ms * peer * seed }
   referee.watch(3s)
   expect referee.never_slowed_the_last()
@@ -188,30 +35,30 @@ test "peers that are in step run at full speed" {
     repeats: 0.1,
   }
 
-  var referee = start(3, Settings {}, conditions)
+  var referee = Referee.new(3, Settings {}, conditions)
   referee.watch(10s)
-  expect referee.records.all(record => record.waited == 0s)
+  expect referee.tallies.all(tally => tally.waited == 0s)
 }
 
 test "a slow machine sets the pace, and nobody stalls or adds delay for it" {
-  var referee = start(3, Settings { min_delay: 2 }, Conditions { latency: 20ms })
+  var referee = Referee.new(3, Settings { min_delay: 2 }, Conditions { latency: 20ms })
   referee.game.machines[2].drag = 500us
   referee.watch(20s)
   expect referee.gap() <= 2 and referee.stalls() == 0 and referee.delay_changes() == 0
-  expect referee.records[2].waited == 0s
+  expect referee.tallies[2].waited == 0s
 }
 
 test "a machine that's too slow for pacing doesn't drive up the delay" {
-  var referee = start(2, Settings { min_delay: 2 }, Conditions { latency: 20ms })
+  var referee = Referee.new(2, Settings { min_delay: 2 }, Conditions { latency: 20ms })
   referee.game.machines[1].drag = each(3ms, 8ms, 50ms)
   referee.watch(20s)
-  expect referee.delay_changes() == 0 and referee.records[1].waited == 0s
+  expect referee.delay_changes() == 0 and referee.tallies[1].waited == 0s
 }
 
 // Every guess is wrong, so the delay settles at 8 ticks, which just covers the 120 ms.
 fn settled_at_a_distance() -> Referee {
   conditions = Conditions { latency: 120ms, jitter: 3ms, restlessness: 1.0 }
-  var referee = start(2, Settings { max_delay: 30 }, conditions)
+  var referee = Referee.new(2, Settings { max_delay: 30 }, conditions)
   referee.watch(10s)
   expect referee.delay() == 8
   referee
@@ -228,7 +75,7 @@ test "a distant machine that's slow, or freezes, adds no more than a tick of del
 
 // Half the round trip rounds to 4 ticks, and the half tick that pacing leaves alone makes it 5.
 test "while a machine is slow, the delay also covers the lead that pacing leaves alone" {
-  var referee = start(2, Settings {}, Conditions { latency: 60ms, restlessness: 1.0 })
+  var referee = Referee.new(2, Settings {}, Conditions { latency: 60ms, restlessness: 1.0 })
   referee.game.machines[1].drag = 1ms
   referee.watch(30s)
   expect referee.delay() == 5
@@ -246,14 +93,15 @@ test "the delay still follows the network while a machine is too slow for pacing
 
 test "the delay covers the longest route, though a slow machine is nearer" {
   detours = Map.of_pairs([((0, 1), 80ms), ((1, 0), 80ms)])
-  var referee = start(3, Settings {}, Conditions { latency: 40ms, detours, restlessness: 1.0 })
+  var referee =
+    Referee.new(3, Settings {}, Conditions { latency: 40ms, detours, restlessness: 1.0 })
   referee.game.machines[2].drag = 3ms
   referee.watch(15s)
   expect 8 <= referee.delay() <= 9
 }
 
 test "a sudden change of latency isn't mistaken for a lead" {
-  var referee = start(2, Settings { prediction_limit: 20 }, Conditions {})
+  var referee = Referee.new(2, Settings { prediction_limit: 20 })
   referee.game.machines[1].due_at = each(1ms, 5ms, 12ms, 40ms)
   for latency in [20ms, 200ms, 10ms, 100ms] {
     referee.game.conditions.latency = latency
@@ -265,7 +113,7 @@ test "a sudden change of latency isn't mistaken for a lead" {
 
 test "a rise in latency isn't mistaken for a lead, however many reports are on their way" {
   settings = Settings { tick_length: each(4ms, 8ms, 16_667us), prediction_limit: each(8, 100) }
-  var referee = start(2, settings, Conditions {})
+  var referee = Referee.new(2, settings)
   referee.game.machines[1].due_at = each(1ms, 3ms)
   for latency in [20ms, 300ms, 100ms, 400ms] {
     referee.game.conditions.latency = latency
@@ -277,7 +125,7 @@ test "a rise in latency isn't mistaken for a lead, however many reports are on t
 
 test "a peer that freezes as the latency rises isn't slowed when it wakes" {
   settings = Settings { tick_length: each(8ms, 16_667us), prediction_limit: 100 }
-  var referee = start(2, settings, Conditions { latency: 10ms })
+  var referee = Referee.new(2, settings, Conditions { latency: 10ms })
   referee.watch(1s)
   referee.game.conditions.latency = each(180ms, 400ms)
   referee.game.machines[1].due_at += each(50ms, 150ms, 400ms)
@@ -290,7 +138,7 @@ test "the last peer isn't slowed while latency and jitter jump each second, and 
   var rng = random.new(seed)
   players = 2 + seed % 3
   settings = Settings { tick_length: 8ms, prediction_limit: each(8, 50) }
-  var referee = start(players, settings, Conditions {}, seed)
+  var referee = Referee.new(players, settings, Conditions {}, seed)
   for _ in 0..6 {
     edit game = referee.game
     game.conditions.latency = 1ms * rng.below(250)
@@ -316,7 +164,7 @@ test "routes may differ by pair, and by up to a tick by direction, without slowi
   ])
 
   settings = Settings { tick_length, prediction_limit: 30 }
-  var referee = start(3, settings, Conditions { latency: each(3ms, 20ms), detours })
+  var referee = Referee.new(3, settings, Conditions { latency: each(3ms, 20ms), detours })
   referee.game.machines[2].due_at = each(1ms, 5ms, 11ms, 100ms)
   referee.watch(5s)
   expect referee.gap() <= 2 and referee.never_slowed_the_last()
@@ -324,18 +172,18 @@ test "routes may differ by pair, and by up to a tick by direction, without slowi
 
 test "a route that's more lopsided puts a peer behind by up to half the difference" {
   settings = Settings { tick_length: 10ms, prediction_limit: 30 }
-  var referee = start(2, settings, Conditions { detours: Map.of_pairs([((0, 1), 100ms)]) })
+  var referee = Referee.new(2, settings, Conditions { detours: Map.of_pairs([((0, 1), 100ms)]) })
   referee.game.machines[1].due_at = 1ms
   referee.watch(5s)
 
   // Half a tick is left alone, and reading the network once a tick can hide as much again.
-  behind = 1ms + referee.records[1].waited
-  expect referee.records[0].waited == 0s and 40ms <= behind <= 50ms
+  behind = 1ms + referee.tallies[1].waited
+  expect referee.tallies[0].waited == 0s and 40ms <= behind <= 50ms
   expect not referee.never_slowed_the_last()
 
   referee.reset()
   referee.watch(5s)
-  expect referee.records.all(record => record.waited == 0s)
+  expect referee.tallies.all(tally => tally.waited == 0s)
 }
 
 test "waits die away when one route is lopsided, or all are round a ring" {
@@ -344,7 +192,7 @@ test "waits die away when one route is lopsided, or all are round a ring" {
     Map.of_pairs([((0, 1), 60ms), ((1, 2), 60ms), ((2, 0), 60ms)]),
   )
 
-  var referee = start(3, Settings {}, Conditions { detours })
+  var referee = Referee.new(3, Settings {}, Conditions { detours })
   referee.watch(20s)
   referee.reset()
   referee.watch(40s)
@@ -354,7 +202,7 @@ test "waits die away when one route is lopsided, or all are round a ring" {
 // The longest delay and the prediction limit cover 300 ms, so peer 1 has to stay 100 ms behind.
 test "waits die away when a route is so slow one way that it makes a peer stall" {
   detours = Map.of_pairs([((0, 1), 380ms)])
-  var referee = start(5, Settings {}, Conditions { detours })
+  var referee = Referee.new(5, Settings {}, Conditions { detours })
   referee.watch(20s)
   referee.reset()
   referee.watch(10s)
@@ -362,16 +210,16 @@ test "waits die away when a route is so slow one way that it makes a peer stall"
 }
 
 test "on even routes, two peers each wait out nearly all of a third's late start" {
-  var referee = start(3, Settings {}, Conditions {})
+  var referee = Referee.new(3)
   referee.game.machines[2].due_at = 100ms
   referee.watch(5s)
-  expect referee.records[..2].all(record => 80ms <= record.waited <= 100ms)
-  expect referee.records[2].waited == 0s
+  expect referee.tallies[..2].all(tally => 80ms <= tally.waited <= 100ms)
+  expect referee.tallies[2].waited == 0s
 }
 
 test "routes that are lopsided all the way round a ring slow nobody for long" {
   detours = Map.of_pairs([((0, 1), 100ms), ((1, 2), 100ms), ((2, 0), 100ms)])
-  var referee = start(3, Settings { prediction_limit: 30 }, Conditions { detours })
+  var referee = Referee.new(3, Settings { prediction_limit: 30 }, Conditions { detours })
   referee.watch(5s)
   referee.reset()
   referee.watch(5s)
@@ -381,7 +229,7 @@ test "routes that are lopsided all the way round a ring slow nobody for long" {
 test "round such a ring nobody is taken for a slow machine, so the delay covers the slow routes" {
   detours = Map.of_pairs([((0, 1), 100ms), ((1, 2), 100ms), ((2, 0), 100ms)])
   settings = Settings { prediction_limit: each(0, 8) }
-  var referee = start(3, settings, Conditions { detours, restlessness: 1.0 })
+  var referee = Referee.new(3, settings, Conditions { detours, restlessness: 1.0 })
   referee.watch(15s)
   referee.reset()
   referee.watch(10s)
@@ -389,7 +237,7 @@ test "round such a ring nobody is taken for a slow machine, so the delay covers 
 }
 
 test "after a freeze, the peers fall back into step with the same delay" {
-  var referee = start(3, Settings { min_delay: 2 }, Conditions { latency: 25ms })
+  var referee = Referee.new(3, Settings { min_delay: 2 }, Conditions { latency: 25ms })
   referee.watch(each(2s, 2_400ms, 2_900ms))
   referee.game.machines[1].due_at += each(100ms, 700ms, 5s)
   referee.watch(12s)
@@ -397,7 +245,7 @@ test "after a freeze, the peers fall back into step with the same delay" {
 }
 
 test "a match carries on after the network has been down" {
-  var referee = start(3, Settings {}, Conditions { latency: 40ms })
+  var referee = Referee.new(3, Settings {}, Conditions { latency: 40ms })
   for loss in [0.0, 1.0, 0.0] {
     referee.game.conditions.loss = loss
     referee.watch(3s)
@@ -410,9 +258,9 @@ test "a match carries on after the network has been down" {
 
 test "those who stay carry on at full speed, however long each takes to drop a peer that left" {
   settings = Settings { prediction_limit: each(0, 8), first_delay: 5, min_delay: 5 }
-  var referee = start(4, settings, Conditions { latency: 30ms, jitter: 10ms, repeats: 0.1 })
+  var referee = Referee.new(4, settings, Conditions { latency: 30ms, jitter: 10ms, repeats: 0.1 })
+  referee.announce_deaths(by_hand: each(true, false))
   referee.patience[1] = each(0ms, 60ms, 2s)
-  referee.removes_by_hand = each(true, false)
   for leaver in [3, 0, 2] {
     referee.watch(1s)
     referee.game.kill(leaver)
@@ -422,17 +270,18 @@ test "those who stay carry on at full speed, however long each takes to drop a p
     before = referee.delays.size
     referee.watch(1s)
     expect referee.stalls() == 0 and referee.gap() <= 2 and referee.delays.size >= before + 59
-    expect referee.records.all(record => record.waited == 0s)
+    expect referee.tallies.all(tally => tally.waited == 0s)
   }
 }
 
 test "the delay that a distant peer needed goes when it leaves" {
   detours = Map.of_pairs([((0, 2), 120ms), ((2, 0), 120ms), ((1, 2), 120ms), ((2, 1), 120ms)])
-  var referee = start(3, Settings {}, Conditions { latency: 10ms, detours, restlessness: 1.0 })
+  var referee =
+    Referee.new(3, Settings {}, Conditions { latency: 10ms, detours, restlessness: 1.0 })
   referee.watch(8s)
   expect referee.delay() == 8
 
-  referee.removes_by_hand = each(true, false)
+  referee.announce_deaths(by_hand: each(true, false))
   referee.game.kill(2)
   referee.watch(8s)
   expect referee.delay() == 1
@@ -440,7 +289,8 @@ test "the delay that a distant peer needed goes when it leaves" {
 
 test "with no prediction, the delay grows until nobody stalls" {
   latency = each(40ms, 57ms, 140ms)
-  var referee = start(2, Settings { prediction_limit: 0, first_delay: 0 }, Conditions { latency })
+  var referee =
+    Referee.new(2, Settings { prediction_limit: 0, first_delay: 0 }, Conditions { latency })
   referee.watch(10s)
   referee.reset()
   referee.watch(10s)
@@ -449,7 +299,7 @@ test "with no prediction, the delay grows until nobody stalls" {
 }
 
 test "with no prediction, the delay also covers outages that round trips don't show" {
-  var referee = start(2, Settings { prediction_limit: 0 }, Conditions { latency: 50ms })
+  var referee = Referee.new(2, Settings { prediction_limit: 0 }, Conditions { latency: 50ms })
   for round in 0..40 {
     if round == 20 { referee.reset() }
     for (loss, length) in [(1.0, 60ms), (0.0, 440ms)] {
@@ -462,7 +312,7 @@ test "with no prediction, the delay also covers outages that round trips don't s
 }
 
 test "the delay follows the network and the rollbacks, and otherwise holds still" {
-  var referee = start(2, Settings {}, Conditions { latency: 95ms, restlessness: 0.0 })
+  var referee = Referee.new(2, Settings {}, Conditions { latency: 95ms, restlessness: 0.0 })
   referee.watch(10s)
   expect referee.delay() == 0
 
@@ -486,7 +336,7 @@ fn Referee.watch_play(edit self, is_fight: Bool, length: Duration) {
 }
 
 test "the delay comes down when play calms down, and goes up for the next fight" {
-  var referee = start(2, Settings {}, Conditions { latency: 100ms })
+  var referee = Referee.new(2, Settings {}, Conditions { latency: 100ms })
   referee.watch_play(is_fight: true, length: 30s)
   expect referee.delay() == 6
   referee.watch_play(is_fight: false, length: 90s)
@@ -496,7 +346,7 @@ test "the delay comes down when play calms down, and goes up for the next fight"
 }
 
 test "the delay holds still while one of three players fights on" {
-  var referee = start(3, Settings {}, Conditions { latency: 100ms, restlessness: 0.0 })
+  var referee = Referee.new(3, Settings {}, Conditions { latency: 100ms, restlessness: 0.0 })
   restless = each(0, 2)
   while referee.game.time < 90s {
     referee.game.machines[restless].input = u8.wrap(referee.records[restless].ticks)
@@ -507,7 +357,7 @@ test "the delay holds still while one of three players fights on" {
 }
 
 test "with no prediction, calm play doesn't bring the delay down" {
-  var referee = start(2, Settings { prediction_limit: 0 }, Conditions { latency: 100ms })
+  var referee = Referee.new(2, Settings { prediction_limit: 0 }, Conditions { latency: 100ms })
   referee.watch_play(is_fight: true, length: 30s)
   (delay, calm_from) = (referee.delay(), referee.delays.size)
   referee.reset()
@@ -547,8 +397,8 @@ test "the rules hold whatever goes wrong" (
     review_period: 30ms,
   }
 
-  var referee = start(players, settings, Conditions { repeats: 0.1 }, seed)
-  referee.removes_by_hand = by_hand
+  var referee = Referee.new(players, settings, Conditions { repeats: 0.1 }, seed)
+  referee.announce_deaths(by_hand)
   for mishap in mishaps {
     edit game = referee.game
     match mishap {
@@ -596,7 +446,7 @@ test "the delay is what the network needs, whatever the machines do" (
     review_period: tick_length * 30,
   }
 
-  var referee = start(players, settings, Conditions { jitter: 2ms, restlessness: 1.0 }, seed)
+  var referee = Referee.new(players, settings, Conditions { jitter: 2ms, restlessness: 1.0 }, seed)
   for spell in spells {
     latency = 1ms * spell.latency_ms
     referee.game.conditions.latency = latency
@@ -625,7 +475,8 @@ fn Layout.start(self, settings: Settings) -> Referee {
     for to in 0..@players() { detours[(from, to)] = 1ms * @routes_ms[from][to] }
   }
 
-  var referee = start(@players(), settings, Conditions { latency: 1ms, detours, restlessness: 1.0 })
+  var referee =
+    Referee.new(@players(), settings, Conditions { latency: 1ms, detours, restlessness: 1.0 })
   for peer, edit machine in referee.game.machines { machine.due_at = 1ms * @starts_ms[peer] }
   referee
 }
@@ -691,9 +542,7 @@ test "lopsided routes hold nobody back by more than their greatest difference" (
   // Reading the network once a tick can add up to a tick to a route.
   last_start_ms = layout.starts_ms[..layout.players()].max() else 0
   limit = 1ms * (difference_ms + last_start_ms) + roomy.tick_length
-  for peer, record in referee.records {
-    expect 1ms * layout.starts_ms[peer] + record.waited <= limit
-  }
+  for peer, tally in referee.tallies { expect 1ms * layout.starts_ms[peer] + tally.waited <= limit }
 }
 
 test "on any even routes, every lead is worked off" (layout: Layout) {
@@ -708,8 +557,8 @@ test "on any even routes, every lead is worked off" (layout: Layout) {
 
   // Half a tick is left alone, and reading the network once a tick can hide as much again.
   last_start = 1ms * (layout.starts_ms[..layout.players()].max() else 0)
-  for peer, record in referee.records {
-    lead = last_start - 1ms * layout.starts_ms[peer] - record.waited
+  for peer, tally in referee.tallies {
+    lead = last_start - 1ms * layout.starts_ms[peer] - tally.waited
     expect 0s <= lead <= roomy.tick_length + 8us
   }
 }
@@ -730,7 +579,7 @@ test "the delay suits the play, whatever came before" (
   }
 
   latency = 1ms * latency_ms
-  var referee = start(2 + setup.more_players % 2, settings, Conditions { latency })
+  var referee = Referee.new(2 + setup.more_players % 2, settings, Conditions { latency })
   covering = latency.micros().ceil_div(settings.tick_length.micros())
   for is_fight in fights {
     referee.watch_play(is_fight, if is_fight { 30s } else { 90s })
