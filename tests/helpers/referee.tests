@@ -1,8 +1,8 @@
 // Use a Referee to test a whole match of the demo's players. It can see every machine, and checks
 // the rules at each turn, from what really happened and not from what the sessions believe. Each
 // `check_` method below is one rule. For a few calls in an exact order, use a Table.
-import lockstep { Action, Peer, Report, Run, Settings, Slots, Tick }
-import ../../demo/world { Conditions, Turn, World }
+import lockstep { Action, Drop, Peer, Report, Run, Settings, Slots, Tick }
+import ../../demo/world { Conditions, World }
 
 pub type Referee {
   pub game: World,
@@ -29,10 +29,30 @@ pub type Referee {
 }
 
 // Where a peer has got to.
-pub data Record { slots: Int = 0, ticks: Int = 0 }
+pub data Record {
+  slots: Int = 0,
+  ticks: Int = 0,
+  last_run_at: Duration = 0s,
+  confirmed: Tick = 0,
+  keep_from: Tick = 0,
+
+  // The state before each tick, as it was when everything before that tick was first confirmed.
+  certain: List<u64> = [],
+
+  // How many inputs it had given when it first quit.
+  quit_with: Tick? = none,
+}
 
 // How a peer has fared since the last `reset`.
-pub data Tally { stalls: Int = 0, waited: Duration = 0s, waits_while_last: Int = 0 }
+pub data Tally {
+  stalls: Int = 0,
+  waited: Duration = 0s,
+  waits_while_last: Int = 0,
+  longest_delay: Int = 0,
+
+  // When it last stalled or got a wait.
+  last_held_up_at: Duration = 0s,
+}
 
 pub fn Referee.new(
   players: Size,
@@ -61,6 +81,17 @@ pub fn Referee.watch(edit self, length: Duration) {
   @check_states()
 }
 
+// Watches each turn that's due before this time.
+pub fn Referee.watch_until(edit self, end: Duration) {
+  while @next_turn_at() < end { @watch_turn() }
+  @check_states()
+}
+
+pub fn Referee.next_turn_at(self) -> Duration {
+  @game.survivors().map(peer => @game.machines[peer].due_at).min()
+    else panic("there are no players")
+}
+
 pub fn Referee.watch_turn(edit self) {
   @tell_of_deaths()
   turn = @game.step()
@@ -77,11 +108,20 @@ pub fn Referee.watch_turn(edit self) {
     @check_delay(me)
   }
 
+  @check_drops(me, turn.advice.dropped)
+  @check_quitters(me)
+  @check_history(me)
   @count(me, turn.advice.action)
 }
 
 // Starts the tallies again.
 pub fn Referee.reset(edit self) { @tallies = List.filled(@tallies.size, Tally {}) }
+
+// Has a game quit, and notes how many inputs it had given.
+pub fn Referee.quit(edit self, peer: Peer) {
+  @game.machines[peer].player.session.quit()
+  @records[peer].quit_with = @records[peer].quit_with else @held(peer, peer)
+}
 
 fn Referee.tell_of_deaths(edit self) {
   for leaver in 0..@records.size {
@@ -106,10 +146,14 @@ fn Referee.count(edit self, me: Peer, action: Action) {
   match action {
     :run(run) => {
       @records[me].ticks += 1
+      @records[me].last_run_at = @game.time
       tally.waited += run.wait
     }
     :stall => tally.stalls += 1
   }
+
+  if action is not :run(Run { wait: 0s, .. }) { tally.last_held_up_at = @game.time }
+  tally.longest_delay = max(tally.longest_delay, @game.machines[me].player.session.delay)
 }
 
 // Each tick gets one slot, before it's run.
@@ -150,8 +194,61 @@ fn Referee.check_delay(edit self, me: Peer) {
   if @checks_same_delay { expect delay == @delays[tick] }
 }
 
-// Those who play on together see the same game. This is checked only at the end of a watch.
-fn Referee.check_states(self) { expect @game.is_in_agreement() }
+// A drop takes back no confirmed input. From then on, we and all who are with us have just the
+// inputs that we were told of, and they're the ones that the leaver gave.
+fn Referee.check_drops(self, me: Peer, dropped: [Drop]) {
+  player = @game.machines[me].player
+  for drop in dropped {
+    expect drop.end >= @records[me].confirmed
+    expect player.inputs[drop.peer]
+      == @game.machines[drop.peer].player.inputs[drop.peer][..drop.end]
+  }
+
+  for drop in player.dropped {
+    for peer in 0..@records.size {
+      if player.session.why_gone(peer) is none { expect @held(peer, drop.peer) == drop.end }
+    }
+  }
+}
+
+// We have no input that a peer gave after quitting.
+fn Referee.check_quitters(self, me: Peer) {
+  for peer, record in @records {
+    if peer != me and record.quit_with is some(given) { expect @held(me, peer) <= given }
+  }
+}
+
+// Neither `confirmed` nor `keep_from` goes back, and nobody who's with us lacks an input that we
+// may have discarded.
+fn Referee.check_history(edit self, me: Peer) {
+  player = @game.machines[me].player
+  (confirmed, keep_from) = (player.session.confirmed(), player.session.keep_from())
+  expect confirmed - keep_from <= @settings.prediction_limit + @settings.max_delay + 1
+  for peer in 0..@records.size {
+    if not @game.are_together(me, peer) { continue }
+    for other in player.others { expect @held(peer, other) >= keep_from }
+  }
+
+  edit record = @records[me]
+  expect confirmed >= record.confirmed and keep_from >= record.keep_from
+  record.confirmed = confirmed
+  record.keep_from = keep_from
+  record.certain.extend(player.states[record.certain.size..min(confirmed, player.session.tick) + 1])
+}
+
+// Those who play on together see the same game, and nothing that was confirmed has changed since.
+// This is checked only at the end of a watch.
+fn Referee.check_states(self) {
+  expect @game.is_in_agreement()
+  for peer, record in @records {
+    expect @game.machines[peer].player.states[..record.certain.size] == record.certain
+  }
+}
+
+// How many of a peer's inputs a player has.
+pub fn Referee.held(self, me: Peer, peer: Peer) -> Int {
+  @game.machines[me].player.inputs[peer].size
+}
 
 // How many ticks the first of the survivors is ahead of the last.
 pub fn Referee.gap(self) -> Int {
