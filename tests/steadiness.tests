@@ -1,35 +1,16 @@
 // Whole matches that should settle down, on machines that go by frames or that keep freezing.
 import lockstep { Settings }
-import ../demo/world { Conditions, World }
+import ../demo/world { Conditions }
+import ./helpers/referee { Referee }
 
-// What happened over a stretch of a match.
-data Tally {
-  ticks: List<Int>,
-  waited: List<Duration>,
-  stalls: Int = 0,
-
-  // The delay that peer 0 ran each tick with.
-  delays: List<Int> = [],
+// Watches until `end`, and leaves what happened from `start` on in the tallies.
+fn Referee.tally(edit self, start: Duration, end: Duration) {
+  @watch_until(start)
+  @reset()
+  @watch_until(end)
 }
 
-fn play_until(edit game: World, end: Duration) -> Tally {
-  players = game.machines.size
-  var tally = Tally { ticks: List.filled(players, 0), waited: List.filled(players, 0s) }
-  while game.machines.any(machine => machine.due_at < end) {
-    turn = game.step()
-    :run(run) = turn.advice.action else {
-      tally.stalls += 1
-      continue
-    }
-
-    tally.ticks[turn.peer] += 1
-    tally.waited[turn.peer] += run.wait
-    if turn.peer == 0 { tally.delays.push(game.machines[0].player.session.delay) }
-  }
-
-  expect game.is_in_agreement()
-  tally
-}
+fn Referee.has_all_but_stopped_waiting(self) -> Bool { @tallies.all(tally => tally.waited <= 1ms) }
 
 // There's a player for each of the first frames.
 fn framed(
@@ -37,21 +18,21 @@ fn framed(
   first_frames: [Duration],
   settings: Settings = Settings {},
   conditions: Conditions = Conditions {},
-) -> World {
-  var game = World.new(first_frames.size, settings, conditions)
-  for peer, first_at in first_frames { game.drive_by_frames(peer, length, first_at) }
-  game
+) -> Referee {
+  var referee = Referee.new(first_frames.size, settings, conditions)
+  for peer, first_at in first_frames { referee.drive_by_frames(peer, length, first_at) }
+  referee
 }
 
 test "a game that's driven by frames runs 60 ticks a second, whatever its frame rate" {
-  var game = framed(each(7ms, 20ms, 50ms), [0ms, 0ms])
-  tally = play_until(edit game, 10s)
-  expect tally.stalls == 0 and tally.ticks.all(ticks => 597 <= ticks <= 601)
+  var referee = framed(each(7ms, 20ms, 50ms), [0ms, 0ms])
+  referee.watch_until(10s)
+  expect referee.stalls() == 0 and referee.records.all(record => 597 <= record.ticks <= 601)
 }
 
-// Peer 1 freezes once in each period. This returns the delays from `start` to `end`.
-fn delays_with_freezes(
-  edit game: World,
+// Peer 1 freezes once in each period. This returns peer 0's delays from `start` to `end`.
+fn Referee.delays_with_freezes(
+  edit self,
   freeze: Duration,
   period: Duration,
   start: Duration,
@@ -59,9 +40,10 @@ fn delays_with_freezes(
 ) -> List<Int> {
   var delays = List<Int>()
   for count in 1..=end / period {
-    tally = play_until(edit game, period * count)
-    if period * count > start { delays += tally.delays }
-    game.machines[1].due_at += freeze
+    @reset()
+    @watch_until(period * count)
+    if period * count > start { delays += @tallies[0].delays }
+    @game.machines[1].due_at += freeze
   }
 
   delays
@@ -69,8 +51,8 @@ fn delays_with_freezes(
 
 test "a machine that freezes every second doesn't swing the delay" {
   (prediction_limit, latency, freeze, longest) = each((0, 20ms, 200ms, 4), (8, 100ms, 300ms, 6))
-  var game = World.new(2, Settings { prediction_limit }, Conditions { latency })
-  delays = delays_with_freezes(edit game, freeze, period: 1s, start: 30s, end: 120s)
+  var referee = Referee.new(2, Settings { prediction_limit }, Conditions { latency })
+  delays = referee.delays_with_freezes(freeze, period: 1s, start: 30s, end: 120s)
   expect delays.all(delay => 2 <= delay <= longest)
   expect delays.chunks_by(delay => delay).size - 1 <= 2
 }
@@ -79,8 +61,8 @@ test "a machine that freezes every second doesn't swing the delay" {
 test "nor does a distant one that's driven by frames" {
   settings = Settings { prediction_limit: 4, max_delay: 40 }
   conditions = Conditions { latency: 118_500us, restlessness: 1.0 }
-  var game = framed(8ms, [0ms, 0ms, 0ms], settings, conditions)
-  delays = delays_with_freezes(edit game, 438ms, period: 1_438ms, start: 15s, end: 60s)
+  var referee = framed(8ms, [0ms, 0ms, 0ms], settings, conditions)
+  delays = referee.delays_with_freezes(438ms, period: 1_438ms, start: 15s, end: 60s)
   expect delays.all(delay => 8 <= delay <= 9)
 }
 
@@ -101,15 +83,15 @@ test "however often and long a machine freezes, the delay is within two ticks of
   settings = Settings { prediction_limit, max_delay: 40 }
   latency = 1ms + 500us * latency_ms
   players = if has_third_player { 3 } else { 2 }
-  var game = World.new(players, settings, Conditions { latency, restlessness: 1.0 })
+  var referee = Referee.new(players, settings, Conditions { latency, restlessness: 1.0 })
   frame = if has_frames { 8ms } else { 0s }
   if has_frames {
-    for peer in 0..players { game.drive_by_frames(peer, frame) }
+    for peer in 0..players { referee.drive_by_frames(peer, frame) }
   }
 
   freeze = 2ms * hiccups.freeze
   period = freeze + 500ms + 100ms * hiccups.calm
-  delays = delays_with_freezes(edit game, freeze, period, start: 15s, end: 25s)
+  delays = referee.delays_with_freezes(freeze, period, start: 15s, end: 25s)
 
   // Frames can hold an input up at each end.
   least = latency.micros().ceil_div(settings.tick_length.micros())
@@ -118,19 +100,17 @@ test "however often and long a machine freezes, the delay is within two ticks of
 }
 
 test "three games that are driven by frames stop waiting for each other" {
-  var game = framed(33_334us, [0ms, 8ms, 16ms])
-  _ = play_until(edit game, 2m)
-  tally = play_until(edit game, 3m)
-  expect tally.stalls == 0 and tally.waited.all(waited => waited <= 1ms)
+  var referee = framed(33_334us, [0ms, 8ms, 16ms])
+  referee.tally(start: 2m, end: 3m)
+  expect referee.stalls() == 0 and referee.has_all_but_stopped_waiting()
 }
 
 // Each game is now and then a frame later or sooner than the other, as its frames slip past its
 // ticks.
 test "so do two, whose frames are nearly as long as their ticks" {
-  var game = framed(each(16_393us, 16_650us, 33_367us), [0ms, 40ms])
-  _ = play_until(edit game, 2m)
-  tally = play_until(edit game, 3m)
-  expect tally.stalls == 0 and tally.waited.all(waited => waited <= 1ms)
+  var referee = framed(each(16_393us, 16_650us, 33_367us), [0ms, 40ms])
+  referee.tally(start: 2m, end: 3m)
+  expect referee.stalls() == 0 and referee.has_all_but_stopped_waiting()
 }
 
 const frame_rates = [
@@ -144,48 +124,46 @@ data Screens { rate: u8, more_players: Small, route: u8, first_frames: [u8; 4] }
 fn Screens.frame(self) -> Duration { 1s / frame_rates[@rate % frame_rates.size] }
 fn Screens.latency(self) -> Duration { 1ms + 300us * @route }
 
-// Returns what happens once the match has had time to settle.
-fn Screens.settle(self, settings: Settings, restlessness: F64) -> Tally {
+// Returns a referee that has tallied the match once it has had time to settle.
+fn Screens.settle(self, settings: Settings, restlessness: F64) -> Referee {
   first_frames = @first_frames[..2 + @more_players % 3].map(first => 200us * first)
   conditions = Conditions { latency: @latency(), restlessness }
-  var game = framed(@frame(), first_frames, settings, conditions)
-  _ = play_until(edit game, 25s)
-  play_until(edit game, 35s)
+  var referee = framed(@frame(), first_frames, settings, conditions)
+  referee.tally(start: 25s, end: 35s)
+  referee
 }
 
 // With this delay nobody stalls, so only waits can hold a peer back.
 test "waits die away at any common frame rate" (screens: Screens) {
   set_time_limit(120s)
-  tally = screens.settle(Settings { min_delay: 10, first_delay: 10 }, restlessness: 0.1)
-  expect tally.waited.all(waited => waited <= 1ms)
+  referee = screens.settle(Settings { min_delay: 10, first_delay: 10 }, restlessness: 0.1)
+  expect referee.has_all_but_stopped_waiting()
 }
 
 test "at 50 frames a second, the delay settles where nobody stalls" {
   (prediction_limit, latency, restlessness, least) = each((0, 10ms, 0.1, 2), (8, 140ms, 0.0, 0))
-  var game =
+  var referee =
     framed(20ms, [0ms, 0ms], Settings { prediction_limit }, Conditions { latency, restlessness })
-  _ = play_until(edit game, 1m)
-  tally = play_until(edit game, 2m)
-  expect tally.stalls == 0 and tally.delays.all(delay => least <= delay <= 2)
+  referee.tally(start: 1m, end: 2m)
+  expect referee.stalls() == 0 and referee.tallies[0].delays.all(delay => least <= delay <= 2)
 }
 
 // The delay that's needed changes as the frames slip past the ticks, which takes 17 s.
 test "so it does at 59.94 or 60.06" {
   conditions = Conditions { latency: each(9ms, 21ms, 38ms) }
-  var game =
+  var referee =
     framed(each(16_683us, 16_650us), [0ms, 10ms], Settings { prediction_limit: 0 }, conditions)
-  _ = play_until(edit game, 90s)
-  expect play_until(edit game, 150s).stalls == 0
+  referee.tally(start: 90s, end: 150s)
+  expect referee.stalls() == 0
 }
 
 test "two frame rates and a game without frames come to full speed together, with one delay" {
-  var game = World.new(3, Settings { prediction_limit: 0 }, Conditions {})
-  game.drive_by_frames(0, 20ms)
-  game.drive_by_frames(1, 6_944us)
-  _ = play_until(edit game, 1m)
-  tally = play_until(edit game, 2m)
-  expect tally.stalls == 0 and tally.waited.all(waited => waited == 0s)
-  expect tally.delays.all(delay => delay == 3)
+  var referee = Referee.new(3, Settings { prediction_limit: 0 })
+  referee.drive_by_frames(0, 20ms)
+  referee.drive_by_frames(1, 6_944us)
+  referee.tally(start: 1m, end: 2m)
+  expect referee.is_at_full_speed()
+  expect referee.tallies.all(tally => tally.delays.all(delay => delay == 3))
 }
 
 test "at any common frame rate, a match comes to full speed" (
@@ -195,11 +173,11 @@ test "at any common frame rate, a match comes to full speed" (
 ) {
   set_time_limit(120s)
   settings = Settings { prediction_limit: prediction_limit / 3 }
-  tally = screens.settle(settings, restlessness: if is_calm { 0.0 } else { 0.1 })
-  expect tally.stalls == 0 and tally.waited.all(waited => waited <= 1ms)
+  referee = screens.settle(settings, restlessness: if is_calm { 0.0 } else { 0.1 })
+  expect referee.stalls() == 0 and referee.has_all_but_stopped_waiting()
 
   // Nor is that bought with needless delay. Frames can hold an input up at each end, and a lead of
   // a tick is left alone. The leads at the start may still count as a peak.
   needed = (screens.latency() + screens.frame() * 2) / settings.tick_length + 2
-  expect tally.delays.all(delay => delay <= needed + 1)
+  expect referee.tallies[0].delays.all(delay => delay <= needed + 1)
 }

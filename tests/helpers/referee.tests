@@ -45,6 +45,8 @@ pub data Record {
 
 // How a peer has fared since the last `reset`.
 pub data Tally {
+  // The delay that it ran each tick with.
+  delays: List<Int> = [],
   stalls: Int = 0,
   waited: Duration = 0s,
   waits_while_last: Int = 0,
@@ -66,6 +68,13 @@ pub fn Referee.new(
     records: List.filled(players, Record {}),
     tallies: List.filled(players, Tally {}),
   }
+}
+
+// A game that's driven by frames leaps ahead when it makes up for late ticks, which can slow the
+// last peer. So this turns that rule off.
+pub fn Referee.drive_by_frames(edit self, peer: Peer, length: Duration, first_at: Duration = 0s) {
+  @game.drive_by_frames(peer, length, first_at)
+  @checks_fair_pacing = false
 }
 
 // Has every game find out about a death after half a second, unless its `patience` is then changed.
@@ -142,18 +151,20 @@ fn Referee.tell_of_deaths(edit self) {
 }
 
 fn Referee.count(edit self, me: Peer, action: Action) {
+  delay = @game.machines[me].player.session.delay
   edit tally = @tallies[me]
   match action {
     :run(run) => {
       @records[me].ticks += 1
       @records[me].last_run_at = @game.time
+      tally.delays.push(delay)
       tally.waited += run.wait
     }
     :stall => tally.stalls += 1
   }
 
   if action is not :run(Run { wait: 0s, .. }) { tally.last_held_up_at = @game.time }
-  tally.longest_delay = max(tally.longest_delay, @game.machines[me].player.session.delay)
+  tally.longest_delay = max(tally.longest_delay, delay)
 }
 
 // Each tick gets one slot, before it's run.
