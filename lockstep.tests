@@ -306,7 +306,7 @@ test "while a peer is behind, lateness counts for half the longest round trip an
   expect session.lateness_cap() == if is_capped { 100ms / 2 + 10ms } else { none }
 }
 
-test "that's so after any machine freezes too, and its reports say that it did" {
+test "lateness is capped after any machine freezes, and its reports say that it did" {
   var session = after_a_second([1])
   (is_ours, is_theirs) = (each(false, true), each(false, true))
   now = if is_ours { 1_200ms } else { 1s }
@@ -480,7 +480,7 @@ test "those who stay switch together, though a leaver's last packet brings one o
   expect table.delays[bob][..30] == table.delays[cat][..30] and table.delays[bob].has(5)
 }
 
-test "if that one leaves too, the others may switch apart, but end up with the same delay" {
+test "if a rival's maker and its only hearer both leave, the rest switch apart but end with one delay" {
   (ann, bob, cat, dan) = (0, 1, 2, 3)
   var table = Table.with_rivals(4)
   for me in [cat, dan] { table.sessions[me].remove_peer(ann) }

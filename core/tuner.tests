@@ -84,7 +84,7 @@ test "a delay that ends all guessing is kept" {
   }
 }
 
-test "it's given up if the guesses that weren't needed would have been right" {
+test "a delay that ends all guessing is given up if the guesses would have been right" {
   var tuner = Tuner.new(2)
   for _ in 0..3 { tuner.play(7, 60) }
   was_wrong = each(true, false)

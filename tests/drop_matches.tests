@@ -106,7 +106,7 @@ test "nobody is dropped while someone still hears them" {
   expect referee.play_on_together([0, 1, 2])
 }
 
-test "a game can end that stall by giving up on the peer that it doesn't hear" {
+test "a game can end the stall from one broken route by giving up on the peer that it doesn't hear" {
   var referee = start(3)
   referee.watch_until(5s)
   referee.split([0], [2])
@@ -269,26 +269,26 @@ test "a quitter's last inputs all get through a bad network" {
   expect referee.records[1].certain[60] == referee.records[0].certain[60]
 }
 
-type Small = Int where 0 <= it <= 4
+type UpTo4 = Int where 0 <= it <= 4
 
-type Mishap =
+type Breakage =
   | latency(u8)
   | jitter(u8)
-  | loss(Small)
-  | cut(Small, Small)
-  | split_at(Small)
+  | loss(UpTo4)
+  | cut(UpTo4, UpTo4)
+  | split_at(UpTo4)
   | mend
-  | freeze(Small, u8)
-  | give_up(Small, Small)
-  | quit(Small)
-  | die(Small)
+  | freeze(UpTo4, u8)
+  | give_up(UpTo4, UpTo4)
+  | quit(UpTo4)
+  | die(UpTo4)
 
-// Each mishap is followed by a pause, in units of 2 ms.
-type Mishaps = List<(Mishap, u8)> where it.size <= 14
+// Each breakage is followed by a pause, in units of 2 ms.
+type Breakages = List<(Breakage, u8)> where it.size <= 14
 
-fn Referee.suffer(edit self, mishap: Mishap) {
+fn Referee.suffer(edit self, breakage: Breakage) {
   players = @records.size
-  match mishap {
+  match breakage {
     :latency(ms) => @game.conditions.latency = 1ms * ms
     :jitter(ms) => @game.conditions.jitter = 1ms * ms
     :loss(fourths) => @game.conditions.loss = F64(fourths) / 4.0
@@ -309,9 +309,9 @@ fn Referee.suffer(edit self, mishap: Mishap) {
 
 // The limit is short, so that peers often go missing in the middle of another's drop.
 test "whatever goes wrong, those who play on together agree, and nobody is left stuck" (
-  more_players: Small,
-  prediction_limit: Small,
-  mishaps: Mishaps,
+  more_players: UpTo4,
+  prediction_limit: UpTo4,
+  breakages: Breakages,
   seed: Int,
 ) {
   set_time_limit(120s)
@@ -324,8 +324,8 @@ test "whatever goes wrong, those who play on together agree, and nobody is left 
   }
 
   var referee = start(players, settings, Conditions { repeats: 0.1, restlessness: 0.5 }, seed)
-  for (mishap, pause) in mishaps {
-    referee.suffer(mishap)
+  for (breakage, pause) in breakages {
+    referee.suffer(breakage)
     referee.watch_until(referee.next_turn_at() + 2ms * pause)
   }
 
@@ -353,7 +353,7 @@ fn Referee.is_changing_delay(self, side: [Peer]) -> Bool {
 type Fate = dies | quits | goes_unheard | goes_deaf | freezes | is_given_up_on
 
 // A fate befalls one of a peer's routes at a time, with a pause after each, in units of 0.5 ms.
-data Exit { fate: Fate, first_route: Small, pause: u8 }
+data Exit { fate: Fate, first_route: UpTo4, pause: u8 }
 
 type Exits = List<Exit> where 1 <= it.size <= 3
 
@@ -401,7 +401,7 @@ data Outage { is_mended: Bool, senders: u8, recipients: u8, pause: u8 }
 type Outages = List<Outage> where it.size <= 8
 
 test "whatever befalls the routes between houses, housemates who hear each other stay together" (
-  more_players: Small,
+  more_players: UpTo4,
   has_third_house: Bool,
   outages: Outages,
   seed: Int,

@@ -101,7 +101,7 @@ test "a peer that was dropped doesn't turn the others against anyone, though the
   }
 }
 
-test "nor does it by giving up on one of them before it knows" {
+test "a dropped peer that gives up on another before it knows doesn't turn the rest on each other" {
   var table = Table.new(3)
   table.sessions[0].give_up(2)
   table.sessions[2].give_up(1)
@@ -386,7 +386,7 @@ test "a peer that goes deaf doesn't act on an old report, which would turn the o
   for me in [0, 1] { expect table.reasons(me) == [none, none, :gave_up_on_us] }
 }
 
-test "nor do two that go deaf together, though they still hear each other" {
+test "two peers that go deaf together don't act on an old report, though they hear each other" {
   var table = Table.new(4, limited)
 
   // Peer 1 hasn't heard peer 0 for a while, and says so in the last reports that the two hear.

@@ -170,7 +170,7 @@ test "routes may differ by pair, and by up to a tick by direction, without slowi
   expect referee.gap() <= 2 and referee.never_slowed_the_last()
 }
 
-test "a route that's more lopsided puts a peer behind by up to half the difference" {
+test "a route that's lopsided by over a tick puts a peer behind by up to half the difference" {
   settings = Settings { tick_length: 10ms, prediction_limit: 30 }
   var referee = Referee.new(2, settings, Conditions { detours: Map.of_pairs([((0, 1), 100ms)]) })
   referee.game.machines[1].due_at = 1ms
@@ -226,7 +226,7 @@ test "routes that are lopsided all the way round a ring slow nobody for long" {
   expect referee.is_at_full_speed() and referee.gap() <= 1
 }
 
-test "round such a ring nobody is taken for a slow machine, so the delay covers the slow routes" {
+test "round a lopsided ring nobody is taken for a slow machine, so the delay covers the routes" {
   detours = Map.of_pairs([((0, 1), 100ms), ((1, 2), 100ms), ((2, 0), 100ms)])
   settings = Settings { prediction_limit: each(0, 8) }
   var referee = Referee.new(3, settings, Conditions { detours, restlessness: 1.0 })
@@ -365,28 +365,28 @@ test "with no prediction, calm play doesn't bring the delay down" {
   expect referee.delays[calm_from..].all(later => later >= delay) and referee.stalls() == 0
 }
 
-type Small = Int where 0 <= it <= 5
+type UpTo5 = Int where 0 <= it <= 5
 
-data Setup { more_players: Small, has_short_ticks: Bool, limit: Small, guesses_far: Bool }
+data Setup { more_players: UpTo5, has_short_ticks: Bool, limit: UpTo5, guesses_far: Bool }
 
-type Mishap =
+type Disturbance =
   | latency(u8)
   | jitter(u8)
-  | detour(Small, Small, u8)
-  | loss(Small)
-  | restlessness(Small)
-  | freeze(Small, u8)
-  | drag(Small, Small)
-  | patience(Small, u8)
-  | die(Small)
+  | detour(UpTo5, UpTo5, u8)
+  | loss(UpTo5)
+  | restlessness(UpTo5)
+  | freeze(UpTo5, u8)
+  | drag(UpTo5, UpTo5)
+  | patience(UpTo5, u8)
+  | die(UpTo5)
 
-type Mishaps = List<Mishap> where it.size <= 10
+type Disturbances = List<Disturbance> where it.size <= 10
 
 // Reviews are quick here, so that proposals are many and often cross.
 test "the rules hold whatever goes wrong" (
   setup: Setup,
   by_hand: Bool,
-  mishaps: Mishaps,
+  disturbances: Disturbances,
   seed: Int,
 ) {
   set_time_limit(120s)
@@ -399,9 +399,9 @@ test "the rules hold whatever goes wrong" (
 
   var referee = Referee.new(players, settings, Conditions { repeats: 0.1 }, seed)
   referee.announce_deaths(by_hand)
-  for mishap in mishaps {
+  for disturbance in disturbances {
     edit game = referee.game
-    match mishap {
+    match disturbance {
       :latency(ms) => game.conditions.latency = 1ms * ms
       :jitter(ms) => game.conditions.jitter = 1ms * ms
       :detour(from, to, ms) => game.conditions.detours[(from % players, to % players)] = 1ms * ms
@@ -426,7 +426,7 @@ test "the rules hold whatever goes wrong" (
 }
 
 // For a while, the network has one latency, and one machine may freeze and be slow.
-data Spell { latency_ms: u8, machine: Small, freeze: u8, drag: u8 }
+data Spell { latency_ms: u8, machine: UpTo5, freeze: u8, drag: u8 }
 
 type Spells = List<Spell> where it.size <= 3
 
@@ -464,7 +464,7 @@ test "the delay is what the network needs, whatever the machines do" (
 }
 
 // How long each route takes, and how late each machine starts.
-data Layout { more_players: Small, routes_ms: [[u8; 5]; 5], starts_ms: [u8; 5] }
+data Layout { more_players: UpTo5, routes_ms: [[u8; 5]; 5], starts_ms: [u8; 5] }
 
 fn Layout.players(self) -> Size { 2 + @more_players % 4 }
 
@@ -494,7 +494,7 @@ test "on any steady routes, a match returns to full speed" (layout: Layout) {
   expect layout.returns_to_full_speed()
 }
 
-test "that's so even if each peer's waits take many long trips to reach the next" {
+test "a match returns to full speed, even if each peer's waits take many long trips to reach the next" {
   routes_ms: [[u8; 5]; 5] = [
     [0, 0, 228, 0, 172],
     [0, 0, 0, 173, 173],

@@ -57,8 +57,9 @@ test "a machine that freezes every second doesn't swing the delay" {
   expect delays.chunks_by(delay => delay).size - 1 <= 2
 }
 
-// It makes up for each freeze in a burst of ticks, and is then ahead of the others, who stalled.
-test "nor does a distant one that's driven by frames" {
+// The machine makes up for each freeze in a burst of ticks, and is then ahead of the others, who
+// stalled.
+test "a distant machine that's driven by frames and keeps freezing doesn't swing the delay" {
   settings = Settings { prediction_limit: 4, max_delay: 40 }
   conditions = Conditions { latency: 118_500us, restlessness: 1.0 }
   var referee = framed(8ms, [0ms, 0ms, 0ms], settings, conditions)
@@ -66,17 +67,17 @@ test "nor does a distant one that's driven by frames" {
   expect delays.all(delay => 8 <= delay <= 9)
 }
 
-type Small = Int where 0 <= it <= 8
+type UpTo8 = Int where 0 <= it <= 8
 
 // A freeze is in units of 2 ms, and the play between two is in units of 0.1 s beyond half a second.
-data Hiccups { freeze: u8, calm: Small }
+data Hiccups { freeze: u8, calm: UpTo8 }
 
 // Every guess is wrong, so the right delay is the one that just covers the latency.
 test "however often and long a machine freezes, the delay is within two ticks of the latency" (
   hiccups: Hiccups,
   has_third_player: Bool,
   has_frames: Bool,
-  prediction_limit: Small,
+  prediction_limit: UpTo8,
   latency_ms: u8,
 ) {
   set_time_limit(120s)
@@ -107,7 +108,7 @@ test "three games that are driven by frames stop waiting for each other" {
 
 // Each game is now and then a frame later or sooner than the other, as its frames slip past its
 // ticks.
-test "so do two, whose frames are nearly as long as their ticks" {
+test "two games whose frames are nearly as long as their ticks stop waiting for each other" {
   var referee = framed(each(16_393us, 16_650us, 33_367us), [0ms, 40ms])
   referee.tally(start: 2m, end: 3m)
   expect referee.stalls() == 0 and referee.has_all_but_stopped_waiting()
@@ -119,7 +120,7 @@ const frame_rates = [
 
 // Two to four games with one frame rate. The route is in units of 0.3 ms, and each first frame is
 // in units of 0.2 ms.
-data Screens { rate: u8, more_players: Small, route: u8, first_frames: [u8; 4] }
+data Screens { rate: u8, more_players: UpTo8, route: u8, first_frames: [u8; 4] }
 
 fn Screens.frame(self) -> Duration { 1s / frame_rates[@rate % frame_rates.size] }
 fn Screens.latency(self) -> Duration { 1ms + 300us * @route }
@@ -149,7 +150,7 @@ test "at 50 frames a second, the delay settles where nobody stalls" {
 }
 
 // The delay that's needed changes as the frames slip past the ticks, which takes 17 s.
-test "so it does at 59.94 or 60.06" {
+test "at 59.94 or 60.06 frames a second, the delay settles where nobody stalls" {
   conditions = Conditions { latency: each(9ms, 21ms, 38ms) }
   var referee =
     framed(each(16_683us, 16_650us), [0ms, 10ms], Settings { prediction_limit: 0 }, conditions)
@@ -168,7 +169,7 @@ test "two frame rates and a game without frames come to full speed together, wit
 
 test "at any common frame rate, a match comes to full speed" (
   screens: Screens,
-  prediction_limit: Small,
+  prediction_limit: UpTo8,
   is_calm: Bool,
 ) {
   set_time_limit(120s)
