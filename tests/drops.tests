@@ -316,7 +316,6 @@ test "a peer that we've given up on gets us no wait, and the delay that it wante
   expect table.sessions[0].proposal.delay == if has_given_up { 2 } else { 9 }
 }
 
-// The ticket's case 1.
 test "my only peer is dropped once it has been silent for the limit, and never without one" {
   has_limit = each(true, false)
   settings = if has_limit { limited } else { Settings {} }
