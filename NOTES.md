@@ -50,8 +50,9 @@ README.md explains the words that are used here. "I" am one peer's game.
   every recent report from some peer took more than a tick longer to reach it than its own took the
   other way, or for as long as it takes to hear that the others have leapt ahead.
 - A stall isn't pacing. A peer that's behind can still stall for want of inputs.
-- `lead(now)` leaves out as much of a lead as is put down to a lopsided route. A peer is short of
-  our inputs if its newest report says that it can't run its next tick without more of them.
+- As much of a lead as the check of routes puts down to a lopsided one is left alone, and
+  `lead(now)` leaves it out. If that's over half a tick on any of our routes, we get no wait while
+  some peer's newest report says that it can't run its next tick without more of our inputs.
 - A game is taken to be driven by frames, for the rest of the match, once it has asked for ticks
   sooner after the last than its advice said, by more than an eighth of a tick in all.
 - Under jitter, a small wait can still come now and then, less and less often.
@@ -97,9 +98,13 @@ README.md explains the words that are used here. "I" am one peer's game.
   with one delay.
 
 ### Leavers
+- A report that's refused, repeated or overtaken doesn't end a silence.
+- For a peer that was with us when we quit, `unacknowledged(peer)` stays as it was, unless we remove
+  it. For one that we gave up on in any other way it's empty, even if we then quit.
 - A peer that's about to drop us, since it has sided with someone who did, is gone for the reason
-  `:gave_up_on_us`. So is one that quit.
-- A quitter's farewell brings its inputs whatever the reason that we then give for dropping it.
+  `:gave_up_on_us`. A peer that quits looks like one that has dropped all the others.
+- `hear_farewell` takes the inputs that come with it unless they'd leave a gap, whatever the reason
+  that we then give for dropping their sender. If it fails, it changes nothing.
 - A peer that gives up on the others for silence before it reads their farewells never learns that
   it was dropped. That happens if all that was sent to it during a long freeze is lost.
 - Until a drop is settled, reports may list who was staying with each leaver. When 256 peers split
