@@ -118,7 +118,7 @@ guessing, rollback and peers that go, copy [demo/player.stet](demo/player.stet).
 | `Session.new(others, now, settings)` | Call it at the start. Every peer needs the same settings, and the same number for each peer. |
 | `advance(now)` | Call it when a tick is due, after reading the network. After `:stall`, ask again soon, and don't try to make up the lost time. |
 | `report_for(peer, now)`, `unacknowledged(peer)` | Call them after each `advance`, to make that peer's packet. `bytes.encode` writes a report. Packets may be lost, repeated or reordered. |
-| `hear(peer, report, now)`, `note_inputs(peer, end)` | Call them when a packet arrives, and drop it if either fails. Both refuse a peer that isn't with you, and `hear` refuses a report that's impossible or from another match. |
+| `hear(peer, report, now)`, `note_inputs(peer, end)` | Call them when a packet arrives, and drop it if either fails. Both refuse a peer that isn't in the session, and `hear` refuses a report that's impossible or from another match. |
 | `note_rollback(redone)` | Call it when a wrong guess made you run ticks again. |
 | `note_guess(was_wrong)` | You may call it when you run a tick whose inputs all came in time. |
 | `tick`, `delay`, `proposal`, `confirmed()`, `lead(now)`, `round_trip(peer)`, `wanted_delay()`, `waiting_for()` | Read these to see how things stand. A *proposal* is a change of delay from a named tick. |
@@ -145,10 +145,11 @@ does. At 100 ms each way, the delay then falls from 6 to 0 in under a minute of 
 
 ## When a peer goes
 
-To *give up* on a peer is to stop listening to it for good. It's then a *leaver*, and any report
-that you make for it is a *farewell*, which tells it so. Those who stay pass the leaver's inputs to
-each other, until they all have the longest run that any has. That *settles* its *drop*, and your
-next advice says where its inputs end. Until then, they still hold you to the prediction limit.
+To *give up* on a peer is to stop listening to it for good. It's then a *leaver*, and is no longer
+*with you*. Any report that you make for it is a *farewell*, which tells it so. Those who stay pass
+the leaver's inputs to each other, until they all have the longest run that any has. That *settles*
+its *drop*, and your next advice says where its inputs end. Until then, they still hold you to the
+prediction limit.
 
 Your session gives up on a peer in four cases, and `why_gone(peer)` then gives the reason:
 
@@ -278,9 +279,9 @@ These hold whatever calls you make, and whatever the reports and clocks say.
 - **[Staying together](laws/staying_together.stet).** A quitter's farewell costs you nobody but the
   quitter. If you stop hearing everyone while nobody is missing, you give up on nobody, or on
   everyone at once.
-- **[The counts](session/inputs.stet).** `confirmed()`, `waiting_for()`, `unacknowledged(peer)` and
-  a drop's `end` agree exactly with the inputs that you've given and noted, and that peers have
-  acknowledged.
+- **[The counts](session/inputs.stet).** `confirmed()`, `waiting_for()` and a drop's `end` follow
+  exactly from the inputs that you've given and noted. For a peer that's with you,
+  `unacknowledged(peer)` runs from the most that it has acknowledged to your last slot.
 - **[No crashes](lockstep.stet).** Nothing overflows or indexes out of range. The package panics
   only if it counts more than 2^56 ticks.
 
