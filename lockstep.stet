@@ -308,6 +308,9 @@ pub fn Session.advance(edit self, now: MonotonicTime) -> Advice {
   @measure(time)
   @propose_if_needed()
 
+  // This step saves the prover a long search.
+  prove @proposal == old @proposal or @proposal.from_tick > @next_slot + @settings.prediction_limit
+
   if @least_received() is some(received) and @is_stalled_by(received) {
     @schedule.note_stall()
     return Advice { slots, action: :stall, dropped }
